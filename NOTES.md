@@ -1,0 +1,30 @@
+# Notes
+
+## Open questions
+SPEC.md is a short brief. These are the readings that the service follows until the owner says
+otherwise.
+
+- **What are an offer's terms?** The band of loss that it was made on, and nothing else. The chart
+  has no premium or wording.
+- **Does an unconfirmed offer count?** No. It is shown, but is assigned nothing and pays nothing, so
+  its share appears as a gap.
+- **Does an offer come back if its layer is changed back?** No. The insurer may have used its
+  capacity elsewhere by then, so a broker has to record the offer again.
+- **What if guaranteed shares come to over 100%?** They couldn't all be respected, so the offer that
+  would take them over is refused.
+- **Who pays a fraction of a cent?** Nobody. Each payment is rounded down, so that no insurer pays
+  more than it offered. A fully placed layer can thus leave under a cent uncovered for each insurer.
+- **May other brokers see gaps and sample losses?** No, only the lead, as SPEC.md words it. They do
+  see every layer and offer.
+- **May an insurer learn that its layer is oversubscribed?** Yes. It sees its own share, so it can
+  tell how far that was scaled down.
+
+## Rules that must always hold
+1. No insurer is assigned more than it offered, or less than it was guaranteed.
+2. No layer is placed over 100%, and no part of a loss is in two layers.
+3. An offer on changed terms is unconfirmed, and is never counted as cover.
+4. For any loss, the insurers' payments plus the uncovered amount equal that loss exactly.
+5. Every band that isn't fully placed is shown to the lead as a gap.
+6. One broker's edit never silently loses an offer that another recorded.
+7. An insurer sees only its own participation, a stranger sees nothing, and only a chart's brokers
+   can change it.
