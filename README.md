@@ -1,0 +1,3 @@
+# Shared insurance placement chart
+
+An HTTP service where brokers edit one chart of insurers' shares across the layers of a large risk.
