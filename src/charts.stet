@@ -4,19 +4,61 @@ import json { Json }
 import server/http { Created, Reply, Request, Response, SignedIn }
 import server/private_rows { Private }
 import server/verbs { Verbs }
-import ./state { Chart, ChartName, Currency, database }
+import ./access
+import ./state { Chart, ChartName, Currency, Role, Seat, State, database }
 
-pub fn add_routes(edit router: http.Router<Text>) { router.write("POST /charts", create) }
+pub fn add_routes(edit router: http.Router<Text>) {
+  router.write("POST /charts", create)
+  router.read("GET /charts", list)
+  router.read("GET /charts/:id", show)
+  router.write("DELETE /charts/:id", delete)
+}
+
+// `role` is the caller's.
+data ChartReply is Json { id: Text, name: Text, currency: Text, role: Role }
+
+fn reply_for(state: State, caller: SignedIn<Text>, id: Str) -> ChartReply {
+  viewer = access.viewer_for(state, caller, id)
+  chart = access.chart(state, viewer)
+  ChartReply { id, name: chart.name, currency: chart.currency, role: viewer.role }
+}
 
 data NewChart is Json { name: ChartName, currency: Currency }
-data ChartReply is Json { id: Text, name: Text, currency: Text }
 
 fn create(caller: SignedIn<Text>, request: Request, new: NewChart) -> Response {
   // An id from `tx.new_id()` would tell an insurer how busy the brokers have been.
   id = codec.hex(Random.bytes(16))
   database.write(request, caller, (state, tx) => {
-    chart = Chart { name: new.name, currency: new.currency, lead: tx.user_id }
-    state.charts.insert(id, Private(id, chart))
-    Created(ChartReply { id, name: new.name, currency: new.currency }).respond()
+    lead = tx.members.get(tx.user_id) else panic("accounts are never removed")
+    state.charts.insert(id, Private(id, Chart { name: new.name, currency: new.currency }))
+    state.seats.insert((id, tx.user_id), Private(id, Seat { name: lead.name, role: :lead }))
+    Created(reply_for(state, caller, id)).respond()
+  })
+}
+
+type PageSize = Int where 1 <= it <= 200
+data Wanted is http.Query { from: Text = "", limit: PageSize = 50 }
+
+data ChartsReply { charts: List<ChartReply>, next: Text? }
+ChartsReply is Json { writes_null = true }
+
+fn list(caller: SignedIn<Text>, request: Request, wanted: Wanted) -> ChartsReply {
+  database.read(request, state => {
+    seats = state.seats.all_with_key(it => it.member, caller.id)
+    page = seats.page(wanted.from, wanted.limit, ((id, _), _) => reply_for(state, caller, id))
+    ChartsReply { charts: page.items, next: page.next }
+  })
+}
+
+fn show(caller: SignedIn<Text>, request: Request, id: Str) -> ChartReply {
+  database.read(request, state => reply_for(state, caller, id))
+}
+
+fn delete(caller: SignedIn<Text>, request: Request, id: Str) -> Response {
+  database.write(request, caller, (state, tx) => {
+    access.writer_for(state, tx, id).permit(:manage)
+    state.charts.remove(id)
+    _ = state.seats.remove_range(:under(id))
+    http.empty(204)
   })
 }

@@ -1,5 +1,5 @@
 import server/scenarios { anonymous }
-import ./scenes { sign_up, with_server }
+import ./scenes { new_chart, sign_up, with_server }
 
 test "a signed-in member creates a chart" with scenarios {
   with_server(() => {
@@ -9,5 +9,28 @@ test "a signed-in member creates a chart" with scenarios {
     expect ann.post("/charts", `{"name":"","currency":"USD"}`).status() == 400
     expect ann.post("/charts", `{"name":"Port","currency":"usd"}`).status() == 400
     expect anonymous().post("/charts", `{"name":"Port","currency":"USD"}`).status() == 401
+  })
+}
+
+test "a member lists their own charts, a page at a time" with scenarios {
+  with_server(() => {
+    (ann, bo) = (sign_up("ann"), sign_up("bo"))
+    for _ in 0..3 { _ = new_chart(ann) }
+    first = ann.get("/charts?limit=2")
+    expect first.int_at("charts.size") == 2 and first.text_at("charts.0.role") == "lead"
+    second = ann.get("/charts?limit=2&from={first.text_at("next")}")
+    expect second.int_at("charts.size") == 1 and second.json_at("next") == "null"
+    expect bo.get("/charts").int_at("charts.size") == 0
+  })
+}
+
+test "a stranger can't see or delete a chart, and its lead can" with scenarios {
+  with_server(() => {
+    (ann, bo) = (sign_up("ann"), sign_up("bo"))
+    chart = new_chart(ann)
+    expect bo.get(chart).status() == 404 and bo.delete(chart).status() == 404
+    expect ann.get(chart).text_at("currency") == "USD"
+    expect ann.delete(chart).status() == 204
+    expect ann.get(chart).status() == 404
   })
 }

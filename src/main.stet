@@ -8,10 +8,15 @@ import server/auth
 import server/config
 import server/http
 import server/members
+import server/private_rows
 import server/saved_state
+import ./access
 import ./accounts
 import ./charts
 import ./state { database }
+
+// A chart's rows can only be read for a member who has a seat on it. `State.seat` looks that up.
+claim never uses private_rows.read_as except [access.viewer_of, state.State.seat]
 
 fn add_routes(edit router: http.Router<Text>) {
   accounts.add_routes(edit router)

@@ -2,11 +2,11 @@
 import server/access_test { Customer }
 import server/request_search
 import server/scenarios
-import ./scenes { log_in, sign_up, with_server }
+import ./scenes { log_in, new_chart, sign_up, with_server }
 
 fn set_up_customer(name: Str) -> Customer {
   (lead, spare) = (sign_up(name), log_in(name))
-  expect lead.post("/charts", `{"name":"Port","currency":"USD"}`).status() == 201
+  _ = new_chart(lead)
   Customer { people: [lead], leavers: [(spare, spare.new_request("POST", "/logout", ""))] }
 }
 

@@ -12,3 +12,9 @@ pub fn log_in(name: Str) -> TestClient {
   as_user(name)
     .with_login(anonymous().post("/login", "name={name}&password={name}+password", :form))
 }
+
+// Creates a chart, and returns its path.
+pub fn new_chart(lead: TestClient) -> Text {
+  created = lead.post("/charts", `{"name":"Port","currency":"USD"}`)
+  "/charts/{created.text_at("id")}"
+}

@@ -9,20 +9,29 @@ pub type Currency = Text
   where it.size == 3 and it.bytes.all(letter => letter is 'A'..='Z'),
     "must be three capital letters"
 
-// What a chart is about, which everyone on it may see. `lead` is the id of the member who made it.
-pub data Chart { name: ChartName, currency: Currency, lead: Text }
+// What a chart is about, which everyone on it may see.
+pub data Chart { name: ChartName, currency: Currency }
 
-pub data ChartIndexes { lead: store.Index<Text> }
+pub type Role = lead | broker | insurer
 
-pub ChartIndexes is store.Indexes<Text, Private<Chart>> {
-  fn add_keys(edit self, _id: Text, stored: Private<Chart>) {
-    @lead.add(stored.read_for_index(@lead).lead)
+// A member's place on a chart. `name` is their account's, which never changes.
+pub data Seat { name: Text, role: Role }
+
+pub data SeatIndexes { member: store.Index<Text>, lead: store.Index<Text> }
+
+pub SeatIndexes is store.Indexes<(Text, Text), Private<Seat>> {
+  fn add_keys(edit self, key: (Text, Text), stored: Private<Seat>) {
+    @member.add(key.1)
+    if stored.read_for_index(@lead).role is :lead { @lead.add(key.1) }
   }
 }
 
-// The owner of each `Private` row is its chart's id.
+// The owner of each `Private` row is its chart's id. Handlers look inside them through access.stet.
 pub type State {
-  pub charts: store.Table<Text, Private<Chart>, store.InMemory, ChartIndexes> = store.Table(),
+  pub charts: store.Table<Text, Private<Chart>> = store.Table(),
+
+  // By chart and member.
+  pub seats: store.Table<(Text, Text), Private<Seat>, store.InMemory, SeatIndexes> = store.Table(),
 }
 
 pub State is store.Tables
@@ -33,14 +42,43 @@ pub State is saved_state.Stored {
   keeps_members = true
 
   // This runs after every change, whichever route made it. If a rule is broken, nothing is saved.
-  fn rules(_before: State, after: State, edit tx: Tx) {
+  fn rules(before: State, after: State, edit tx: Tx) {
     // A new table won't compile until it's listed here.
-    State { charts } = after
+    State { charts, seats } = after
+
+    // Whoever creates a chart leads it.
+    by_lead = charts.all_changes(before.charts, (id, _, _) => { before.may_manage(tx.user_id, id) })
+      and seats.all_changes(before.seats, ((id, _), _, _) => before.may_manage(tx.user_id, id))
+    tx.guard_rule("only its lead can change a chart's name or people", by_lead)
+
+    true_owners = charts.all_changes(before.charts, (id, _, row) => is_owned_by(row, id))
+      and seats.all_changes(before.seats, ((id, _), _, row) => is_owned_by(row, id))
+    tx.guard_rule("a row belongs to the chart in its key", true_owners)
+
+    nothing_left = charts.all_changes(before.charts, (id, _, row) => {
+      row is not none or seats.count_under(id) == 0
+    })
+
+    tx.guard_rule("a deleted chart leaves nothing behind", nothing_left)
 
     tx.guard_rule(
       "a member leads at most 1,000 charts",
-      charts.count_by(it => it.lead, tx.user_id) <= 1_000,
+      seats.count_by(it => it.lead, tx.user_id) <= 1_000,
       message: "You lead too many charts.",
     )
   }
+}
+
+fn is_owned_by<T>(row: Private<T>?, chart: Str) -> Bool {
+  if row is some(stored) { stored.owner == chart } else { true }
+}
+
+fn State.may_manage(self, member: Str, chart: Str) -> Bool {
+  not @charts.has(chart) or @seat(member, chart)?.role == :lead
+}
+
+// Returns none if the member isn't on this chart.
+pub fn State.seat(self, member: Str, chart: Str) -> Seat? {
+  stored = try @seats.get((chart, member))
+  stored.read(private_rows.read_as(chart))
 }

@@ -1,10 +1,13 @@
 // These tests break each rule in `State.rules` on purpose. The routes never do, so nothing else
 // would notice if a rule were weakened or removed.
 
-// Returns whether the rules let `user_id` make this edit, when Ann leads the chart "c".
+// Returns whether the rules let `user_id` make this edit, when Ann leads the chart "c", Bo is
+// a broker on it and Ivy is an insurer.
 fn is_allowed(user_id: Str, make_edit: fn(edit State)) -> Bool {
   var before = State {}
   add_chart(edit before, "c", "ann")
+  add_seat(edit before, "c", "bo", :broker)
+  add_seat(edit before, "c", "ivy", :insurer)
   var after = copy before, tx = saved_state.fake_tx(user_id, Moment.epoch())
   make_edit(edit after)
   saved_state.run_rules(before, after, edit tx)
@@ -12,7 +15,31 @@ fn is_allowed(user_id: Str, make_edit: fn(edit State)) -> Bool {
 }
 
 fn add_chart(edit state: State, id: Str, lead: Str) {
-  state.charts.put(id, Private(id, Chart { name: "Port", currency: "USD", lead }))
+  state.charts.put(id, Private(id, Chart { name: "Port", currency: "USD" }))
+  add_seat(edit state, id, lead, :lead)
+}
+
+fn add_seat(edit state: State, id: Str, member: Str, role: Role) {
+  state.seats.put((id, member), Private(id, Seat { name: member, role }))
+}
+
+test "only its lead can change a chart's name or people" {
+  member = each("ann", "bo", "ivy", "stranger")
+  renamed = Private("c", Chart { name: "Mill", currency: "USD" })
+  expect is_allowed(member, state => state.charts.put("c", renamed)) == (member == "ann")
+  expect is_allowed(member, state => add_seat(edit state, "c", "cy", :broker)) == (member == "ann")
+  expect is_allowed(member, state => state.seats.remove(("c", "ivy"))) == (member == "ann")
+}
+
+test "a row belongs to the chart in its key" {
+  chart = Private("d", Chart { name: "Mill", currency: "USD" })
+  seat = Private("d", Seat { name: "cy", role: :broker })
+  expect not is_allowed("ann", state => state.charts.put("c", chart))
+  expect not is_allowed("ann", state => state.seats.put(("c", "cy"), seat))
+}
+
+test "a deleted chart leaves nothing behind" {
+  expect not is_allowed("ann", state => state.charts.remove("c"))
 }
 
 test "a member leads at most 1,000 charts" {

@@ -1,0 +1,57 @@
+// Who may do what. Handlers look inside rows only through these functions, and don't test the
+// caller themselves.
+import error
+import server/http
+import server/private_rows { Private, Reader }
+import server/saved_state { Tx }
+import ./state { Chart, Role, State }
+
+pub type Action = see_chart | manage
+
+table may(role: Role, action: Action) -> Bool {
+  :lead | _          => true
+  _     | :see_chart => true
+  _     | _          => false
+}
+
+// A member who has a seat on one chart. The reader is private, so that handlers can't use it.
+pub check Viewer { reader: Reader, member: Text, pub role: Role }
+
+fn viewer_of(state: State, member: Str, chart: Str) -> Viewer {
+  claim if succeeds {
+    result.reader.owner == chart
+      and result.member == member
+      and state.seat(member, chart)?.role == result.role
+  }
+
+  // A stranger gets 404, as if the chart didn't exist.
+  seat = error.found(state.seat(member, chart))
+  Viewer { reader: private_rows.read_as(chart), member, role: seat.role }
+}
+
+pub fn viewer_for(state: State, caller: http.SignedIn<Text>, chart: Str) -> Viewer {
+  viewer_of(state, caller.id, chart)
+}
+
+// Use this inside a change, where `tx` says who it's for.
+pub fn writer_for(state: State, tx: Tx, chart: Str) -> Viewer {
+  viewer_of(state, tx.user_id, chart)
+}
+
+pub fn Viewer.permit(self, action: Action) {
+  if not may(@role, action) {
+    fail error.forbidden("Your role on this chart doesn't allow that.", code: "not_allowed")
+  }
+}
+
+fn Viewer.chart_id(self) -> Str { @reader.owner }
+
+fn Viewer.open<T: Copy + Owned>(self, row: Private<T>?) -> T {
+  stored = row else panic("a chart that has a seat has all of its rows")
+  stored.read(@reader) else panic("a row belongs to the chart in its key")
+}
+
+pub fn chart(state: State, viewer: Viewer) -> Chart {
+  viewer.permit(:see_chart)
+  viewer.open(state.charts.get(viewer.chart_id()))
+}
