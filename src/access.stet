@@ -4,14 +4,15 @@ import error
 import server/http
 import server/private_rows { Private, Reader }
 import server/saved_state { Tx }
-import ./state { Chart, Role, State }
+import ./state { Chart, Role, Seat, State }
 
-pub type Action = see_chart | manage
+pub type Action = see_chart | see_placement | manage
 
 table may(role: Role, action: Action) -> Bool {
-  :lead | _          => true
-  _     | :see_chart => true
-  _     | _          => false
+  :lead   | _              => true
+  _       | :see_chart     => true
+  :broker | :see_placement => true
+  _       | _              => false
 }
 
 // A member who has a seat on one chart. The reader is private, so that handlers can't use it.
@@ -54,4 +55,15 @@ fn Viewer.open<T: Copy + Owned>(self, row: Private<T>?) -> T {
 pub fn chart(state: State, viewer: Viewer) -> Chart {
   viewer.permit(:see_chart)
   viewer.open(state.charts.get(viewer.chart_id()))
+}
+
+pub fn seats(state: State, viewer: Viewer) -> List<Seat> {
+  viewer.permit(:see_placement)
+  state.seats.all().under(viewer.chart_id()).values().map(stored => viewer.open(stored))
+}
+
+// Another member's seat on the viewer's chart, if they have one.
+pub fn seat(state: State, viewer: Viewer, member: Str) -> Seat? {
+  viewer.permit(:see_placement)
+  viewer.open(try state.seats.get((viewer.chart_id(), member)))
 }

@@ -1,4 +1,5 @@
 // Signing up, logging in and logging out.
+import error
 import server/http { Anyone, NoLimit, Request, Response, SignedIn }
 import server/members
 import server/verbs { Verbs }
@@ -16,6 +17,11 @@ pub fn add_routes(edit router: http.Router<Text>) {
 
 // server/members limits the rate of these two itself.
 fn join(_: Anyone<NoLimit>, request: Request) -> Response {
+  // Nothing confirms an email address here, so a lead mustn't be able to add someone by one.
+  if members.login_in(request, "name").name.has('@') {
+    fail error.bad_request("A name can't contain @.", code: "bad_name")
+  }
+
   members.sign_up_by_name(request, database)
 }
 

@@ -13,6 +13,7 @@ import server/saved_state
 import ./access
 import ./accounts
 import ./charts
+import ./people
 import ./state { database }
 
 // A chart's rows can only be read for a member who has a seat on it. `State.seat` looks that up.
@@ -21,6 +22,7 @@ claim never uses private_rows.read_as except [access.viewer_of, state.State.seat
 fn add_routes(edit router: http.Router<Text>) {
   accounts.add_routes(edit router)
   charts.add_routes(edit router)
+  people.add_routes(edit router)
   router.health("/healthz", () => true)
 }
 

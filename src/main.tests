@@ -2,17 +2,31 @@
 import server/access_test { Customer }
 import server/request_search
 import server/scenarios
-import ./scenes { log_in, new_chart, sign_up, with_server }
+import ./scenes { bring_in, new_chart, sign_up, with_server }
 
 fn set_up_customer(name: Str) -> Customer {
-  (lead, spare) = (sign_up(name), log_in(name))
-  _ = new_chart(lead)
-  Customer { people: [lead], leavers: [(spare, spare.new_request("POST", "/logout", ""))] }
+  lead = sign_up(name)
+  chart = new_chart(lead)
+  broker = bring_in(lead, chart, "{name}-broker", "broker")
+  insurer = bring_in(lead, chart, "{name}-insurer", "insurer")
+  spare = bring_in(lead, chart, "{name}-spare", "broker")
+  Customer {
+    people: [lead, broker, insurer],
+    refused: [
+      (broker, "POST DELETE /charts/:id/people/*"),
+      (broker, "DELETE /charts/:id"),
+      (insurer, "/charts/:id/people/*"),
+      (insurer, "DELETE /charts/:id"),
+    ],
+    leavers: [(spare, lead.new_request("DELETE", "{chart}/people/{spare.name}", ""))],
+  }
 }
 
 test "each route keeps one placement's people out of another's" with scenarios {
   set_time_limit(5m)
-  access_test.run(with_server, set_up_customer)
+
+  // Insurers work with many brokers, so a lead may add any account to their own chart.
+  access_test.run(with_server, set_up_customer, [:shared_input("POST /charts/:id/people", "name")])
 }
 
 test "no sequence of requests breaks a rule" (seed: request_search.Seed) with scenarios {

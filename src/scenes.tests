@@ -1,4 +1,5 @@
 // Helpers for the tests that run the real server on a simulated network, disk and clock.
+import json
 import server/scenarios { TestClient, anonymous, as_user }
 import ./main
 
@@ -8,13 +9,19 @@ pub fn sign_up(name: Str) -> TestClient {
   as_user(name).with_login(anonymous().post("/join", "name={name}&password={name}+password", :form))
 }
 
-pub fn log_in(name: Str) -> TestClient {
-  as_user(name)
-    .with_login(anonymous().post("/login", "name={name}&password={name}+password", :form))
-}
-
 // Creates a chart, and returns its path.
 pub fn new_chart(lead: TestClient) -> Text {
   created = lead.post("/charts", `{"name":"Port","currency":"USD"}`)
   "/charts/{created.text_at("id")}"
+}
+
+pub fn person(name: Str, role: Str) -> Text {
+  json.object().put("name", name).put("role", role).finish()
+}
+
+// Signs someone up, and has the lead add them to the chart.
+pub fn bring_in(lead: TestClient, chart: Str, name: Str, role: Str) -> TestClient {
+  client = sign_up(name)
+  expect lead.post("{chart}/people", person(name, role)).status() == 201
+  client
 }

@@ -66,6 +66,12 @@ pub State is saved_state.Stored {
       seats.count_by(it => it.lead, tx.user_id) <= 1_000,
       message: "You lead too many charts.",
     )
+
+    tx.guard_rule(
+      "a chart has at most 500 people",
+      seats.all_changes(before.seats, ((id, _), _, _) => seats.count_under(id) <= 500),
+      message: "This chart has too many people.",
+    )
   }
 }
 

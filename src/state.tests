@@ -46,3 +46,11 @@ test "a member leads at most 1,000 charts" {
   expect is_allowed("ann", state => for i in 1..1_000 { add_chart(edit state, "{i}", "ann") })
   expect not is_allowed("ann", state => for i in 1..1_001 { add_chart(edit state, "{i}", "ann") })
 }
+
+test "a chart has at most 500 people" {
+  expect is_allowed("ann", state => for i in 3..500 { add_seat(edit state, "c", "{i}", :broker) })
+  expect not is_allowed(
+    "ann",
+    state => for i in 3..501 { add_seat(edit state, "c", "{i}", :broker) },
+  )
+}
