@@ -5,14 +5,15 @@ import server/http
 import server/private_rows { Private, Reader }
 import server/saved_state { Tx }
 import ./state { Chart, Role, Seat, State }
+import ./tower { Tower }
 
-pub type Action = see_chart | see_placement | manage
+pub type Action = see_chart | see_placement | edit_placement | manage
 
 table may(role: Role, action: Action) -> Bool {
-  :lead   | _              => true
-  _       | :see_chart     => true
-  :broker | :see_placement => true
-  _       | _              => false
+  :lead   | _                                 => true
+  _       | :see_chart                        => true
+  :broker | :see_placement or :edit_placement => true
+  _       | _                                 => false
 }
 
 // A member who has a seat on one chart. The reader is private, so that handlers can't use it.
@@ -66,4 +67,17 @@ pub fn seats(state: State, viewer: Viewer) -> List<Seat> {
 pub fn seat(state: State, viewer: Viewer, member: Str) -> Seat? {
   viewer.permit(:see_placement)
   viewer.open(try state.seats.get((viewer.chart_id(), member)))
+}
+
+// Every layer, with every insurer's offers.
+pub fn tower(state: State, viewer: Viewer) -> Tower {
+  claim if succeeds { viewer.role is not :insurer }
+
+  viewer.permit(:see_placement)
+  viewer.open(state.towers.get(viewer.chart_id()))
+}
+
+pub fn save_tower(edit state: State, viewer: Viewer, take edited: Tower) {
+  viewer.permit(:edit_placement)
+  state.towers.put(viewer.chart_id(), Private(viewer.chart_id(), edited))
 }

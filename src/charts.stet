@@ -6,6 +6,7 @@ import server/private_rows { Private }
 import server/verbs { Verbs }
 import ./access
 import ./state { Chart, ChartName, Currency, Role, Seat, State, database }
+import ./tower { Top, Tower }
 
 pub fn add_routes(edit router: http.Router<Text>) {
   router.write("POST /charts", create)
@@ -23,7 +24,7 @@ fn reply_for(state: State, caller: SignedIn<Text>, id: Str) -> ChartReply {
   ChartReply { id, name: chart.name, currency: chart.currency, role: viewer.role }
 }
 
-data NewChart is Json { name: ChartName, currency: Currency }
+data NewChart is Json { name: ChartName, currency: Currency, top: Top }
 
 fn create(caller: SignedIn<Text>, request: Request, new: NewChart) -> Response {
   // An id from `tx.new_id()` would tell an insurer how busy the brokers have been.
@@ -31,6 +32,7 @@ fn create(caller: SignedIn<Text>, request: Request, new: NewChart) -> Response {
   database.write(request, caller, (state, tx) => {
     lead = tx.members.get(tx.user_id) else panic("accounts are never removed")
     state.charts.insert(id, Private(id, Chart { name: new.name, currency: new.currency }))
+    state.towers.insert(id, Private(id, Tower(new.top)))
     state.seats.insert((id, tx.user_id), Private(id, Seat { name: lead.name, role: :lead }))
     Created(reply_for(state, caller, id)).respond()
   })
@@ -58,6 +60,7 @@ fn delete(caller: SignedIn<Text>, request: Request, id: Str) -> Response {
   database.write(request, caller, (state, tx) => {
     access.writer_for(state, tx, id).permit(:manage)
     state.charts.remove(id)
+    state.towers.remove(id)
     _ = state.seats.remove_range(:under(id))
     http.empty(204)
   })

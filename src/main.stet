@@ -13,6 +13,7 @@ import server/saved_state
 import ./access
 import ./accounts
 import ./charts
+import ./layers
 import ./people
 import ./state { database }
 
@@ -23,6 +24,7 @@ fn add_routes(edit router: http.Router<Text>) {
   accounts.add_routes(edit router)
   charts.add_routes(edit router)
   people.add_routes(edit router)
+  layers.add_routes(edit router)
   router.health("/healthz", () => true)
 }
 

@@ -10,12 +10,17 @@ fn set_up_customer(name: Str) -> Customer {
   broker = bring_in(lead, chart, "{name}-broker", "broker")
   insurer = bring_in(lead, chart, "{name}-insurer", "insurer")
   spare = bring_in(lead, chart, "{name}-spare", "broker")
+  expect broker.post("{chart}/layers/split", `{"at":40}`).status() == 200
+  expect broker.post("{chart}/layers/split", `{"at":60}`).status() == 200
+  expect broker.post("{chart}/layers/move", `{"from":60,"to":70}`).status() == 200
+  expect broker.post("{chart}/layers/join", `{"at":70}`).status() == 200
   Customer {
     people: [lead, broker, insurer],
     refused: [
       (broker, "POST DELETE /charts/:id/people/*"),
       (broker, "DELETE /charts/:id"),
       (insurer, "/charts/:id/people/*"),
+      (insurer, "/charts/:id/layers/*"),
       (insurer, "DELETE /charts/:id"),
     ],
     leavers: [(spare, lead.new_request("DELETE", "{chart}/people/{spare.name}", ""))],

@@ -1,6 +1,6 @@
 // Helpers for the tests that run the real server on a simulated network, disk and clock.
 import json
-import server/scenarios { TestClient, anonymous, as_user }
+import server/scenarios { Reply, TestClient, anonymous, as_user }
 import ./main
 
 pub fn with_server(scene: fn()) { scenarios.run(main.main, scene) }
@@ -9,9 +9,9 @@ pub fn sign_up(name: Str) -> TestClient {
   as_user(name).with_login(anonymous().post("/join", "name={name}&password={name}+password", :form))
 }
 
-// Creates a chart, and returns its path.
+// Creates a chart with one layer from 0 to 100, and returns its path.
 pub fn new_chart(lead: TestClient) -> Text {
-  created = lead.post("/charts", `{"name":"Port","currency":"USD"}`)
+  created = lead.post("/charts", `{"name":"Port","currency":"USD","top":100}`)
   "/charts/{created.text_at("id")}"
 }
 
@@ -24,4 +24,16 @@ pub fn bring_in(lead: TestClient, chart: Str, name: Str, role: Str) -> TestClien
   client = sign_up(name)
   expect lead.post("{chart}/people", person(name, role)).status() == 201
   client
+}
+
+// A number in a reply, with no zeros at the end of its decimals.
+pub fn number(reply: Reply, path: Str) -> Text { reply.json_at(path).without_trailing_zeros() }
+
+// The bands of a list in a reply, as in "0-40 40-100".
+pub fn bands(reply: Reply, list: Str) -> Text {
+  List
+    .filled_by(reply.int_at("{list}.size"), i => {
+      "{number(reply, "{list}.{i}.from")}-{number(reply, "{list}.{i}.to")}"
+    })
+    .join(" ")
 }

@@ -2,6 +2,7 @@
 import server/private_rows { Private }
 import server/saved_state { Tx }
 import server/store
+import ./tower { Tower }
 
 pub type ChartName = Text where 1 <= it.char_count() <= 200
 
@@ -29,6 +30,7 @@ pub SeatIndexes is store.Indexes<(Text, Text), Private<Seat>> {
 // The owner of each `Private` row is its chart's id. Handlers look inside them through access.stet.
 pub type State {
   pub charts: store.Table<Text, Private<Chart>> = store.Table(),
+  pub towers: store.Table<Text, Private<Tower>> = store.Table(),  // by chart
 
   // By chart and member.
   pub seats: store.Table<(Text, Text), Private<Seat>, store.InMemory, SeatIndexes> = store.Table(),
@@ -44,19 +46,23 @@ pub State is saved_state.Stored {
   // This runs after every change, whichever route made it. If a rule is broken, nothing is saved.
   fn rules(before: State, after: State, edit tx: Tx) {
     // A new table won't compile until it's listed here.
-    State { charts, seats } = after
+    State { charts, towers, seats } = after
 
     // Whoever creates a chart leads it.
     by_lead = charts.all_changes(before.charts, (id, _, _) => { before.may_manage(tx.user_id, id) })
       and seats.all_changes(before.seats, ((id, _), _, _) => before.may_manage(tx.user_id, id))
     tx.guard_rule("only its lead can change a chart's name or people", by_lead)
 
+    by_broker = towers.all_changes(before.towers, (id, _, _) => before.may_edit(tx.user_id, id))
+    tx.guard_rule("only its brokers can change a chart's layers and offers", by_broker)
+
     true_owners = charts.all_changes(before.charts, (id, _, row) => is_owned_by(row, id))
+      and towers.all_changes(before.towers, (id, _, row) => is_owned_by(row, id))
       and seats.all_changes(before.seats, ((id, _), _, row) => is_owned_by(row, id))
     tx.guard_rule("a row belongs to the chart in its key", true_owners)
 
     nothing_left = charts.all_changes(before.charts, (id, _, row) => {
-      row is not none or seats.count_under(id) == 0
+      row is not none or (seats.count_under(id) == 0 and not towers.has(id))
     })
 
     tx.guard_rule("a deleted chart leaves nothing behind", nothing_left)
@@ -81,6 +87,10 @@ fn is_owned_by<T>(row: Private<T>?, chart: Str) -> Bool {
 
 fn State.may_manage(self, member: Str, chart: Str) -> Bool {
   not @charts.has(chart) or @seat(member, chart)?.role == :lead
+}
+
+fn State.may_edit(self, member: Str, chart: Str) -> Bool {
+  @may_manage(member, chart) or @seat(member, chart)?.role == :broker
 }
 
 // Returns none if the member isn't on this chart.

@@ -16,6 +16,7 @@ fn is_allowed(user_id: Str, make_edit: fn(edit State)) -> Bool {
 
 fn add_chart(edit state: State, id: Str, lead: Str) {
   state.charts.put(id, Private(id, Chart { name: "Port", currency: "USD" }))
+  state.towers.put(id, Private(id, Tower(100)))
   add_seat(edit state, id, lead, :lead)
 }
 
@@ -31,11 +32,18 @@ test "only its lead can change a chart's name or people" {
   expect is_allowed(member, state => state.seats.remove(("c", "ivy"))) == (member == "ann")
 }
 
+test "only its brokers can change a chart's layers and offers" {
+  member = each("ann", "bo", "ivy", "stranger")
+  expect is_allowed(member, state => state.towers.put("c", Private("c", Tower(200))))
+    == (member == "ann" or member == "bo")
+}
+
 test "a row belongs to the chart in its key" {
   chart = Private("d", Chart { name: "Mill", currency: "USD" })
   seat = Private("d", Seat { name: "cy", role: :broker })
   expect not is_allowed("ann", state => state.charts.put("c", chart))
   expect not is_allowed("ann", state => state.seats.put(("c", "cy"), seat))
+  expect not is_allowed("ann", state => state.towers.put("c", Private("d", Tower(100))))
 }
 
 test "a deleted chart leaves nothing behind" {

@@ -7,7 +7,7 @@ import web
 
 data Login is Json { name: Text, password: Text }
 data Joined is Json { token: Text }
-data NewChart is Json { name: Text, currency: Text }
+data NewChart is Json { name: Text, currency: Text, top: Int }
 data Chart is Json { id: Text }
 
 // Starts the server, and waits until it says that it's ready.
@@ -26,7 +26,11 @@ fn main() {
   login = Login { name: "ann", password: "a long password" }
   token = api.post_json<Joined>("/join", json.encode(login)).token
   api.auth = web.bearer_from_secret(copy token, url)
-  _ = api.post_json<Chart>("/charts", json.encode(NewChart { name: "Port", currency: "USD" }))
+  _ = api.post_json<Chart>("/charts", json.encode(NewChart {
+    name: "Port",
+    currency: "USD",
+    top: 100,
+  }))
 
   // On Windows, :term is a kill.
   stopped = exec.stop(server, :term, 10s)

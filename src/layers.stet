@@ -1,0 +1,73 @@
+// The routes that show a chart's layers to its brokers, and redraw them.
+import error
+import json { Json }
+import server/http { Request, Response, SignedIn }
+import server/verbs { Verbs }
+import ./access
+import ./boundaries { Conflict, Edit }
+import ./state { database }
+import ./tower { Tower }
+import ./units { Amount }
+
+pub fn add_routes(edit router: http.Router<Text>) {
+  router.read("GET /charts/:id/layers", show)
+  router.write("POST /charts/:id/layers/split", split)
+  router.write("POST /charts/:id/layers/move", move)
+  router.write("POST /charts/:id/layers/join", join)
+}
+
+data LayerReply { from: Amount, to: Amount }
+data TowerReply is Json { layers: List<LayerReply> }
+
+fn reply_for(tower: Tower) -> TowerReply {
+  TowerReply {
+    layers: tower.layers.map(layer => LayerReply { from: layer.band.from, to: layer.band.to }),
+  }
+}
+
+fn show(caller: SignedIn<Text>, request: Request, id: Str) -> TowerReply {
+  database.read(
+    request,
+    state => reply_for(access.tower(state, access.viewer_for(state, caller, id))),
+  )
+}
+
+data Boundary is Json { at: Amount }
+data Move is Json { from: Amount, to: Amount }
+
+fn split(caller: SignedIn<Text>, request: Request, id: Str, boundary: Boundary) -> Response {
+  redraw(caller, request, id, :split(boundary.at))
+}
+
+fn move(caller: SignedIn<Text>, request: Request, id: Str, wanted: Move) -> Response {
+  redraw(caller, request, id, :move(wanted.from, wanted.to))
+}
+
+fn join(caller: SignedIn<Text>, request: Request, id: Str, boundary: Boundary) -> Response {
+  redraw(caller, request, id, :join(boundary.at))
+}
+
+// Merges the edit into the chart as it now is, and replies with the result.
+fn redraw(caller: SignedIn<Text>, request: Request, id: Str, change: Edit) -> Response {
+  database.write(request, caller, (state, tx) => {
+    viewer = access.writer_for(state, tx, id)
+    var tower = access.tower(state, viewer)
+    tower.redraw(change) catch conflict { fail refusal(conflict) }
+    reply = reply_for(tower)
+    access.save_tower(edit state, viewer, tower)
+    http.json_of(200, reply)
+  })
+}
+
+fn refusal(conflict: Conflict) -> error.Error {
+  match conflict {
+    :outside_chart => error.conflict("That is above the top of the chart.", code: "outside_chart")
+    :no_such_boundary =>
+      error.conflict("No boundary is there now. Read the chart again.", code: "no_such_boundary")
+    :crosses_boundary =>
+      error.conflict("A boundary has to stay between its neighbors.", code: "crosses_boundary")
+    :outer_boundary =>
+      error.conflict("A chart always starts at 0 and has a top.", code: "outer_boundary")
+    :too_many_layers => error.conflict("This chart has too many layers.", code: "too_many_layers")
+  }
+}

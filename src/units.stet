@@ -1,0 +1,9 @@
+// Amounts of loss, and bands of them.
+
+pub type Money = Decimal(2)
+
+// The limit keeps an amount to 15 digits, which any JSON reader takes without rounding.
+pub type Amount = Money where 0 <= it <= 1_000_000_000_000
+
+// The part of a loss that lies above `from`, up to `to`.
+pub data Band { from: Amount, to: Amount } where from < to
