@@ -1,8 +1,45 @@
-// One layer of a chart.
+// One layer of a chart, and the offers that stand on it.
 import server/store
-import ./units { Band }
+import ./units { Band, Percent, Share }
 
-pub type Layer { pub readonly band: Band }
+// `id` is the insurer's as a member.
+pub data Insurer { id: Text, name: Text }
+
+// `band` is the terms that the offer was made on. `guaranteed` is the part of `offered` that can't
+// be scaled down. An offer is never edited, so its id stands for exactly what a broker saw.
+pub data Offer { id: Text, insurer: Insurer, band: Band, offered: Share, guaranteed: Share }
+  where guaranteed <= offered
+
+// `offers` are the confirmed ones, oldest first.
+pub type Layer { pub readonly band: Band, pub readonly offers: List<Offer> = [] }
+  // Each was made on this layer's terms.
+  claim every offer in @offers { offer.band == @band }
+
+  // Every guarantee can be kept.
+  claim @offers.sum(offer => offer.guaranteed) <= 100
+
 pub Layer is store.Row
 
 pub fn Layer.new(band: Band) -> Layer { Layer { band } }
+
+pub fn Layer.guaranteed(self) -> Percent { @offers.sum(offer => offer.guaranteed) }
+
+// Returns false if the offer's guarantee couldn't be kept along with the others.
+pub fn Layer.add(edit self, offer: Offer) -> Bool {
+  proved require offer.band == @band
+  claim result == ((old @offers).sum(each => each.guaranteed) + offer.guaranteed <= 100)
+  claim @offers == if result { old @offers + [offer] } else { old @offers }
+
+  if @guaranteed() + offer.guaranteed > 100 { return false }
+  @offers.push(offer)
+  true
+}
+
+pub fn Layer.without(self, id: Str) -> Layer {
+  claim result.band == @band
+  claim every offer: Offer {
+    result.offers.has(offer) == (offer.id != id and @offers.has(offer))
+  }
+
+  Layer { band: @band, offers: @offers.filter(offer => offer.id != id) }
+}

@@ -1,4 +1,4 @@
-// Amounts of loss, and bands of them.
+// Amounts of loss, bands of them, and shares.
 
 pub type Money = Decimal(2)
 
@@ -7,3 +7,8 @@ pub type Amount = Money where 0 <= it <= 1_000_000_000_000
 
 // The part of a loss that lies above `from`, up to `to`.
 pub data Band { from: Amount, to: Amount } where from < to
+
+pub type Percent = Decimal(4)
+
+// A part of one layer.
+pub type Share = Percent where 0 <= it <= 100

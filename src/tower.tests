@@ -1,0 +1,64 @@
+import ./samples { offer, tower_with }
+
+test "an edit unconfirms the offers on the layers that it changes, and no others" {
+  (low, middle, high) = (offer("a", 0, 10, 20), offer("a", 10, 50, 30), offer("b", 50, 100, 40))
+  cases: List<(Edit, List<Offer>)> = [
+    (:split(20), [middle]),
+    (:split(50), []),
+    (:move(10, 11), [low, middle]),
+    (:move(10, 10), []),
+    (:move(100, 200), [high]),
+    (:join(50), [middle, high]),
+  ]
+  for (change, unconfirmed) in cases {
+    var tower = tower_with([low, middle, high])
+    tower.redraw(change)
+    expect tower.unconfirmed == unconfirmed and tower.offers().size == 3
+  }
+}
+
+test "an offer stays unconfirmed when its layer is changed back, until it's recorded again" {
+  first = offer("a", 0, 10, 20)
+  var tower = tower_with([first])
+  tower.redraw(:move(10, 15))
+  tower.redraw(:move(15, 10))
+  expect tower.unconfirmed == [first] and tower.layers[0].offers == []
+
+  again = Offer { ..first, id: "again" }
+  tower.replace(first.id, again)
+  expect tower.unconfirmed == [] and tower.layers[0].offers == [again]
+}
+
+test "an offer and an edit of the layers merge the same way in either order" {
+  change: Edit = each(:split(5), :split(20), :move(10, 30), :move(50, 70), :join(10), :join(50))
+  made = each(offer("a", 0, 10, 20), offer("a", 10, 50, 30, 30), offer("a", 50, 100, 40))
+  var offer_first = tower_with([made]), edit_first = tower_with([])
+  offer_first.redraw(change)
+  edit_first.redraw(change)
+  edit_first.record(made)
+  expect offer_first == edit_first
+}
+
+test "an offer is only overwritten by naming it" {
+  first = offer("a", 0, 10, 20)
+  second = Offer { ..first, id: "second", offered: 25 }
+  var tower = tower_with([first])
+  expect tower.record(second) fails :offer_exists
+  expect tower.replace(first.id, offer("b", 0, 10, 5)) fails :other_insurer
+  tower.replace(first.id, second)
+  expect tower.replace(first.id, Offer { ..first, id: "third" }) fails :no_such_offer
+  expect tower.offers() == [second]
+}
+
+test "a layer's guarantees can come to 100%, and no more" {
+  var tower = tower_with([offer("a", 0, 10, 70, 60)])
+  expect tower.record(offer("b", 0, 10, 50, 40.0001)) fails :over_guaranteed
+  tower.record(offer("b", 0, 10, 50, 40))
+  tower.record(offer("c", 0, 10, 50))
+  expect tower.layers[0].offers.size == 3
+}
+
+test "a chart has at most 2,000 offers" {
+  var tower = tower_with(List.filled_by(2_000, i => offer("{i}", 0, 10, 1)))
+  expect tower.record(offer("a", 0, 20, 1)) fails :too_many_offers
+}
