@@ -5,9 +5,10 @@ import server/http { Request, Response, SignedIn }
 import server/verbs { Verbs }
 import ./access
 import ./boundaries { Conflict, Edit }
+import ./layer { Layer, Offer }
 import ./state { database }
 import ./tower { Tower }
-import ./units { Amount }
+import ./units { Amount, Share }
 
 pub fn add_routes(edit router: http.Router<Text>) {
   router.read("GET /charts/:id/layers", show)
@@ -16,12 +17,47 @@ pub fn add_routes(edit router: http.Router<Text>) {
   router.write("POST /charts/:id/layers/join", join)
 }
 
-data LayerReply { from: Amount, to: Amount }
-data TowerReply is Json { layers: List<LayerReply> }
+pub type Status = confirmed | unconfirmed
+
+pub data OfferReply is Json {
+  id: Text,
+  insurer: Text,
+  from: Amount,
+  to: Amount,
+  offered: Share,
+  guaranteed: Share,
+  status: Status,
+}
+
+pub fn OfferReply.new(offer: Offer, status: Status) -> OfferReply {
+  Offer { id, insurer, band, offered, guaranteed } = offer
+  OfferReply {
+    id,
+    insurer: insurer.name,
+    from: band.from,
+    to: band.to,
+    offered,
+    guaranteed,
+    status,
+  }
+}
+
+data LayerReply { from: Amount, to: Amount, offers: List<OfferReply> }
+
+fn LayerReply.new(layer: Layer) -> LayerReply {
+  LayerReply {
+    from: layer.band.from,
+    to: layer.band.to,
+    offers: layer.offers.map(offer => OfferReply(offer, :confirmed)),
+  }
+}
+
+data TowerReply is Json { layers: List<LayerReply>, unconfirmed: List<OfferReply> }
 
 fn reply_for(tower: Tower) -> TowerReply {
   TowerReply {
-    layers: tower.layers.map(layer => LayerReply { from: layer.band.from, to: layer.band.to }),
+    layers: tower.layers.map(layer => LayerReply(layer)),
+    unconfirmed: tower.unconfirmed.map(offer => OfferReply(offer, :unconfirmed)),
   }
 }
 

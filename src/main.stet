@@ -14,6 +14,7 @@ import ./access
 import ./accounts
 import ./charts
 import ./layers
+import ./offers
 import ./people
 import ./state { database }
 
@@ -25,6 +26,7 @@ fn add_routes(edit router: http.Router<Text>) {
   charts.add_routes(edit router)
   people.add_routes(edit router)
   layers.add_routes(edit router)
+  offers.add_routes(edit router)
   router.health("/healthz", () => true)
 }
 

@@ -2,7 +2,7 @@
 import server/access_test { Customer }
 import server/request_search
 import server/scenarios
-import ./scenes { bring_in, new_chart, sign_up, with_server }
+import ./scenes { bring_in, new_chart, post_offer, sign_up, with_server }
 
 fn set_up_customer(name: Str) -> Customer {
   lead = sign_up(name)
@@ -11,6 +11,9 @@ fn set_up_customer(name: Str) -> Customer {
   insurer = bring_in(lead, chart, "{name}-insurer", "insurer")
   spare = bring_in(lead, chart, "{name}-spare", "broker")
   expect broker.post("{chart}/layers/split", `{"at":40}`).status() == 200
+  first = post_offer(broker, chart, insurer.name, 0, 40, 70, 60)
+  expect post_offer(broker, chart, insurer.name, 0, 40, 80, 60, first.text_at("id")).status() == 201
+  expect post_offer(broker, chart, insurer.name, 40, 70, 30).status() == 201
   expect broker.post("{chart}/layers/split", `{"at":60}`).status() == 200
   expect broker.post("{chart}/layers/move", `{"from":60,"to":70}`).status() == 200
   expect broker.post("{chart}/layers/join", `{"at":70}`).status() == 200
@@ -21,6 +24,7 @@ fn set_up_customer(name: Str) -> Customer {
       (broker, "DELETE /charts/:id"),
       (insurer, "/charts/:id/people/*"),
       (insurer, "/charts/:id/layers/*"),
+      (insurer, "/charts/:id/offers/*"),
       (insurer, "DELETE /charts/:id"),
     ],
     leavers: [(spare, lead.new_request("DELETE", "{chart}/people/{spare.name}", ""))],

@@ -51,6 +51,10 @@ fn remove(caller: SignedIn<Text>, request: Request, id: Str, name: Str) -> Respo
       fail error.conflict("A chart keeps its lead.", code: "is_lead")
     }
 
+    if access.tower(state, viewer).offers().any(offer => offer.insurer.id == member.id) {
+      fail error.conflict("Withdraw this insurer's offers first.", code: "has_offers")
+    }
+
     state.seats.remove((id, member.id))
     tx.withhold_stored_responses(member.id)
     http.empty(204)

@@ -2,6 +2,7 @@
 import json
 import server/scenarios { Reply, TestClient, anonymous, as_user }
 import ./main
+import ./units { Money, Percent }
 
 pub fn with_server(scene: fn()) { scenarios.run(main.main, scene) }
 
@@ -24,6 +25,36 @@ pub fn bring_in(lead: TestClient, chart: Str, name: Str, role: Str) -> TestClien
   client = sign_up(name)
   expect lead.post("{chart}/people", person(name, role)).status() == 201
   client
+}
+
+// A new chart's path, with its lead Ann, the broker Bo, and the insurers Atlas and Boreal.
+pub fn set_up_placement() -> (Text, TestClient, TestClient, TestClient, TestClient) {
+  ann = sign_up("ann")
+  chart = new_chart(ann)
+  bo = bring_in(ann, chart, "bo", "broker")
+  atlas = bring_in(ann, chart, "atlas", "insurer")
+  boreal = bring_in(ann, chart, "boreal", "insurer")
+  (chart, ann, bo, atlas, boreal)
+}
+
+pub fn post_offer(
+  broker: TestClient,
+  chart: Str,
+  insurer: Str,
+  from: Money,
+  to: Money,
+  offered: Percent,
+  guaranteed: Percent = 0,
+  replaces: Text? = none,
+) -> Reply {
+  body = json.object()
+    .put("insurer", insurer)
+    .put("from", from)
+    .put("to", to)
+    .put("offered", offered)
+    .put("guaranteed", guaranteed)
+    .put("replaces", replaces)
+  broker.post("{chart}/offers", body.finish())
 }
 
 // A number in a reply, with no zeros at the end of its decimals.

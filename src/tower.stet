@@ -92,15 +92,15 @@ pub fn Tower.record(edit self, offer: Offer) {
   }
 }
 
-// Returns the offer that had this id.
-pub fn Tower.withdraw(edit self, id: Str) -> Offer {
-  claim if succeeds {
+// Returns the offer that had this id, or none if there was none.
+pub fn Tower.withdraw(edit self, id: Str) -> Offer? {
+  claim if result is not none {
     every offer: Offer {
       @holds(offer) == (offer.id != id and (old self).holds(offer))
     }
   }
 
-  withdrawn = @offers().first_where(offer => offer.id == id) else fail Refusal.no_such_offer
+  withdrawn = try @offers().first_where(offer => offer.id == id)
   @layers = @layers.map(layer => layer.without(id))
   @unconfirmed.retain(offer => offer.id != id)
   withdrawn
@@ -117,7 +117,8 @@ pub fn Tower.replace(edit self, id: Str, offer: Offer) {
   }
 
   var next = self
-  if next.withdraw(id).insurer.id != offer.insurer.id { fail Refusal.other_insurer }
+  earlier = next.withdraw(id) else fail Refusal.no_such_offer
+  if earlier.insurer.id != offer.insurer.id { fail Refusal.other_insurer }
   next.record(offer)
   self = next
 }

@@ -1,0 +1,95 @@
+// The routes by which brokers record and withdraw insurers' offers.
+import error
+import json { Json }
+import server/http { Created, Reply, Request, Response, SignedIn }
+import server/saved_state { Tx }
+import server/verbs { Verbs }
+import ./access { Viewer }
+import ./layer { Insurer, Offer }
+import ./layers { OfferReply }
+import ./state { State, database }
+import ./tower { Refusal }
+import ./units { Amount, Band, Share }
+
+pub fn add_routes(edit router: http.Router<Text>) {
+  router.write("POST /charts/:id/offers", record)
+  router.write("DELETE /charts/:id/offers/:offer_id", withdraw)
+}
+
+type Offered = Share where it > 0, "must be more than 0"
+
+// `from` and `to` are the layer as the insurer was shown it.
+data NewOffer is Json {
+  insurer: Text,
+  from: Amount,
+  to: Amount,
+  offered: Offered,
+  guaranteed: Share = 0,
+  replaces: Text?,
+}
+
+fn record(caller: SignedIn<Text>, request: Request, id: Str, new: NewOffer) -> Response {
+  error.check(new.from < new.to, "`from` must be less than `to`.")
+  error.check(new.guaranteed <= new.offered, "`guaranteed` can't be more than `offered`.")
+  database.write(request, caller, (state, tx) => {
+    viewer = access.writer_for(state, tx, id)
+    var tower = access.tower(state, viewer)
+    offer = Offer {
+      id: tx.new_id(),
+      insurer: insurer_named(state, tx, viewer, new.insurer),
+      band: Band { from: new.from, to: new.to },
+      offered: new.offered,
+      guaranteed: new.guaranteed,
+    }
+
+    {
+      if new.replaces is some(earlier) {
+        tower.replace(earlier, offer)
+      } else {
+        tower.record(offer)
+      }
+    } catch reason {
+      fail refusal(reason)
+    }
+
+    reply = OfferReply(offer, if tower.unconfirmed.has(offer) { :unconfirmed } else { :confirmed })
+    access.save_tower(edit state, viewer, tower)
+    Created(reply).respond()
+  })
+}
+
+fn insurer_named(state: State, tx: Tx, viewer: Viewer, name: Str) -> Insurer {
+  if tx.members.by_name(name) is some(member)
+      and access.seat(state, viewer, member.id)?.role == :insurer {
+    return Insurer { id: member.id, name: member.name }
+  }
+
+  fail error.conflict("No insurer on this chart has that name.", code: "no_such_insurer")
+}
+
+fn withdraw(caller: SignedIn<Text>, request: Request, id: Str, offer_id: Str) -> Response {
+  database.write(request, caller, (state, tx) => {
+    viewer = access.writer_for(state, tx, id)
+    var tower = access.tower(state, viewer)
+    _ = error.found(tower.withdraw(offer_id))
+    access.save_tower(edit state, viewer, tower)
+    http.empty(204)
+  })
+}
+
+fn refusal(reason: Refusal) -> error.Error {
+  match reason {
+    :no_such_offer => error.conflict(
+      "That offer has been replaced or withdrawn. Read the chart again.",
+      code: "no_such_offer",
+    )
+    :other_insurer => error.conflict("That offer is another insurer's.", code: "other_insurer")
+    :offer_exists => error.conflict(
+      "This insurer has an offer on that band. Name it in `replaces`.",
+      code: "offer_exists",
+    )
+    :over_guaranteed =>
+      error.conflict("The layer's guaranteed shares would exceed 100%.", code: "over_guaranteed")
+    :too_many_offers => error.conflict("This chart has too many offers.", code: "too_many_offers")
+  }
+}

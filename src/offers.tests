@@ -1,0 +1,100 @@
+import tasks
+import server/scenarios
+import ./scenes { bands, number, post_offer, set_up_placement, with_server }
+
+test "a split flags an offer, and recording it on the new terms confirms it" with scenarios {
+  with_server(() => {
+    (chart, ann, bo, _, _) = set_up_placement()
+    made = post_offer(bo, chart, "atlas", 0, 100, 30)
+    expect made.status() == 201 and made.text_at("status") == "confirmed"
+
+    split = ann.post("{chart}/layers/split", `{"at":40}`)
+    expect split.int_at("layers.0.offers.size") == 0 and split.int_at("layers.1.offers.size") == 0
+    expect bands(split, "unconfirmed") == "0-100"
+    expect split.text_at("unconfirmed.0.status") == "unconfirmed"
+
+    // The old offer stays flagged until a broker replaces it, here once both halves are agreed.
+    expect post_offer(bo, chart, "atlas", 0, 40, 30).status() == 201
+    expect bands(ann.get("{chart}/layers"), "unconfirmed") == "0-100"
+    expect post_offer(bo, chart, "atlas", 40, 100, 12.5, replaces: made.text_at("id")).status()
+      == 201
+    merged = ann.get("{chart}/layers")
+    expect merged.int_at("unconfirmed.size") == 0
+    expect number(merged, "layers.1.offers.0.offered") == "12.5"
+  })
+}
+
+test "an offer that crosses with a split ends up unconfirmed, whichever is first" with scenarios {
+  with_server(() => {
+    (chart, ann, bo, _, _) = set_up_placement()
+    statuses = simulate(
+      only: [],
+      () => tasks.all(
+        () => ann.post("{chart}/layers/split", `{"at":40}`).status(),
+        () => post_offer(bo, chart, "atlas", 0, 100, 30).status(),
+      ),
+    )
+    expect statuses == (200, 201)
+    merged = ann.get("{chart}/layers")
+    expect bands(merged, "layers") == "0-40 40-100" and bands(merged, "unconfirmed") == "0-100"
+  })
+}
+
+test "of two brokers who replace the same offer at once, one is told" with scenarios {
+  with_server(() => {
+    (chart, ann, bo, _, _) = set_up_placement()
+    first = post_offer(ann, chart, "atlas", 0, 100, 30).text_at("id")
+    brokers = [ann, bo]
+    replies = simulate(only: [], () => tasks.map_index(2, i => {
+      post_offer(brokers[i], chart, "atlas", 0, 100, 40, replaces: first)
+    }))
+
+    expect replies.map(reply => reply.status()).sorted() == [201, 409]
+    offers = ann.get("{chart}/layers")
+    expect offers.int_at("layers.0.offers.size") == 1
+    expect replies.any(reply => reply.contains(offers.text_at("layers.0.offers.0.id")))
+  })
+}
+
+test "of two guarantees made at once that can't both be kept, one is refused" with scenarios {
+  with_server(() => {
+    (chart, ann, bo, _, _) = set_up_placement()
+    (first, second) = simulate(
+      only: [],
+      () => tasks.all(
+        () => post_offer(ann, chart, "atlas", 0, 100, 60, 60).status(),
+        () => post_offer(bo, chart, "boreal", 0, 100, 60, 60).status(),
+      ),
+    )
+    expect [first, second].sorted() == [201, 409]
+  })
+}
+
+test "an offer has to make sense, and be recorded by a broker for an insurer" with scenarios {
+  with_server(() => {
+    (chart, _, bo, atlas, _) = set_up_placement()
+    expect post_offer(bo, chart, "atlas", 0, 100, 0).status() == 400
+    expect post_offer(bo, chart, "atlas", 0, 100, 100.0001).status() == 400
+    expect post_offer(bo, chart, "atlas", 0, 100, 10, guaranteed: 10.0001).status() == 400
+    expect post_offer(bo, chart, "atlas", 100, 100, 10).status() == 400
+
+    for name in ["ann", "nobody"] {
+      refused = post_offer(bo, chart, name, 0, 100, 10)
+      expect refused.text_at("error") == "no_such_insurer"
+    }
+
+    expect post_offer(atlas, chart, "atlas", 0, 100, 10).status() == 403
+  })
+}
+
+test "an insurer can only be removed once its offers are withdrawn" with scenarios {
+  with_server(() => {
+    (chart, ann, bo, atlas, _) = set_up_placement()
+    id = post_offer(bo, chart, "atlas", 0, each(100, 50), 30).text_at("id")
+    expect ann.delete("{chart}/people/atlas").text_at("error") == "has_offers"
+    expect atlas.delete("{chart}/offers/{id}").status() == 403
+    expect bo.delete("{chart}/offers/{id}").status() == 204
+    expect bo.delete("{chart}/offers/{id}").status() == 404
+    expect ann.delete("{chart}/people/atlas").status() == 204
+  })
+}
