@@ -22,6 +22,8 @@ pub Layer is store.Row
 
 pub fn Layer.new(band: Band) -> Layer { Layer { band } }
 
+pub fn Layer.offered(self) -> Percent { @offers.sum(offer => offer.offered) }
+
 pub fn Layer.guaranteed(self) -> Percent { @offers.sum(offer => offer.guaranteed) }
 
 // Returns false if the offer's guarantee couldn't be kept along with the others.

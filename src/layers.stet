@@ -6,9 +6,10 @@ import server/verbs { Verbs }
 import ./access
 import ./boundaries { Conflict, Edit }
 import ./layer { Layer, Offer }
+import ./signing { Line, Status }
 import ./state { database }
 import ./tower { Tower }
-import ./units { Amount, Share }
+import ./units { Amount, Percent, Share }
 
 pub fn add_routes(edit router: http.Router<Text>) {
   router.read("GET /charts/:id/layers", show)
@@ -16,8 +17,6 @@ pub fn add_routes(edit router: http.Router<Text>) {
   router.write("POST /charts/:id/layers/move", move)
   router.write("POST /charts/:id/layers/join", join)
 }
-
-pub type Status = confirmed | unconfirmed
 
 pub data OfferReply is Json {
   id: Text,
@@ -27,10 +26,11 @@ pub data OfferReply is Json {
   offered: Share,
   guaranteed: Share,
   status: Status,
+  share: Share,
 }
 
-pub fn OfferReply.new(offer: Offer, status: Status) -> OfferReply {
-  Offer { id, insurer, band, offered, guaranteed } = offer
+pub fn OfferReply.new(line: Line) -> OfferReply {
+  Offer { id, insurer, band, offered, guaranteed } = line.offer
   OfferReply {
     id,
     insurer: insurer.name,
@@ -38,17 +38,26 @@ pub fn OfferReply.new(offer: Offer, status: Status) -> OfferReply {
     to: band.to,
     offered,
     guaranteed,
-    status,
+    status: line.status,
+    share: line.share,
   }
 }
 
-data LayerReply { from: Amount, to: Amount, offers: List<OfferReply> }
+data LayerReply {
+  from: Amount,
+  to: Amount,
+  offered: Percent,
+  placed: Share,
+  offers: List<OfferReply>,
+}
 
 fn LayerReply.new(layer: Layer) -> LayerReply {
   LayerReply {
     from: layer.band.from,
     to: layer.band.to,
-    offers: layer.offers.map(offer => OfferReply(offer, :confirmed)),
+    offered: layer.offered(),
+    placed: signing.placed(layer),
+    offers: signing.lines(layer).map(line => OfferReply(line)),
   }
 }
 
@@ -57,7 +66,7 @@ data TowerReply is Json { layers: List<LayerReply>, unconfirmed: List<OfferReply
 fn reply_for(tower: Tower) -> TowerReply {
   TowerReply {
     layers: tower.layers.map(layer => LayerReply(layer)),
-    unconfirmed: tower.unconfirmed.map(offer => OfferReply(offer, :unconfirmed)),
+    unconfirmed: signing.unconfirmed_lines(tower).map(line => OfferReply(line)),
   }
 }
 

@@ -7,6 +7,7 @@ import server/verbs { Verbs }
 import ./access { Viewer }
 import ./layer { Insurer, Offer }
 import ./layers { OfferReply }
+import ./signing
 import ./state { State, database }
 import ./tower { Refusal }
 import ./units { Amount, Band, Share }
@@ -52,7 +53,10 @@ fn record(caller: SignedIn<Text>, request: Request, id: Str, new: NewOffer) -> R
       fail refusal(reason)
     }
 
-    reply = OfferReply(offer, if tower.unconfirmed.has(offer) { :unconfirmed } else { :confirmed })
+    lines = signing.all_lines(tower)
+    reply = OfferReply(
+      lines.first_where(line => line.offer.id == offer.id) else panic("it was just recorded")
+    )
     access.save_tower(edit state, viewer, tower)
     Created(reply).respond()
   })

@@ -98,3 +98,21 @@ test "an insurer can only be removed once its offers are withdrawn" with scenari
     expect ann.delete("{chart}/people/atlas").status() == 204
   })
 }
+
+test "an oversubscribed layer is scaled down, and scaled back up when an offer goes"
+    with scenarios {
+  with_server(() => {
+    (chart, ann, bo, _, _) = set_up_placement()
+    expect number(post_offer(ann, chart, "atlas", 0, 100, 60, guaranteed: 20), "share") == "60"
+    second = post_offer(bo, chart, "boreal", 0, 100, 80, guaranteed: 20)
+    expect number(second, "share") == "56"
+    merged = bo.get("{chart}/layers")
+    expect number(merged, "layers.0.offered") == "140"
+      and number(merged, "layers.0.placed") == "100"
+    expect number(merged, "layers.0.offers.0.share") == "44"
+
+    expect bo.delete("{chart}/offers/{second.text_at("id")}").status() == 204
+    expect number(bo.get("{chart}/layers"), "layers.0.offers.0.share") == "60"
+    expect number(post_offer(bo, chart, "boreal", 0, 50, 80), "share") == "0"
+  })
+}
