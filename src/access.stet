@@ -7,7 +7,7 @@ import server/saved_state { Tx }
 import ./state { Chart, Role, Seat, State }
 import ./tower { Tower }
 
-pub type Action = see_chart | see_placement | edit_placement | manage
+pub type Action = see_chart | see_placement | edit_placement | see_reports | manage
 
 table may(role: Role, action: Action) -> Bool {
   :lead   | _                                 => true

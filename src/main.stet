@@ -16,6 +16,7 @@ import ./charts
 import ./layers
 import ./offers
 import ./people
+import ./reports
 import ./state { database }
 
 // A chart's rows can only be read for a member who has a seat on it. `State.seat` looks that up.
@@ -27,6 +28,7 @@ fn add_routes(edit router: http.Router<Text>) {
   people.add_routes(edit router)
   layers.add_routes(edit router)
   offers.add_routes(edit router)
+  reports.add_routes(edit router)
   router.health("/healthz", () => true)
 }
 

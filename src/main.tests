@@ -21,10 +21,12 @@ fn set_up_customer(name: Str) -> Customer {
     people: [lead, broker, insurer],
     refused: [
       (broker, "POST DELETE /charts/:id/people/*"),
+      (broker, "/charts/:id/gaps"),
       (broker, "DELETE /charts/:id"),
       (insurer, "/charts/:id/people/*"),
       (insurer, "/charts/:id/layers/*"),
       (insurer, "/charts/:id/offers/*"),
+      (insurer, "/charts/:id/gaps"),
       (insurer, "DELETE /charts/:id"),
     ],
     leavers: [(spare, lead.new_request("DELETE", "{chart}/people/{spare.name}", ""))],
