@@ -22,11 +22,13 @@ fn set_up_customer(name: Str) -> Customer {
     refused: [
       (broker, "POST DELETE /charts/:id/people/*"),
       (broker, "/charts/:id/gaps"),
+      (broker, "/charts/:id/loss"),
       (broker, "DELETE /charts/:id"),
       (insurer, "/charts/:id/people/*"),
       (insurer, "/charts/:id/layers/*"),
       (insurer, "/charts/:id/offers/*"),
       (insurer, "/charts/:id/gaps"),
+      (insurer, "/charts/:id/loss"),
       (insurer, "DELETE /charts/:id"),
     ],
     leavers: [(spare, lead.new_request("DELETE", "{chart}/people/{spare.name}", ""))],
