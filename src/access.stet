@@ -4,16 +4,18 @@ import error
 import server/http
 import server/private_rows { Private, Reader }
 import server/saved_state { Tx }
+import ./participation { Participation }
 import ./state { Chart, Role, Seat, State }
 import ./tower { Tower }
 
-pub type Action = see_chart | see_placement | edit_placement | see_reports | manage
+pub type Action = see_chart | see_own_part | see_placement | edit_placement | see_reports | manage
 
 table may(role: Role, action: Action) -> Bool {
-  :lead   | _                                 => true
-  _       | :see_chart                        => true
-  :broker | :see_placement or :edit_placement => true
-  _       | _                                 => false
+  _                | :see_chart                        => true
+  :insurer         | :see_own_part                     => true
+  :lead or :broker | :see_placement or :edit_placement => true
+  :lead            | :see_reports or :manage           => true
+  _                | _                                 => false
 }
 
 // A member who has a seat on one chart. The reader is private, so that handlers can't use it.
@@ -80,4 +82,14 @@ pub fn tower(state: State, viewer: Viewer) -> Tower {
 pub fn save_tower(edit state: State, viewer: Viewer, take edited: Tower) {
   viewer.permit(:edit_placement)
   state.towers.put(viewer.chart_id(), Private(viewer.chart_id(), edited))
+}
+
+// An insurer's only way to look inside the tower.
+pub fn own_part(state: State, viewer: Viewer) -> Participation {
+  claim if succeeds {
+    every line in result.lines { line.offer.insurer.id == viewer.member }
+  }
+
+  viewer.permit(:see_own_part)
+  participation.of(viewer.open(state.towers.get(viewer.chart_id())), viewer.member)
 }

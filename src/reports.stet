@@ -1,17 +1,20 @@
-// The routes that report on a chart to its lead.
+// The routes that report on a chart to its lead, and to each insurer.
 import json { Json }
 import server/http { Request, SignedIn }
 import server/verbs { Verbs }
 import ./access
 import ./gaps { Gap }
+import ./layer { Offer }
 import ./settlement { Settlement }
+import ./signing { Line, Status }
 import ./state { State, database }
 import ./tower { Tower }
-import ./units { Amount }
+import ./units { Amount, Band, Share }
 
 pub fn add_routes(edit router: http.Router<Text>) {
   router.read("GET /charts/:id/gaps", show_gaps)
   router.read("GET /charts/:id/loss", show_loss)
+  router.read("GET /charts/:id/participation", show_participation)
 }
 
 fn tower_to_report(state: State, caller: SignedIn<Text>, id: Str) -> Tower {
@@ -37,4 +40,38 @@ fn show_loss(caller: SignedIn<Text>, request: Request, id: Str, sample: SampleLo
     request,
     state => settlement.settle(tower_to_report(state, caller, id), sample.amount),
   )
+}
+
+// This has no id, since an offer's would tell how busy the brokers have been. `max_payment` is what
+// the insurer pays if a loss takes the whole layer.
+data OwnOffer {
+  from: Amount,
+  to: Amount,
+  offered: Share,
+  guaranteed: Share,
+  status: Status,
+  share: Share,
+  max_payment: Amount,
+}
+
+fn OwnOffer.new(line: Line) -> OwnOffer {
+  Offer { band, offered, guaranteed, .. } = line.offer
+  OwnOffer {
+    from: band.from,
+    to: band.to,
+    offered,
+    guaranteed,
+    status: line.status,
+    share: line.share,
+    max_payment: settlement.part_of(band.to - band.from, line.share),
+  }
+}
+
+data ParticipationReply is Json { offers: List<OwnOffer>, layers: List<Band> }
+
+fn show_participation(caller: SignedIn<Text>, request: Request, id: Str) -> ParticipationReply {
+  database.read(request, state => {
+    part = access.own_part(state, access.viewer_for(state, caller, id))
+    ParticipationReply { offers: part.lines.map(line => OwnOffer(line)), layers: part.layers }
+  })
 }

@@ -1,5 +1,7 @@
-import server/scenarios
-import ./scenes { bands, number, post_offer, set_up_placement, with_server }
+import json
+import server/scenarios { anonymous }
+import server/two_worlds
+import ./scenes { bands, number, sign_up, post_offer, set_up_placement, with_server }
 
 test "the lead, and nobody else, sees the gaps" with scenarios {
   with_server(() => {
@@ -29,5 +31,49 @@ test "the lead, and nobody else, sees who would pay a loss" with scenarios {
     }
 
     for other in [bo, atlas] { expect other.get("{chart}/loss?amount=1").status() == 403 }
+  })
+}
+
+test "an insurer sees its own shares, and the new terms for an unconfirmed offer" with scenarios {
+  with_server(() => {
+    (chart, _, bo, atlas, boreal) = set_up_placement()
+    for at in [20, 40] {
+      expect bo.post("{chart}/layers/split", json.object().put("at", at).finish()).status() == 200
+    }
+
+    expect post_offer(bo, chart, "atlas", 0, 20, 75).status() == 201
+    expect post_offer(bo, chart, "boreal", 0, 20, 50).status() == 201
+    expect post_offer(bo, chart, "atlas", 40, 100, 10).status() == 201
+    expect bo.post("{chart}/layers/split", `{"at":70}`).status() == 200
+
+    shown = atlas.get("{chart}/participation")
+    expect bands(shown, "offers") == "0-20 40-100" and not shown.contains("boreal")
+    expect number(shown, "offers.0.share") == "60" and number(shown, "offers.0.max_payment") == "12"
+    expect shown.text_at("offers.1.status") == "unconfirmed"
+      and number(shown, "offers.1.max_payment") == "0"
+    expect bands(shown, "layers") == "0-20 40-70 70-100"
+    expect bands(boreal.get("{chart}/participation"), "layers") == "0-20"
+    expect bo.get("{chart}/participation").status() == 403
+  })
+}
+
+// The scene runs with and without Boreal's offer, and then the others try every route.
+test "until its share is scaled down, an insurer can't tell that another has made an offer"
+    with scenarios {
+  two_worlds.run(with_server, worlds => {
+    (chart, ann, bo, atlas, _) = set_up_placement()
+    stranger = sign_up("stranger")
+    expect bo.post("{chart}/layers/split", `{"at":40}`).status() == 200
+    _ = worlds.secretly(
+      owner: ann,
+      outsiders: [atlas, stranger, anonymous()],
+      () => post_offer(ann, chart, "boreal", 0, 40, 70, guaranteed: 50),
+    )
+    expect post_offer(bo, chart, "atlas", 0, 40, 30).status() == 201
+
+    // two_worlds can't make up this request by itself.
+    for outsider in [atlas, stranger, anonymous()] {
+      _ = outsider.post("{chart}/layers/join", `{"at":40}`)
+    }
   })
 }

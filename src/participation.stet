@@ -1,0 +1,20 @@
+// The part of a chart that one insurer may see.
+import ./signing { Line }
+import ./tower { Tower }
+import ./units { Band }
+
+// `layers` has the present bands of the layers that its offers touch, so that it can see the new
+// terms for one that's unconfirmed.
+pub data Participation { lines: List<Line>, layers: List<Band> }
+
+pub fn of(tower: Tower, insurer_id: Str) -> Participation {
+  claim every line in result.lines { line.offer.insurer.id == insurer_id }
+  claim every band in result.layers {
+    any line in result.lines { line.offer.band.overlaps(band) }
+  }
+
+  lines = signing.all_lines(tower).filter(line => line.offer.insurer.id == insurer_id)
+  bands = tower.layers.map(layer => layer.band)
+  layers = bands.filter(band => lines.any(line => line.offer.band.overlaps(band)))
+  Participation { lines, layers }
+}
