@@ -1,8 +1,9 @@
 // Tests of the whole server, which find each route by themselves.
+import tasks
 import server/access_test { Customer }
 import server/request_search
-import server/scenarios
-import ./scenes { bring_in, new_chart, post_offer, sign_up, with_server }
+import server/scenarios { Reply, TestClient }
+import ./scenes { bring_in, new_chart, post_offer, set_up_placement, sign_up, with_server }
 
 fn set_up_customer(name: Str) -> Customer {
   lead = sign_up(name)
@@ -44,4 +45,32 @@ test "each route keeps one placement's people out of another's" with scenarios {
 
 test "no sequence of requests breaks a rule" (seed: request_search.Seed) with scenarios {
   request_search.run(with_server, seed, set_up_customer)
+}
+
+// Request 0 splits the chart's upper layer, and the others each record an offer on its lower one.
+fn send_edit(broker: TestClient, chart: Str, i: Int) -> Reply {
+  client = broker.with_header("idempotency-key", "key-{i}")
+  if i == 0 { return client.post("{chart}/layers/split", `{"at":70}`) }
+  post_offer(client, chart, if i == 1 { "atlas" } else { "boreal" }, 0, 40, 60)
+}
+
+// This runs many times, each with a different crash, power loss or disk fault.
+test "whatever fails, an acknowledged edit is kept and a retry doesn't repeat it" with scenarios {
+  set_time_limit(2m)
+  with_server(() => {
+    (chart, ann, bo, _, _) = set_up_placement()
+    expect ann.post("{chart}/layers/split", `{"at":40}`).status() == 200
+    brokers = [ann, bo, ann]
+    replies = simulate(() => tasks.map_index(3, i => send_edit(brokers[i], chart, i)))
+
+    saved = ann.get("{chart}/layers")
+    if replies[0].end is :status(200) { expect saved.int_at("layers.size") == 3 }
+    for reply in replies {
+      if reply.end is :status(201) { expect saved.contains(reply.text_at("id")) }
+    }
+
+    retries = tasks.map_index(3, i => send_edit(brokers[i], chart, i))
+    expect retries.map(reply => reply.status()) == [200, 201, 201]
+    expect ann.get("{chart}/layers").int_at("layers.0.offers.size") == 2
+  })
 }

@@ -71,8 +71,9 @@ test "until its share is scaled down, an insurer can't tell that another has mad
     )
     expect post_offer(bo, chart, "atlas", 0, 40, 30).status() == 201
 
-    // two_worlds can't make up this request by itself.
+    // two_worlds can't make up these requests by itself.
     for outsider in [atlas, stranger, anonymous()] {
+      _ = outsider.post("{chart}/layers/move", `{"from":40,"to":50}`)
       _ = outsider.post("{chart}/layers/join", `{"at":40}`)
     }
   })
