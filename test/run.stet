@@ -1,36 +1,108 @@
-// Checks the built server on real sockets and files.
+// Fills a chart to its limits on the built server, kills the server, and checks every report.
 import exec
 import json { Json }
 import settings
 import unix
 import web
 
+type Money = Decimal(2)
+type Percent = Decimal(4)
+
 data Login is Json { name: Text, password: Text }
 data Joined is Json { token: Text }
+data Created is Json { id: Text }
+data Person is Json { name: Text, role: Text }
 data NewChart is Json { name: Text, currency: Text, top: Int }
-data Chart is Json { id: Text }
+data Split is Json { at: Int }
+data NewOffer is Json { insurer: Text, from: Int, to: Int, offered: Int, guaranteed: Int }
+data Offer { share: Percent }
+data Layer { placed: Percent, offers: List<Offer> }
+data Layers is Json { layers: List<Layer>, unconfirmed: List<Offer> }
+data Gap { unplaced: Percent }
+data Gaps is Json { gaps: List<Gap> }
+data Loss is Json { payments: Map<Text, Money>, uncovered: Money }
+data Participation is Json { offers: List<Offer> }
+
+const top = 1_000_000_000_000
+const layer_count = 200
+const insurer_count = 10
+const width = top / layer_count
 
 // Starts the server, and waits until it says that it's ready.
 fn start() -> exec.Child {
   program = settings.program("PROGRAM") else panic("PROGRAM isn't set")
-  options = exec.Start { output: :pipe, error: :inherit, overrides: exec.any_environment() }
+  options = exec.Start { output: :pipe, error: :discard, overrides: exec.any_environment() }
   :started(server) = exec.start(program, options) else panic("the server didn't start")
   if Exec.stream(server, :output)?.next() is none { panic("the server didn't start") }
   server
 }
 
-fn main() {
+fn sign_up(name: Str) -> web.Client {
   url = settings.url("URL") else panic("URL isn't set")
   var api = web.Client { site: web.site(url) }
-  server = start()
-  login = Login { name: "ann", password: "a long password" }
-  token = api.post_json<Joined>("/join", json.encode(login)).token
+  token =
+    api.post_json<Joined>("/join", json.encode(Login { name, password: "a long password" })).token
   api.auth = web.bearer_from_secret(copy token, url)
-  _ = api.post_json<Chart>("/charts", json.encode(NewChart {
+  api
+}
+
+// Each insurer offers 20% of each layer, so each is scaled down to 10%.
+fn fill(lead: web.Client, id: Str) {
+  for i in 1..layer_count {
+    _ = lead.post_json<Layers>("/charts/{id}/layers/split", json.encode(Split { at: i * width }))
+  }
+
+  for n in 0..insurer_count {
+    insurer = "insurer {n}"
+    _ = lead.post_json<Person>("/charts/{id}/people", json.encode(Person {
+      name: insurer,
+      role: "insurer",
+    }))
+
+    for i in 0..layer_count {
+      offer = NewOffer { insurer, from: i * width, to: (i + 1) * width, offered: 20, guaranteed: 5 }
+      _ = lead.post_json<Created>("/charts/{id}/offers", json.encode(offer))
+    }
+  }
+}
+
+fn main() {
+  var server = start()
+  lead = sign_up("lead")
+  insurers = List.filled_by(insurer_count, n => sign_up("insurer {n}"))
+  id = lead.post_json<Created>("/charts", json.encode(NewChart {
     name: "Port",
     currency: "USD",
-    top: 100,
-  }))
+    top,
+  })).id
+
+  fill(lead, id)
+
+  // The chart is really on the disk.
+  _ = exec.stop(server, :kill, 0s)
+  server = start()
+  layers = lead.get_json<Layers>("/charts/{id}/layers").layers
+  if layers.count(layer => layer.placed == 100 and layer.offers.size == insurer_count)
+      != layer_count {
+    panic("the chart isn't as it was saved")
+  }
+
+  loss = lead.get_json<Loss>("/charts/{id}/loss?amount={top}")
+  if loss.uncovered != 0
+      or loss.payments.values() != List.filled(insurer_count, Money(top / insurer_count)) {
+    panic("a total loss isn't shared equally")
+  }
+
+  own = insurers[0].get_json<Participation>("/charts/{id}/participation").offers
+  if own.size != layer_count or own.any(offer => offer.share != 10) {
+    panic("an insurer's shares are wrong")
+  }
+
+  joined = lead.post_json<Layers>("/charts/{id}/layers/join", json.encode(Split { at: width }))
+  if joined.unconfirmed.size != 2 * insurer_count { panic("a join didn't flag its offers") }
+  if lead.get_json<Gaps>("/charts/{id}/gaps").gaps != [Gap { unplaced: 100 }] {
+    panic("a join didn't leave a gap")
+  }
 
   // On Windows, :term is a kill.
   stopped = exec.stop(server, :term, 10s)
