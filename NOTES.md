@@ -28,3 +28,20 @@ otherwise.
 6. One broker's edit never silently loses an offer that another recorded.
 7. An insurer sees only its own participation, a stranger sees nothing, and only a chart's brokers
    can change it.
+
+## Other rules
+- An insurer has at most one offer on each band, whether it's confirmed or not.
+- An unconfirmed offer stays listed until a broker replaces or withdraws it. After a split, record
+  one half as a new offer and have the other replace the old one.
+- An offer is for more than 0%. Only brokers record offers, and only for an insurer on the chart.
+- When scaling down leaves a spare 0.0001%, it goes to the largest remainder, or in a tie to the
+  oldest offer. A replaced offer counts as new.
+- A split at a boundary that's already there changes nothing, and succeeds.
+- The insured's own retention is a layer with no offers, so it shows as a gap. Loss above the top is
+  uncovered, but isn't listed as a gap.
+- Anyone may sign up. Names ignore case, can't contain @ and aren't verified, so a lead should ask an
+  insurer for its account's name before adding it. An account can't be renamed or deleted.
+- A member has one role on a chart. The lead can't be removed or changed, and an insurer can't be
+  removed while it has offers. What a removed broker recorded stays.
+- An amount is at most 1,000,000,000,000. A chart has at most 200 layers, 2,000 offers and 500
+  people, and a member leads at most 1,000 charts.

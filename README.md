@@ -1,3 +1,99 @@
 # Shared insurance placement chart
 
 An HTTP service where brokers edit one chart of insurers' shares across the layers of a large risk.
+It merges their edits, scales down oversubscribed layers around guaranteed shares, and flags offers
+whose terms have changed. The lead broker sees the gaps and who would pay a sample loss. Each
+insurer sees only its own participation.
+
+## Running it
+
+    stet build
+    tmp/main
+
+It listens on 127.0.0.1:8080 and keeps its data in data/. Set `HOST`, `PORT` and `DATA` to change
+those, and `HOSTS` to the names that it's reached by. In another shell:
+
+```sh
+url=http://127.0.0.1:${PORT:-8080}
+field() { python3 -c "import json, sys; print(json.load(sys.stdin)['$1'])"; }
+join() { curl -s $url/join --json '{"name":"'$1'","password":"a long password"}' | field token; }
+as() { token=$1 route=$2; shift 2; curl -s -w '\n' -H "Authorization: Bearer $token" "$url$route" "$@"; }
+
+ann=$(join ann) atlas=$(join atlas) boreal=$(join boreal)
+chart=/charts/$(as $ann /charts --json '{"name":"Port","currency":"USD","top":50000000}' | field id)
+as $ann $chart/people --json '{"name":"atlas","role":"insurer"}'
+as $ann $chart/people --json '{"name":"boreal","role":"insurer"}'
+as $ann $chart/layers/split --json '{"at":10000000}'
+as $ann $chart/offers --json '{"insurer":"atlas","from":0,"to":10000000,"offered":40,"guaranteed":40}'
+as $ann $chart/offers --json '{"insurer":"boreal","from":0,"to":10000000,"offered":80}'
+
+as $ann "$chart/loss?amount=12000000"  # Atlas pays 4 million, Boreal 6, and 2 are uncovered
+as $ann $chart/layers/move --json '{"from":10000000,"to":15000000}'
+as $atlas $chart/participation         # its offer is now unconfirmed
+as $ann $chart/gaps                    # so both layers are wholly unplaced
+```
+
+## Routes
+
+Amounts have up to two decimals, and percentages up to four. Whoever creates a chart is its lead,
+who is also one of its brokers. Someone who isn't on a chart gets 404, and the wrong role gets 403.
+A refusal is `{"error": code, "message": text}`. To retry a write safely, send an `Idempotency-Key`.
+
+| Route | Who | What it takes or gives |
+|-|-|-|
+| `POST /join`, `POST /login` | anyone | `name`, `password`. Gives a bearer `token`, until `POST /logout` |
+| `POST /charts` | signed in | `name`, `currency`, `top`. It starts as one layer, from 0 to `top` |
+| `GET /charts` | signed in | Your charts, by `?limit=`. Pass `next` as `?from=` for more |
+| `GET /charts/:id` | on the chart | Its name and currency, and your role |
+| `DELETE /charts/:id` | lead | |
+| `GET /charts/:id/people` | brokers | |
+| `POST /charts/:id/people` | lead | An account's `name`, and a `role` of `broker` or `insurer` |
+| `DELETE /charts/:id/people/:name` | lead | |
+| `GET /charts/:id/layers` | brokers | Each layer with its offers and their shares, and the `unconfirmed` offers |
+| `POST /charts/:id/layers/split` | brokers | `at`, a new boundary. This and the next two give the merged layers |
+| `POST /charts/:id/layers/move` | brokers | `from`, a boundary or the top, and `to` |
+| `POST /charts/:id/layers/join` | brokers | `at`, a boundary to remove |
+| `POST /charts/:id/offers` | brokers | `insurer`, the band `from` and `to`, `offered`, and optionally `guaranteed` and `replaces` |
+| `DELETE /charts/:id/offers/:offer_id` | brokers | |
+| `GET /charts/:id/gaps` | lead | Each layer that's short, with its `unplaced` percentage |
+| `GET /charts/:id/loss?amount=` | lead | The `payments` and the `uncovered` amount, in all and by layer |
+| `GET /charts/:id/participation` | insurers | Your offers and shares, and the present bands of the layers that they touch |
+
+## How edits merge
+
+Brokers needn't have the latest chart. Each edit says what it was based on, and is merged as it
+arrives.
+
+- A boundary is named by its amount. A move or a join gets 409 if that boundary has gone, and so
+  does a move that would reach another boundary.
+- An offer names the band that the insurer was shown. It's confirmed if that's a layer, and until
+  that layer changes. Otherwise it's kept as unconfirmed, and is assigned nothing.
+- To change or reconfirm an offer, record the insurer's new answer with the old one's id in
+  `replaces`. That gets 409 if another broker has replaced or withdrawn it first.
+
+If a layer's confirmed offers come to over 100%, each gets its `guaranteed` part, and the rest of
+the layer is divided in proportion to what each offered beyond that.
+
+## What's proved, and what's tested
+
+Proved, for every chart and loss, of the calculations that return:
+
+- A confirmed offer's share is at most what was offered and at least what was guaranteed. A layer's
+  shares add up to its confirmed offers or to 100%, whichever is less. Scaling down is in
+  proportion, to within 0.0001%.
+- Layers run from 0 to the top, and never overlap.
+- A layer only holds offers that were made on exactly its band, and an unconfirmed offer's share is 0.
+- Changing the layers loses no offer, confirms none, and leaves alone those on layers that it
+  doesn't change. Recording, replacing or withdrawing an offer loses no offer but the one it names.
+- The insurers' payments plus the uncovered amount equal the loss exactly. Only confirmed offers
+  pay, and none pays more than its offered percentage of the loss in its layer.
+- The gaps are exactly the layers whose confirmed offers come to under 100%.
+- An insurer's view of the offers holds only its own, and an insurer is never handed the whole chart.
+
+Checked at run time, on every change: only the lead changes a chart's people, and only its brokers
+change its layers and offers.
+
+Only tested: that an edit puts a boundary where it was asked to, when an edit is refused, when a new
+offer is confirmed, that a payment is the insurer's whole share, and that an insurer is shown all of
+its offers. Those are compared with a plain model. The routes are also only tested: their JSON, their
+roles, edits made at the same time, and what survives a crash or a disk fault.
