@@ -88,7 +88,8 @@ Proved, for every chart and loss, of the calculations that return:
 - The insurers' payments plus the uncovered amount equal the loss exactly. Only confirmed offers
   pay, and none pays more than its offered percentage of the loss in its layer.
 - The gaps are exactly the layers whose confirmed offers come to under 100%.
-- An insurer's view of the offers holds only its own, and an insurer is never handed the whole chart.
+- An insurer's view of the offers holds only its own, and the function that gives a route all of
+  them refuses an insurer.
 
 Checked at run time, on every change: only the lead changes a chart's people, and only its brokers
 change its layers and offers.

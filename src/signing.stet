@@ -61,10 +61,20 @@ pub fn placed(layer: Layer) -> Share {
 }
 
 pub fn unconfirmed_lines(tower: Tower) -> List<Line> {
+  claim result.map(line => line.offer) == tower.unconfirmed
+  claim every line in result { line.status is :unconfirmed }
+
   tower.unconfirmed.map(offer => Line { offer, status: :unconfirmed, share: 0 })
 }
 
 // A line for each offer on the chart, with the confirmed ones first.
 pub fn all_lines(tower: Tower) -> List<Line> {
+  // An offer only has a share if it was made on the present band of one of the layers.
+  claim every line in result {
+    line.share == 0 or any layer in tower.layers {
+      layer.band == line.offer.band and layer.offers.has(line.offer)
+    }
+  }
+
   tower.layers.flat_map(layer => lines(layer)) + unconfirmed_lines(tower)
 }

@@ -94,6 +94,7 @@ pub fn Tower.record(edit self, offer: Offer) {
 
 // Returns the offer that had this id, or none if there was none.
 pub fn Tower.withdraw(edit self, id: Str) -> Offer? {
+  claim if result is none { self == old self }
   claim if result is not none {
     every offer: Offer {
       @holds(offer) == (offer.id != id and (old self).holds(offer))
