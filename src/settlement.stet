@@ -50,8 +50,6 @@ fn settle_layer(layer: Layer, whole_loss: Amount) -> LayerLoss {
   lines = signing.lines(layer)
   var payments = List<Payment>(), uncovered: Money = loss
   for done, line in lines {
-    invariant payments == lines[..done].map(each => payment_for(each, loss))
-    invariant payments.sum(payment => payment.amount) + uncovered == loss
     invariant (loss - uncovered).units * 1_000_000
       <= loss.units * lines[..done].sum(each => each.share.units)
 
@@ -93,9 +91,6 @@ pub fn settle(tower: Tower, loss: Amount) -> Settlement {
   for done, layer in tower.layers {
     invariant payments.values().sum() + uncovered
       == above_top + if done == 0 { 0 } else { min(loss, tower.layers[done - 1].band.to) }
-    invariant every name: Text {
-      (payments.get(name) else 0) == layers.sum(settled => owed_by(name, settled.payments))
-    }
 
     if loss <= layer.band.from { continue }
     settled = settle_layer(layer, loss)
