@@ -34,6 +34,7 @@ fn payment_for(line: Line, loss: Amount) -> Payment {
 }
 
 fn settle_layer(layer: Layer, whole_loss: Amount) -> LayerLoss {
+  claim result.from == layer.band.from and result.to == layer.band.to
   claim result.loss == loss_in(layer.band, whole_loss)
   claim result.payments.sum(payment => payment.amount) + result.uncovered == result.loss
   claim result.uncovered >= 0
@@ -46,12 +47,23 @@ fn settle_layer(layer: Layer, whole_loss: Amount) -> LayerLoss {
       and payment.amount.units * 1_000_000 <= result.loss.units * layer.offers[i].offered.units
   }
 
+  // Each pays the share that it was assigned, rounded down to a cent.
+  claim every i, line in signing.lines(layer) {
+    result.payments[i].amount.units == result.loss.units * line.share.units / 1_000_000
+  }
+
+  // Cover that was placed is never withheld. Beyond the layer's gap, the insured is left with at
+  // most a cent for each offer.
+  claim (result.uncovered.units - layer.offers.size) * 1_000_000
+    <= result.loss.units * max(1_000_000 - layer.offers.sum(offer => offer.offered.units), 0)
+
   loss = loss_in(layer.band, whole_loss)
   lines = signing.lines(layer)
   var payments = List<Payment>(), uncovered: Money = loss
   for done, line in lines {
     invariant (loss - uncovered).units * 1_000_000
       <= loss.units * lines[..done].sum(each => each.share.units)
+      <= ((loss - uncovered).units + done) * 1_000_000
 
     payment = payment_for(line, loss)
     uncovered -= payment.amount
@@ -82,9 +94,14 @@ pub fn settle(tower: Tower, loss: Amount) -> Settlement {
       == result.layers.sum(settled => owed_by(name, settled.payments))
   }
 
-  claim every settled in result.layers {
-    any layer in tower.layers { settled == settle_layer(layer, loss) }
-  }
+  // Every layer that the loss reaches is settled, once, and no other is.
+  claim result.layers.size <= tower.layers.size
+  claim every i, layer in tower.layers { (i < result.layers.size) == (layer.band.from < loss) }
+  claim every i, settled in result.layers { settled == settle_layer(tower.layers[i], loss) }
+
+  // Nothing is uncovered but what those layers leave, and what's above the top.
+  claim result.above_top == max(loss - tower.layers[tower.layers.size - 1].band.to, 0)
+  claim result.uncovered == result.above_top + result.layers.sum(settled => settled.uncovered)
 
   above_top = loss - min(loss, tower.top())
   var payments = Map<Text, Money>(), uncovered = above_top, layers = List<LayerLoss>()
