@@ -22,9 +22,37 @@ pub spec fn is_ladder(boundaries: [Amount]) -> Bool {
     and every i in 1..boundaries.size { boundaries[i - 1] < boundaries[i] }
 }
 
+// Whether the edit has to be taken. It speaks of amounts, where the code works with positions.
+pub spec fn allows(boundaries: [Amount], change: Edit) -> Bool {
+  match change {
+    :split(at) => boundaries.has(at) or (is_below_top(boundaries, at) and boundaries.size - 1 < 200)
+    :move(from, to) => from != 0 and boundaries.has(from) and every other in boundaries {
+      other == from or other < min(from, to) or other > max(from, to)
+    }
+    :join(at) => at != 0 and boundaries.has(at) and is_below_top(boundaries, at)
+  }
+}
+
+spec fn is_below_top(boundaries: [Amount], amount: Amount) -> Bool {
+  any boundary in boundaries { amount < boundary }
+}
+
+// Whether there's a boundary at `amount`, once the edit has been taken.
+pub spec fn has_after(boundaries: [Amount], change: Edit, amount: Amount) -> Bool {
+  match change {
+    :split(at) => amount == at or boundaries.has(amount)
+    :move(from, to) => amount == to or (amount != from and boundaries.has(amount))
+    :join(at) => amount != at and boundaries.has(amount)
+  }
+}
+
 pub fn edited(boundaries: [Amount], change: Edit) -> List<Amount> {
   proved require is_ladder(boundaries)
   claim if succeeds { is_ladder(result) }
+  claim succeeds == allows(boundaries, change)
+  claim if succeeds {
+    every amount: Amount { result.has(amount) == has_after(boundaries, change, amount) }
+  }
 
   var next = copy boundaries
   last = boundaries.size - 1

@@ -19,8 +19,12 @@ pub fn Tower.new(top: Top) -> Tower { Tower { layers: [Layer(Band { from: 0, to:
 
 pub fn Tower.top(self) -> Amount { @layers[@layers.size - 1].band.to }
 
+// 0, and then the top of each layer.
+pub spec fn Tower.ladder(self) -> [Amount] { [0] + @layers.map(layer => layer.band.to) }
+
 fn Tower.boundaries(self) -> List<Amount> {
   claim boundaries.is_ladder(result)
+  claim result == @ladder()
 
   var amounts = @layers.map(layer => layer.band.from)
   amounts.push(@top())
@@ -41,6 +45,14 @@ spec fn Tower.holds(self, offer: Offer) -> Bool { @is_confirmed(offer) or @uncon
 // Fails with a `boundaries.Conflict`, and then changes nothing.
 pub fn Tower.redraw(edit self, change: Edit) {
   claim if fails { self == old self }
+
+  // An edit is taken whenever it can be, and changes just the boundary that it names.
+  claim succeeds == boundaries.allows((old self).ladder(), change)
+  claim if succeeds {
+    every amount: Amount {
+      @ladder().has(amount) == boundaries.has_after((old self).ladder(), change, amount)
+    }
+  }
 
   // No offer is lost, and none becomes confirmed.
   claim every offer: Offer { @holds(offer) == (old self).holds(offer) }
