@@ -39,6 +39,7 @@ pub fn Layer.add(edit self, offer: Offer) -> Bool {
 
 pub fn Layer.without(self, id: Str) -> Layer {
   claim result.band == @band
+  claim result.offers == @offers.filter(offer => offer.id != id)
   claim every offer: Offer {
     result.offers.has(offer) == (offer.id != id and @offers.has(offer))
   }

@@ -33,6 +33,9 @@ fn Tower.boundaries(self) -> List<Amount> {
 
 // The confirmed offers from the lowest layer up, and then the unconfirmed ones.
 pub fn Tower.offers(self) -> List<Offer> {
+  claim every offer: Offer { result.has(offer) == @holds(offer) }
+  claim result.size == @offer_count()
+
   @layers.flat_map(layer => copy layer.offers) + @unconfirmed
 }
 
@@ -41,6 +44,36 @@ spec fn Tower.is_confirmed(self, offer: Offer) -> Bool {
 }
 
 spec fn Tower.holds(self, offer: Offer) -> Bool { @is_confirmed(offer) or @unconfirmed.has(offer) }
+
+spec fn Tower.offer_count(self) -> Int {
+  @layers.sum(layer => layer.offers.size) + @unconfirmed.size
+}
+
+spec fn Tower.has_layer(self, band: Band) -> Bool {
+  any layer in @layers { layer.band == band }
+}
+
+// Whether every offer in `was`, but any whose id is `named`, is still here, and is confirmed just
+// if it was before and its layer hasn't changed.
+pub spec fn Tower.keeps_offers_of(self, was: Tower, named: Text?) -> Bool {
+  every offer: Offer {
+    if was.holds(offer) and offer.id != named {
+      @holds(offer) and @is_confirmed(offer) == (was.is_confirmed(offer) and @has_layer(offer.band))
+    }
+  }
+}
+
+proof fn one_layer_per_band(tower: Tower) {
+  claim every layer in tower.layers {
+    every other in tower.layers {
+      if layer.band == other.band { layer == other }
+    }
+  }
+
+  prove every j in 0..tower.layers.size {
+    every i in 0..j { tower.layers[i].band.to <= tower.layers[j].band.from }
+  }
+}
 
 // Fails with a `boundaries.Conflict`, and then changes nothing.
 pub fn Tower.redraw(edit self, change: Edit) {
@@ -65,8 +98,21 @@ pub fn Tower.redraw(edit self, change: Edit) {
     if @layers.any(layer => layer.band == was.band) { @layers.has(was) }
   }
 
+  // The offers on the other layers become unconfirmed, and no others do.
+  claim every offer: Offer {
+    @unconfirmed.has(offer)
+      == ((old @unconfirmed).has(offer)
+        or ((old self).is_confirmed(offer) and not @has_layer(offer.band)))
+  }
+
+  claim @keeps_offers_of(old self, none)
+
   next = boundaries.edited(@boundaries(), change)
   layers = List.filled_by(next.size - 1, i => @layer_for(Band { from: next[i], to: next[i + 1] }))
+  prove every was in @layers {
+    layers.has(was) == any layer in layers { layer.band == was.band }
+  }
+
   for layer in @layers {
     if not layers.has(layer) { @unconfirmed.extend(layer.offers) }
   }
@@ -76,12 +122,57 @@ pub fn Tower.redraw(edit self, change: Edit) {
 
 // The layer that has exactly this band, or else a new one with no offers.
 fn Tower.layer_for(self, band: Band) -> Layer {
+  claim result.band == band
+  claim if @has_layer(band) { @layers.has(result) } else { result.offers.is_empty() }
+  claim every layer in @layers {
+    if layer.band == band { result == layer }
+  }
+
+  proof one_layer_per_band(self)
   @layers.first_where(layer => layer.band == band) else Layer(band)
 }
 
 pub type Refusal = no_such_offer | other_insurer | offer_exists | over_guaranteed | too_many_offers
 
 const max_offers = 2_000
+
+// Whether a new offer has to be taken.
+spec fn Tower.has_room_for(self, offer: Offer) -> Bool {
+  is_repeat = any other: Offer {
+    @holds(other) and other.insurer.id == offer.insurer.id and other.band == offer.band
+  }
+
+  is_over_guaranteed = any layer in @layers {
+    layer.band == offer.band
+      and layer.offers.sum(other => other.guaranteed) + offer.guaranteed > 100
+  }
+
+  not is_repeat and not is_over_guaranteed and @offer_count() < 2_000
+}
+
+// Whether this is `was` with one more offer, which is confirmed if a layer has its band, and is
+// otherwise unconfirmed. Every layer and every other offer is as it was.
+spec fn Tower.adds(self, was: Tower, offer: Offer) -> Bool {
+  @layers.size == was.layers.size
+    and @unconfirmed
+      == if was.has_layer(offer.band) { was.unconfirmed } else { was.unconfirmed + [offer] }
+    and every i, layer in was.layers {
+      @layers[i].band == layer.band
+        and @layers[i].offers
+          == if layer.band == offer.band { layer.offers + [offer] } else { layer.offers }
+    }
+}
+
+// Whether this is `was` without the offer that has this id. Every layer and every other offer is as
+// it was.
+spec fn Tower.drops(self, was: Tower, id: Str) -> Bool {
+  @layers.size == was.layers.size
+    and @unconfirmed == was.unconfirmed.filter(offer => offer.id != id)
+    and every i, layer in was.layers {
+      @layers[i].band == layer.band
+        and @layers[i].offers == layer.offers.filter(offer => offer.id != id)
+    }
+}
 
 // If no layer has the offer's band, as when another broker has just changed it, the offer is kept
 // as unconfirmed. That's how it would have ended had it arrived first.
@@ -90,6 +181,10 @@ pub fn Tower.record(edit self, offer: Offer) {
   claim if succeeds {
     every other: Offer { @holds(other) == (other == offer or (old self).holds(other)) }
   }
+
+  claim succeeds == (old self).has_room_for(offer)
+  claim if succeeds { @adds(old self, offer) }
+  claim @keeps_offers_of(old self, none) and @ladder() == (old self).ladder()
 
   offers = @offers()
   if offers.any(other => other.insurer.id == offer.insurer.id and other.band == offer.band) {
@@ -113,10 +208,29 @@ pub fn Tower.withdraw(edit self, id: Str) -> Offer? {
     }
   }
 
+  claim (result is not none) == any offer: Offer { (old self).holds(offer) and offer.id == id }
+  claim if result is some(found) {
+    found.id == id and (old self).holds(found) and @drops(old self, id)
+  }
+
+  claim @keeps_offers_of(old self, id) and @ladder() == (old self).ladder()
+
   withdrawn = try @offers().first_where(offer => offer.id == id)
   @layers = @layers.map(layer => layer.without(id))
   @unconfirmed.retain(offer => offer.id != id)
   withdrawn
+}
+
+// Whether the id is of one of this insurer's offers, and there's room for the new one without it.
+spec fn Tower.can_replace(self, id: Str, offer: Offer) -> Bool {
+  is_held = any earlier: Offer { @holds(earlier) and earlier.id == id }
+  is_own = every earlier: Offer {
+    if @holds(earlier) and earlier.id == id { earlier.insurer.id == offer.insurer.id }
+  }
+
+  is_held and is_own and every rest: Tower {
+    if rest.drops(self, id) { rest.has_room_for(offer) }
+  }
 }
 
 // Records an insurer's new answer in place of an earlier one. Of two brokers who replace the same
@@ -128,6 +242,23 @@ pub fn Tower.replace(edit self, id: Str, offer: Offer) {
       @holds(other) == (other == offer or (other.id != id and (old self).holds(other)))
     }
   }
+
+  // It's a withdrawal and then a new offer from the same insurer, and is taken if both can be.
+  claim if succeeds {
+    any between: Tower {
+      between.drops(old self, id) and between.has_room_for(offer) and @adds(between, offer)
+    }
+  }
+
+  claim if succeeds {
+    any earlier: Offer {
+      (old self).holds(earlier) and earlier.id == id and earlier.insurer.id == offer.insurer.id
+    }
+  }
+
+  claim if (old self).can_replace(id, offer) { succeeds }
+
+  claim @keeps_offers_of(old self, id) and @ladder() == (old self).ladder()
 
   var next = self
   earlier = next.withdraw(id) else fail Refusal.no_such_offer
