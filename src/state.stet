@@ -51,21 +51,26 @@ pub State is saved_state.Stored {
     // Whoever creates a chart leads it.
     by_lead = charts.all_changes(before.charts, (id, _, _) => { before.may_manage(tx.user_id, id) })
       and seats.all_changes(before.seats, ((id, _), _, _) => before.may_manage(tx.user_id, id))
-    tx.guard_rule("only its lead can change a chart's name or people", by_lead)
+    kept_by_lead = tx.keeps_rule("only its lead can change a chart's name or people", by_lead)
+    proved require kept_by_lead
 
     by_broker = towers.all_changes(before.towers, (id, _, _) => before.may_edit(tx.user_id, id))
-    tx.guard_rule("only its brokers can change a chart's layers and offers", by_broker)
+    kept_by_broker =
+      tx.keeps_rule("only its brokers can change a chart's layers and offers", by_broker)
+    proved require kept_by_broker
 
     true_owners = charts.all_changes(before.charts, (id, _, row) => is_owned_by(row, id))
       and towers.all_changes(before.towers, (id, _, row) => is_owned_by(row, id))
       and seats.all_changes(before.seats, ((id, _), _, row) => is_owned_by(row, id))
-    tx.guard_rule("a row belongs to the chart in its key", true_owners)
+    kept_true_owners = tx.keeps_rule("a row belongs to the chart in its key", true_owners)
+    proved require kept_true_owners
 
     nothing_left = charts.all_changes(before.charts, (id, _, row) => {
       row is not none or (seats.count_under(id) == 0 and not towers.has(id))
     })
 
-    tx.guard_rule("a deleted chart leaves nothing behind", nothing_left)
+    kept_nothing_left = tx.keeps_rule("a deleted chart leaves nothing behind", nothing_left)
+    proved require kept_nothing_left
 
     tx.guard_rule(
       "a member leads at most 1,000 charts",
@@ -95,6 +100,13 @@ fn State.may_edit(self, member: Str, chart: Str) -> Bool {
 
 // Returns none if the member isn't on this chart.
 pub fn State.seat(self, member: Str, chart: Str) -> Seat? {
+  // The routes and the rules both rely on this, so it's tied to the table here.
+  claim if @seats.row((chart, member)) is some(stored) {
+    result == stored.read(private_rows.read_as(chart))
+  } else {
+    result is none
+  }
+
   stored = try @seats.get((chart, member))
   stored.read(private_rows.read_as(chart))
 }
