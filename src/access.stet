@@ -73,13 +73,20 @@ pub fn seat(state: State, viewer: Viewer, member: Str) -> Seat? {
 
 // Every layer, with every insurer's offers.
 pub fn tower(state: State, viewer: Viewer) -> Tower {
-  claim if succeeds { viewer.role is not :insurer }
+  claim succeeds == (viewer.role is not :insurer)
+  claim if succeeds { state.tower(viewer.chart_id()) == result }
 
   viewer.permit(:see_placement)
   viewer.open(state.towers.get(viewer.chart_id()))
 }
 
 pub fn save_tower(edit state: State, viewer: Viewer, take edited: Tower) {
+  claim succeeds == (viewer.role is not :insurer)
+  claim if succeeds {
+    state.tower(viewer.chart_id()) == edited
+      and state.towers.differs_only_at(old state.towers, viewer.chart_id())
+  }
+
   viewer.permit(:edit_placement)
   state.towers.put(viewer.chart_id(), Private(viewer.chart_id(), edited))
 }

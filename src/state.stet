@@ -83,6 +83,17 @@ pub State is saved_state.Stored {
       seats.all_changes(before.seats, ((id, _), _, _) => seats.count_under(id) <= 500),
       message: "This chart has too many people.",
     )
+
+    // No route loses an offer by accident. This is only proved, since testing it on each change
+    // would compare every offer with every other. The `if` is for tests that break a rule on
+    // purpose.
+    if not tx.skips_proof {
+      proved require every id: Text {
+        if before.tower(id) is some(was) and charts.has(id) {
+          after.tower(id) is some(now) and now.may_follow(was)
+        }
+      }
+    }
   }
 }
 
@@ -108,5 +119,11 @@ pub fn State.seat(self, member: Str, chart: Str) -> Seat? {
   }
 
   stored = try @seats.get((chart, member))
+  stored.read(private_rows.read_as(chart))
+}
+
+// The layers and offers that are saved for a chart. Only claims can call this.
+pub spec fn State.tower(self, chart: Str) -> Tower? {
+  stored = try @towers.row(chart)
   stored.read(private_rows.read_as(chart))
 }

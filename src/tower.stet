@@ -11,6 +11,9 @@ pub type Tower { pub readonly layers: List<Layer>, pub readonly unconfirmed: Lis
   claim @layers.size >= 1 and @layers[0].band.from == 0
   claim every i in 1..@layers.size { @layers[i - 1].band.to == @layers[i].band.from }
 
+  // No edit loses more than one offer, or changes another's status unless it changes its layer.
+  claim every method { @may_follow(old self) }
+
 pub Tower is store.Row
 
 pub type Top = Amount where it > 0
@@ -61,6 +64,12 @@ pub spec fn Tower.keeps_offers_of(self, was: Tower, named: Text?) -> Bool {
       @holds(offer) and @is_confirmed(offer) == (was.is_confirmed(offer) and @has_layer(offer.band))
     }
   }
+}
+
+// One change keeps every offer, or else leaves the layers alone and keeps all but one.
+pub spec fn Tower.may_follow(self, was: Tower) -> Bool {
+  @keeps_offers_of(was, none)
+    or (@ladder() == was.ladder() and any id: Text { @keeps_offers_of(was, id) })
 }
 
 proof fn one_layer_per_band(tower: Tower) {
