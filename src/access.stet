@@ -22,6 +22,7 @@ table may(role: Role, action: Action) -> Bool {
 pub check Viewer { reader: Reader, member: Text, pub role: Role }
 
 fn viewer_of(state: State, member: Str, chart: Str) -> Viewer {
+  claim succeeds == (state.seat(member, chart) is not none)
   claim if succeeds {
     result.reader.owner == chart
       and result.member == member

@@ -2,12 +2,13 @@
 import error
 import json { Json }
 import server/http { Request, Response, SignedIn }
+import server/saved_state { Tx }
 import server/verbs { Verbs }
 import ./access
 import ./boundaries { Conflict, Edit }
 import ./layer { Layer, Offer }
 import ./signing { Line, Status }
-import ./state { database }
+import ./state { State, database }
 import ./tower { Tower }
 import ./units { Amount, Percent, Share }
 
@@ -92,16 +93,34 @@ fn join(caller: SignedIn<Text>, request: Request, id: Str, boundary: Boundary) -
   redraw(caller, request, id, :join(boundary.at))
 }
 
-// Merges the edit into the chart as it now is, and replies with the result.
 fn redraw(caller: SignedIn<Text>, request: Request, id: Str, change: Edit) -> Response {
-  database.write(request, caller, (state, tx) => {
-    viewer = access.writer_for(state, tx, id)
-    var tower = access.tower(state, viewer)
-    tower.redraw(change) catch conflict { fail refusal(conflict) }
-    reply = reply_for(tower)
-    access.save_tower(edit state, viewer, tower)
-    http.json_of(200, reply)
-  })
+  database.write(request, caller, (state, tx) => redraw_in(edit state, tx, id, change))
+}
+
+// Merges the edit into the chart as it now is, and replies with the result.
+fn redraw_in(edit state: State, tx: Tx, id: Str, change: Edit) -> Response {
+  claim if succeeds { state.differs_only_in_tower(old state, id) }
+
+  // A broker's edit is saved whenever the boundaries allow it, and loses no offer.
+  claim if (old state).tower(id) is some(was) {
+    succeeds == ((old state).is_broker(tx.user_id, id) and boundaries.allows(was.ladder(), change))
+  }
+
+  claim if succeeds {
+    (old state).tower(id) is some(was)
+      and state.tower(id) is some(now)
+      and now.keeps_offers_of(was, none)
+      and every amount: Amount {
+        now.ladder().has(amount) == boundaries.has_after(was.ladder(), change, amount)
+      }
+  }
+
+  viewer = access.writer_for(state, tx, id)
+  var tower = access.tower(state, viewer)
+  tower.redraw(change) catch conflict { fail refusal(conflict) }
+  reply = reply_for(tower)
+  access.save_tower(edit state, viewer, tower)
+  http.json_of(200, reply)
 }
 
 fn refusal(conflict: Conflict) -> error.Error {

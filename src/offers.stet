@@ -9,7 +9,7 @@ import ./layer { Insurer, Offer }
 import ./layers { OfferReply }
 import ./signing
 import ./state { State, database }
-import ./tower { Refusal }
+import ./tower { Refusal, Tower }
 import ./units { Amount, Band, Share }
 
 pub fn add_routes(edit router: http.Router<Text>) {
@@ -33,33 +33,77 @@ fn record(caller: SignedIn<Text>, request: Request, id: Str, new: NewOffer) -> R
   error.check(new.from < new.to, "`from` must be less than `to`.")
   error.check(new.guaranteed <= new.offered, "`guaranteed` can't be more than `offered`.")
   database.write(request, caller, (state, tx) => {
-    viewer = access.writer_for(state, tx, id)
-    var tower = access.tower(state, viewer)
-    offer = Offer {
-      id: tx.new_id(),
-      insurer: insurer_named(state, tx, viewer, new.insurer),
-      band: Band { from: new.from, to: new.to },
-      offered: new.offered,
-      guaranteed: new.guaranteed,
-    }
-
-    {
-      if new.replaces is some(earlier) {
-        tower.replace(earlier, offer)
-      } else {
-        tower.record(offer)
-      }
-    } catch reason {
-      fail refusal(reason)
-    }
-
-    lines = signing.all_lines(tower)
-    reply = OfferReply(
-      lines.first_where(line => line.offer.id == offer.id) else panic("it was just recorded")
-    )
-    access.save_tower(edit state, viewer, tower)
-    Created(reply).respond()
+    offer_id = tx.new_id()
+    record_in(edit state, tx, id, offer_id, new)
   })
+}
+
+// Whether `offer` is the one that was sent, and is from an insurer on the chart.
+spec fn is_as_sent(state: State, tx: Tx, chart: Str, new: NewOffer, offer: Offer) -> Bool {
+  tx.members.by_name(new.insurer) is some(member)
+    and state.seat(member.id, chart)?.role == :insurer
+    and offer.insurer == Insurer { id: member.id, name: member.name }
+    and (offer.band.from, offer.band.to) == (new.from, new.to)
+    and offer.offered == new.offered
+    and offer.guaranteed == new.guaranteed
+}
+
+fn record_in(edit state: State, tx: Tx, id: Str, offer_id: Str, new: NewOffer) -> Response {
+  claim if succeeds { state.differs_only_in_tower(old state, id) }
+
+  // What's saved is the offer that was sent, and every earlier one but the one that it replaces.
+  claim if succeeds {
+    (old state).tower(id) is some(was)
+      and state.tower(id) is some(now)
+      and now.ladder() == was.ladder()
+      and now.keeps_offers_of(was, new.replaces)
+      and any offer: Offer {
+        offer.id == offer_id
+          and is_as_sent(old state, tx, id, new, offer)
+          and now.is_confirmed(offer) == now.has_layer(offer.band)
+          and every other: Offer {
+            now.holds(other) == (other == offer or (was.holds(other) and other.id != new.replaces))
+          }
+      }
+  }
+
+  // A broker's offer is saved whenever the chart can take it.
+  claim if (old state).is_broker(tx.user_id, id) and (old state).tower(id) is some(was) {
+    every offer: Offer {
+      if offer.id == offer_id
+          and is_as_sent(old state, tx, id, new, offer)
+          and can_take(was, offer, new.replaces) {
+        succeeds
+      }
+    }
+  }
+
+  viewer = access.writer_for(state, tx, id)
+  var tower = access.tower(state, viewer)
+  offer = Offer {
+    id: offer_id,
+    insurer: insurer_named(state, tx, viewer, new.insurer),
+    band: Band { from: new.from, to: new.to },
+    offered: new.offered,
+    guaranteed: new.guaranteed,
+  }
+
+  {
+    if new.replaces is some(earlier) { tower.replace(earlier, offer) } else { tower.record(offer) }
+  } catch reason {
+    fail refusal(reason)
+  }
+
+  lines = signing.all_lines(tower)
+  reply = OfferReply(
+    lines.first_where(line => line.offer.id == offer.id) else panic("it was just recorded")
+  )
+  access.save_tower(edit state, viewer, tower)
+  Created(reply).respond()
+}
+
+spec fn can_take(was: Tower, offer: Offer, replaces: Text?) -> Bool {
+  if replaces is some(id) { was.can_replace(id, offer) } else { was.has_room_for(offer) }
 }
 
 fn insurer_named(state: State, tx: Tx, viewer: Viewer, name: Str) -> Insurer {
@@ -72,13 +116,26 @@ fn insurer_named(state: State, tx: Tx, viewer: Viewer, name: Str) -> Insurer {
 }
 
 fn withdraw(caller: SignedIn<Text>, request: Request, id: Str, offer_id: Str) -> Response {
-  database.write(request, caller, (state, tx) => {
-    viewer = access.writer_for(state, tx, id)
-    var tower = access.tower(state, viewer)
-    _ = error.found(tower.withdraw(offer_id))
-    access.save_tower(edit state, viewer, tower)
-    http.empty(204)
-  })
+  database.write(request, caller, (state, tx) => withdraw_in(edit state, tx, id, offer_id))
+}
+
+fn withdraw_in(edit state: State, tx: Tx, id: Str, offer_id: Str) -> Response {
+  claim if succeeds { state.differs_only_in_tower(old state, id) }
+
+  // A broker can withdraw any offer, and what's saved lacks just that one.
+  claim if (old state).tower(id) is some(was) {
+    succeeds == ((old state).is_broker(tx.user_id, id) and was.has_id(offer_id))
+  }
+
+  claim if succeeds {
+    (old state).tower(id) is some(was) and state.tower(id) is some(now) and now.drops(was, offer_id)
+  }
+
+  viewer = access.writer_for(state, tx, id)
+  var tower = access.tower(state, viewer)
+  _ = error.found(tower.withdraw(offer_id))
+  access.save_tower(edit state, viewer, tower)
+  http.empty(204)
 }
 
 fn refusal(reason: Refusal) -> error.Error {

@@ -127,3 +127,12 @@ pub spec fn State.tower(self, chart: Str) -> Tower? {
   stored = try @towers.row(chart)
   stored.read(private_rows.read_as(chart))
 }
+
+pub spec fn State.is_broker(self, member: Str, chart: Str) -> Bool {
+  @seat(member, chart) is some(seat) and seat.role is :lead | :broker
+}
+
+// Whether nothing but this chart's layers and offers has changed since `was`.
+pub spec fn State.differs_only_in_tower(self, was: State, chart: Str) -> Bool {
+  identical(self, State { ..was, towers: @towers }) and @towers.differs_only_at(was.towers, chart)
+}

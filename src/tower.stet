@@ -42,17 +42,23 @@ pub fn Tower.offers(self) -> List<Offer> {
   @layers.flat_map(layer => copy layer.offers) + @unconfirmed
 }
 
-spec fn Tower.is_confirmed(self, offer: Offer) -> Bool {
+pub spec fn Tower.is_confirmed(self, offer: Offer) -> Bool {
   any layer in @layers { layer.offers.has(offer) }
 }
 
-spec fn Tower.holds(self, offer: Offer) -> Bool { @is_confirmed(offer) or @unconfirmed.has(offer) }
+pub spec fn Tower.holds(self, offer: Offer) -> Bool {
+  @is_confirmed(offer) or @unconfirmed.has(offer)
+}
+
+pub spec fn Tower.has_id(self, id: Str) -> Bool {
+  any offer: Offer { @holds(offer) and offer.id == id }
+}
 
 spec fn Tower.offer_count(self) -> Int {
   @layers.sum(layer => layer.offers.size) + @unconfirmed.size
 }
 
-spec fn Tower.has_layer(self, band: Band) -> Bool {
+pub spec fn Tower.has_layer(self, band: Band) -> Bool {
   any layer in @layers { layer.band == band }
 }
 
@@ -146,7 +152,7 @@ pub type Refusal = no_such_offer | other_insurer | offer_exists | over_guarantee
 const max_offers = 2_000
 
 // Whether a new offer has to be taken.
-spec fn Tower.has_room_for(self, offer: Offer) -> Bool {
+pub spec fn Tower.has_room_for(self, offer: Offer) -> Bool {
   is_repeat = any other: Offer {
     @holds(other) and other.insurer.id == offer.insurer.id and other.band == offer.band
   }
@@ -161,7 +167,7 @@ spec fn Tower.has_room_for(self, offer: Offer) -> Bool {
 
 // Whether this is `was` with one more offer, which is confirmed if a layer has its band, and is
 // otherwise unconfirmed. Every layer and every other offer is as it was.
-spec fn Tower.adds(self, was: Tower, offer: Offer) -> Bool {
+pub spec fn Tower.adds(self, was: Tower, offer: Offer) -> Bool {
   @layers.size == was.layers.size
     and @unconfirmed
       == if was.has_layer(offer.band) { was.unconfirmed } else { was.unconfirmed + [offer] }
@@ -174,7 +180,7 @@ spec fn Tower.adds(self, was: Tower, offer: Offer) -> Bool {
 
 // Whether this is `was` without the offer that has this id. Every layer and every other offer is as
 // it was.
-spec fn Tower.drops(self, was: Tower, id: Str) -> Bool {
+pub spec fn Tower.drops(self, was: Tower, id: Str) -> Bool {
   @layers.size == was.layers.size
     and @unconfirmed == was.unconfirmed.filter(offer => offer.id != id)
     and every i, layer in was.layers {
@@ -217,7 +223,7 @@ pub fn Tower.withdraw(edit self, id: Str) -> Offer? {
     }
   }
 
-  claim (result is not none) == any offer: Offer { (old self).holds(offer) and offer.id == id }
+  claim (result is not none) == (old self).has_id(id)
   claim if result is some(found) {
     found.id == id and (old self).holds(found) and @drops(old self, id)
   }
@@ -231,13 +237,12 @@ pub fn Tower.withdraw(edit self, id: Str) -> Offer? {
 }
 
 // Whether the id is of one of this insurer's offers, and there's room for the new one without it.
-spec fn Tower.can_replace(self, id: Str, offer: Offer) -> Bool {
-  is_held = any earlier: Offer { @holds(earlier) and earlier.id == id }
+pub spec fn Tower.can_replace(self, id: Str, offer: Offer) -> Bool {
   is_own = every earlier: Offer {
     if @holds(earlier) and earlier.id == id { earlier.insurer.id == offer.insurer.id }
   }
 
-  is_held and is_own and every rest: Tower {
+  @has_id(id) and is_own and every rest: Tower {
     if rest.drops(self, id) { rest.has_room_for(offer) }
   }
 }
