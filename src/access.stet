@@ -98,6 +98,12 @@ pub fn own_part(state: State, viewer: Viewer) -> Participation {
     every line in result.lines { line.offer.insurer.id == viewer.member }
   }
 
+  claim succeeds == (viewer.role is :insurer)
+  claim if succeeds {
+    state.tower(viewer.chart_id()) is some(saved)
+      and result == participation.of(saved, viewer.member)
+  }
+
   viewer.permit(:see_own_part)
   participation.of(viewer.open(state.towers.get(viewer.chart_id())), viewer.member)
 }

@@ -13,6 +13,26 @@ pub fn of(tower: Tower, insurer_id: Str) -> Participation {
     any line in result.lines { line.offer.band.overlaps(band) }
   }
 
+  // It's shown each of its offers, with the status and the share that the brokers see.
+  claim every layer in tower.layers {
+    every line in signing.lines(layer) {
+      if line.offer.insurer.id == insurer_id { result.lines.has(line) }
+    }
+  }
+
+  claim every line in signing.unconfirmed_lines(tower) {
+    if line.offer.insurer.id == insurer_id { result.lines.has(line) }
+  }
+
+  claim every line in result.lines { signing.all_lines(tower).has(line) }
+
+  // It's shown every layer that one of them touches.
+  claim every layer in tower.layers {
+    if any line in result.lines { line.offer.band.overlaps(layer.band) } {
+      result.layers.has(layer.band)
+    }
+  }
+
   lines = signing.all_lines(tower).filter(line => line.offer.insurer.id == insurer_id)
   bands = tower.layers.map(layer => layer.band)
   layers = bands.filter(band => lines.any(line => line.offer.band.overlaps(band)))

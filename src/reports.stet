@@ -5,6 +5,7 @@ import server/verbs { Verbs }
 import ./access
 import ./gaps { Gap }
 import ./layer { Offer }
+import ./participation { Participation }
 import ./settlement { Settlement }
 import ./signing { Line, Status }
 import ./state { State, database }
@@ -54,6 +55,13 @@ data OwnOffer {
   max_payment: Amount,
 }
 
+spec fn OwnOffer.shows(self, line: Line) -> Bool {
+  (@from, @to) == (line.offer.band.from, line.offer.band.to)
+    and (@offered, @guaranteed) == (line.offer.offered, line.offer.guaranteed)
+    and (@status, @share) == (line.status, line.share)
+    and @max_payment.units == (@to.units - @from.units) * @share.units / 1_000_000
+}
+
 fn OwnOffer.new(line: Line) -> OwnOffer {
   Offer { band, offered, guaranteed, .. } = line.offer
   OwnOffer {
@@ -69,9 +77,23 @@ fn OwnOffer.new(line: Line) -> OwnOffer {
 
 data ParticipationReply is Json { offers: List<OwnOffer>, layers: List<Band> }
 
+fn ParticipationReply.new(part: Participation) -> ParticipationReply {
+  claim result.layers == part.layers and result.offers.size == part.lines.size
+  claim every i, line in part.lines { result.offers[i].shows(line) }
+
+  ParticipationReply { offers: part.lines.map(line => OwnOffer(line)), layers: part.layers }
+}
+
 fn show_participation(caller: SignedIn<Text>, request: Request, id: Str) -> ParticipationReply {
-  database.read(request, state => {
-    part = access.own_part(state, access.viewer_for(state, caller, id))
-    ParticipationReply { offers: part.lines.map(line => OwnOffer(line)), layers: part.layers }
-  })
+  database.read(request, state => participation_for(state, caller, id))
+}
+
+fn participation_for(state: State, caller: SignedIn<Text>, id: Str) -> ParticipationReply {
+  // Every insurer on the chart is sent the whole of its own part.
+  claim succeeds == (state.seat(caller.id, id)?.role == :insurer)
+  claim if succeeds and state.tower(id) is some(tower) {
+    result == ParticipationReply(participation.of(tower, caller.id))
+  }
+
+  ParticipationReply(access.own_part(state, access.viewer_for(state, caller, id)))
 }

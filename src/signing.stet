@@ -39,6 +39,10 @@ pub fn lines(layer: Layer) -> List<Line> {
     every line in result { is_pro_rata(layer, line) }
   }
 
+  claim if layer.offers.sum(offer => offer.offered) <= 100 {
+    every line in result { line.share == line.offer.offered }
+  }
+
   if layer.offered() <= 100 {
     return layer.offers.map(offer => Line { offer, status: :confirmed, share: offer.offered })
   }
@@ -73,6 +77,20 @@ pub fn all_lines(tower: Tower) -> List<Line> {
   claim every line in result {
     line.share == 0 or any layer in tower.layers {
       layer.band == line.offer.band and layer.offers.has(line.offer)
+    }
+  }
+
+  // None is left out, and none is made up.
+  claim every layer in tower.layers {
+    every line in lines(layer) { result.has(line) }
+  }
+
+  claim every line in unconfirmed_lines(tower) { result.has(line) }
+  claim every line in result {
+    if line.status is :confirmed {
+      any layer in tower.layers { lines(layer).has(line) }
+    } else {
+      tower.unconfirmed.has(line.offer)
     }
   }
 

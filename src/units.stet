@@ -8,7 +8,12 @@ pub type Amount = Money where 0 <= it <= 1_000_000_000_000
 // The part of a loss that lies above `from`, up to `to`.
 pub data Band { from: Amount, to: Amount } where from < to
 
-pub fn Band.overlaps(self, other: Band) -> Bool { @from < other.to and other.from < @to }
+pub fn Band.overlaps(self, other: Band) -> Bool {
+  // Bands that only meet at a boundary don't overlap.
+  claim result == (max(@from, other.from) < min(@to, other.to))
+
+  @from < other.to and other.from < @to
+}
 
 pub type Percent = Decimal(4)
 
