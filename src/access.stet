@@ -44,9 +44,11 @@ pub fn writer_for(state: State, tx: Tx, chart: Str) -> Viewer {
 }
 
 pub fn Viewer.permit(self, action: Action) {
-  if not may(@role, action) {
-    fail error.forbidden("Your role on this chart doesn't allow that.", code: "not_allowed")
-  }
+  if not may(@role, action) { fail not_allowed() }
+}
+
+pub fn not_allowed() -> error.Error {
+  error.forbidden("Your role on this chart doesn't allow that.", code: "not_allowed")
 }
 
 fn Viewer.chart_id(self) -> Str { @reader.owner }

@@ -3,6 +3,7 @@ import codec
 import json { Json }
 import server/http { Created, Reply, Request, Response, SignedIn }
 import server/private_rows { Private }
+import server/saved_state { Tx }
 import server/verbs { Verbs }
 import ./access
 import ./state { Chart, ChartName, Currency, Role, Seat, State, database }
@@ -16,9 +17,9 @@ pub fn add_routes(edit router: http.Router<Text>) {
 }
 
 // `role` is the caller's.
-data ChartReply is Json { id: Text, name: Text, currency: Text, role: Role }
+pub data ChartReply is Json { id: Text, name: Text, currency: Text, role: Role }
 
-fn reply_for(state: State, caller: SignedIn<Text>, id: Str) -> ChartReply {
+pub fn chart_for(state: State, caller: SignedIn<Text>, id: Str) -> ChartReply {
   viewer = access.viewer_for(state, caller, id)
   chart = access.chart(state, viewer)
   ChartReply { id, name: chart.name, currency: chart.currency, role: viewer.role }
@@ -34,34 +35,38 @@ fn create(caller: SignedIn<Text>, request: Request, new: NewChart) -> Response {
     state.charts.insert(id, Private(id, Chart { name: new.name, currency: new.currency }))
     state.towers.insert(id, Private(id, Tower(new.top)))
     state.seats.insert((id, tx.user_id), Private(id, Seat { name: lead.name, role: :lead }))
-    Created(reply_for(state, caller, id)).respond()
+    Created(chart_for(state, caller, id)).respond()
   })
 }
 
-type PageSize = Int where 1 <= it <= 200
-data Wanted is http.Query { from: Text = "", limit: PageSize = 50 }
+pub type PageSize = Int where 1 <= it <= 200
+pub data Wanted is http.Query { from: Text = "", limit: PageSize = 50 }
 
-data ChartsReply { charts: List<ChartReply>, next: Text? }
+pub data ChartsReply { charts: List<ChartReply>, next: Text? }
 ChartsReply is Json { writes_null = true }
 
 fn list(caller: SignedIn<Text>, request: Request, wanted: Wanted) -> ChartsReply {
-  database.read(request, state => {
-    seats = state.seats.all_with_key(it => it.member, caller.id)
-    page = seats.page(wanted.from, wanted.limit, ((id, _), _) => reply_for(state, caller, id))
-    ChartsReply { charts: page.items, next: page.next }
-  })
+  database.read(request, state => charts_for(state, caller, wanted))
+}
+
+pub fn charts_for(state: State, caller: SignedIn<Text>, wanted: Wanted) -> ChartsReply {
+  seats = state.seats.all_with_key(it => it.member, caller.id)
+  page = seats.page(wanted.from, wanted.limit, ((id, _), _) => chart_for(state, caller, id))
+  ChartsReply { charts: page.items, next: page.next }
 }
 
 fn show(caller: SignedIn<Text>, request: Request, id: Str) -> ChartReply {
-  database.read(request, state => reply_for(state, caller, id))
+  database.read(request, state => chart_for(state, caller, id))
 }
 
 fn delete(caller: SignedIn<Text>, request: Request, id: Str) -> Response {
-  database.write(request, caller, (state, tx) => {
-    access.writer_for(state, tx, id).permit(:manage)
-    state.charts.remove(id)
-    state.towers.remove(id)
-    _ = state.seats.remove_range(:under(id))
-    http.empty(204)
-  })
+  database.write(request, caller, (state, tx) => delete_in(edit state, tx, id))
+}
+
+pub fn delete_in(edit state: State, tx: Tx, id: Str) -> Response {
+  access.writer_for(state, tx, id).permit(:manage)
+  state.charts.remove(id)
+  state.towers.remove(id)
+  _ = state.seats.remove_range(:under(id))
+  http.empty(204)
 }

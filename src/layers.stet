@@ -44,7 +44,7 @@ pub fn OfferReply.new(line: Line) -> OfferReply {
   }
 }
 
-data LayerReply {
+pub data LayerReply {
   from: Amount,
   to: Amount,
   offered: Percent,
@@ -62,7 +62,7 @@ fn LayerReply.new(layer: Layer) -> LayerReply {
   }
 }
 
-data TowerReply is Json { layers: List<LayerReply>, unconfirmed: List<OfferReply> }
+pub data TowerReply is Json { layers: List<LayerReply>, unconfirmed: List<OfferReply> }
 
 fn reply_for(tower: Tower) -> TowerReply {
   TowerReply {
@@ -72,10 +72,11 @@ fn reply_for(tower: Tower) -> TowerReply {
 }
 
 fn show(caller: SignedIn<Text>, request: Request, id: Str) -> TowerReply {
-  database.read(
-    request,
-    state => reply_for(access.tower(state, access.viewer_for(state, caller, id))),
-  )
+  database.read(request, state => layers_for(state, caller, id))
+}
+
+pub fn layers_for(state: State, caller: SignedIn<Text>, id: Str) -> TowerReply {
+  reply_for(access.tower(state, access.viewer_for(state, caller, id)))
 }
 
 data Boundary is Json { at: Amount }
@@ -98,7 +99,7 @@ fn redraw(caller: SignedIn<Text>, request: Request, id: Str, change: Edit) -> Re
 }
 
 // Merges the edit into the chart as it now is, and replies with the result.
-fn redraw_in(edit state: State, tx: Tx, id: Str, change: Edit) -> Response {
+pub fn redraw_in(edit state: State, tx: Tx, id: Str, change: Edit) -> Response {
   claim if succeeds { state.differs_only_in_tower(old state, id) }
 
   // A broker's edit is saved whenever the boundaries allow it, and loses no offer.

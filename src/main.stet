@@ -16,6 +16,7 @@ import ./charts
 import ./layers
 import ./offers
 import ./people
+import ./privacy
 import ./reports
 import ./state { database }
 

@@ -17,10 +17,10 @@ pub fn add_routes(edit router: http.Router<Text>) {
   router.write("DELETE /charts/:id/offers/:offer_id", withdraw)
 }
 
-type Offered = Share where it > 0, "must be more than 0"
+pub type Offered = Share where it > 0, "must be more than 0"
 
 // `from` and `to` are the layer as the insurer was shown it.
-data NewOffer is Json {
+pub data NewOffer is Json {
   insurer: Text,
   from: Amount,
   to: Amount,
@@ -48,7 +48,7 @@ spec fn is_as_sent(state: State, tx: Tx, chart: Str, new: NewOffer, offer: Offer
     and offer.guaranteed == new.guaranteed
 }
 
-fn record_in(edit state: State, tx: Tx, id: Str, offer_id: Str, new: NewOffer) -> Response {
+pub fn record_in(edit state: State, tx: Tx, id: Str, offer_id: Str, new: NewOffer) -> Response {
   claim if succeeds { state.differs_only_in_tower(old state, id) }
 
   // What's saved is the offer that was sent, and every earlier one but the one that it replaces.
@@ -119,7 +119,7 @@ fn withdraw(caller: SignedIn<Text>, request: Request, id: Str, offer_id: Str) ->
   database.write(request, caller, (state, tx) => withdraw_in(edit state, tx, id, offer_id))
 }
 
-fn withdraw_in(edit state: State, tx: Tx, id: Str, offer_id: Str) -> Response {
+pub fn withdraw_in(edit state: State, tx: Tx, id: Str, offer_id: Str) -> Response {
   claim if succeeds { state.differs_only_in_tower(old state, id) }
 
   // A broker can withdraw any offer, and what's saved lacks just that one.

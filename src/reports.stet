@@ -25,27 +25,30 @@ fn tower_to_report(state: State, caller: SignedIn<Text>, id: Str) -> Tower {
 }
 
 // Everything above `top` is uncovered too.
-data GapsReply is Json { gaps: List<Gap>, top: Amount }
+pub data GapsReply is Json { gaps: List<Gap>, top: Amount }
 
 fn show_gaps(caller: SignedIn<Text>, request: Request, id: Str) -> GapsReply {
-  database.read(request, state => {
-    tower = tower_to_report(state, caller, id)
-    GapsReply { gaps: gaps.gaps(tower), top: tower.top() }
-  })
+  database.read(request, state => gaps_for(state, caller, id))
+}
+
+pub fn gaps_for(state: State, caller: SignedIn<Text>, id: Str) -> GapsReply {
+  tower = tower_to_report(state, caller, id)
+  GapsReply { gaps: gaps.gaps(tower), top: tower.top() }
 }
 
 data SampleLoss is http.Query { amount: Amount }
 
 fn show_loss(caller: SignedIn<Text>, request: Request, id: Str, sample: SampleLoss) -> Settlement {
-  database.read(
-    request,
-    state => settlement.settle(tower_to_report(state, caller, id), sample.amount),
-  )
+  database.read(request, state => loss_for(state, caller, id, sample.amount))
+}
+
+pub fn loss_for(state: State, caller: SignedIn<Text>, id: Str, loss: Amount) -> Settlement {
+  settlement.settle(tower_to_report(state, caller, id), loss)
 }
 
 // This has no id, since an offer's would tell how busy the brokers have been. `max_payment` is what
 // the insurer pays if a loss takes the whole layer.
-data OwnOffer {
+pub data OwnOffer {
   from: Amount,
   to: Amount,
   offered: Share,
@@ -75,7 +78,7 @@ fn OwnOffer.new(line: Line) -> OwnOffer {
   }
 }
 
-data ParticipationReply is Json { offers: List<OwnOffer>, layers: List<Band> }
+pub data ParticipationReply is Json { offers: List<OwnOffer>, layers: List<Band> }
 
 fn ParticipationReply.new(part: Participation) -> ParticipationReply {
   claim result.layers == part.layers and result.offers.size == part.lines.size
@@ -88,7 +91,7 @@ fn show_participation(caller: SignedIn<Text>, request: Request, id: Str) -> Part
   database.read(request, state => participation_for(state, caller, id))
 }
 
-fn participation_for(state: State, caller: SignedIn<Text>, id: Str) -> ParticipationReply {
+pub fn participation_for(state: State, caller: SignedIn<Text>, id: Str) -> ParticipationReply {
   // Every insurer on the chart is sent the whole of its own part.
   claim succeeds == (state.seat(caller.id, id)?.role == :insurer)
   claim if succeeds and state.tower(id) is some(tower) {

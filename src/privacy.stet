@@ -1,0 +1,99 @@
+// Proves that an insurer learns only its own part of a chart, and a stranger nothing. Nothing calls
+// this code. It covers the functions that it lists, so add each new route's here, and have the
+// route's handler only pass its inputs on.
+import error
+import server/http { SignedIn }
+import server/saved_state { Tx }
+import ./boundaries { Edit }
+import ./charts { Wanted }
+import ./layers
+import ./offers { NewOffer }
+import ./participation
+import ./people { NewPerson }
+import ./reports
+import ./state { State }
+import ./units { Amount }
+import ./access
+
+type Outcome<T, E> = replied(T) | refused(E)
+
+// A refusal can give a secret away too, so it's compared as a reply is.
+fn outcome<T, E>(reply: fn() -> T fails E) -> Outcome<T, E> {
+  :replied(reply() catch refusal { return :refused(refusal) })
+}
+
+fn reads_alike<T, E>(a: State, b: State, reply: fn(State) -> T fails E) -> ProofOnly<Bool> {
+  (first, second) = (outcome(() => reply(a)), outcome(() => reply(b)))
+  proof_only(identical(first, second))
+}
+
+// Whether two states agree on all that an insurer or a stranger may know of a chart. They may
+// differ in anything else, such as who else is on it and, for a stranger, whether it exists.
+spec fn look_alike(a: State, b: State, member: Str, id: Str) -> Bool {
+  match (a.seat(member, id)?.role, b.seat(member, id)?.role) {
+    (none, none) => true
+    (some(:insurer), some(:insurer)) => a.charts.row(id) == b.charts.row(id)
+      and a.tower(id) is some(first)
+      and b.tower(id) is some(second)
+      and participation.of(first, member) == participation.of(second, member)
+    else => false
+  }
+}
+
+pub fn no_read_tells(
+  a: State,
+  b: State,
+  caller: SignedIn<Text>,
+  id: Str,
+  loss: Amount,
+) -> ProofOnly<Bool> fails nothing {
+  claim result
+
+  chart = reads_alike(a, b, state => charts.chart_for(state, caller, id))
+  seats = reads_alike(a, b, state => people.people_for(state, caller, id))
+  tower = reads_alike(a, b, state => layers.layers_for(state, caller, id))
+  gaps = reads_alike(a, b, state => reports.gaps_for(state, caller, id))
+  payments = reads_alike(a, b, state => reports.loss_for(state, caller, id, loss))
+  part = reads_alike(a, b, state => reports.participation_for(state, caller, id))
+  proof_only(
+    not look_alike(a, b, caller.id, id)
+      or (chart and seats and tower and gaps and payments and part)
+  )
+}
+
+pub type Write =
+  | delete_chart
+  | add_person(NewPerson)
+  | remove_person(name: Text)
+  | redraw(Edit)
+  | record(offer_id: Text, new: NewOffer)
+  | withdraw(offer_id: Text)
+
+fn reply_to(edit state: State, edit tx: Tx, id: Str, write: Write) -> http.Response {
+  match write {
+    :delete_chart => charts.delete_in(edit state, tx, id)
+    :add_person(new) => people.add_in(edit state, tx, id, new)
+    :remove_person(name) => people.remove_in(edit state, edit tx, id, name)
+    :redraw(change) => layers.redraw_in(edit state, tx, id, change)
+    :record(offer_id, new) => offers.record_in(edit state, tx, id, offer_id, new)
+    :withdraw(offer_id) => offers.withdraw_in(edit state, tx, id, offer_id)
+  }
+}
+
+// Whatever is on the chart, a stranger's write gets one fixed refusal, and an insurer's another.
+pub fn no_write_tells(edit state: State, edit tx: Tx, id: Str, write: Write) -> ProofOnly<Bool>
+    fails nothing {
+  claim result
+
+  expected = match state.seat(tx.user_id, id)?.role {
+    none => error.not_found()
+    some(:insurer) => access.not_allowed()
+    else => return proof_only(true)
+  }
+
+  _ = reply_to(edit state, edit tx, id, write) catch refusal {
+    return proof_only(identical(refusal, expected))
+  }
+
+  proof_only(false)
+}
