@@ -1,4 +1,7 @@
 // The part of a chart that one insurer may see.
+part participation_lemmas
+
+import ./layer { Layer, Offer }
 import ./signing { Line }
 import ./tower { Tower }
 import ./units { Band }
@@ -33,8 +36,78 @@ pub fn of(tower: Tower, insurer_id: Str) -> Participation {
     }
   }
 
+  // Nothing else goes into it, not even by way of its order. `shows_nothing_else` rests on these.
+  claim result.layers == touched(tower, insurer_id).map(layer => layer.band)
+  claim every layer in tower.layers { signing.lines(layer) returns _ }
+  claim result.lines
+    == touched(tower, insurer_id).flat_map(layer => own_lines(signing.lines(layer), insurer_id))
+      + own_lines(signing.unconfirmed_lines(tower), insurer_id)
+
   lines = signing.all_lines(tower).filter(line => line.offer.insurer.id == insurer_id)
   bands = tower.layers.map(layer => layer.band)
   layers = bands.filter(band => lines.any(line => line.offer.band.overlaps(band)))
+  proof lines_of_touched(tower, insurer_id)
+  proof bands_of_touched(tower, insurer_id, lines)
   Participation { lines, layers }
+}
+
+// All that an insurer may know of a tower: its own offers, their shares, and the bands of the
+// layers that they touch. Two towers that agree on those may differ in any other offer or layer.
+pub spec fn is_same_part(a: Tower, b: Tower, insurer_id: Str) -> Bool {
+  (first, second) = (touched(a, insurer_id), touched(b, insurer_id))
+  own_offers(a.unconfirmed, insurer_id) == own_offers(b.unconfirmed, insurer_id)
+    and first.size == second.size
+    and every i in 0..first.size { is_same_stake(first[i], second[i], insurer_id) }
+}
+
+spec fn is_same_stake(a: Layer, b: Layer, insurer_id: Str) -> Bool {
+  a.band == b.band
+    and own_lines(signing.lines(a), insurer_id) == own_lines(signing.lines(b), insurer_id)
+}
+
+spec fn own_offers(offers: [Offer], insurer_id: Str) -> [Offer] {
+  offers.filter(offer => offer.insurer.id == insurer_id)
+}
+
+spec fn own_lines(lines: [Line], insurer_id: Str) -> [Line] {
+  lines.filter(line => line.offer.insurer.id == insurer_id)
+}
+
+spec fn touched(tower: Tower, insurer_id: Str) -> [Layer] {
+  tower.layers.filter(layer => is_touched(tower, layer, insurer_id))
+}
+
+spec fn is_touched(tower: Tower, layer: Layer, insurer_id: Str) -> Bool {
+  any offer: Offer {
+    tower.holds(offer) and offer.insurer.id == insurer_id and offer.band.overlaps(layer.band)
+  }
+}
+
+// An insurer's view depends on nothing but what it may know.
+pub proof fn shows_nothing_else(a: Tower, b: Tower, insurer_id: Str) {
+  require of(a, insurer_id) returns _, of(b, insurer_id) returns _
+  require is_same_part(a, b, insurer_id)
+  claim of(a, insurer_id) == of(b, insurer_id)
+
+  flat_map_same(
+    touched(a, insurer_id),
+    layer => own_lines(signing.lines(layer), insurer_id),
+    touched(b, insurer_id),
+    layer => own_lines(signing.lines(layer), insurer_id),
+  )
+  unconfirmed_alike(a, b, insurer_id)
+}
+
+// Other insurers' offers only show through a share if the layer is oversubscribed.
+pub proof fn unscaled_share_hides_others(a: Layer, b: Layer, insurer_id: Str) {
+  require signing.lines(a) returns _, signing.lines(b) returns _
+  require a.band == b.band, own_offers(a.offers, insurer_id) == own_offers(b.offers, insurer_id)
+  require a.offers.sum(offer => offer.offered) <= 100, b.offers.sum(offer => offer.offered) <= 100
+  claim is_same_stake(a, b, insurer_id)
+
+  prove signing.lines(a).map(line => line.offer) == a.offers
+  prove signing.lines(b).map(line => line.offer) == b.offers
+
+  offers_of_own_lines(signing.lines(a), insurer_id)
+  offers_of_own_lines(signing.lines(b), insurer_id)
 }

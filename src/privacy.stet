@@ -35,7 +35,7 @@ spec fn look_alike(a: State, b: State, member: Str, id: Str) -> Bool {
     (some(:insurer), some(:insurer)) => a.charts.row(id) == b.charts.row(id)
       and a.tower(id) is some(first)
       and b.tower(id) is some(second)
-      and participation.of(first, member) == participation.of(second, member)
+      and participation.is_same_part(first, second, member)
     else => false
   }
 }
@@ -55,6 +55,14 @@ pub fn no_read_tells(
   gaps = reads_alike(a, b, state => reports.gaps_for(state, caller, id))
   payments = reads_alike(a, b, state => reports.loss_for(state, caller, id, loss))
   part = reads_alike(a, b, state => reports.participation_for(state, caller, id))
+  prove if look_alike(a, b, caller.id, id) { part } by {
+    if a.seat(caller.id, id) is not none
+        and a.tower(id) is some(first)
+        and b.tower(id) is some(second) {
+      participation.shows_nothing_else(first, second, caller.id)
+    }
+  }
+
   proof_only(
     not look_alike(a, b, caller.id, id)
       or (chart and seats and tower and gaps and payments and part)
@@ -96,4 +104,13 @@ pub fn no_write_tells(edit state: State, edit tx: Tx, id: Str, write: Write) -> 
   }
 
   proof_only(false)
+}
+
+// Nobody's list of charts depends on any chart's layers or offers.
+pub fn no_list_tells(a: State, b: State, caller: SignedIn<Text>, wanted: Wanted) -> ProofOnly<Bool>
+    fails nothing {
+  claim result
+
+  is_alike = reads_alike(a, b, state => charts.charts_for(state, caller, wanted))
+  proof_only(is_alike or not identical(b, State { ..a, towers: b.towers }))
 }

@@ -94,5 +94,13 @@ pub fn all_lines(tower: Tower) -> List<Line> {
     }
   }
 
+  claim every offer: Offer {
+    tower.holds(offer) == any line in result { line.offer == offer }
+  }
+
+  // The proof that an insurer's view hides the others needs their order too.
+  claim every layer in tower.layers { lines(layer) returns _ }
+  claim result == tower.layers.flat_map(layer => lines(layer)) + unconfirmed_lines(tower)
+
   tower.layers.flat_map(layer => lines(layer)) + unconfirmed_lines(tower)
 }
