@@ -43,5 +43,7 @@ otherwise.
   insurer for its account's name before adding it. An account can't be renamed or deleted.
 - A member has one role on a chart. The lead can't be removed or changed, and an insurer can't be
   removed while it has offers. What a removed broker recorded stays.
+- A request that's repeated with its `Idempotency-Key` gets its first reply, even if the chart has
+  since been deleted. If its sender has since been removed from any chart, it gets 409 instead.
 - An amount is at most 1,000,000,000,000. A chart has at most 200 layers, 2,000 offers and 500
   people, and a member leads at most 1,000 charts.

@@ -1,0 +1,109 @@
+// privacy.stet's proofs stop at the handlers, so these compare all that the whole server sends.
+import server/scenarios { Reply, TestClient, anonymous }
+import server/two_worlds
+import ./scenes {
+  bring_in, new_chart, number, person, post_offer, set_up_placement, sign_up, with_server,
+}
+
+with scenarios
+
+// two_worlds can't make up these requests by itself.
+fn try_redrawing(outsider: TestClient, chart: Str) {
+  _ = outsider.post("{chart}/layers/move", `{"from":70,"to":80}`)
+  _ = outsider.post("{chart}/layers/join", `{"at":70}`)
+}
+
+test "a scaled share doesn't tell an insurer who its rivals are, or what they offered" {
+  set_time_limit(5m)
+  two_worlds.run(with_server, worlds => {
+    (chart, ann, _, atlas, _) = set_up_placement()
+    _ = bring_in(ann, chart, "cedar", "insurer")
+
+    // Either way, Atlas is scaled down from 60% to 40%.
+    _ = worlds.secretly_either(
+      owner: ann,
+      outsiders: [atlas],
+      () => post_offer(ann, chart, "boreal", 0, 100, 90),
+      () => {
+        expect post_offer(ann, chart, "boreal", 0, 100, 40, guaranteed: 40).status() == 201
+        post_offer(ann, chart, "cedar", 0, 100, 30)
+      },
+    )
+    expect post_offer(ann, chart, "atlas", 0, 100, 60).status() == 201
+    expect number(atlas.get("{chart}/participation"), "offers.0.share") == "40"
+    try_redrawing(atlas, chart)
+  })
+}
+
+// Does all that a lead can do to a chart, but leaves its layers below 40 alone.
+fn work_above_40(lead: TestClient, chart: Str) -> Reply {
+  expect lead.post("{chart}/people", person("cedar", "insurer")).status() == 201
+  expect lead.delete("{chart}/people/bo").status() == 204
+  withdrawn = post_offer(lead, chart, "cedar", 40, 100, 80).text_at("id")
+  replaced = post_offer(lead, chart, "boreal", 40, 100, 80).text_at("id")
+  expect lead.post("{chart}/layers/split", `{"at":70}`).status() == 200
+  expect lead.delete("{chart}/offers/{withdrawn}").status() == 204
+  expect post_offer(lead, chart, "boreal", 70, 100, 50, replaces: replaced).status() == 201
+  expect lead.post("{chart}/layers/move", `{"from":100,"to":200}`).status() == 200
+
+  // This one is unconfirmed, and touches every layer.
+  post_offer(lead, chart, "cedar", 0, 200, 10)
+}
+
+test "an insurer can't tell of others' unconfirmed offers, other layers or who is on the chart" {
+  set_time_limit(5m)
+  two_worlds.run(with_server, worlds => {
+    (chart, ann, _, atlas, _) = set_up_placement()
+    (stranger, _) = (sign_up("stranger"), sign_up("cedar"))
+    expect ann.post("{chart}/layers/split", `{"at":40}`).status() == 200
+    expect post_offer(ann, chart, "atlas", 0, 40, 30).text_at("status") == "confirmed"
+    _ = worlds.secretly(owner: ann, outsiders: [atlas, stranger], () => work_above_40(ann, chart))
+    expect post_offer(ann, chart, "atlas", 10, 40, 20).text_at("status") == "unconfirmed"
+    for outsider in [atlas, stranger] { try_redrawing(outsider, chart) }
+  })
+}
+
+// Anyone can lead a chart of their own, and so see the id that a new offer is given.
+test "an offer's id doesn't tell how many have been recorded on other charts" {
+  set_time_limit(5m)
+  two_worlds.run(with_server, worlds => {
+    (chart, ann, _, atlas, _) = set_up_placement()
+    own = new_chart(atlas)
+    expect atlas.post("{own}/people", person("boreal", "insurer")).status() == 201
+    _ = worlds.secretly(
+      owner: ann,
+      outsiders: [atlas],
+      () => post_offer(ann, chart, "boreal", 0, 100, 70),
+    )
+    expect post_offer(atlas, own, "boreal", 0, 100, 1).status() == 201
+    try_redrawing(atlas, chart)
+  })
+}
+
+test "a broker who becomes an insurer can't get the layers by repeating an old request" {
+  with_server(() => {
+    (chart, ann, bo, _, _) = set_up_placement()
+    expect post_offer(ann, chart, "boreal", 0, 100, 70).status() == 201
+    repeater = bo.with_header("idempotency-key", "split")
+    for _ in 0..2 {
+      expect repeater.post("{chart}/layers/split", `{"at":40}`).contains("boreal")
+    }
+
+    expect ann.delete("{chart}/people/bo").status() == 204
+    expect ann.post("{chart}/people", person("bo", "insurer")).status() == 201
+    expect repeater.post("{chart}/layers/split", `{"at":40}`).text_at("error") == "already_done"
+  })
+}
+
+test "once a chart is deleted, a repeated request gets its first reply and nothing newer" {
+  with_server(() => {
+    (chart, ann, bo, _, _) = set_up_placement()
+    repeater = bo.with_header("idempotency-key", "split")
+    first = repeater.post("{chart}/layers/split", `{"at":40}`)
+    expect first.status() == 200
+    expect post_offer(ann, chart, "boreal", 0, 40, 70).status() == 201
+    expect ann.delete(chart).status() == 204
+    expect repeater.post("{chart}/layers/split", `{"at":40}`).body == first.body
+    expect bo.post("{chart}/layers/split", `{"at":40}`).status() == 404
+  })
+}
