@@ -30,7 +30,20 @@ pub data OfferReply is Json {
   share: Share,
 }
 
+spec fn OfferReply.shows(self, line: Line) -> Bool {
+  (@id, @insurer) == (line.offer.id, line.offer.insurer.name)
+    and (@from, @to) == (line.offer.band.from, line.offer.band.to)
+    and (@offered, @guaranteed) == (line.offer.offered, line.offer.guaranteed)
+    and (@status, @share) == (line.status, line.share)
+}
+
+spec fn show_all(offers: [OfferReply], lines: [Line]) -> Bool {
+  offers.size == lines.size and every i, line in lines { offers[i].shows(line) }
+}
+
 pub fn OfferReply.new(line: Line) -> OfferReply {
+  claim result.shows(line)
+
   Offer { id, insurer, band, offered, guaranteed } = line.offer
   OfferReply {
     id,
@@ -76,6 +89,18 @@ fn show(caller: SignedIn<Text>, request: Request, id: Str) -> TowerReply {
 }
 
 pub fn layers_for(state: State, caller: SignedIn<Text>, id: Str) -> TowerReply {
+  // Brokers, and nobody else, are sent every saved layer and offer, with its status and its share.
+  claim succeeds == state.is_broker(caller.id, id)
+  claim if succeeds {
+    state.tower(id) is some(saved)
+      and show_all(result.unconfirmed, signing.unconfirmed_lines(saved))
+      and result.layers.size == saved.layers.size
+      and every i, layer in saved.layers {
+        (result.layers[i].from, result.layers[i].to) == (layer.band.from, layer.band.to)
+          and show_all(result.layers[i].offers, signing.lines(layer))
+      }
+  }
+
   reply_for(access.tower(state, access.viewer_for(state, caller, id)))
 }
 

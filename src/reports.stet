@@ -32,6 +32,14 @@ fn show_gaps(caller: SignedIn<Text>, request: Request, id: Str) -> GapsReply {
 }
 
 pub fn gaps_for(state: State, caller: SignedIn<Text>, id: Str) -> GapsReply {
+  // The lead, and nobody else, is sent the gaps in the saved chart.
+  claim succeeds == (state.seat(caller.id, id)?.role == :lead)
+  claim if succeeds {
+    state.tower(id) is some(saved)
+      and result.gaps == gaps.gaps(saved)
+      and saved.ladder().last() == result.top
+  }
+
   tower = tower_to_report(state, caller, id)
   GapsReply { gaps: gaps.gaps(tower), top: tower.top() }
 }
@@ -43,6 +51,12 @@ fn show_loss(caller: SignedIn<Text>, request: Request, id: Str, sample: SampleLo
 }
 
 pub fn loss_for(state: State, caller: SignedIn<Text>, id: Str, loss: Amount) -> Settlement {
+  // The lead, and nobody else, is sent that loss as the saved chart would settle it.
+  claim succeeds == (state.seat(caller.id, id)?.role == :lead)
+  claim if succeeds {
+    state.tower(id) is some(saved) and identical(result, settlement.settle(saved, loss))
+  }
+
   settlement.settle(tower_to_report(state, caller, id), loss)
 }
 
@@ -94,8 +108,9 @@ fn show_participation(caller: SignedIn<Text>, request: Request, id: Str) -> Part
 pub fn participation_for(state: State, caller: SignedIn<Text>, id: Str) -> ParticipationReply {
   // Every insurer on the chart is sent the whole of its own part.
   claim succeeds == (state.seat(caller.id, id)?.role == :insurer)
-  claim if succeeds and state.tower(id) is some(tower) {
-    result == ParticipationReply(participation.of(tower, caller.id))
+  claim if succeeds {
+    state.tower(id) is some(saved)
+      and result == ParticipationReply(participation.of(saved, caller.id))
   }
 
   ParticipationReply(access.own_part(state, access.viewer_for(state, caller, id)))
