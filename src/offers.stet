@@ -94,6 +94,10 @@ pub fn record_in(edit state: State, tx: Tx, id: Str, offer_id: Str, new: NewOffe
     fail refusal(reason)
   }
 
+  // This is the offer that the second claim is about.
+  prove is_as_sent(state, tx, id, new, offer)
+    and tower.is_confirmed(offer) == tower.has_layer(offer.band)
+
   lines = signing.all_lines(tower)
   reply = OfferReply(
     lines.first_where(line => line.offer.id == offer.id) else panic("it was just recorded")

@@ -11,8 +11,9 @@ proof fn unconfirmed_alike(a: Tower, b: Tower, insurer_id: Str) {
   claim own_lines(signing.unconfirmed_lines(a), insurer_id)
     == own_lines(signing.unconfirmed_lines(b), insurer_id)
 
+  // An unconfirmed line has no share, so its offer is all there is to compare.
   offers_of_own_lines(signing.unconfirmed_lines(a), insurer_id)
-  offers_of_own_lines(signing.unconfirmed_lines(b), insurer_id)
+  offers_of_own_lines(signing.unconfirmed_lines(b), insurer_id)  // and so for the other tower
 }
 
 proof fn own_lines_by_layer(layers: [Layer], insurer_id: Str) {
@@ -40,15 +41,6 @@ proof fn lines_of_touched(tower: Tower, insurer_id: Str) {
   )
 }
 
-proof fn bands_under(layers: [Layer], lines: [Line]) {
-  claim layers
-      .map(layer => layer.band)
-      .filter(band => lines.any(line => line.offer.band.overlaps(band)))
-    == layers
-      .filter(layer => lines.any(line => line.offer.band.overlaps(layer.band)))
-      .map(layer => layer.band)
-}
-
 proof fn bands_of_touched(tower: Tower, insurer_id: Str, lines: [Line]) {
   require every layer in tower.layers {
     is_touched(tower, layer, insurer_id) == lines.any(line => line.offer.band.overlaps(layer.band))
@@ -58,8 +50,4 @@ proof fn bands_of_touched(tower: Tower, insurer_id: Str, lines: [Line]) {
       .map(layer => layer.band)
       .filter(band => lines.any(line => line.offer.band.overlaps(band)))
     == touched(tower, insurer_id).map(layer => layer.band)
-
-  bands_under(tower.layers, lines)
-  prove tower.layers.filter(layer => lines.any(line => line.offer.band.overlaps(layer.band)))
-    == touched(tower, insurer_id)
 }

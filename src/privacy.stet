@@ -4,6 +4,7 @@
 import error
 import server/http { SignedIn }
 import server/saved_state { Tx }
+import ./access
 import ./boundaries { Edit }
 import ./charts { Wanted }
 import ./layers
@@ -13,7 +14,6 @@ import ./people { NewPerson }
 import ./reports
 import ./state { State }
 import ./units { Amount }
-import ./access
 
 type Outcome<T, E> = replied(T) | refused(E)
 
@@ -40,6 +40,7 @@ spec fn look_alike(a: State, b: State, member: Str, id: Str) -> Bool {
   }
 }
 
+// In two such states, each GET of that chart gives the caller the same reply or the same refusal.
 pub fn no_read_tells(
   a: State,
   b: State,

@@ -78,18 +78,6 @@ pub spec fn Tower.may_follow(self, was: Tower) -> Bool {
     or (@ladder() == was.ladder() and any id: Text { @keeps_offers_of(was, id) })
 }
 
-proof fn one_layer_per_band(tower: Tower) {
-  claim every layer in tower.layers {
-    every other in tower.layers {
-      if layer.band == other.band { layer == other }
-    }
-  }
-
-  prove every j in 0..tower.layers.size {
-    every i in 0..j { tower.layers[i].band.to <= tower.layers[j].band.from }
-  }
-}
-
 // Fails with a `boundaries.Conflict`, and then changes nothing.
 pub fn Tower.redraw(edit self, change: Edit) {
   claim if fails { self == old self }
@@ -143,7 +131,6 @@ fn Tower.layer_for(self, band: Band) -> Layer {
     if layer.band == band { result == layer }
   }
 
-  proof one_layer_per_band(self)
   @layers.first_where(layer => layer.band == band) else Layer(band)
 }
 
@@ -199,6 +186,7 @@ pub fn Tower.record(edit self, offer: Offer) {
 
   claim succeeds == (old self).has_room_for(offer)
   claim if succeeds { @adds(old self, offer) }
+  claim if succeeds { @is_confirmed(offer) == @has_layer(offer.band) }
   claim @keeps_offers_of(old self, none) and @ladder() == (old self).ladder()
 
   offers = @offers()
@@ -271,7 +259,7 @@ pub fn Tower.replace(edit self, id: Str, offer: Offer) {
   }
 
   claim if (old self).can_replace(id, offer) { succeeds }
-
+  claim if succeeds { @is_confirmed(offer) == @has_layer(offer.band) }
   claim @keeps_offers_of(old self, id) and @ladder() == (old self).ladder()
 
   var next = self
