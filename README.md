@@ -76,25 +76,64 @@ the layer is divided in proportion to what each offered beyond that.
 
 ## What's proved, and what's tested
 
-Proved, for every chart and loss, of the calculations that return:
+The proofs are about calls that return. They don't rule out a panic, which fails that request and
+saves nothing, and they take the word of Stet's libraries, such as the store and its accounts.
+
+**Proved of shares and losses,** for every chart and loss:
 
 - A confirmed offer's share is at most what was offered and at least what was guaranteed. A layer's
   shares add up to its confirmed offers or to 100%, whichever is less. Scaling down is in
   proportion, to within 0.0001%.
 - Layers run from 0 to the top, and never overlap.
 - A layer only holds offers that were made on exactly its band, and an unconfirmed offer's share is 0.
-- Changing the layers loses no offer, confirms none, and leaves alone those on layers that it
-  doesn't change. Recording, replacing or withdrawing an offer loses no offer but the one it names.
-- The insurers' payments plus the uncovered amount equal the loss exactly. Only confirmed offers
-  pay, and none pays more than its offered percentage of the loss in its layer.
+- The insurers' payments plus the uncovered amount equal the loss exactly. In every layer that the
+  loss reaches, each confirmed offer pays its assigned share, rounded down to a cent, and no other
+  offer pays. So beyond its gap, a layer leaves at most a cent uncovered for each offer.
 - The gaps are exactly the layers whose confirmed offers come to under 100%.
-- An insurer's view of the offers holds only its own, and the function that gives a route all of
-  them refuses an insurer.
 
-Checked at run time, on every change: only the lead changes a chart's people, and only its brokers
-change its layers and offers.
+**Proved of what's saved:**
 
-Only tested: that an edit puts a boundary where it was asked to, when an edit is refused, when a new
-offer is confirmed, that a payment is the insurer's whole share, and that an insurer is shown all of
-its offers. Those are compared with a plain model. The routes are also only tested: their JSON, their
-roles, edits made at the same time, and what survives a crash or a disk fault.
+- A broker's split, move or join changes just the boundary that it names, and loses no offer. It
+  unconfirms the offers on the layers that it changes, and no others. It's only refused if it names
+  no boundary, splits above the top, reaches another boundary, moves 0, removes 0 or the top, or
+  makes a 201st layer.
+- A broker's offer is saved as it was sent, and is confirmed just if a layer has its band. It's only
+  refused if it isn't for an insurer on the chart, repeats that insurer's band, takes a layer's
+  guarantees over 100%, would be the 2,001st, or replaces something other than that insurer's offer.
+  A broker can withdraw any offer.
+- Recording, replacing or withdrawing an offer loses none but the one that the request names. It
+  changes no other offer's status, and no layer's band.
+- Every route, including any that's added later, keeps these rules. Only the lead changes a chart's
+  name or people, or deletes it, and only its brokers change its layers and offers. Short of deleting
+  the chart, a change drops at most one offer's id, and none if it changes the layers. Each other
+  offer keeps its status, or is unconfirmed if its layer changed. Deleting a chart deletes its
+  people, layers and offers.
+
+**Proved of what's shown** (src/privacy.stet has the last three):
+
+- Brokers, and nobody else, get every saved layer and offer, with its status and share. The lead,
+  and nobody else, gets the saved chart's gaps and losses.
+- An insurer gets all of its own offers and no others, with the status and share that brokers see.
+- An insurer's replies from the routes at or under `/charts/:id`, including refusals, depend only on
+  the chart's name and currency, its own offers with their statuses and shares, and the bands of the
+  layers that those touch. Others' offers can only show through its share, and only on an
+  oversubscribed layer.
+- A stranger's replies from those routes are the same whatever is on the chart, or if there's none.
+- Nobody's list of charts depends on any layer or offer.
+
+The proofs about particular routes stop at the function that each handler calls. They don't cover
+signing in, reading and validating the request, passing it on, or writing the JSON. They say nothing
+of how long a reply takes, and the privacy proofs only cover a new route once it's listed there.
+
+**Checked at run time,** on every change, and not proved: a chart has at most 500 people, and a
+member leads at most 1,000 charts.
+
+**Only tested:**
+
+- The routes' sign-in, validation and JSON, the replies to writes, and which error a refused edit gets.
+- Creating and listing charts, and adding, listing and removing people.
+- Who gets a spare 0.0001%, and that no offer is listed twice. A plain model checks those, along with
+  the edits and calculations above.
+- That the whole server, with its list of charts, its ids and its repeated requests, hides other
+  offers, layers and people from an insurer.
+- Edits made at the same time, and what survives a crash or a disk fault.
