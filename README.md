@@ -97,10 +97,10 @@ saves nothing, and they take the word of Stet's libraries, such as the store and
   unconfirms the offers on the layers that it changes, and no others. It's only refused if it names
   no boundary, splits above the top, reaches another boundary, moves 0, removes 0 or the top, or
   makes a 201st layer.
-- A broker's offer is saved as it was sent, and is confirmed just if a layer has its band. It's only
-  refused if it isn't for an insurer on the chart, repeats that insurer's band, takes a layer's
-  guarantees over 100%, would be the 2,001st, or replaces something other than that insurer's offer.
-  A broker can withdraw any offer.
+- A broker's offer is saved as it was sent, and is confirmed just if a layer has its band. One that's
+  well formed is only refused if it isn't for an insurer on the chart, repeats that insurer's band,
+  takes a layer's guarantees over 100%, would be the 2,001st, or replaces something other than that
+  insurer's offer. A broker can withdraw any offer.
 - Recording, replacing or withdrawing an offer loses none but the one that the request names. It
   changes no other offer's status, and no layer's band.
 - Every route, including any that's added later, keeps these rules. Only the lead changes a chart's
@@ -130,7 +130,8 @@ member leads at most 1,000 charts.
 
 **Only tested:**
 
-- The routes' sign-in, validation and JSON, the replies to writes, and which error a refused edit gets.
+- The routes' sign-in, validation and JSON, the reply to a write that succeeds, and which error a
+  broker's refused edit gets.
 - Creating and listing charts, and adding, listing and removing people.
 - Who gets a spare 0.0001%, and that no offer is listed twice. A plain model checks those, along with
   the edits and calculations above.
