@@ -1,6 +1,6 @@
 // Requests that are repeated with their Idempotency-Key, and what's stored for them.
-import server/scenarios { stored_rows }
-import ./scenes { post_offer, set_up_placement, with_server }
+import server/scenarios { Call, TestClient, served_routes, stored_rows }
+import ./scenes { person, post_offer, set_up_placement, sign_up, with_server }
 import ./units { Money }
 
 with scenarios
@@ -21,5 +21,54 @@ test "splits that change nothing don't fill the store with copies of the chart" 
     }
 
     expect stored_size() - before <= 10 * 1_000
+  })
+}
+
+// A request that works, with a key, for each route that writes to a chart. They can be sent in this
+// order by the lead of a chart from `set_up_placement`.
+fn every_write(lead: TestClient, chart: Str) -> List<Call> {
+  _ = sign_up("cy")
+  earlier = post_offer(lead, chart, "boreal", 0, 100, 10).text_at("id")
+  writes: List<(Text, Text)> = [
+    ("POST /charts", `{"name":"Mill","currency":"USD","top":100}`),
+    ("POST /charts/:id/people", person("cy", "broker")),
+    ("DELETE /charts/:id/people/:name", ""),
+    ("POST /charts/:id/layers/split", `{"at":40}`),
+    ("POST /charts/:id/layers/move", `{"from":40,"to":50}`),
+    ("POST /charts/:id/layers/join", `{"at":50}`),
+    ("POST /charts/:id/offers", `{"insurer":"atlas","from":0,"to":100,"offered":10}`),
+    ("DELETE /charts/:id/offers/:offer_id", ""),
+    ("DELETE /charts/:id", ""),
+  ]
+
+  // A new route has to be added above.
+  served =
+    served_routes().filter(((method, path)) => method != "GET" and path.starts_with("/charts"))
+  expect served.map(((method, path)) => "{method} {path}").sorted()
+    == writes.map(it => copy it.0).sorted()
+
+  List.filled_by(writes.size, i => {
+    (method, pattern) = writes[i].0.cut(' ')
+    path = (pattern else panic("a route has a path"))
+      .replace("/charts/:id", chart)
+      .replace(":name", "cy")
+      .replace(":offer_id", earlier)
+    lead.with_header("idempotency-key", "key-{i}").new_request(method, path, writes[i].1)
+  })
+}
+
+test "however large the chart is, every write stores little for its key, and can be repeated" {
+  with_server(() => {
+    (chart, ann, _, _, _) = set_up_placement()
+    for to in 1..=each(0, 30) {
+      expect post_offer(ann, chart, "atlas", 0, Money(to), 10).status() == 201
+    }
+
+    for write in every_write(ann, chart) {
+      before = stored_size()
+      (first, repeat) = (write.send(), write.send())
+      expect first.status() < 300 and stored_size() - before <= 1_500
+      expect (repeat.status(), repeat.body) == (first.status(), first.body)
+    }
   })
 }
