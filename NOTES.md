@@ -44,7 +44,7 @@ otherwise.
 - A member has one role on a chart. The lead can't be removed or changed, and an insurer can't be
   removed while it has offers. What a removed broker recorded stays.
 - A request that's repeated with its `Idempotency-Key` gets its first reply, even if the chart has
-  since been deleted. It gets 409 `already_done` instead if that reply was too large to keep, or if
-  its sender has since been removed from any chart.
+  since been deleted. A split, move or join gets the layers as they are now. Either gets 409
+  `already_done` instead if its sender has since been removed from any chart.
 - An amount is at most 1,000,000,000,000. A chart has at most 200 layers, 2,000 offers and 500
   people, and a member leads at most 1,000 charts.

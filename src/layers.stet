@@ -107,23 +107,25 @@ pub fn layers_for(state: State, caller: SignedIn<Text>, id: Str) -> TowerReply {
 data Boundary is Json { at: Amount }
 data Move is Json { from: Amount, to: Amount }
 
-fn split(caller: SignedIn<Text>, request: Request, id: Str, boundary: Boundary) -> Response {
+fn split(caller: SignedIn<Text>, request: Request, id: Str, boundary: Boundary) -> TowerReply {
   redraw(caller, request, id, :split(boundary.at))
 }
 
-fn move(caller: SignedIn<Text>, request: Request, id: Str, wanted: Move) -> Response {
+fn move(caller: SignedIn<Text>, request: Request, id: Str, wanted: Move) -> TowerReply {
   redraw(caller, request, id, :move(wanted.from, wanted.to))
 }
 
-fn join(caller: SignedIn<Text>, request: Request, id: Str, boundary: Boundary) -> Response {
+fn join(caller: SignedIn<Text>, request: Request, id: Str, boundary: Boundary) -> TowerReply {
   redraw(caller, request, id, :join(boundary.at))
 }
 
-fn redraw(caller: SignedIn<Text>, request: Request, id: Str, change: Edit) -> Response {
-  database.write(request, caller, (state, tx) => redraw_in(edit state, tx, id, change))
+// A write's reply is stored for a day under its idempotency key, so the layers are read afterward.
+fn redraw(caller: SignedIn<Text>, request: Request, id: Str, change: Edit) -> TowerReply {
+  _ = database.write(request, caller, (state, tx) => redraw_in(edit state, tx, id, change))
+  layers_for(database.state(), caller, id)
 }
 
-// Merges the edit into the chart as it now is, and replies with the result.
+// Merges the edit into the chart as it now is.
 pub fn redraw_in(edit state: State, tx: Tx, id: Str, change: Edit) -> Response {
   claim if succeeds { state.differs_only_in_tower(old state, id) }
 
@@ -144,9 +146,8 @@ pub fn redraw_in(edit state: State, tx: Tx, id: Str, change: Edit) -> Response {
   viewer = access.writer_for(state, tx, id)
   var tower = access.tower(state, viewer)
   tower.redraw(change) catch conflict { fail refusal(conflict) }
-  reply = reply_for(tower)
   access.save_tower(edit state, viewer, tower)
-  http.json_of(200, reply)
+  http.empty(204)
 }
 
 fn refusal(conflict: Conflict) -> error.Error {

@@ -95,15 +95,14 @@ test "a broker who becomes an insurer can't get the layers by repeating an old r
   })
 }
 
-test "once a chart is deleted, a repeated request gets its first reply and nothing newer" {
+test "once a chart is deleted, a repeated split shows none of it" {
   with_server(() => {
     (chart, ann, bo, _, _) = set_up_placement()
     repeater = bo.with_header("idempotency-key", "split")
-    first = repeater.post("{chart}/layers/split", `{"at":40}`)
-    expect first.status() == 200
+    expect repeater.post("{chart}/layers/split", `{"at":40}`).status() == 200
     expect post_offer(ann, chart, "boreal", 0, 40, 70).status() == 201
     expect ann.delete(chart).status() == 204
-    expect repeater.post("{chart}/layers/split", `{"at":40}`).body == first.body
+    expect repeater.post("{chart}/layers/split", `{"at":40}`).text_at("error") == "not_found"
     expect bo.post("{chart}/layers/split", `{"at":40}`).status() == 404
   })
 }

@@ -1,6 +1,6 @@
 // Requests that are repeated with their Idempotency-Key, and what's stored for them.
 import server/scenarios { Call, TestClient, served_routes, stored_rows }
-import ./scenes { person, post_offer, set_up_placement, sign_up, with_server }
+import ./scenes { bands, person, post_offer, set_up_placement, sign_up, with_server }
 import ./units { Money }
 
 with scenarios
@@ -70,5 +70,16 @@ test "however large the chart is, every write stores little for its key, and can
       expect first.status() < 300 and stored_size() - before <= 1_500
       expect (repeat.status(), repeat.body) == (first.status(), first.body)
     }
+  })
+}
+
+test "a repeated edit of the layers isn't made again, and gets the layers as they are now" {
+  with_server(() => {
+    (chart, ann, bo, _, _) = set_up_placement()
+    repeater = bo.with_header("idempotency-key", "split")
+    expect bands(repeater.post("{chart}/layers/split", `{"at":40}`), "layers") == "0-40 40-100"
+    expect ann.post("{chart}/layers/move", `{"from":40,"to":50}`).status() == 200
+    expect bands(repeater.post("{chart}/layers/split", `{"at":40}`), "layers") == "0-50 50-100"
+    expect repeater.post("{chart}/layers/split", `{"at":60}`).text_at("error") == "key_reused"
   })
 }
