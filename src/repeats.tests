@@ -1,6 +1,6 @@
 // Requests that are repeated with their Idempotency-Key, and what's stored for them.
 import server/scenarios { Call, TestClient, served_routes, stored_rows }
-import ./scenes { bands, person, post_offer, set_up_placement, sign_up, with_server }
+import ./scenes { bands, new_chart, person, post_offer, set_up_placement, sign_up, with_server }
 import ./units { Money }
 
 with scenarios
@@ -81,5 +81,30 @@ test "a repeated edit of the layers isn't made again, and gets the layers as the
     expect ann.post("{chart}/layers/move", `{"from":40,"to":50}`).status() == 200
     expect bands(repeater.post("{chart}/layers/split", `{"at":40}`), "layers") == "0-50 50-100"
     expect repeater.post("{chart}/layers/split", `{"at":60}`).text_at("error") == "key_reused"
+  })
+}
+
+test "once a chart is deleted, a repeated request doesn't show an offer that was on it" {
+  with_server(() => {
+    (chart, ann, bo, _, _) = set_up_placement()
+    repeater = bo.with_header("idempotency-key", "offer")
+    expect post_offer(repeater, chart, "atlas", 0, 100, 30).status() == 201
+    expect ann.delete(chart).status() == 204
+    expect post_offer(repeater, chart, "atlas", 0, 100, 30).status() == 404
+  })
+}
+
+test "a stranger can't spoil a broker's retry by adding them to a chart and removing them" {
+  with_server(() => {
+    (chart, _, bo, _, _) = set_up_placement()
+    repeater = bo.with_header("idempotency-key", "offer")
+    id = post_offer(repeater, chart, "atlas", 0, 100, 30).text_at("id")
+
+    stranger = sign_up("stranger")
+    other = new_chart(stranger)
+    expect stranger.post("{other}/people", person("bo", "broker")).status() == 201
+    expect stranger.delete("{other}/people/bo").status() == 204
+    retry = post_offer(repeater, chart, "atlas", 0, 100, 30)
+    expect retry.status() == 201 and retry.text_at("id") == id
   })
 }
