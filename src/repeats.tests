@@ -24,11 +24,11 @@ test "splits that change nothing don't fill the store with copies of the chart" 
   })
 }
 
-// A request that works, with a key, for each route that writes to a chart. They can be sent in this
-// order by the lead of a chart from `set_up_placement`.
-fn every_write(lead: TestClient, chart: Str) -> List<Call> {
+// A request with a key, for each route that writes to a chart. They work in this
+// order if `sender` leads a chart from `set_up_placement`.
+fn every_write(sender: TestClient, chart: Str) -> List<Call> {
   _ = sign_up("cy")
-  earlier = post_offer(lead, chart, "boreal", 0, 100, 10).text_at("id")
+  earlier = post_offer(sender, chart, "boreal", 0, 100, 10).text_at("id")
   writes: List<(Text, Text)> = [
     ("POST /charts", `{"name":"Mill","currency":"USD","top":100}`),
     ("POST /charts/:id/people", person("cy", "broker")),
@@ -53,7 +53,7 @@ fn every_write(lead: TestClient, chart: Str) -> List<Call> {
       .replace("/charts/:id", chart)
       .replace(":name", "cy")
       .replace(":offer_id", earlier)
-    lead.with_header("idempotency-key", "key-{i}").new_request(method, path, writes[i].1)
+    sender.with_header("idempotency-key", "key-{i}").new_request(method, path, writes[i].1)
   })
 }
 
@@ -106,5 +106,66 @@ test "a stranger can't spoil a broker's retry by adding them to a chart and remo
     expect stranger.delete("{other}/people/bo").status() == 204
     retry = post_offer(repeater, chart, "atlas", 0, 100, 30)
     expect retry.status() == 201 and retry.text_at("id") == id
+  })
+}
+
+type Event = chart_deleted | removed | made_insurer | removed_from_another_chart
+
+// Ann leads the chart, and it happens to the broker Bo.
+fn make_happen(event: Event, ann: TestClient, chart: Str) {
+  if event is :chart_deleted {
+    expect ann.delete(chart).status() == 204
+  } else if event is :removed_from_another_chart {
+    other = new_chart(ann)
+    expect ann.post("{other}/people", person("bo", "broker")).status() == 201
+    expect ann.delete("{other}/people/bo").status() == 204
+  } else {
+    expect ann.delete("{chart}/people/bo").status() == 204
+    if event is :made_insurer {
+      expect ann.post("{chart}/people", person("bo", "insurer")).status() == 201
+    }
+  }
+}
+
+// Whether the repeat gets the refusal that the same request would get with no key.
+fn is_refused_as_new(write: Call) -> Bool {
+  unkeyed = Call {
+    ..write,
+    headers: write.headers.filter(((name, _)) => name != "idempotency-key"),
+  }
+
+  repeat = write.send()
+  repeat.status() is 403 | 404 and repeat.body == unkeyed.send().body
+}
+
+test "a broker's write can be repeated for just as long as they are a broker on its chart" {
+  event = each(Event.all)
+  with_server(() => {
+    (chart, ann, bo, _, _) = set_up_placement()
+    writes = every_write(bo, chart)
+    firsts = writes.map(write => write.send())
+    make_happen(event, ann, chart)
+    for i, write in writes {
+      if event is :removed_from_another_chart or not write.path.starts_with(chart) {
+        expect write.send().status() == firsts[i].status()
+      } else {
+        expect is_refused_as_new(write)
+      }
+    }
+  })
+}
+
+test "once a lead has deleted a chart, the only write to it that can be repeated is that one" {
+  with_server(() => {
+    (chart, ann, _, _, _) = set_up_placement()
+    writes = every_write(ann, chart)
+    for write in writes { expect write.send().status() < 300 }
+    for write in writes {
+      if write.path == chart {
+        expect write.send().status() == 204
+      } else if write.path.starts_with(chart) {
+        expect is_refused_as_new(write)
+      }
+    }
   })
 }
