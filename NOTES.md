@@ -43,8 +43,9 @@ otherwise.
   insurer for its account's name before adding it. An account can't be renamed or deleted.
 - A member has one role on a chart. The lead can't be removed or changed, and an insurer can't be
   removed while it has offers. What a removed broker recorded stays.
-- A request that's repeated with its `Idempotency-Key` gets its first reply, even if the chart has
-  since been deleted. A split, move or join gets the layers as they are now. Either gets 409
-  `already_done` instead if its sender has since been removed from any chart.
+- A request that's repeated with its `Idempotency-Key` within a day gets its first reply, except
+  that a split, move or join gets the layers as they are now. If its sender has since lost the role
+  that it needs, or the chart is gone, it gets 403 or 404 though it was saved. Creating or deleting
+  a chart can always be repeated.
 - An amount is at most 1,000,000,000,000. A chart has at most 200 layers, 2,000 offers and 500
   people, and a member leads at most 1,000 charts.

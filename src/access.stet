@@ -5,7 +5,7 @@ import server/http
 import server/private_rows { Private, Reader }
 import server/saved_state { Tx }
 import ./participation { Participation }
-import ./state { Chart, Role, Seat, State }
+import ./state { Chart, Role, Seat, State, database }
 import ./tower { Tower }
 
 pub type Action = see_chart | see_own_part | see_placement | edit_placement | see_reports | manage
@@ -41,6 +41,19 @@ pub fn viewer_for(state: State, caller: http.SignedIn<Text>, chart: Str) -> View
 // Use this inside a change, where `tx` says who it's for.
 pub fn writer_for(state: State, tx: Tx, chart: Str) -> Viewer {
   viewer_of(state, tx.user_id, chart)
+}
+
+// Makes a change to a chart. A repeat of the request gets the stored reply and skips `change`, so
+// the caller's role is checked here first. `change` has to check it too, as it runs later.
+pub fn write(
+  request: http.Request,
+  caller: http.SignedIn<Text>,
+  chart: Str,
+  action: Action,
+  change: saved_state.Edit<State, http.Response>,
+) -> http.Response {
+  viewer_for(database.state(), caller, chart).permit(action)
+  database.write(request, caller, change)
 }
 
 pub fn Viewer.permit(self, action: Action) {

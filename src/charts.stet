@@ -59,6 +59,7 @@ fn show(caller: SignedIn<Text>, request: Request, id: Str) -> ChartReply {
   database.read(request, state => chart_for(state, caller, id))
 }
 
+// Its reply is empty, and a repeat should get that even though the caller's seat has gone.
 fn delete(caller: SignedIn<Text>, request: Request, id: Str) -> Response {
   database.write(request, caller, (state, tx) => delete_in(edit state, tx, id))
 }

@@ -121,7 +121,13 @@ fn join(caller: SignedIn<Text>, request: Request, id: Str, boundary: Boundary) -
 
 // A write's reply is stored for a day under its idempotency key, so the layers are read afterward.
 fn redraw(caller: SignedIn<Text>, request: Request, id: Str, change: Edit) -> TowerReply {
-  _ = database.write(request, caller, (state, tx) => redraw_in(edit state, tx, id, change))
+  _ = access.write(
+    request,
+    caller,
+    id,
+    :edit_placement,
+    (state, tx) => redraw_in(edit state, tx, id, change),
+  )
   layers_for(database.state(), caller, id)
 }
 

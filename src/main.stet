@@ -23,6 +23,9 @@ import ./state { database }
 // A chart's rows can only be read for a member who has a seat on it. `State.seat` looks that up.
 claim never uses private_rows.read_as except [access.viewer_of, state.State.seat]
 
+// A write to a chart goes through `access.write`, so that its repeats are checked too.
+claim never uses saved_state.Database.write except [access.write, charts.create, charts.delete]
+
 fn add_routes(edit router: http.Router<Text>) {
   accounts.add_routes(edit router)
   charts.add_routes(edit router)

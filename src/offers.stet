@@ -8,7 +8,7 @@ import ./access { Viewer }
 import ./layer { Insurer, Offer }
 import ./layers { OfferReply }
 import ./signing
-import ./state { State, database }
+import ./state { State }
 import ./tower { Refusal, Tower }
 import ./units { Amount, Band, Share }
 
@@ -32,7 +32,7 @@ pub data NewOffer is Json {
 fn record(caller: SignedIn<Text>, request: Request, id: Str, new: NewOffer) -> Response {
   error.check(new.from < new.to, "`from` must be less than `to`.")
   error.check(new.guaranteed <= new.offered, "`guaranteed` can't be more than `offered`.")
-  database.write(request, caller, (state, tx) => {
+  access.write(request, caller, id, :edit_placement, (state, tx) => {
     offer_id = tx.new_id()
     record_in(edit state, tx, id, offer_id, new)
   })
@@ -120,7 +120,13 @@ fn insurer_named(state: State, tx: Tx, viewer: Viewer, name: Str) -> Insurer {
 }
 
 fn withdraw(caller: SignedIn<Text>, request: Request, id: Str, offer_id: Str) -> Response {
-  database.write(request, caller, (state, tx) => withdraw_in(edit state, tx, id, offer_id))
+  access.write(
+    request,
+    caller,
+    id,
+    :edit_placement,
+    (state, tx) => withdraw_in(edit state, tx, id, offer_id),
+  )
 }
 
 pub fn withdraw_in(edit state: State, tx: Tx, id: Str, offer_id: Str) -> Response {

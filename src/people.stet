@@ -31,7 +31,7 @@ pub type GuestRole = Role where it is not :lead, "must be broker or insurer"
 pub data NewPerson is Json { name: Text, role: GuestRole }
 
 fn add(caller: SignedIn<Text>, request: Request, id: Str, new: NewPerson) -> Response {
-  database.write(request, caller, (state, tx) => add_in(edit state, tx, id, new))
+  access.write(request, caller, id, :manage, (state, tx) => add_in(edit state, tx, id, new))
 }
 
 pub fn add_in(edit state: State, tx: Tx, id: Str, new: NewPerson) -> Response {
@@ -47,10 +47,10 @@ pub fn add_in(edit state: State, tx: Tx, id: Str, new: NewPerson) -> Response {
 }
 
 fn remove(caller: SignedIn<Text>, request: Request, id: Str, name: Str) -> Response {
-  database.write(request, caller, (state, tx) => remove_in(edit state, edit tx, id, name))
+  access.write(request, caller, id, :manage, (state, tx) => remove_in(edit state, tx, id, name))
 }
 
-pub fn remove_in(edit state: State, edit tx: Tx, id: Str, name: Str) -> Response {
+pub fn remove_in(edit state: State, tx: Tx, id: Str, name: Str) -> Response {
   viewer = access.writer_for(state, tx, id)
   viewer.permit(:manage)
   member = error.found(tx.members.by_name(name))
@@ -64,6 +64,5 @@ pub fn remove_in(edit state: State, edit tx: Tx, id: Str, name: Str) -> Response
   }
 
   state.seats.remove((id, member.id))
-  tx.withhold_stored_responses(member.id)
   http.empty(204)
 }

@@ -78,11 +78,11 @@ pub type Write =
   | record(offer_id: Text, new: NewOffer)
   | withdraw(offer_id: Text)
 
-fn reply_to(edit state: State, edit tx: Tx, id: Str, write: Write) -> http.Response {
+fn reply_to(edit state: State, tx: Tx, id: Str, write: Write) -> http.Response {
   match write {
     :delete_chart => charts.delete_in(edit state, tx, id)
     :add_person(new) => people.add_in(edit state, tx, id, new)
-    :remove_person(name) => people.remove_in(edit state, edit tx, id, name)
+    :remove_person(name) => people.remove_in(edit state, tx, id, name)
     :redraw(change) => layers.redraw_in(edit state, tx, id, change)
     :record(offer_id, new) => offers.record_in(edit state, tx, id, offer_id, new)
     :withdraw(offer_id) => offers.withdraw_in(edit state, tx, id, offer_id)
@@ -90,7 +90,7 @@ fn reply_to(edit state: State, edit tx: Tx, id: Str, write: Write) -> http.Respo
 }
 
 // Whatever is on the chart, a stranger's write gets one fixed refusal, and an insurer's another.
-pub fn no_write_tells(edit state: State, edit tx: Tx, id: Str, write: Write) -> ProofOnly<Bool>
+pub fn no_write_tells(edit state: State, tx: Tx, id: Str, write: Write) -> ProofOnly<Bool>
     fails nothing {
   claim result
 
@@ -100,7 +100,7 @@ pub fn no_write_tells(edit state: State, edit tx: Tx, id: Str, write: Write) -> 
     else => return proof_only(true)
   }
 
-  _ = reply_to(edit state, edit tx, id, write) catch refusal {
+  _ = reply_to(edit state, tx, id, write) catch refusal {
     return proof_only(identical(refusal, expected))
   }
 

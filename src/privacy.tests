@@ -91,7 +91,7 @@ test "a broker who becomes an insurer can't get the layers by repeating an old r
 
     expect ann.delete("{chart}/people/bo").status() == 204
     expect ann.post("{chart}/people", person("bo", "insurer")).status() == 201
-    expect repeater.post("{chart}/layers/split", `{"at":40}`).text_at("error") == "already_done"
+    expect repeater.post("{chart}/layers/split", `{"at":40}`).text_at("error") == "not_allowed"
   })
 }
 
