@@ -106,8 +106,9 @@ saves nothing, and they take the word of Stet's libraries, such as the store and
 - Every route, including any that's added later, keeps these rules. Only the lead changes a chart's
   name or people, or deletes it, and only its brokers change its layers and offers. Short of deleting
   the chart, a change drops at most one offer's id, and none if it changes the layers. Each other
-  offer keeps its status, or is unconfirmed if its layer changed. Deleting a chart deletes its
-  people, layers and offers.
+  offer keeps its status, or is unconfirmed if its layer changed. No saved offer is edited or
+  becomes confirmed, and a change of layers adds no offer. Deleting a chart deletes its people,
+  layers and offers.
 
 **Proved of what's shown** (src/privacy.stet has the last three):
 
@@ -125,8 +126,8 @@ The proofs about particular routes stop at the function that each handler calls.
 signing in, reading and validating the request, passing it on, or writing the JSON. They say nothing
 of how long a reply takes, and the privacy proofs only cover a new route once it's listed there.
 
-**Checked at run time,** on every change, and not proved: a chart has at most 500 people, and a
-member leads at most 1,000 charts.
+**Checked at run time,** on every change, and not proved: a chart has at most 500 people, a member
+leads at most 1,000 charts, and a new offer's id isn't in use on its chart.
 
 **Only tested:**
 

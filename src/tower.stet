@@ -11,7 +11,7 @@ pub type Tower { pub readonly layers: List<Layer>, pub readonly unconfirmed: Lis
   claim @layers.size >= 1 and @layers[0].band.from == 0
   claim every i in 1..@layers.size { @layers[i - 1].band.to == @layers[i].band.from }
 
-  // No edit loses more than one offer, or changes another's status unless it changes its layer.
+  // No edit loses more than one offer, rewrites one, or changes one's status but by its layer.
   claim every method { @may_follow(old self) }
 
 pub Tower is store.Row
@@ -54,6 +54,13 @@ pub spec fn Tower.has_id(self, id: Str) -> Bool {
   any offer: Offer { @holds(offer) and offer.id == id }
 }
 
+fn Tower.is_unused(self, id: Str) -> Bool {
+  claim result == not @has_id(id)
+
+  @layers.all(layer => layer.offers.all(offer => offer.id != id))
+    and @unconfirmed.all(offer => offer.id != id)
+}
+
 spec fn Tower.offer_count(self) -> Int {
   @layers.sum(layer => layer.offers.size) + @unconfirmed.size
 }
@@ -72,10 +79,23 @@ pub spec fn Tower.keeps_offers_of(self, was: Tower, named: Text?) -> Bool {
   }
 }
 
+// Whether no offer has been edited or has become confirmed, and any new one has a new id and comes
+// with no change of layers. So no edit can carry an insurer's answer over to new terms.
+spec fn Tower.rewrites_nothing_in(self, was: Tower) -> Bool {
+  every offer: Offer {
+    if was.holds(offer) {
+      @is_confirmed(offer) == (@holds(offer) and was.is_confirmed(offer) and @has_layer(offer.band))
+    } else {
+      not @holds(offer) or (not was.has_id(offer.id) and @ladder() == was.ladder())
+    }
+  }
+}
+
 // One change keeps every offer, or else leaves the layers alone and keeps all but one.
 pub spec fn Tower.may_follow(self, was: Tower) -> Bool {
-  @keeps_offers_of(was, none)
-    or (@ladder() == was.ladder() and any id: Text { @keeps_offers_of(was, id) })
+  @rewrites_nothing_in(was)
+    and (@keeps_offers_of(was, none)
+      or (@ladder() == was.ladder() and any id: Text { @keeps_offers_of(was, id) }))
 }
 
 // Fails with a `boundaries.Conflict`, and then changes nothing.
@@ -179,6 +199,7 @@ pub spec fn Tower.drops(self, was: Tower, id: Str) -> Bool {
 // If no layer has the offer's band, as when another broker has just changed it, the offer is kept
 // as unconfirmed. That's how it would have ended had it arrived first.
 pub fn Tower.record(edit self, offer: Offer) {
+  require @is_unused(offer.id)
   claim if fails { self == old self }
   claim if succeeds {
     every other: Offer { @holds(other) == (other == offer or (old self).holds(other)) }
@@ -238,6 +259,7 @@ pub spec fn Tower.can_replace(self, id: Str, offer: Offer) -> Bool {
 // Records an insurer's new answer in place of an earlier one. Of two brokers who replace the same
 // offer, the second is refused.
 pub fn Tower.replace(edit self, id: Str, offer: Offer) {
+  require @is_unused(offer.id)
   claim if fails { self == old self }
   claim if succeeds {
     every other: Offer {
