@@ -83,7 +83,7 @@ saves nothing, and they take the word of Stet's libraries, such as the store and
 
 - A confirmed offer's share is at most what was offered and at least what was guaranteed. A layer's
   shares add up to its confirmed offers or to 100%, whichever is less. Scaling down is in
-  proportion, to within 0.0001%.
+  proportion, to within 0.0001%. An insurer has at most one confirmed offer on a layer.
 - Layers run from 0 to the top, and never overlap.
 - A layer only holds offers that were made on exactly its band, and an unconfirmed offer's share is 0.
 - The insurers' payments plus the uncovered amount equal the loss exactly. In every layer that the
@@ -134,8 +134,8 @@ leads at most 1,000 charts, and a new offer's id isn't in use on its chart.
 - The routes' sign-in, validation and JSON, the reply to a write that succeeds, and which error a
   broker's refused edit gets.
 - Creating and listing charts, and adding, listing and removing people.
-- Who gets a spare 0.0001%, and that no offer is listed twice. A plain model checks those, along with
-  the edits and calculations above.
+- Who gets a spare 0.0001%, and that no unconfirmed offer is listed twice. A plain model checks
+  those, along with the edits and calculations above.
 - That the whole server, with its list of charts, its ids and its repeated requests, hides other
   offers, layers and people from an insurer.
 - Edits made at the same time, and what survives a crash or a disk fault.

@@ -15,6 +15,12 @@ pub type Layer { pub readonly band: Band, pub readonly offers: List<Offer> = [] 
   // Each was made on this layer's terms.
   claim every offer in @offers { offer.band == @band }
 
+  // No insurer is on it twice, so the limits on an offer's share are also limits on its insurer's.
+  // allow(slow-guard): a chart has at most 500 people, so a layer has fewer offers than that.
+  claim every i in 0..@offers.size {
+    every j in 0..i { @offers[i].insurer.id != @offers[j].insurer.id }
+  }
+
   // Every guarantee can be kept.
   claim @offers.sum(offer => offer.guaranteed) <= 100
 
@@ -29,6 +35,7 @@ pub fn Layer.guaranteed(self) -> Percent { @offers.sum(offer => offer.guaranteed
 // Returns false if the offer's guarantee couldn't be kept along with the others.
 pub fn Layer.add(edit self, offer: Offer) -> Bool {
   proved require offer.band == @band
+  proved require every other in @offers { other.insurer.id != offer.insurer.id }
   claim result == ((old @offers).sum(each => each.guaranteed) + offer.guaranteed <= 100)
   claim @offers == if result { old @offers + [offer] } else { old @offers }
 

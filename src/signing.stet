@@ -50,6 +50,10 @@ pub fn lines(layer: Layer) -> List<Line> {
   left: Percent = 100 - layer.guaranteed()
   extras = left.split_by_weights(layer.offers.map(offer => flexible(offer)))
     else panic("guarantees alone can't oversubscribe a layer")
+
+  // There's less left than was asked for, so nobody gets more than they offered.
+  prove left.units < layer.offers.sum(offer => flexible(offer))
+  prove every i, extra in extras { extra.units <= flexible(layer.offers[i]) }
   List.filled_by(extras.size, i => Line {
     offer: layer.offers[i],
     status: :confirmed,
