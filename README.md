@@ -125,6 +125,7 @@ saves nothing, and they take the word of Stet's libraries, such as the store and
 The proofs about particular routes stop at the function that each handler calls. They don't cover
 signing in, reading and validating the request, passing it on, or writing the JSON. They say nothing
 of how long a reply takes, and the privacy proofs only cover a new route once it's listed there.
+Until then, a test fails if it's under `/charts/:id` and doesn't refuse an insurer.
 
 **Checked at run time,** on every change, and not proved: a chart has at most 500 people, a member
 leads at most 1,000 charts, and a new offer's id isn't in use on its chart.

@@ -25,12 +25,10 @@ fn set_up_customer(name: Str) -> Customer {
       (broker, "/charts/:id/gaps"),
       (broker, "/charts/:id/loss"),
       (broker, "DELETE /charts/:id"),
-      (insurer, "/charts/:id/people/*"),
-      (insurer, "/charts/:id/layers/*"),
-      (insurer, "/charts/:id/offers/*"),
-      (insurer, "/charts/:id/gaps"),
-      (insurer, "/charts/:id/loss"),
-      (insurer, "DELETE /charts/:id"),
+
+      // These cover a new route too, even if it was left out of privacy.stet.
+      (insurer, "/charts/:id/* except /charts/:id /charts/:id/participation"),
+      (insurer, "POST PUT PATCH DELETE /charts/:id/*"),
     ],
     leavers: [(spare, lead.new_request("DELETE", "{chart}/people/{spare.name}", ""))],
   }
