@@ -112,8 +112,8 @@ saves nothing, and they take the word of Stet's libraries, such as the store and
 
 **Proved of what's shown** (src/privacy.stet has the last three):
 
-- Brokers, and nobody else, get every saved layer and offer, with its status and share. The lead,
-  and nobody else, gets the saved chart's gaps and losses.
+- Brokers, and nobody else, get every saved layer with its totals, and every offer with its status
+  and share. The lead, and nobody else, gets the saved chart's gaps and losses.
 - An insurer gets all of its own offers and no others, with the status and share that brokers see.
 - An insurer's replies from the routes at or under `/charts/:id`, including refusals, depend only on
   the chart's name and currency, its own offers with their statuses and shares, and the bands of the

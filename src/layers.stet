@@ -97,6 +97,8 @@ pub fn layers_for(state: State, caller: SignedIn<Text>, id: Str) -> TowerReply {
       and result.layers.size == saved.layers.size
       and every i, layer in saved.layers {
         (result.layers[i].from, result.layers[i].to) == (layer.band.from, layer.band.to)
+          and result.layers[i].offered == layer.offers.sum(offer => offer.offered)
+          and result.layers[i].placed == min(layer.offers.sum(offer => offer.offered), 100)
           and show_all(result.layers[i].offers, signing.lines(layer))
       }
   }
