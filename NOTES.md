@@ -47,5 +47,7 @@ otherwise.
   that a split, move or join gets the layers as they are now. If its sender has since lost the role
   that it needs, or the chart is gone, it gets 403 or 404 though it was saved. Creating or deleting
   a chart can always be repeated.
+- A broker who loses the chart just after their split, move or join is saved gets 404 in place of the
+  layers, with the header `x-partly-done`.
 - An amount is at most 1,000,000,000,000. A chart has at most 200 layers, 2,000 offers and 500
   people, and a member leads at most 1,000 charts.

@@ -45,3 +45,25 @@ test "edits made at once are merged, but only one of two moves of a boundary is 
     expect bands(ann.get("{chart}/layers"), "layers") == "0-10 10-{moved} {moved}-90 90-100"
   })
 }
+
+test "a broker who is removed during a split is told whether it was saved" with scenarios {
+  with_server(() => {
+    ann = sign_up("ann")
+    chart = new_chart(ann)
+    bo = bring_in(ann, chart, "bo", "broker")
+    (split, removal) = simulate(
+      only: [],
+      () => tasks.all(
+        () => bo.post("{chart}/layers/split", `{"at":40}`),
+        () => ann.delete("{chart}/people/bo"),
+      ),
+    )
+    expect removal.status() == 204
+    is_saved = bands(ann.get("{chart}/layers"), "layers") == "0-40 40-100"
+    if split.status() == 200 {
+      expect is_saved
+    } else {
+      expect split.status() == 404 and split.contains("x-partly-done") == is_saved
+    }
+  })
+}
