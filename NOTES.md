@@ -18,6 +18,24 @@ otherwise.
   see every layer and offer.
 - **May an insurer learn that its layer is oversubscribed?** Yes. It sees its own share, so it can
   tell how far that was scaled down.
+- **May an insurer see layers that it isn't on?** Only the bands of those that its offers overlap,
+  so that it can see the new terms for an unconfirmed offer.
+- **May an insurer learn roughly how many offers a chart has?** It can, by timing its own replies,
+  which take about 0.8 ms with 200 offers and 2.3 ms with 2,000. Hiding that would mean storing each
+  insurer's part separately.
+- **How is a layer added above the top?** By raising the top and splitting at the old one. That
+  unconfirms the old top layer's offers, though its band ends up the same. A single edit that adds a
+  layer would keep them.
+- **Is an offer confirmed by a later split that creates its band?** No, a broker has to record it
+  again. Had the split come first, it would have been confirmed.
+- **Should anyone be able to sign up?** They can, and only each account's storage is limited. So a
+  stranger with many accounts can fill the server's memory, and then everyone's edits get 507.
+  Sign-up by invitation would prevent that.
+- **Must someone agree to be on a chart?** No. Any lead can add any account, and it can't leave, so
+  a stranger can put look-alike charts in an insurer's list. The alternative is an invitation to
+  accept.
+- **Must deleting a chart erase it at once?** It's never shown again, but the stored replies to its
+  writes are kept for a day. Each has at most one offer, one person or the chart's name.
 
 ## Rules that must always hold
 1. No insurer is assigned more than it offered, or less than it was guaranteed.
@@ -39,15 +57,15 @@ otherwise.
 - A split at a boundary that's already there changes nothing, and succeeds.
 - The insured's own retention is a layer with no offers, so it shows as a gap. Loss above the top is
   uncovered, but isn't listed as a gap.
-- Anyone may sign up. Names ignore case, can't contain @ and aren't verified, so a lead should ask an
-  insurer for its account's name before adding it. An account can't be renamed or deleted.
+- Anyone may sign up. Names ignore case, can't contain @ and aren't verified, so a lead should ask
+  an insurer for its account's name before adding it. An account can't be renamed or deleted.
 - A member has one role on a chart. The lead can't be removed or changed, and an insurer can't be
   removed while it has offers. What a removed broker recorded stays.
 - A request that's repeated with its `Idempotency-Key` within a day gets its first reply, except
   that a split, move or join gets the layers as they are now. If its sender has since lost the role
   that it needs, or the chart is gone, it gets 403 or 404 though it was saved. Creating or deleting
   a chart can always be repeated.
-- A broker who loses the chart just after their split, move or join is saved gets 404 in place of the
-  layers, with the header `x-partly-done`.
+- A broker who loses the chart just after their split, move or join is saved gets 404 in place of
+  the layers, with the header `x-partly-done`.
 - An amount is at most 1,000,000,000,000. A chart has at most 200 layers, 2,000 offers and 500
   people, and a member leads at most 1,000 charts.

@@ -139,4 +139,6 @@ leads at most 1,000 charts, and a new offer's id isn't in use on its chart.
   those, along with the edits and calculations above.
 - That the whole server, with its list of charts, its ids and its repeated requests, hides other
   offers, layers and people from an insurer.
+- That a repeated request is only answered while its sender has the role, and that little is stored
+  for it.
 - Edits made at the same time, and what survives a crash or a disk fault.
