@@ -52,8 +52,12 @@ pub fn write(
   action: Action,
   change: saved_state.Edit<State, http.Response>,
 ) -> http.Response {
-  viewer_for(database.state(), caller, chart).permit(action)
+  admit(database.state(), caller, chart, action)
   database.write(request, caller, change)
+}
+
+pub fn admit(state: State, caller: http.SignedIn<Text>, chart: Str, action: Action) {
+  viewer_for(state, caller, chart).permit(action)
 }
 
 pub fn Viewer.permit(self, action: Action) {

@@ -4,7 +4,7 @@
 import error
 import server/http { SignedIn }
 import server/saved_state { Tx }
-import ./access
+import ./access { Action }
 import ./boundaries { Edit }
 import ./charts { Wanted }
 import ./layers
@@ -105,6 +105,20 @@ pub fn no_write_tells(edit state: State, tx: Tx, id: Str, write: Write) -> Proof
   }
 
   proof_only(false)
+}
+
+// The check that comes before a write tells them nothing either.
+pub fn no_admission_tells(
+  a: State,
+  b: State,
+  caller: SignedIn<Text>,
+  id: Str,
+  action: Action,
+) -> ProofOnly<Bool> fails nothing {
+  claim result
+
+  is_alike = reads_alike(a, b, state => access.admit(state, caller, id, action))
+  proof_only(is_alike or not look_alike(a, b, caller.id, id))
 }
 
 // Nobody's list of charts depends on any chart's layers or offers.
