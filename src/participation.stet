@@ -108,9 +108,7 @@ pub proof fn unscaled_share_hides_others(a: Layer, b: Layer, insurer_id: Str) {
   // Its lines have the same offers in both, and each share is what was offered.
   prove own_lines(signing.lines(a), insurer_id).map(line => line.offer)
       == own_lines(signing.lines(b), insurer_id).map(line => line.offer) by {
-    prove signing.lines(a).map(line => line.offer) == a.offers
-    prove signing.lines(b).map(line => line.offer) == b.offers
     offers_of_own_lines(signing.lines(a), insurer_id)
-    offers_of_own_lines(signing.lines(b), insurer_id)
+    offers_of_own_lines(signing.lines(b), insurer_id)  // and so for the other layer
   }
 }

@@ -51,8 +51,15 @@ pub fn lines(layer: Layer) -> List<Line> {
   extras = left.split_by_weights(layer.offers.map(offer => flexible(offer)))
     else panic("guarantees alone can't oversubscribe a layer")
 
-  // There's less left than was asked for, so nobody gets more than they offered.
-  prove left.units < layer.offers.sum(offer => flexible(offer))
+  // Each gets its proportion of less than was wanted, so nobody gets more than they offered.
+  spec wanted = layer.offers.sum(offer => offer.offered.units - offer.guaranteed.units)
+  prove layer.offers.map(offer => flexible(offer)).sum() == wanted
+  prove left.units == 1_000_000 - layer.offers.sum(offer => offer.guaranteed.units)
+  prove left.units < wanted
+  prove every i, extra in extras {
+    (extra.units - 1) * wanted < left.units * flexible(layer.offers[i]) < (extra.units + 1) * wanted
+  }
+
   prove every i, extra in extras { extra.units <= flexible(layer.offers[i]) }
   List.filled_by(extras.size, i => Line {
     offer: layer.offers[i],
