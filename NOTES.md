@@ -1,41 +1,7 @@
 # Notes
 
 ## Open questions
-SPEC.md is a short brief. These are the readings that the service follows until the owner says
-otherwise.
-
-- **What are an offer's terms?** The band of loss that it was made on, and nothing else. The chart
-  has no premium or wording.
-- **Does an unconfirmed offer count?** No. It is shown, but is assigned nothing and pays nothing, so
-  its share appears as a gap.
-- **Does an offer come back if its layer is changed back?** No. The insurer may have used its
-  capacity elsewhere by then, so a broker has to record the offer again.
-- **What if guaranteed shares come to over 100%?** They couldn't all be respected, so the offer that
-  would take them over is refused.
-- **Who pays a fraction of a cent?** Nobody. Each payment is rounded down, so that no insurer pays
-  more than it offered. A fully placed layer can thus leave under a cent uncovered for each insurer.
-- **May other brokers see gaps and sample losses?** No, only the lead, as SPEC.md words it. They do
-  see every layer and offer.
-- **May an insurer learn that its layer is oversubscribed?** Yes. It sees its own share, so it can
-  tell how far that was scaled down.
-- **May an insurer see layers that it isn't on?** Only the bands of those that its offers overlap,
-  so that it can see the new terms for an unconfirmed offer.
-- **May an insurer learn roughly how many offers a chart has?** It can, by timing its own replies,
-  which take about 0.8 ms with 200 offers and 2.3 ms with 2,000. Hiding that would mean storing each
-  insurer's part separately.
-- **How is a layer added above the top?** By raising the top and splitting at the old one. That
-  unconfirms the old top layer's offers, though its band ends up the same. A single edit that adds a
-  layer would keep them.
-- **Is an offer confirmed by a later split that creates its band?** No, a broker has to record it
-  again. Had the split come first, it would have been confirmed.
-- **Should anyone be able to sign up?** They can, and only each account's storage is limited. So a
-  stranger with many accounts can fill the server's memory, and then everyone's edits get 507.
-  Sign-up by invitation would prevent that.
-- **Must someone agree to be on a chart?** No. Any lead can add any account, and it can't leave, so
-  a stranger can put look-alike charts in an insurer's list. The alternative is an invitation to
-  accept.
-- **Must deleting a chart erase it at once?** It's never shown again, but the stored replies to its
-  writes are kept for a day. Each has at most one offer, one person or the chart's name.
+None.
 
 ## Rules that must always hold
 1. No insurer is assigned more than it offered, or less than it was guaranteed.
@@ -44,10 +10,27 @@ otherwise.
 4. For any loss, the insurers' payments plus the uncovered amount equal that loss exactly.
 5. Every band that isn't fully placed is shown to the lead as a gap.
 6. One broker's edit never silently loses an offer that another recorded.
-7. An insurer sees only its own participation, a stranger sees nothing, and only a chart's brokers
-   can change it.
+7. An insurer sees only its own participation and who leads the chart, a stranger sees nothing, and
+   only a chart's brokers can change it.
+8. While a join code is set, nobody gets an account without it. The code is never stored, logged or
+   sent back.
+9. A chart has exactly one lead, its creator, for as long as it exists.
+10. Adding a layer changes no offer's status or share, and no insurer's payment for any loss.
 
 ## Other rules
+- An offer's terms are the band of loss that it was made on, and nothing else.
+- An unconfirmed offer is shown, but is assigned nothing and pays nothing, so its share is a gap.
+- An offer doesn't come back if its layer is changed back, since the insurer may have used its
+  capacity elsewhere. A broker has to record it again.
+- An offer that arrives before its band is a layer stays unconfirmed until it's recorded again,
+  whether a split or an added layer makes that band.
+- An offer that would take a layer's guaranteed shares over 100% is refused.
+- Each payment is rounded down to a cent, so a fully placed layer can leave under a cent uncovered
+  for each insurer.
+- Only the lead sees gaps and sample losses. Other brokers see every layer and offer.
+- An insurer may learn how far its share was scaled down, the bands of the layers that its offers
+  overlap, and whatever the timing of its replies tells it. It learns of nobody on the chart but the
+  lead.
 - An insurer has at most one offer on each band, whether it's confirmed or not.
 - An unconfirmed offer stays listed until a broker replaces or withdraws it. After a split, record
   one half as a new offer and have the other replace the old one.
@@ -55,17 +38,25 @@ otherwise.
 - When scaling down leaves a spare 0.0001%, it goes to the largest remainder, or in a tie to the
   oldest offer. A replaced offer counts as new.
 - A split at a boundary that's already there changes nothing, and succeeds.
+- A layer is added from the top, and starts empty. Adding a band that's already a layer changes
+  nothing, and succeeds even at 200 layers. Any other gets `not_the_top` if it doesn't start at the
+  top, or else `too_many_layers` if it would be the 201st.
 - The insured's own retention is a layer with no offers, so it shows as a gap. Loss above the top is
   uncovered, but isn't listed as a gap.
-- Anyone may sign up. Names ignore case, can't contain @ and aren't verified, so a lead should ask
-  an insurer for its account's name before adding it. An account can't be renamed or deleted.
+- Anyone may sign up, unless `JOIN_CODE` is set. The code is checked before the name and the
+  password. Setting or changing it leaves accounts, tokens and logging in alone.
+- Names ignore case, can't contain @ and aren't verified, so a lead should ask an insurer for its
+  account's name before adding it. An account can't be renamed or deleted.
+- Nobody has to agree to be on a chart. Any lead can add any account, and only the lead removes it.
 - A member has one role on a chart. The lead can't be removed or changed, and an insurer can't be
   removed while it has offers. What a removed broker recorded stays.
 - A request that's repeated with its `Idempotency-Key` within a day gets its first reply, except
-  that a split, move or join gets the layers as they are now. If its sender has since lost the role
+  that an edit of the layers gets the layers as they are now. If its sender has since lost the role
   that it needs, or the chart is gone, it gets 403 or 404 though it was saved. Creating or deleting
   a chart can always be repeated.
-- A broker who loses the chart just after their split, move or join is saved gets 404 in place of
+- A deleted chart's stored replies may stay for a day. Each has at most one offer, one person, or
+  the chart's name and lead.
+- A broker who loses the chart just after their edit of the layers is saved gets 404 in place of
   the layers, with the header `x-partly-done`.
 - An amount is at most 1,000,000,000,000. A chart has at most 200 layers, 2,000 offers and 500
   people, and a member leads at most 1,000 charts.
