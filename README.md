@@ -11,7 +11,15 @@ insurer sees only its own participation.
     tmp/main
 
 It listens on 127.0.0.1:8080 and keeps its data in data/. Set `HOST`, `PORT` and `DATA` to change
-those, and `HOSTS` to the names that it's reached by. In another shell:
+those, and `HOSTS` to the names that it's reached by.
+
+**Set `JOIN_CODE` on any server that others can reach.** Without it anyone can sign up, and enough
+accounts can fill the store. With it, `POST /join` needs exactly that code in a `Join-Code` header,
+or gets 403 `bad_join_code`. A code is 16 to 200 printable ASCII characters without spaces, and the
+server won't start with any other value, even an empty one. Wrong guesses aren't limited, so use a
+random code, as from `openssl rand -hex 16`. Setting or changing it leaves existing accounts alone.
+
+To try a server that has no code, in another shell:
 
 ```sh
 url=http://127.0.0.1:${PORT:-8080}
@@ -41,7 +49,8 @@ A refusal is `{"error": code, "message": text}`. To retry a write safely, send a
 
 | Route | Who | What it takes or gives |
 |-|-|-|
-| `POST /join`, `POST /login` | anyone | `name`, `password`. Gives a bearer `token`, until `POST /logout` |
+| `POST /join` | anyone, with the join code if one is set | `name`, `password`. Gives a bearer `token`, until `POST /logout` |
+| `POST /login` | anyone | The same, for an account that exists |
 | `POST /charts` | signed in | `name`, `currency`, `top`. It starts as one layer, from 0 to `top` |
 | `GET /charts` | signed in | Your charts, by `?limit=`. Pass `next` as `?from=` for more |
 | `GET /charts/:id` | on the chart | Its name and currency, and your role |

@@ -6,5 +6,7 @@ limits src/main.stet
   may read $BACKUP_SENT
   // `including` lets an operator link a subfolder to another disk, which they name in MORE_DATA.
   may edit ($DATA or data) including $MORE_DATA
+  // Only one module can see the join code.
+  only src/join_code may use settings.Secret.expose
   // The rules in src/state.stet are proved for every route.
   nobody may use saved_state.Tx.skip_proof

@@ -1,8 +1,10 @@
 // Signing up, logging in and logging out.
 import error
+import settings
 import server/http { Anyone, NoLimit, Request, Response, SignedIn }
 import server/members
 import server/verbs { Verbs }
+import ./join_code { JoinCode }
 import ./state { database }
 
 pub fn add_routes(edit router: http.Router<Text>) {
@@ -17,6 +19,9 @@ pub fn add_routes(edit router: http.Router<Text>) {
 
 // server/members limits the rate of these two itself.
 fn join(_: Anyone<NoLimit>, request: Request) -> Response {
+  // This comes first, so that a stranger can't learn which names are taken.
+  settings.Given<JoinCode>.get().admit(request)
+
   // Nothing confirms an email address here, so a lead mustn't be able to add someone by one.
   if members.login_in(request, "name").name.has('@') {
     fail error.bad_request("A name can't contain @.", code: "bad_name")
