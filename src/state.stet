@@ -72,6 +72,25 @@ pub State is saved_state.Stored {
     kept_nothing_left = tx.keeps_rule("a deleted chart leaves nothing behind", nothing_left)
     proved require kept_nothing_left
 
+    led_by_creator = charts.all_changes(before.charts, (id, was, _) => {
+      was is not none or after.is_lead(tx.user_id, id)
+    })
+
+    kept_led_by_creator = tx.keeps_rule("a new chart is led by its creator", led_by_creator)
+    proved require kept_led_by_creator
+
+    // A lead's seat comes and goes with its chart, and is never edited.
+    one_lead = seats.all_changes(before.seats, ((id, member), _, _) => {
+      if after.is_lead(member, id) {
+        member == tx.user_id and charts.has(id) and not before.charts.has(id)
+      } else {
+        not (before.is_lead(member, id) and charts.has(id))
+      }
+    })
+
+    kept_one_lead = tx.keeps_rule("a chart keeps its one lead", one_lead)
+    proved require kept_one_lead
+
     tx.guard_rule(
       "a member leads at most 1,000 charts",
       seats.count_by(it => it.lead, tx.user_id) <= 1_000,
@@ -102,12 +121,14 @@ fn is_owned_by<T>(row: Private<T>?, chart: Str) -> Bool {
 }
 
 fn State.may_manage(self, member: Str, chart: Str) -> Bool {
-  not @charts.has(chart) or @seat(member, chart)?.role == :lead
+  not @charts.has(chart) or @is_lead(member, chart)
 }
 
 fn State.may_edit(self, member: Str, chart: Str) -> Bool {
   @may_manage(member, chart) or @seat(member, chart)?.role == :broker
 }
+
+fn State.is_lead(self, member: Str, chart: Str) -> Bool { @seat(member, chart)?.role == :lead }
 
 // Returns none if the member isn't on this chart.
 pub fn State.seat(self, member: Str, chart: Str) -> Seat? {

@@ -20,6 +20,12 @@ fn add_chart(edit state: State, id: Str, lead: Str) {
   add_seat(edit state, id, lead, :lead)
 }
 
+fn remove_chart(edit state: State, id: Str) {
+  state.charts.remove(id)
+  state.towers.remove(id)
+  _ = state.seats.remove_range(:under(id))
+}
+
 fn add_seat(edit state: State, id: Str, member: Str, role: Role) {
   state.seats.put((id, member), Private(id, Seat { name: member, role }))
 }
@@ -48,6 +54,46 @@ test "a row belongs to the chart in its key" {
 
 test "a deleted chart leaves nothing behind" {
   expect not is_allowed("ann", state => state.charts.remove("c"))
+}
+
+test "nobody can remove a chart's lead, change their seat or seat a second one" {
+  member = each("ann", "bo", "ivy", "stranger")
+  expect not is_allowed(member, state => state.seats.remove(("c", "ann")))
+  expect not is_allowed(member, state => add_seat(edit state, "c", "ann", each(:broker, :insurer)))
+  expect not is_allowed(member, state => add_seat(edit state, "c", each("bo", "stranger"), :lead))
+
+  renamed = Private("c", Seat { name: "zed", role: :lead })
+  expect not is_allowed(member, state => state.seats.put(("c", "ann"), renamed))
+}
+
+test "a lead can't hand a chart over, even by deleting it and making it again" {
+  expect not is_allowed("ann", state => {
+    add_seat(edit state, "c", "ann", :broker)
+    add_seat(edit state, "c", "bo", :lead)
+  })
+
+  expect is_allowed("ann", state => remove_chart(edit state, "c"))
+  expect not is_allowed("ann", state => {
+    remove_chart(edit state, "c")
+    add_chart(edit state, "c", "bo")
+  })
+}
+
+test "a new chart's only lead is its creator" {
+  expect is_allowed("bo", state => add_chart(edit state, "d", "bo"))
+  expect not is_allowed("bo", state => add_chart(edit state, "d", "ann"))
+  expect not is_allowed("bo", state => {
+    add_chart(edit state, "d", "bo")
+    add_seat(edit state, "d", "ann", :lead)
+  })
+
+  expect not is_allowed("bo", state => {
+    add_chart(edit state, "d", "bo")
+    state.seats.remove(("d", "bo"))
+  })
+
+  // This would become a second lead, once someone else created the chart.
+  expect not is_allowed("bo", state => add_seat(edit state, "d", "bo", :lead))
 }
 
 test "a member leads at most 1,000 charts" {
