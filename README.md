@@ -53,7 +53,7 @@ A refusal is `{"error": code, "message": text}`. To retry a write safely, send a
 | `POST /login` | anyone | The same, for an account that exists |
 | `POST /charts` | signed in | `name`, `currency`, `top`. It starts as one layer, from 0 to `top` |
 | `GET /charts` | signed in | Your charts, by `?limit=`. Pass `next` as `?from=` for more |
-| `GET /charts/:id` | on the chart | Its name and currency, and your role |
+| `GET /charts/:id` | on the chart | Its `name`, `currency` and `lead` (an account's name), and your `role`. The two above give those too |
 | `DELETE /charts/:id` | lead | |
 | `GET /charts/:id/people` | brokers | |
 | `POST /charts/:id/people` | lead | An account's `name`, and a `role` of `broker` or `insurer` |

@@ -80,6 +80,14 @@ pub fn chart(state: State, viewer: Viewer) -> Chart {
   viewer.open(state.charts.get(viewer.chart_id()))
 }
 
+// The lead is the only other person whom an insurer may know of.
+pub fn lead_name(state: State, viewer: Viewer) -> Text {
+  viewer.permit(:see_chart)
+  (_, stored) =
+    state.seats.find(it => it.led_chart, viewer.chart_id()) else panic("a chart keeps its lead")
+  viewer.open(stored).name
+}
+
 pub fn seats(state: State, viewer: Viewer) -> List<Seat> {
   viewer.permit(:see_placement)
   state.seats.all().under(viewer.chart_id()).values().map(stored => viewer.open(stored))

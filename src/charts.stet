@@ -16,13 +16,14 @@ pub fn add_routes(edit router: http.Router<Text>) {
   router.write("DELETE /charts/:id", delete)
 }
 
-// `role` is the caller's.
-pub data ChartReply is Json { id: Text, name: Text, currency: Text, role: Role }
+// `lead` is the name of the lead's account, and `role` is the caller's.
+pub data ChartReply is Json { id: Text, name: Text, currency: Text, lead: Text, role: Role }
 
 pub fn chart_for(state: State, caller: SignedIn<Text>, id: Str) -> ChartReply {
   viewer = access.viewer_for(state, caller, id)
   chart = access.chart(state, viewer)
-  ChartReply { id, name: chart.name, currency: chart.currency, role: viewer.role }
+  lead = access.lead_name(state, viewer)
+  ChartReply { id, name: chart.name, currency: chart.currency, lead, role: viewer.role }
 }
 
 data NewChart is Json { name: ChartName, currency: Currency, top: Top }

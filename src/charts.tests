@@ -1,5 +1,5 @@
-import server/scenarios { anonymous }
-import ./scenes { new_chart, sign_up, with_server }
+import server/scenarios { anonymous, start }
+import ./scenes { new_chart, person, set_up_placement, sign_up, with_server }
 
 test "a signed-in member creates a chart" with scenarios {
   with_server(() => {
@@ -33,5 +33,47 @@ test "a stranger can't see or delete a chart, and its lead can" with scenarios {
     expect ann.get(chart).text_at("currency") == "USD"
     expect ann.delete(chart).status() == 204
     expect ann.get(chart).status() == 404
+  })
+}
+
+test "everyone on a chart is told its lead, and of nobody else" with scenarios {
+  with_server(() => {
+    (chart, ann, bo, atlas, _) = set_up_placement()
+    for (member, role) in [(ann, "lead"), (bo, "broker"), (atlas, "insurer")] {
+      expected = json.object()
+        .put("id", chart.trim_prefix("/charts/"))
+        .put("name", "Port")
+        .put("currency", "USD")
+        .put("lead", "ann")
+        .put("role", role)
+        .finish()
+      expect member.get(chart).body == expected
+      expect member.get("/charts").json_at("charts.0") == expected
+    }
+
+    expect bo.post("/charts", `{"name":"Port","currency":"USD","top":100}`).text_at("lead") == "bo"
+  })
+}
+
+test "an insurer can tell look-alike charts apart by their leads" with scenarios {
+  with_server(() => {
+    atlas = sign_up("atlas")
+    var leads = Map<Text, Text>()
+    for name in ["ann", "zed"] {
+      lead = sign_up(name)
+      chart = new_chart(lead)
+      expect lead.post("{chart}/people", person("atlas", "insurer")).status() == 201
+      leads[chart] = name
+    }
+
+    start([])
+    listed = atlas.get("/charts")
+    expect listed.int_at("charts.size") == 2
+    for i in 0..2 {
+      chart = "/charts/{listed.text_at("charts.{i}.id")}"
+      expect leads.get(chart) == listed.text_at("charts.{i}.lead")
+      expect leads.get(chart) == atlas.get(chart).text_at("lead")
+      expect atlas.get("{chart}/people").status() == 403
+    }
   })
 }

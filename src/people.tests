@@ -31,6 +31,21 @@ test "someone who is removed loses the chart, and the lead can't be removed" wit
   })
 }
 
+test "a lead can't leave, take another role or add a second lead" with scenarios {
+  with_server(() => {
+    (ann, _) = (sign_up("ann"), sign_up("zed"))
+    chart = new_chart(ann)
+    removal = ann.delete("{chart}/people/ann")
+    expect removal.status() == 409 and removal.text_at("error") == "is_lead"
+    demotion = ann.post("{chart}/people", person("ann", "broker"))
+    expect demotion.status() == 409 and demotion.text_at("error") == "already_on_chart"
+    expect ann.post("{chart}/people", person("zed", "lead")).status() == 400
+
+    expect ann.get(chart).text_at("lead") == "ann"
+    expect ann.get("{chart}/people").json_at("people") == "[{person("ann", "lead")}]"
+  })
+}
+
 test "a name may have spaces and accents, but can't be an email address" with scenarios {
   with_server(() => {
     ann = sign_up("ann")

@@ -28,15 +28,23 @@ fn reads_alike<T, E>(a: State, b: State, reply: fn(State) -> T fails E) -> Proof
 }
 
 // Whether two states agree on all that an insurer or a stranger may know of a chart. They may
-// differ in anything else, such as who else is on it and, for a stranger, whether it exists.
+// differ in anything else, such as who is on it beside its lead and, for a stranger, whether it
+// exists.
 spec fn look_alike(a: State, b: State, member: Str, id: Str) -> Bool {
   match (a.seat(member, id)?.role, b.seat(member, id)?.role) {
     (none, none) => true
     (some(:insurer), some(:insurer)) => a.charts.row(id) == b.charts.row(id)
+      and have_same_lead(a, b, id)
       and a.tower(id) is some(first)
       and b.tower(id) is some(second)
       and participation.is_same_part(first, second, member)
     else => false
+  }
+}
+
+spec fn have_same_lead(a: State, b: State, id: Str) -> Bool {
+  every member: Text {
+    if a.seat(member, id)?.role == :lead { a.seat(member, id) == b.seat(member, id) }
   }
 }
 

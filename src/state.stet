@@ -18,12 +18,20 @@ pub type Role = lead | broker | insurer
 // A member's place on a chart. `name` is their account's, which never changes.
 pub data Seat { name: Text, role: Role }
 
-pub data SeatIndexes { member: store.Index<Text>, lead: store.Index<Text> }
+// A lead's seat is found by its member in `lead`, and by its chart in `led_chart`.
+pub data SeatIndexes {
+  member: store.Index<Text>,
+  lead: store.Index<Text>,
+  led_chart: store.Index<Text>,
+}
 
 pub SeatIndexes is store.Indexes<(Text, Text), Private<Seat>> {
   fn add_keys(edit self, key: (Text, Text), stored: Private<Seat>) {
     @member.add(key.1)
-    if stored.read_for_index(@lead).role is :lead { @lead.add(key.1) }
+    if stored.read_for_index(@lead).role is :lead {
+      @lead.add(key.1)
+      @led_chart.add_unique(key.0)
+    }
   }
 }
 
