@@ -59,9 +59,10 @@ A refusal is `{"error": code, "message": text}`. To retry a write safely, send a
 | `POST /charts/:id/people` | lead | An account's `name`, and a `role` of `broker` or `insurer` |
 | `DELETE /charts/:id/people/:name` | lead | |
 | `GET /charts/:id/layers` | brokers | Each layer with its offers and their shares, and the `unconfirmed` offers |
-| `POST /charts/:id/layers/split` | brokers | `at`, a new boundary. This and the next two give the merged layers |
+| `POST /charts/:id/layers/split` | brokers | `at`, a new boundary. This and the next three give the merged layers |
 | `POST /charts/:id/layers/move` | brokers | `from`, a boundary or the top, and `to` |
 | `POST /charts/:id/layers/join` | brokers | `at`, a boundary to remove |
+| `POST /charts/:id/layers/add` | brokers | `from`, the top, and `to`, a higher one. The new layer is empty |
 | `POST /charts/:id/offers` | brokers | `insurer`, the band `from` and `to`, `offered`, and optionally `guaranteed` and `replaces` |
 | `DELETE /charts/:id/offers/:offer_id` | brokers | |
 | `GET /charts/:id/gaps` | lead | Each layer that's short, with its `unplaced` percentage |
@@ -75,6 +76,8 @@ arrives.
 
 - A boundary is named by its amount. A move or a join gets 409 if that boundary has gone, and so
   does a move that would reach another boundary.
+- An added layer gets 409 if its `from` is no longer the top, unless exactly that band is already a
+  layer. Then it succeeds, and changes nothing.
 - An offer names the band that the insurer was shown. It's confirmed if that's a layer, and until
   that layer changes. Otherwise it's kept as unconfirmed, and is assigned nothing.
 - To change or reconfirm an offer, record the insurer's new answer with the old one's id in

@@ -4,13 +4,14 @@
 // other brokers have done to other boundaries, and is refused if its own has gone.
 import ./units { Amount, Band }
 
-pub type Edit = split(at: Amount) | move(from: Amount, to: Amount) | join(at: Amount)
+pub type Edit = split(at: Amount) | move(from: Amount, to: Amount) | join(at: Amount) | add(Band)
 
 pub type Conflict =
   | outside_chart
   | no_such_boundary
   | crosses_boundary
   | outer_boundary
+  | not_the_top
   | too_many_layers
 
 const max_layers = 200
@@ -30,7 +31,17 @@ pub spec fn allows(boundaries: [Amount], change: Edit) -> Bool {
       other == from or other < min(from, to) or other > max(from, to)
     }
     :join(at) => at != 0 and boundaries.has(at) and is_below_top(boundaries, at)
+    :add(band) => is_layer(boundaries, band)
+      or (boundaries.has(band.from)
+        and not is_below_top(boundaries, band.from)
+        and boundaries.size - 1 < 200)
   }
+}
+
+spec fn is_layer(boundaries: [Amount], band: Band) -> Bool {
+  boundaries.has(band.from)
+    and boundaries.has(band.to)
+    and every other in boundaries { other <= band.from or other >= band.to }
 }
 
 spec fn is_below_top(boundaries: [Amount], amount: Amount) -> Bool {
@@ -43,6 +54,7 @@ pub spec fn has_after(boundaries: [Amount], change: Edit, amount: Amount) -> Boo
     :split(at) => amount == at or boundaries.has(amount)
     :move(from, to) => amount == to or (amount != from and boundaries.has(amount))
     :join(at) => amount != at and boundaries.has(amount)
+    :add(band) => amount == band.to or boundaries.has(amount)
   }
 }
 
@@ -78,6 +90,15 @@ pub fn edited(boundaries: [Amount], change: Edit) -> List<Amount> {
       index = boundaries.find(at) else fail Conflict.no_such_boundary
       if index == 0 or index == last { fail Conflict.outer_boundary }
       _ = next.remove(index)
+    }
+    :add(band) => {
+      index = boundaries.find(band.from) else fail Conflict.not_the_top
+
+      // Two brokers may add the same layer.
+      if boundaries.get(index + 1) == band.to { return next }
+      if index < last { fail Conflict.not_the_top }
+      if last >= max_layers { fail Conflict.too_many_layers }
+      next.push(band.to)
     }
   }
 

@@ -17,6 +17,13 @@ expect edited(ladder, :join(0)) fails :outer_boundary
 expect edited(ladder, :join(30)) fails :outer_boundary
 expect edited(ladder, :join(15)) fails :no_such_boundary
 
+fn adding(from: Amount, to: Amount) -> Edit { :add(Band { from, to }) }
+
+expect edited(ladder, adding(30, 30.01)) == [0, 10, 20, 30, 30.01]
+expect edited(ladder, each(adding(0, 10), adding(10, 20), adding(20, 30))) == ladder
+expect edited(ladder, each(adding(10, 30), adding(20, 25), adding(20, 40))) fails :not_the_top
+expect edited(ladder, each(adding(25, 30), adding(30.01, 40))) fails :not_the_top
+
 test "a chart has at most 200 layers" {
   var amounts: List<Amount> = [0, 1_000]
   for at in 1..200 { amounts = edited(amounts, :split(Amount(at))) }

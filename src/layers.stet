@@ -10,13 +10,14 @@ import ./layer { Layer, Offer }
 import ./signing { Line, Status }
 import ./state { State, database }
 import ./tower { Tower }
-import ./units { Amount, Percent, Share }
+import ./units { Amount, Band, Percent, Share }
 
 pub fn add_routes(edit router: http.Router<Text>) {
   router.read("GET /charts/:id/layers", show)
   router.write("POST /charts/:id/layers/split", split)
   router.write("POST /charts/:id/layers/move", move)
   router.write("POST /charts/:id/layers/join", join)
+  router.write("POST /charts/:id/layers/add", add)
 }
 
 pub data OfferReply is Json {
@@ -109,6 +110,9 @@ pub fn layers_for(state: State, caller: SignedIn<Text>, id: Str) -> TowerReply {
 data Boundary is Json { at: Amount }
 data Move is Json { from: Amount, to: Amount }
 
+// `from` is the top, as the broker saw it.
+data NewLayer is Json { from: Amount, to: Amount }
+
 fn split(caller: SignedIn<Text>, request: Request, id: Str, boundary: Boundary) -> TowerReply {
   redraw(caller, request, id, :split(boundary.at))
 }
@@ -119,6 +123,11 @@ fn move(caller: SignedIn<Text>, request: Request, id: Str, wanted: Move) -> Towe
 
 fn join(caller: SignedIn<Text>, request: Request, id: Str, boundary: Boundary) -> TowerReply {
   redraw(caller, request, id, :join(boundary.at))
+}
+
+fn add(caller: SignedIn<Text>, request: Request, id: Str, new: NewLayer) -> TowerReply {
+  error.check(new.from < new.to, "`from` must be less than `to`.")
+  redraw(caller, request, id, :add(Band { from: new.from, to: new.to }))
 }
 
 // A write's reply is stored for a day under its idempotency key, so the layers are read afterward.
@@ -167,6 +176,8 @@ fn refusal(conflict: Conflict) -> error.Error {
       error.conflict("A boundary has to stay between its neighbors.", code: "crosses_boundary")
     :outer_boundary =>
       error.conflict("A chart always starts at 0 and has a top.", code: "outer_boundary")
+    :not_the_top =>
+      error.conflict("That isn't the top now. Read the chart again.", code: "not_the_top")
     :too_many_layers => error.conflict("This chart has too many layers.", code: "too_many_layers")
   }
 }

@@ -1,6 +1,9 @@
 import tasks
-import server/scenarios
-import ./scenes { bands, bring_in, new_chart, sign_up, with_server }
+import server/scenarios { Reply, TestClient }
+import ./scenes {
+  bands, bring_in, new_chart, number, post_offer, set_up_placement, sign_up, with_server,
+}
+import ./units { Money }
 
 test "brokers split, move and join layers, and insurers can't" with scenarios {
   with_server(() => {
@@ -65,5 +68,111 @@ test "a broker who is removed during a split is told whether it was saved" with 
     } else {
       expect split.status() == 404 and split.contains("x-partly-done") == is_saved
     }
+  })
+}
+
+fn add_layer(broker: TestClient, chart: Str, from: Money, to: Money) -> Reply {
+  broker.post("{chart}/layers/add", json.object().put("from", from).put("to", to).finish())
+}
+
+fn is_conflict(reply: Reply, code: Str) -> Bool {
+  reply.status() == 409 and reply.text_at("error") == code
+}
+
+test "an added layer is empty, and changes no offer or payment" with scenarios {
+  with_server(() => {
+    (chart, ann, bo, _, _) = set_up_placement(top: 50_000_000)
+    expect bo.post("{chart}/layers/split", `{"at":10000000}`).status() == 200
+    expect post_offer(bo, chart, "atlas", 0, 10_000_000, 100).status() == 201
+    expect post_offer(bo, chart, "atlas", 10_000_000, 50_000_000, 40, 40).status() == 201
+    expect post_offer(bo, chart, "boreal", 10_000_000, 50_000_000, 80).status() == 201
+    early = post_offer(bo, chart, "boreal", 50_000_000, 80_000_000, 30)
+    expect early.text_at("status") == "unconfirmed"
+    loss = "{chart}/loss?amount=60000000"
+    before = ann.get(loss)
+
+    added = add_layer(bo, chart, 50_000_000, 80_000_000)
+    expect added.status() == 200
+    expect bands(added, "layers") == "0-10000000 10000000-50000000 50000000-80000000"
+    for (layer, offer, share) in [(0, 0, "100"), (1, 0, "40"), (1, 1, "60")] {
+      expect added.text_at("layers.{layer}.offers.{offer}.status") == "confirmed"
+      expect number(added, "layers.{layer}.offers.{offer}.share") == share
+    }
+
+    expect added.json_at("unconfirmed") == "[{early.body}]"
+    gaps = ann.get("{chart}/gaps")
+    expect bands(gaps, "gaps") == "50000000-80000000" and number(gaps, "gaps.0.unplaced") == "100"
+    for settled in [before, ann.get(loss)] {
+      expect settled.json_at("payments") == `{"atlas":26000000.00,"boreal":24000000.00}`
+      expect number(settled, "uncovered") == "10000000"
+    }
+
+    again =
+      post_offer(bo, chart, "boreal", 50_000_000, 80_000_000, 30, replaces: early.text_at("id"))
+    expect again.text_at("status") == "confirmed"
+    after = ann.get(loss)
+    expect after.json_at("payments") == `{"atlas":26000000.00,"boreal":27000000.00}`
+    expect number(after, "uncovered") == "7000000"
+  })
+}
+
+test "only a broker adds a layer, from the top, and one that's there changes nothing"
+    with scenarios {
+  with_server(() => {
+    (chart, _, bo, atlas, _) = set_up_placement(top: 10_000_000)
+    expect add_layer(bo, chart, 10_000_000, 50_000_000).status() == 200
+    expect add_layer(bo, chart, 50_000_000, 80_000_000).status() == 200
+    expect post_offer(bo, chart, "atlas", 10_000_000, 50_000_000, 40, 40).status() == 201
+    expect post_offer(bo, chart, "boreal", 50_000_000, 80_000_000, 30).status() == 201
+    before = bo.get("{chart}/layers").body
+
+    for same in [
+      add_layer(bo, chart, 50_000_000, 80_000_000),
+      add_layer(bo, chart, 10_000_000, 50_000_000),
+    ] {
+      expect same.status() == 200 and same.body == before
+    }
+
+    expect is_conflict(add_layer(bo, chart, 50_000_000, 90_000_000), "not_the_top")
+    expect is_conflict(add_layer(bo, chart, 85_000_000, 90_000_000), "not_the_top")
+    expect add_layer(bo, chart, 80_000_000, 80_000_000).status() == 400
+    expect add_layer(bo, chart, 80_000_000, 50_000_000).status() == 400
+    expect add_layer(bo, chart, 80_000_000, 1_000_000_000_000.01).status() == 400
+    expect add_layer(atlas, chart, 80_000_000, 90_000_000).status() == 403
+    expect add_layer(sign_up("zed"), chart, 80_000_000, 90_000_000).status() == 404
+    expect bo.get("{chart}/layers").body == before
+  })
+}
+
+test "at 200 layers, only a layer that's already there can be added" with scenarios {
+  with_server(() => {
+    (chart, _, bo, _, _) = set_up_placement(top: 1)
+    for top in 1..200 {
+      expect add_layer(bo, chart, Money(top), Money(top + 1)).status() == 200
+    }
+
+    before = bo.get("{chart}/layers")
+    expect before.int_at("layers.size") == 200
+
+    expect is_conflict(add_layer(bo, chart, 200, 201), "too_many_layers")
+    expect is_conflict(add_layer(bo, chart, 199, 201), "not_the_top")
+    expect add_layer(bo, chart, 199, 200).status() == 200
+    expect bo.get("{chart}/layers").body == before.body
+  })
+}
+
+test "two brokers who add a layer at once both succeed only if it's the same one" with scenarios {
+  tops: [Money; 2] = [150, each(150, 200)]
+  with_server(() => {
+    (chart, ann, bo, _, _) = set_up_placement()
+    brokers = [ann, bo]
+    statuses = simulate(only: [], () => tasks.map_index(2, i => {
+      add_layer(brokers[i], chart, 100, tops[i]).status()
+    }))
+
+    expect statuses.sorted() == if tops[0] == tops[1] { [200, 200] } else { [200, 409] }
+    top = if statuses[0] == 200 { tops[0] } else { tops[1] }
+    expect bands(ann.get("{chart}/layers"), "layers")
+      == "0-100 100-{top.text().without_trailing_zeros()}"
   })
 }

@@ -18,6 +18,7 @@ fn set_up_customer(name: Str) -> Customer {
   expect broker.post("{chart}/layers/split", `{"at":60}`).status() == 200
   expect broker.post("{chart}/layers/move", `{"from":60,"to":70}`).status() == 200
   expect broker.post("{chart}/layers/join", `{"at":70}`).status() == 200
+  expect broker.post("{chart}/layers/add", `{"from":100,"to":120}`).status() == 200
   Customer {
     people: [lead, broker, insurer],
     refused: [

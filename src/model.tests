@@ -52,6 +52,13 @@ fn Model.join(edit self, at: Int) -> Bool {
   true
 }
 
+fn Model.add(edit self, from: Int, to: Int) -> Bool {
+  if @bands().has((from, to)) { return true }
+  if @boundaries.max() != from { return false }
+  @boundaries.push(to)
+  true
+}
+
 fn Model.record(edit self, entry: Entry, replaces: Int?) -> Bool {
   if replaces is some(id) and not @entries.any(it => it.id == id and it.insurer == entry.insurer) {
     return false
@@ -94,6 +101,7 @@ fn Model.payment(self, insurer: Str, loss: Int) -> Int {
 
 // There are few points, insurers and ids, so that steps often meet.
 type Point = Int where 0 <= it <= 6
+type Width = Int where 1 <= it <= 2
 type Pick = Int where 0 <= it <= 7
 type Who = atlas | boreal | cedar | delta
 type Weight = Int where 0 <= it <= 7
@@ -105,6 +113,7 @@ type Step =
   | split(Point)
   | move(Point, Point)
   | join(Point)
+  | add(Point, Width)
   | record(Terms)
   | replace(Pick, Terms)
   | withdraw(Pick)
@@ -151,6 +160,11 @@ fn take_step(edit tower: Tower, edit model: Model, id: Int, step: Step) {
       is_taken = succeeds_in(() => tower.redraw(:move(money(from), money(to))))
       expect is_taken == model.move(cents(from), cents(to))
     }
+    :add(from, width) => {
+      band = Band { from: money(from), to: money(from + width) }
+      expect succeeds_in(() => tower.redraw(:add(band)))
+        == model.add(cents(from), cents(from + width))
+    }
     :record(terms) => {
       entry = entry_for(model, id, terms)
       expect succeeds_in(() => tower.record(offer_for(entry))) == model.record(entry, none)
@@ -195,7 +209,7 @@ fn compare(tower: Tower, model: Model, loss: Int) {
   }
 }
 
-type Loss = Int where 0 <= it <= 7_000
+type Loss = Int where 0 <= it <= 9_000
 
 // The chart starts with `opening` on it, so that layers are often oversubscribed.
 test "the chart agrees with a plain model" (opening: [Terms; 6], steps: List<Step>, loss: Loss) {

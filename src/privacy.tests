@@ -11,6 +11,7 @@ with scenarios
 fn try_redrawing(outsider: TestClient, chart: Str) {
   _ = outsider.post("{chart}/layers/move", `{"from":70,"to":80}`)
   _ = outsider.post("{chart}/layers/join", `{"at":70}`)
+  _ = outsider.post("{chart}/layers/add", `{"from":200,"to":300}`)
 }
 
 test "a scaled share doesn't tell an insurer who its rivals are, or what they offered" {
@@ -44,7 +45,8 @@ fn work_above_40(lead: TestClient, chart: Str) -> Reply {
   expect lead.post("{chart}/layers/split", `{"at":70}`).status() == 200
   expect lead.delete("{chart}/offers/{withdrawn}").status() == 204
   expect post_offer(lead, chart, "boreal", 70, 100, 50, replaces: replaced).status() == 201
-  expect lead.post("{chart}/layers/move", `{"from":100,"to":200}`).status() == 200
+  expect lead.post("{chart}/layers/move", `{"from":100,"to":150}`).status() == 200
+  expect lead.post("{chart}/layers/add", `{"from":150,"to":200}`).status() == 200
 
   // This one is unconfirmed, and touches every layer.
   post_offer(lead, chart, "cedar", 0, 200, 10)

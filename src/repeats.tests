@@ -36,6 +36,7 @@ fn every_write(sender: TestClient, chart: Str) -> List<Call> {
     ("POST /charts/:id/layers/split", `{"at":40}`),
     ("POST /charts/:id/layers/move", `{"from":40,"to":50}`),
     ("POST /charts/:id/layers/join", `{"at":50}`),
+    ("POST /charts/:id/layers/add", `{"from":100,"to":120}`),
     ("POST /charts/:id/offers", `{"insurer":"atlas","from":0,"to":100,"offered":10}`),
     ("DELETE /charts/:id/offers/:offer_id", ""),
     ("DELETE /charts/:id", ""),

@@ -75,6 +75,7 @@ test "until its share is scaled down, an insurer can't tell that another has mad
     for outsider in [atlas, stranger, anonymous()] {
       _ = outsider.post("{chart}/layers/move", `{"from":40,"to":50}`)
       _ = outsider.post("{chart}/layers/join", `{"at":40}`)
+      _ = outsider.post("{chart}/layers/add", `{"from":100,"to":120}`)
     }
   })
 }

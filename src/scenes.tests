@@ -10,9 +10,10 @@ pub fn sign_up(name: Str) -> TestClient {
   as_user(name).with_login(anonymous().post("/join", "name={name}&password={name}+password", :form))
 }
 
-// Creates a chart with one layer from 0 to 100, and returns its path.
-pub fn new_chart(lead: TestClient) -> Text {
-  created = lead.post("/charts", `{"name":"Port","currency":"USD","top":100}`)
+// Creates a chart with one layer from 0 to `top`, and returns its path.
+pub fn new_chart(lead: TestClient, top: Money = 100) -> Text {
+  body = json.object().put("name", "Port").put("currency", "USD").put("top", top)
+  created = lead.post("/charts", body.finish())
   "/charts/{created.text_at("id")}"
 }
 
@@ -28,9 +29,11 @@ pub fn bring_in(lead: TestClient, chart: Str, name: Str, role: Str) -> TestClien
 }
 
 // A new chart's path, with its lead Ann, the broker Bo, and the insurers Atlas and Boreal.
-pub fn set_up_placement() -> (Text, TestClient, TestClient, TestClient, TestClient) {
+pub fn set_up_placement(
+  top: Money = 100,
+) -> (Text, TestClient, TestClient, TestClient, TestClient) {
   ann = sign_up("ann")
-  chart = new_chart(ann)
+  chart = new_chart(ann, top)
   bo = bring_in(ann, chart, "bo", "broker")
   atlas = bring_in(ann, chart, "atlas", "insurer")
   boreal = bring_in(ann, chart, "boreal", "insurer")

@@ -9,6 +9,8 @@ test "an edit unconfirms the offers on the layers that it changes, and no others
     (:move(10, 10), []),
     (:move(100, 200), [high]),
     (:join(50), [middle, high]),
+    (:add(Band { from: 100, to: 200 }), []),
+    (:add(middle.band), []),
   ]
   for (change, unconfirmed) in cases {
     var tower = tower_with([low, middle, high])
