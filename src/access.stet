@@ -82,6 +82,8 @@ pub fn chart(state: State, viewer: Viewer) -> Chart {
 
 // The lead is the only other person whom an insurer may know of.
 pub fn lead_name(state: State, viewer: Viewer) -> Text {
+  claim succeeds and state.is_led_by(result, viewer.chart_id())
+
   viewer.permit(:see_chart)
   (_, stored) =
     state.seats.find(it => it.led_chart, viewer.chart_id()) else panic("a chart keeps its lead")

@@ -20,6 +20,10 @@ pub fn add_routes(edit router: http.Router<Text>) {
 pub data ChartReply is Json { id: Text, name: Text, currency: Text, lead: Text, role: Role }
 
 pub fn chart_for(state: State, caller: SignedIn<Text>, id: Str) -> ChartReply {
+  // Everyone on the chart is sent the name on its lead's seat.
+  claim succeeds == (state.seat(caller.id, id) is not none)
+  claim if succeeds { state.is_led_by(result.lead, id) }
+
   viewer = access.viewer_for(state, caller, id)
   chart = access.chart(state, viewer)
   lead = access.lead_name(state, viewer)

@@ -161,6 +161,13 @@ pub spec fn State.is_broker(self, member: Str, chart: Str) -> Bool {
   @seat(member, chart) is some(seat) and seat.role is :lead | :broker
 }
 
+// Whether the chart has a lead, and no lead by any other name.
+pub spec fn State.is_led_by(self, name: Str, chart: Str) -> Bool {
+  any member: Text { @seat(member, chart)?.role == :lead } and every member: Text {
+    if @seat(member, chart) is some(seat) and seat.role is :lead { seat.name == name }
+  }
+}
+
 // Whether nothing but this chart's layers and offers has changed since `was`.
 pub spec fn State.differs_only_in_tower(self, was: State, chart: Str) -> Bool {
   identical(self, State { ..was, towers: @towers }) and @towers.differs_only_at(was.towers, chart)
