@@ -10,3 +10,5 @@ limits src/main.stet
   only src/join_code may use settings.Secret.expose
   // The rules in src/state.stet are proved for every route.
   nobody may use saved_state.Tx.skip_proof
+  // A chart needs its lead's account, and a seat has a copy of its account's name.
+  nobody may use members.remove_account, members.delete_account, members.set_name, members.change_name

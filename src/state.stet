@@ -120,6 +120,11 @@ pub State is saved_state.Stored {
           after.tower(id) is some(now) and now.may_follow(was)
         }
       }
+
+      // The rules on leads only look at the rows that changed. This says that that's enough.
+      proved require every id: Text {
+        if before.has_one_lead(id) { after.keeps_lead_of(before, id, tx.user_id) }
+      }
     }
   }
 }
@@ -159,6 +164,40 @@ pub spec fn State.tower(self, chart: Str) -> Tower? {
 
 pub spec fn State.is_broker(self, member: Str, chart: Str) -> Bool {
   @seat(member, chart) is some(seat) and seat.role is :lead | :broker
+}
+
+// Whether the chart has exactly one lead if it exists, and otherwise none.
+spec fn State.has_one_lead(self, chart: Str) -> Bool {
+  is_led = any member: Text { @seat(member, chart)?.role == :lead }
+  is_led == @charts.has(chart) and every one: Text, other: Text {
+    if @seat(one, chart)?.role == :lead and @seat(other, chart)?.role == :lead { one == other }
+  }
+}
+
+// Whether the chart is led by whoever led it in `was`, or if it's new by `creator`.
+spec fn State.keeps_lead_of(self, was: State, chart: Str, creator: Str) -> Bool {
+  every member: Text {
+    should_lead = if was.charts.has(chart) {
+      was.seat(member, chart)?.role == :lead
+    } else {
+      member == creator
+    }
+
+    (@seat(member, chart)?.role == :lead) == (@charts.has(chart) and should_lead)
+  }
+}
+
+// It's so on a new server, and every change keeps it so.
+pub proof fn always_one_lead(before: State, after: State, chart: Str, creator: Text) {
+  claim State {}.has_one_lead(chart)
+  claim if before.has_one_lead(chart) and after.keeps_lead_of(before, chart, creator) {
+    after.has_one_lead(chart)
+  }
+
+  // A new chart's lead is its creator.
+  prove if after.keeps_lead_of(before, chart, creator) and not before.charts.has(chart) {
+    (after.seat(creator, chart)?.role == :lead) == after.charts.has(chart)
+  }
 }
 
 // Whether the chart has a lead, and no lead by any other name.
