@@ -66,6 +66,10 @@ pub fn edited(boundaries: [Amount], change: Edit) -> List<Amount> {
     every amount: Amount { result.has(amount) == has_after(boundaries, change, amount) }
   }
 
+  claim if succeeds and change is :add(band) {
+    result == boundaries or result == boundaries + [band.to]
+  }
+
   var next = copy boundaries
   last = boundaries.size - 1
   match change {

@@ -160,6 +160,14 @@ pub fn redraw_in(edit state: State, tx: Tx, id: Str, change: Edit) -> Response {
       }
   }
 
+  // extension.stet proves from this that adding a layer changes no share and no payment.
+  claim if succeeds and change is :add(band) {
+    (old state).tower(id) is some(was)
+      and state.tower(id) is some(now)
+      and now.extends(was)
+      and now.has_layer(band)
+  }
+
   viewer = access.writer_for(state, tx, id)
   var tower = access.tower(state, viewer)
   tower.redraw(change) catch conflict { fail refusal(conflict) }

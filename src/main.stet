@@ -13,6 +13,7 @@ import server/saved_state
 import ./access
 import ./accounts
 import ./charts
+import ./extension
 import ./join_code
 import ./layers
 import ./offers

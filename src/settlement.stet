@@ -98,6 +98,7 @@ pub fn settle(tower: Tower, loss: Amount) -> Settlement {
   claim result.layers.size <= tower.layers.size
   claim every i, layer in tower.layers { (i < result.layers.size) == (layer.band.from < loss) }
   claim every i, settled in result.layers { settled == settle_layer(tower.layers[i], loss) }
+  claim every i, settled in result.layers { settled.payments.size == tower.layers[i].offers.size }
 
   // Nothing is uncovered but what those layers leave, and what's above the top.
   claim result.above_top == max(loss - tower.layers[tower.layers.size - 1].band.to, 0)
@@ -119,7 +120,7 @@ pub fn settle(tower: Tower, loss: Amount) -> Settlement {
   Settlement { loss, payments, uncovered, above_top, layers }
 }
 
-spec fn owed_by(name: Text, payments: [Payment]) -> Money {
+pub spec fn owed_by(name: Text, payments: [Payment]) -> Money {
   payments.sum(payment => if payment.insurer == name { payment.amount } else { 0 })
 }
 

@@ -98,6 +98,15 @@ pub spec fn Tower.may_follow(self, was: Tower) -> Bool {
       or (@ladder() == was.ladder() and any id: Text { @keeps_offers_of(was, id) }))
 }
 
+// Whether this is `was`, with nothing changed but for any empty layers on top.
+pub spec fn Tower.extends(self, was: Tower) -> Bool {
+  @unconfirmed == was.unconfirmed
+    and @layers.size >= was.layers.size
+    and every i, layer in @layers {
+      if i < was.layers.size { layer == was.layers[i] } else { layer.offers.is_empty() }
+    }
+}
+
 // Fails with a `boundaries.Conflict`, and then changes nothing.
 pub fn Tower.redraw(edit self, change: Edit) {
   claim if fails { self == old self }
@@ -129,6 +138,7 @@ pub fn Tower.redraw(edit self, change: Edit) {
   }
 
   claim @keeps_offers_of(old self, none)
+  claim if succeeds and change is :add(band) { @extends(old self) and @has_layer(band) }
 
   next = boundaries.edited(@boundaries(), change)
   layers = List.filled_by(next.size - 1, i => @layer_for(Band { from: next[i], to: next[i + 1] }))
@@ -136,7 +146,14 @@ pub fn Tower.redraw(edit self, change: Edit) {
     layers.has(was) == any layer in layers { layer.band == was.band }
   }
 
+  // Adding a layer leaves the others where they were.
+  prove if change is :add(_) {
+    layers.size >= @layers.size and every i, was in @layers { layers[i] == was }
+  }
+
   for layer in @layers {
+    invariant if change is :add(_) { @unconfirmed == old @unconfirmed }
+
     if not layers.has(layer) { @unconfirmed.extend(layer.offers) }
   }
 
