@@ -23,6 +23,12 @@ fn is_valid(code: Str) -> Bool {
 
 // Fails unless this request may sign up.
 pub fn JoinCode.admit(self, request: Request) {
+  claim if @secret is some(code) {
+    succeeds == any Request.header_bytes returned some(sent) { sent == code.expose().bytes }
+  } else {
+    succeeds
+  }
+
   secret = @secret else return
   if request.header_bytes("join-code") is some(sent)
       and sha256.constant_time_eq(sent, secret.expose()) {

@@ -28,6 +28,13 @@ claim never uses private_rows.read_as except [access.viewer_of, state.State.seat
 // A write to a chart goes through `access.write`, so that its repeats are checked too.
 claim never uses saved_state.Database.write except [access.write, charts.create, charts.delete]
 
+// An account is only made by `accounts.join`, once the join code has admitted its request.
+claim never uses members.add_account except [members.sign_up_by_name]
+
+claim before members.sign_up_by_name(_, _) inside accounts.join {
+  join_code.JoinCode.admit returned _
+}
+
 fn add_routes(edit router: http.Router<Text>) {
   accounts.add_routes(edit router)
   charts.add_routes(edit router)
