@@ -8,6 +8,11 @@ limits src/main.stet
   may edit ($DATA or data) including $MORE_DATA
   // Only one module can see the join code.
   only src/join_code may use settings.Secret.expose
+  // These would make an account without the claim in src/main.stet on the join code.
+  nobody may use members.sign_up, members.sign_up_and_log_in, members.add_account
+  nobody may use members.sign_up_as_guest, members.sign_up_with_identity
+  nobody may use members.add_admin_from_env, members.add_admin_from_env_with
+  nobody may use server/password_reset
   // The rules in src/state.stet are proved for every route.
   nobody may use saved_state.Tx.skip_proof
   // A chart needs its lead's account, and a seat has a copy of its account's name.

@@ -29,8 +29,7 @@ claim never uses private_rows.read_as except [access.viewer_of, state.State.seat
 claim never uses saved_state.Database.write except [access.write, charts.create, charts.delete]
 
 // An account is only made by `accounts.join`, once the join code has admitted its request.
-claim never uses members.add_account except [members.sign_up_by_name]
-
+// package.stet rules out the library's other ways to make one.
 claim before members.sign_up_by_name(_, _) inside accounts.join {
   join_code.JoinCode.admit returned _
 }
