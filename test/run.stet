@@ -14,6 +14,7 @@ data Created is Json { id: Text }
 data Person is Json { name: Text, role: Text }
 data NewChart is Json { name: Text, currency: Text, top: Int }
 data Split is Json { at: Int }
+data NewLayer is Json { from: Int, to: Int }
 data NewOffer is Json { insurer: Text, from: Int, to: Int, offered: Int, guaranteed: Int }
 data Offer { share: Percent }
 data Layer { placed: Percent, offers: List<Offer> }
@@ -46,11 +47,20 @@ fn sign_up(name: Str) -> web.Client {
   api
 }
 
+fn add_top_layer(lead: web.Client, id: Str) -> Layers {
+  lead.post_json<Layers>("/charts/{id}/layers/add", json.encode(NewLayer {
+    from: top - width,
+    to: top,
+  }))
+}
+
 // Each insurer offers 20% of each layer, so each is scaled down to 10%.
 fn fill(lead: web.Client, id: Str) {
   for i in 1..layer_count {
     _ = lead.post_json<Layers>("/charts/{id}/layers/split", json.encode(Split { at: i * width }))
   }
+
+  _ = add_top_layer(lead, id)
 
   for n in 0..insurer_count {
     insurer = "insurer {n}"
@@ -73,7 +83,7 @@ fn main() {
   id = lead.post_json<Created>("/charts", json.encode(NewChart {
     name: "Port",
     currency: "USD",
-    top,
+    top: top - width,
   })).id
 
   fill(lead, id)
@@ -86,6 +96,8 @@ fn main() {
       != layer_count {
     panic("the chart isn't as it was saved")
   }
+
+  if add_top_layer(lead, id).layers != layers { panic("adding a layer again changed the chart") }
 
   loss = lead.get_json<Loss>("/charts/{id}/loss?amount={top}")
   if loss.uncovered != 0
