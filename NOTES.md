@@ -44,7 +44,8 @@ None.
 - The insured's own retention is a layer with no offers, so it shows as a gap. Loss above the top is
   uncovered, but isn't listed as a gap.
 - Anyone may sign up, unless `JOIN_CODE` is set. The code is checked before the name and the
-  password. Setting or changing it leaves accounts, tokens and logging in alone.
+  password. Setting or changing it leaves accounts, tokens and logging in alone. While it's set, a
+  sign-up with two `Join-Code` headers is malformed, and gets 400.
 - Names ignore case, can't contain @ and aren't verified, so a lead should ask an insurer for its
   account's name before adding it. An account can't be renamed or deleted.
 - Nobody has to agree to be on a chart. Any lead can add any account, and only the lead removes it.
@@ -53,7 +54,7 @@ None.
 - A request that's repeated with its `Idempotency-Key` within a day gets its first reply, except
   that an edit of the layers gets the layers as they are now. If its sender has since lost the role
   that it needs, or the chart is gone, it gets 403 or 404 though it was saved. Creating or deleting
-  a chart can always be repeated.
+  a chart can always be repeated. A first reply from before charts showed `lead` still lacks it.
 - A deleted chart's stored replies may stay for a day. Each has at most one offer, one person, or
   the chart's name and lead.
 - A broker who loses the chart just after their edit of the layers is saved gets 404 in place of

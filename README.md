@@ -109,6 +109,9 @@ saves nothing, and they take the word of Stet's libraries, such as the store and
   unconfirms the offers on the layers that it changes, and no others. It's only refused if it names
   no boundary, splits above the top, reaches another boundary, moves 0, removes 0 or the top, or
   makes a 201st layer.
+- A broker's added layer is saved on its band with no offers, and changes no other layer, no offer's
+  status or share, and no insurer's payment for any loss. A band that's already a layer is taken and
+  changes nothing. Another is refused just if it doesn't start at the top, or would be the 201st.
 - A broker's offer is saved as it was sent, and is confirmed just if a layer has its band. One that's
   well formed is only refused if it isn't for an insurer on the chart, repeats that insurer's band,
   takes a layer's guarantees over 100%, would be the 2,001st, or replaces something other than that
@@ -121,15 +124,23 @@ saves nothing, and they take the word of Stet's libraries, such as the store and
   offer keeps its status, or is unconfirmed if its layer changed. No saved offer is edited or
   becomes confirmed, and a change of layers adds no offer. Deleting a chart deletes its people,
   layers and offers.
+- Whichever route changes it, a chart has exactly one lead, its creator, for as long as it exists.
+  That's also checked on every change. A chart that was saved before this rule is taken to have one
+  lead, as the routes of the time ensured.
+
+**Proved of signing up:** an account is only made by `POST /join`, after the join code's check has
+passed. Given a code, that check passes just if the header that it read is exactly that code. The
+library's other ways to make an account are ruled out by name, in package.stet.
 
 **Proved of what's shown** (src/privacy.stet has the last three):
 
+- Everyone on a chart gets the name that's saved for its lead.
 - Brokers, and nobody else, get every saved layer with its totals, and every offer with its status
   and share. The lead, and nobody else, gets the saved chart's gaps and losses.
 - An insurer gets all of its own offers and no others, with the status and share that brokers see.
 - An insurer's replies from the routes at or under `/charts/:id`, including refusals, depend only on
-  the chart's name and currency, its own offers with their statuses and shares, and the bands of the
-  layers that those touch. Others' offers can only show through its share, and only on an
+  the chart's name, currency and lead, its own offers with their statuses and shares, and the bands
+  of the layers that those touch. Others' offers can only show through its share, and only on an
   oversubscribed layer.
 - A stranger's replies from those routes are the same whatever is on the chart, or if there's none.
 - Nobody's list of charts depends on any layer or offer.
@@ -146,7 +157,10 @@ leads at most 1,000 charts, and a new offer's id isn't in use on its chart.
 
 - The routes' sign-in, validation and JSON, the reply to a write that succeeds, and which error a
   broker's refused edit gets.
-- Creating and listing charts, and adding, listing and removing people.
+- Reading and validating `JOIN_CODE`, that the check is given that code and reads `Join-Code`, that
+  a refusal hides whether a name is taken, and that the code is never stored, logged or sent back.
+- Creating and listing charts, that the name saved for a lead is their account's, and adding,
+  listing and removing people.
 - Who gets a spare 0.0001%, and that no unconfirmed offer is listed twice. A plain model checks
   those, along with the edits and calculations above.
 - That the whole server, with its list of charts, its ids and its repeated requests, hides other
