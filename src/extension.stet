@@ -14,7 +14,6 @@ pub proof fn keeps_shares(was: Tower, now: Tower) {
   added = now.layers[was.layers.size..]
   prove now.layers == was.layers + added
   prove added.flat_map(layer => signing.lines(layer)).size == 0
-  flat_map_join(was.layers, added, layer => signing.lines(layer))
 }
 
 // For any loss, every insurer pays what it would have paid.
@@ -26,7 +25,6 @@ pub proof fn keeps_payments(was: Tower, now: Tower, loss: Amount, insurer: Text)
 
   // The old layers are settled as they were, and nobody pays in the added ones.
   (before, after) = (settlement.settle(was, loss).layers, settlement.settle(now, loss).layers)
-  prove before.size <= after.size
   added = after[before.size..]
   prove after == before + added
   prove every settled in added { settled.payments.is_empty() }

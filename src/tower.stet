@@ -151,6 +151,11 @@ pub fn Tower.redraw(edit self, change: Edit) {
     layers.size >= @layers.size and every i, was in @layers { layers[i] == was }
   }
 
+  // No old layer has the added one's band, so it starts empty.
+  prove if change is :add(_) {
+    every i in @layers.size..layers.size { layers[i].offers.is_empty() }
+  }
+
   for layer in @layers {
     invariant if change is :add(_) { @unconfirmed == old @unconfirmed }
 
