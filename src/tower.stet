@@ -152,8 +152,8 @@ pub fn Tower.redraw(edit self, change: Edit) {
   }
 
   // No old layer has the added one's band, so it starts empty.
-  prove if change is :add(_) {
-    every i in @layers.size..layers.size { layers[i].offers.is_empty() }
+  prove if change is :add(_) and layers.size > @layers.size {
+    layers.size == @layers.size + 1 and layers[@layers.size].offers.is_empty()
   }
 
   for layer in @layers {
@@ -168,6 +168,7 @@ pub fn Tower.redraw(edit self, change: Edit) {
 // The layer that has exactly this band, or else a new one with no offers.
 fn Tower.layer_for(self, band: Band) -> Layer {
   claim result.band == band
+  claim if band.to > @top() { result.offers.is_empty() }
   claim if @has_layer(band) { @layers.has(result) } else { result.offers.is_empty() }
   claim every layer in @layers {
     if layer.band == band { result == layer }
