@@ -6,7 +6,8 @@ None.
 ## Rules that must always hold
 1. No insurer is assigned more than it offered, or less than it was guaranteed.
 2. No layer is placed over 100%, and no part of a loss is in two layers.
-3. An offer on changed terms is unconfirmed, and is never counted as cover.
+3. An offer on changed terms is unconfirmed. It counts as cover, or earns premium, only while its
+   layer has kept the band and price that it was made on.
 4. For any loss, the insurers' payments plus the uncovered amount equal that loss exactly.
 5. Every band that isn't fully placed is shown to the lead as a gap.
 6. One broker's edit never silently loses an offer that another recorded.
@@ -16,31 +17,41 @@ None.
    sent back.
 9. A chart has exactly one lead, its creator, for as long as it exists.
 10. Adding a layer changes no offer's status or share, and no insurer's payment for any loss.
+11. In each layer and in all, net plus commission plus unplaced plus rounding equals the premium
+    exactly, and none is negative.
+12. An insurer never sees another's premium, or the price of a layer that its offers don't overlap.
 
 ## Other rules
-- An offer's terms are the band of loss that it was made on, and nothing else.
-- An unconfirmed offer is shown, but is assigned nothing and pays nothing, so its share is a gap.
+- An offer's terms are the band of loss and the price that it was made on, and nothing else. No
+  price matches only no price, so a layer's first price unconfirms its offers.
+- A layer whose band changes loses its price. There's no other way to remove one.
+- Layers and offers that were saved before there were prices have none.
+- An unconfirmed offer is shown, but is assigned, pays and earns nothing, so its share is a gap.
 - An offer doesn't come back if its layer is changed back, since the insurer may have used its
   capacity elsewhere. A broker has to record it again.
-- An offer that arrives before its band is a layer stays unconfirmed until it's recorded again,
-  whether a split or an added layer makes that band.
-- An offer that would take a layer's guaranteed shares over 100% is refused.
+- An offer that arrives before a layer has its terms stays unconfirmed until it's recorded again,
+  whether a split, an added layer or a pricing makes those terms. Only its `reason` changes.
+- An offer that would take a layer's guaranteed shares over 100% is refused. An unconfirmed offer's
+  guarantee isn't counted.
+- Gross and commission are rounded down for each offer, and totals add up those rounded amounts.
+- The premiums' `insurers` is an object whose keys are names, as a loss's `payments` is. It has an
+  insurer whose confirmed offer on a priced layer earns 0.
 - Each payment is rounded down to a cent, so a fully placed layer can leave under a cent uncovered
   for each insurer.
 - Only the lead sees gaps and sample losses. Other brokers see every layer and offer.
-- An insurer may learn how far its share was scaled down, the bands of the layers that its offers
-  overlap, and whatever the timing of its replies tells it. It learns of nobody on the chart but the
-  lead.
-- An insurer has at most one offer on each band, whether it's confirmed or not.
+- An insurer may learn how far its share was scaled down, the bands and prices of the layers that
+  its offers overlap, even unconfirmed ones, and whatever the timing of its replies tells it. It
+  learns of nobody on the chart but the lead.
+- An insurer has at most one offer on each band, whatever its price or status.
 - An unconfirmed offer stays listed until a broker replaces or withdraws it. After a split, record
   one half as a new offer and have the other replace the old one.
 - An offer is for more than 0%. Only brokers record offers, and only for an insurer on the chart.
 - When scaling down leaves a spare 0.0001%, it goes to the largest remainder, or in a tie to the
   oldest offer. A replaced offer counts as new.
 - A split at a boundary that's already there changes nothing, and succeeds.
-- A layer is added from the top, and starts empty. Adding a band that's already a layer changes
-  nothing, and succeeds even at 200 layers. Any other gets `not_the_top` if it doesn't start at the
-  top, or else `too_many_layers` if it would be the 201st.
+- A layer is added from the top, and starts with no offers or price. Adding a band that's already a
+  layer changes nothing, and succeeds even at 200 layers. Any other gets `not_the_top` if it doesn't
+  start at the top, or else `too_many_layers` if it would be the 201st.
 - The insured's own retention is a layer with no offers, so it shows as a gap. Loss above the top is
   uncovered, but isn't listed as a gap.
 - Anyone may sign up, unless `JOIN_CODE` is set. The code is checked before the name and the
@@ -52,12 +63,13 @@ None.
 - A member has one role on a chart. The lead can't be removed or changed, and an insurer can't be
   removed while it has offers. What a removed broker recorded stays.
 - A request that's repeated with its `Idempotency-Key` within a day gets its first reply, except
-  that an edit of the layers gets the layers as they are now. If its sender has since lost the role
-  that it needs, or the chart is gone, it gets 403 or 404 though it was saved. Creating or deleting
-  a chart can always be repeated. A first reply from before charts showed `lead` still lacks it.
+  that an edit or a pricing of the layers gets the layers as they are now. So a repeated offer shows
+  the status, `reason` and premium that it first had. If its sender has since lost the role that it
+  needs, or the chart is gone, it gets 403 or 404 though it was saved. Creating or deleting a chart
+  can always be repeated. A first reply from before an upgrade lacks the fields that it added.
 - A deleted chart's stored replies may stay for a day. Each has at most one offer, one person, or
   the chart's name and lead.
 - A broker who loses the chart just after their edit of the layers is saved gets 404 in place of
   the layers, with the header `x-partly-done`.
-- An amount is at most 1,000,000,000,000. A chart has at most 200 layers, 2,000 offers and 500
-  people, and a member leads at most 1,000 charts.
+- An amount is at most 1,000,000,000,000, though a total of premiums may be more. A chart has at
+  most 200 layers, 2,000 offers and 500 people, and a member leads at most 1,000 charts.
