@@ -1,19 +1,35 @@
 // One layer of a chart, and the offers that stand on it.
 import server/store
-import ./units { Band, Percent, Share }
+import ./units { Band, Percent, Price, Share }
 
 // `id` is the insurer's as a member.
 pub data Insurer { id: Text, name: Text }
 
-// `band` is the terms that the offer was made on. `guaranteed` is the part of `offered` that can't
-// be scaled down. An offer is never edited, so its id stands for exactly what a broker saw.
-pub data Offer { id: Text, insurer: Insurer, band: Band, offered: Share, guaranteed: Share }
-  where guaranteed <= offered
+// What an insurer is shown of a layer, and agrees to by making an offer.
+pub data Terms { band: Band, price: Price? }
+
+// `band` and `price` are the terms that the offer was made on. `guaranteed` is the part of
+// `offered` that can't be scaled down. An offer is never edited, so its id stands for exactly what
+// a broker saw.
+pub data Offer {
+  id: Text,
+  insurer: Insurer,
+  band: Band,
+  offered: Share,
+  guaranteed: Share,
+  price: Price? = none,
+} where guaranteed <= offered
+
+pub fn Offer.terms(self) -> Terms { Terms { band: @band, price: @price } }
 
 // `offers` are the confirmed ones, oldest first.
-pub type Layer { pub readonly band: Band, pub readonly offers: List<Offer> = [] }
+pub type Layer {
+  pub readonly band: Band,
+  pub readonly offers: List<Offer> = [],
+  pub readonly price: Price? = none,
+}
   // Each was made on this layer's terms.
-  claim every offer in @offers { offer.band == @band }
+  claim every offer in @offers { offer.band == @band and offer.price == @price }
 
   // No insurer is on it twice, so the limits on an offer's share are also limits on its insurer's.
   // allow(slow-guard): a chart has at most 500 people, so a layer has fewer offers than that.
@@ -26,7 +42,9 @@ pub type Layer { pub readonly band: Band, pub readonly offers: List<Offer> = [] 
 
 pub Layer is store.Row
 
-pub fn Layer.new(band: Band) -> Layer { Layer { band } }
+pub fn Layer.new(band: Band, price: Price? = none) -> Layer { Layer { band, price } }
+
+pub fn Layer.terms(self) -> Terms { Terms { band: @band, price: @price } }
 
 pub fn Layer.offered(self) -> Percent { @offers.sum(offer => offer.offered) }
 
@@ -34,7 +52,7 @@ pub fn Layer.guaranteed(self) -> Percent { @offers.sum(offer => offer.guaranteed
 
 // Returns false if the offer's guarantee couldn't be kept along with the others.
 pub fn Layer.add(edit self, offer: Offer) -> Bool {
-  proved require offer.band == @band
+  proved require offer.terms() == @terms()
   proved require every other in @offers { other.insurer.id != offer.insurer.id }
   claim result == ((old @offers).sum(each => each.guaranteed) + offer.guaranteed <= 100)
   claim @offers == if result { old @offers + [offer] } else { old @offers }
@@ -45,11 +63,11 @@ pub fn Layer.add(edit self, offer: Offer) -> Bool {
 }
 
 pub fn Layer.without(self, id: Str) -> Layer {
-  claim result.band == @band
+  claim result.terms() == @terms()
   claim result.offers == @offers.filter(offer => offer.id != id)
   claim every offer: Offer {
     result.offers.has(offer) == (offer.id != id and @offers.has(offer))
   }
 
-  Layer { band: @band, offers: @offers.filter(offer => offer.id != id) }
+  Layer { band: @band, price: @price, offers: @offers.filter(offer => offer.id != id) }
 }

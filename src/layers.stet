@@ -45,7 +45,7 @@ spec fn show_all(offers: [OfferReply], lines: [Line]) -> Bool {
 pub fn OfferReply.new(line: Line) -> OfferReply {
   claim result.shows(line)
 
-  Offer { id, insurer, band, offered, guaranteed } = line.offer
+  Offer { id, insurer, band, offered, guaranteed, price: _ } = line.offer
   OfferReply {
     id,
     insurer: insurer.name,

@@ -5,10 +5,12 @@ import ./layer { Insurer, Offer }
 import ./participation
 import ./settlement
 import ./signing
-import ./tower { Tower }
-import ./units { Band, Money, Percent }
+import ./tower { Pricing, Tower }
+import ./units { Band, Money, Percent, Price }
 
 const whole = 1_000_000
+
+data Quote { premium: Int, brokerage: Int }
 
 data Entry {
   id: Int,
@@ -17,11 +19,16 @@ data Entry {
   to: Int,
   offered: Int,
   guaranteed: Int,
+  quote: Quote?,
   is_confirmed: Bool,
 }
 
-// `entries` is oldest first.
-data Model { boundaries: List<Int>, entries: List<Entry> = [] }
+// `entries` is oldest first. `quotes` has the price of each band that has one.
+data Model {
+  boundaries: List<Int>,
+  entries: List<Entry> = [],
+  quotes: Map<(Int, Int), Quote> = Map(),
+}
 
 fn Model.bands(self) -> List<(Int, Int)> {
   List.filled_by(@boundaries.size - 1, i => (@boundaries[i], @boundaries[i + 1]))
@@ -59,6 +66,13 @@ fn Model.add(edit self, from: Int, to: Int) -> Bool {
   true
 }
 
+fn Model.price(edit self, band: (Int, Int), quote: Quote, was: Quote?) -> Bool {
+  if not @bands().has(band) { return false }
+  if @quotes.get(band) != quote and @quotes.get(band) != was { return false }
+  @quotes[band] = quote
+  true
+}
+
 fn Model.record(edit self, entry: Entry, replaces: Int?) -> Bool {
   if replaces is some(id) and not @entries.any(it => it.id == id and it.insurer == entry.insurer) {
     return false
@@ -68,15 +82,18 @@ fn Model.record(edit self, entry: Entry, replaces: Int?) -> Bool {
   same_band = others.filter(it => it.from == entry.from and it.to == entry.to)
   if same_band.any(it => it.insurer == entry.insurer) { return false }
   guaranteed = same_band.filter(it => it.is_confirmed).sum(it => it.guaranteed)
-  if guaranteed + entry.guaranteed > whole { return false }
+  is_counted = entry.quote == @quotes.get((entry.from, entry.to))
+  if is_counted and guaranteed + entry.guaranteed > whole { return false }
   @entries = others + [entry]
   true
 }
 
 fn Model.flag_changed_terms(edit self) {
   bands = @bands()
+  @quotes.retain((band, _) => bands.has(band))
   for edit entry in @entries {
-    if not bands.has((entry.from, entry.to)) { entry.is_confirmed = false }
+    band = (entry.from, entry.to)
+    if not bands.has(band) or @quotes.get(band) != entry.quote { entry.is_confirmed = false }
   }
 }
 
@@ -106,34 +123,67 @@ type Pick = Int where 0 <= it <= 7
 type Who = atlas | boreal | cedar | delta
 type Weight = Int where 0 <= it <= 7
 
+type QuotePick = Int where 0 <= it <= 4
+
+// The price that someone saw on a layer.
+type Seen = present | no_price | other(QuotePick)
+
 // A stale offer is on any band. Another is on one of the present layers.
-data Terms { who: Who, layer: Pick, is_stale: Bool, offered: Weight, guaranteed: Weight }
+data Terms {
+  who: Who,
+  layer: Pick,
+  is_stale: Bool,
+  offered: Weight,
+  guaranteed: Weight,
+  price: Seen,
+}
 
 type Step =
   | split(Point)
   | move(Point, Point)
   | join(Point)
   | add(Point, Width)
+  | price(layer: Pick, is_stale: Bool, quote: QuotePick, was: Seen)
   | record(Terms)
   | replace(Pick, Terms)
   | withdraw(Pick)
 
 const percentages = [0, 1, 200_000, 333_333, 500_000, 700_000, 999_999, whole]
 
+const quotes = [
+  Quote { premium: 10_001, brokerage: 150_000 },
+  Quote { premium: 10_001, brokerage: 150_001 },
+  Quote { premium: 1, brokerage: whole },
+  Quote { premium: 100_000_000_000_000, brokerage: whole },
+  Quote { premium: 99_999_999_999_999, brokerage: 0 },
+]
+
 fn cents(point: Int) -> Int { point * 1_001 }
 fn money(point: Int) -> Money { Money.units(cents(point)) }
 
-fn entry_for(model: Model, id: Int, terms: Terms) -> Entry {
+fn band_for(model: Model, layer: Pick, is_stale: Bool) -> (Int, Int) {
   bands = model.bands()
-  (from, to) = if terms.is_stale {
-    (cents(terms.layer / 4), cents(2 + terms.layer % 4))
-  } else {
-    bands[terms.layer % bands.size]
-  }
+  if is_stale { (cents(layer / 4), cents(2 + layer % 4)) } else { bands[layer % bands.size] }
+}
 
+fn quote_for(model: Model, band: (Int, Int), seen: Seen) -> Quote? {
+  match seen {
+    :present => model.quotes.get(band)
+    :no_price => none
+    :other(pick) => quotes[pick]
+  }
+}
+
+fn price_for(quote: Quote) -> Price {
+  Price { premium: Money.units(quote.premium), brokerage: Percent.units(quote.brokerage) }
+}
+
+fn entry_for(model: Model, id: Int, terms: Terms) -> Entry {
+  (from, to) = band_for(model, terms.layer, terms.is_stale)
+  quote = quote_for(model, (from, to), terms.price)
   offered = percentages[max(terms.offered, 1)]
   guaranteed = if terms.guaranteed <= terms.offered { percentages[terms.guaranteed] } else { 0 }
-  Entry { id, insurer: terms.who.name, from, to, offered, guaranteed, is_confirmed: true }
+  Entry { id, insurer: terms.who.name, from, to, offered, guaranteed, quote, is_confirmed: true }
 }
 
 fn offer_for(entry: Entry) -> Offer {
@@ -143,6 +193,7 @@ fn offer_for(entry: Entry) -> Offer {
     band: Band { from: Money.units(entry.from), to: Money.units(entry.to) },
     offered: Percent.units(entry.offered),
     guaranteed: Percent.units(entry.guaranteed),
+    price: entry.quote.map(price_for),
   }
 }
 
@@ -165,6 +216,13 @@ fn take_step(edit tower: Tower, edit model: Model, id: Int, step: Step) {
       expect succeeds_in(() => tower.redraw(:add(band)))
         == model.add(cents(from), cents(from + width))
     }
+    :price(layer, is_stale, pick, seen) => {
+      (from, to) = band_for(model, layer, is_stale)
+      was = quote_for(model, (from, to), seen)
+      band = Band { from: Money.units(from), to: Money.units(to) }
+      pricing = Pricing { band, price: price_for(quotes[pick]), was: was.map(price_for) }
+      expect succeeds_in(() => tower.reprice(pricing)) == model.price((from, to), quotes[pick], was)
+    }
     :record(terms) => {
       entry = entry_for(model, id, terms)
       expect succeeds_in(() => tower.record(offer_for(entry))) == model.record(entry, none)
@@ -186,6 +244,8 @@ fn take_step(edit tower: Tower, edit model: Model, id: Int, step: Step) {
 
 fn compare(tower: Tower, model: Model, loss: Int) {
   expect tower.layers.map(it => (it.band.from.units, it.band.to.units)) == model.bands()
+  expect tower.layers.map(it => it.price)
+    == model.bands().map(band => model.quotes.get(band).map(price_for))
 
   short = model.bands()
     .map(((from, to)) => (from, to, whole - model.confirmed_on(from).sum(it => it.offered)))
@@ -211,10 +271,24 @@ fn compare(tower: Tower, model: Model, loss: Int) {
 
 type Loss = Int where 0 <= it <= 9_000
 
-// The chart starts with `opening` on it, so that layers are often oversubscribed.
-test "the chart agrees with a plain model" (opening: [Terms; 6], steps: List<Step>, loss: Loss) {
+// The chart starts with `opening` on it, at its layers' prices, so that they're often
+// oversubscribed.
+test "the chart agrees with a plain model" (
+  prices: [QuotePick?; 2],
+  opening: [Terms; 6],
+  steps: List<Step>,
+  loss: Loss,
+) {
   var tower = Tower(money(4)), model = Model { boundaries: [0, cents(4)] }
-  first_steps = [Step.split(2)] + opening.map(terms => Step.record(terms))
+  var first_steps: List<Step> = [:split(2)]
+  for layer, price in prices {
+    if price is some(pick) { first_steps.push(:price(layer, false, pick, :no_price)) }
+  }
+
+  for terms in opening {
+    first_steps.push(:record(Terms { ..terms, price: :present }))
+  }
+
   for id, step in first_steps + steps {
     take_step(edit tower, edit model, id, step)
     compare(tower, model, loss)

@@ -46,6 +46,7 @@ spec fn is_as_sent(state: State, tx: Tx, chart: Str, new: NewOffer, offer: Offer
     and (offer.band.from, offer.band.to) == (new.from, new.to)
     and offer.offered == new.offered
     and offer.guaranteed == new.guaranteed
+    and offer.price is none
 }
 
 pub fn record_in(edit state: State, tx: Tx, id: Str, offer_id: Str, new: NewOffer) -> Response {
@@ -55,12 +56,12 @@ pub fn record_in(edit state: State, tx: Tx, id: Str, offer_id: Str, new: NewOffe
   claim if succeeds {
     (old state).tower(id) is some(was)
       and state.tower(id) is some(now)
-      and now.ladder() == was.ladder()
+      and now.keeps_terms_of(was)
       and now.keeps_offers_of(was, new.replaces)
       and any offer: Offer {
         offer.id == offer_id
           and is_as_sent(old state, tx, id, new, offer)
-          and now.is_confirmed(offer) == now.has_layer(offer.band)
+          and now.is_confirmed(offer) == now.has_terms_of(offer)
           and every other: Offer {
             now.holds(other) == (other == offer or (was.holds(other) and other.id != new.replaces))
           }
@@ -96,7 +97,7 @@ pub fn record_in(edit state: State, tx: Tx, id: Str, offer_id: Str, new: NewOffe
 
   // This is the offer that the second claim is about.
   prove is_as_sent(state, tx, id, new, offer)
-    and tower.is_confirmed(offer) == tower.has_layer(offer.band)
+    and tower.is_confirmed(offer) == tower.has_terms_of(offer)
 
   lines = signing.all_lines(tower)
   reply = OfferReply(

@@ -2,10 +2,10 @@
 import server/store
 import ./boundaries { Edit }
 import ./layer { Layer, Offer }
-import ./units { Amount, Band }
+import ./units { Amount, Band, Price }
 
-// An offer is confirmed while it's in a layer. It moves to `unconfirmed` when that layer changes,
-// and nothing moves it back.
+// An offer is confirmed while it's in a layer. It moves to `unconfirmed` when that layer's band or
+// price changes, and nothing moves it back.
 pub type Tower { pub readonly layers: List<Layer>, pub readonly unconfirmed: List<Offer> = [] }
   // The layers run from 0 to the top, with no overlap and nothing left out.
   claim @layers.size >= 1 and @layers[0].band.from == 0
@@ -69,12 +69,24 @@ pub spec fn Tower.has_layer(self, band: Band) -> Bool {
   any layer in @layers { layer.band == band }
 }
 
+// Whether a layer has exactly the band and the price that the offer was made on.
+pub spec fn Tower.has_terms_of(self, offer: Offer) -> Bool {
+  any layer in @layers { layer.band == offer.band and layer.price == offer.price }
+}
+
+// Whether the layers have the bands and the prices that they had in `was`.
+pub spec fn Tower.keeps_terms_of(self, was: Tower) -> Bool {
+  @layers.size == was.layers.size and every i, layer in was.layers {
+    @layers[i].band == layer.band and @layers[i].price == layer.price
+  }
+}
+
 // Whether every offer in `was`, but any whose id is `named`, is still here, and is confirmed just
 // if it was before and its layer hasn't changed.
 pub spec fn Tower.keeps_offers_of(self, was: Tower, named: Text?) -> Bool {
   every offer: Offer {
     if was.holds(offer) and offer.id != named {
-      @holds(offer) and @is_confirmed(offer) == (was.is_confirmed(offer) and @has_layer(offer.band))
+      @holds(offer) and @is_confirmed(offer) == (was.is_confirmed(offer) and @has_terms_of(offer))
     }
   }
 }
@@ -84,9 +96,9 @@ pub spec fn Tower.keeps_offers_of(self, was: Tower, named: Text?) -> Bool {
 spec fn Tower.rewrites_nothing_in(self, was: Tower) -> Bool {
   every offer: Offer {
     if was.holds(offer) {
-      @is_confirmed(offer) == (@holds(offer) and was.is_confirmed(offer) and @has_layer(offer.band))
+      @is_confirmed(offer) == (@holds(offer) and was.is_confirmed(offer) and @has_terms_of(offer))
     } else {
-      not @holds(offer) or (not was.has_id(offer.id) and @ladder() == was.ladder())
+      not @holds(offer) or (not was.has_id(offer.id) and @keeps_terms_of(was))
     }
   }
 }
@@ -95,15 +107,19 @@ spec fn Tower.rewrites_nothing_in(self, was: Tower) -> Bool {
 pub spec fn Tower.may_follow(self, was: Tower) -> Bool {
   @rewrites_nothing_in(was)
     and (@keeps_offers_of(was, none)
-      or (@ladder() == was.ladder() and any id: Text { @keeps_offers_of(was, id) }))
+      or (@keeps_terms_of(was) and any id: Text { @keeps_offers_of(was, id) }))
 }
 
-// Whether this is `was`, with nothing changed but for any empty layers on top.
+// Whether this is `was`, with nothing changed but for any empty, unpriced layers on top.
 pub spec fn Tower.extends(self, was: Tower) -> Bool {
   @unconfirmed == was.unconfirmed
     and @layers.size >= was.layers.size
     and every i, layer in @layers {
-      if i < was.layers.size { layer == was.layers[i] } else { layer.offers.is_empty() }
+      if i < was.layers.size {
+        layer == was.layers[i]
+      } else {
+        layer.offers.is_empty() and layer.price is none
+      }
     }
 }
 
@@ -125,16 +141,19 @@ pub fn Tower.redraw(edit self, change: Edit) {
     if @is_confirmed(offer) { (old self).is_confirmed(offer) }
   }
 
-  // A layer whose band hasn't changed keeps its offers.
+  // A layer whose band hasn't changed keeps its price and its offers.
   claim every was in (old self).layers {
     if @layers.any(layer => layer.band == was.band) { @layers.has(was) }
   }
+
+  // Any other layer has no price.
+  claim every layer in @layers { (old self).has_layer(layer.band) or layer.price is none }
 
   // The offers on the other layers become unconfirmed, and no others do.
   claim every offer: Offer {
     @unconfirmed.has(offer)
       == ((old @unconfirmed).has(offer)
-        or ((old self).is_confirmed(offer) and not @has_layer(offer.band)))
+        or ((old self).is_confirmed(offer) and not @has_terms_of(offer)))
   }
 
   claim @keeps_offers_of(old self, none)
@@ -165,16 +184,39 @@ pub fn Tower.redraw(edit self, change: Edit) {
   @layers = layers
 }
 
-// The layer that has exactly this band, or else a new one with no offers.
+// The layer that has exactly this band, or else a new one with no offers and no price.
 fn Tower.layer_for(self, band: Band) -> Layer {
   claim result.band == band
-  claim if band.to > @top() { result.offers.is_empty() }
-  claim if @has_layer(band) { @layers.has(result) } else { result.offers.is_empty() }
+  claim if band.to > @top() { result.offers.is_empty() and result.price is none }
+  claim if @has_layer(band) {
+    @layers.has(result)
+  } else {
+    result.offers.is_empty() and result.price is none
+  }
+
   claim every layer in @layers {
     if layer.band == band { result == layer }
   }
 
   @layers.first_where(layer => layer.band == band) else Layer(band)
+}
+
+// `was` is the price that the broker saw on the layer.
+pub data Pricing { band: Band, price: Price, was: Price? }
+
+pub type PriceConflict = no_such_layer | price_changed
+
+pub fn Tower.reprice(edit self, pricing: Pricing) {
+  claim if fails { self == old self }
+
+  index =
+    @layers.find_where(layer => layer.band == pricing.band) else fail PriceConflict.no_such_layer
+
+  // Two brokers may set the same price.
+  if @layers[index].price == pricing.price { return }
+  if @layers[index].price != pricing.was { fail PriceConflict.price_changed }
+  @unconfirmed.extend(@layers[index].offers)
+  @layers[index] = Layer(pricing.band, pricing.price)
 }
 
 pub type Refusal = no_such_offer | other_insurer | offer_exists | over_guaranteed | too_many_offers
@@ -189,38 +231,37 @@ pub spec fn Tower.has_room_for(self, offer: Offer) -> Bool {
 
   is_over_guaranteed = any layer in @layers {
     layer.band == offer.band
+      and layer.price == offer.price
       and layer.offers.sum(other => other.guaranteed) + offer.guaranteed > 100
   }
 
   not is_repeat and not is_over_guaranteed and @offer_count() < 2_000
 }
 
-// Whether this is `was` with one more offer, which is confirmed if a layer has its band, and is
+// Whether this is `was` with one more offer, which is confirmed if a layer has its terms, and is
 // otherwise unconfirmed. Every layer and every other offer is as it was.
 pub spec fn Tower.adds(self, was: Tower, offer: Offer) -> Bool {
-  @layers.size == was.layers.size
+  @keeps_terms_of(was)
     and @unconfirmed
-      == if was.has_layer(offer.band) { was.unconfirmed } else { was.unconfirmed + [offer] }
+      == if was.has_terms_of(offer) { was.unconfirmed } else { was.unconfirmed + [offer] }
     and every i, layer in was.layers {
-      @layers[i].band == layer.band
-        and @layers[i].offers
-          == if layer.band == offer.band { layer.offers + [offer] } else { layer.offers }
+      @layers[i].offers
+        == if layer.terms() == offer.terms() { layer.offers + [offer] } else { layer.offers }
     }
 }
 
 // Whether this is `was` without the offer that has this id. Every layer and every other offer is as
 // it was.
 pub spec fn Tower.drops(self, was: Tower, id: Str) -> Bool {
-  @layers.size == was.layers.size
+  @keeps_terms_of(was)
     and @unconfirmed == was.unconfirmed.filter(offer => offer.id != id)
     and every i, layer in was.layers {
-      @layers[i].band == layer.band
-        and @layers[i].offers == layer.offers.filter(offer => offer.id != id)
+      @layers[i].offers == layer.offers.filter(offer => offer.id != id)
     }
 }
 
-// If no layer has the offer's band, as when another broker has just changed it, the offer is kept
-// as unconfirmed. That's how it would have ended had it arrived first.
+// If no layer has the offer's terms, as when another broker has just changed them, the offer is
+// kept as unconfirmed. That's how it would have ended had it arrived first.
 pub fn Tower.record(edit self, offer: Offer) {
   require @is_unused(offer.id)
   claim if fails { self == old self }
@@ -230,8 +271,8 @@ pub fn Tower.record(edit self, offer: Offer) {
 
   claim succeeds == (old self).has_room_for(offer)
   claim if succeeds { @adds(old self, offer) }
-  claim if succeeds { @is_confirmed(offer) == @has_layer(offer.band) }
-  claim @keeps_offers_of(old self, none) and @ladder() == (old self).ladder()
+  claim if succeeds { @is_confirmed(offer) == @has_terms_of(offer) }
+  claim @keeps_offers_of(old self, none) and @keeps_terms_of(old self)
 
   offers = @offers()
   if offers.any(other => other.insurer.id == offer.insurer.id and other.band == offer.band) {
@@ -239,7 +280,7 @@ pub fn Tower.record(edit self, offer: Offer) {
   }
 
   if offers.size >= max_offers { fail Refusal.too_many_offers }
-  if @layers.find_where(layer => layer.band == offer.band) is some(index) {
+  if @layers.find_where(layer => layer.terms() == offer.terms()) is some(index) {
     if not @layers[index].add(offer) { fail Refusal.over_guaranteed }
   } else {
     @unconfirmed.push(offer)
@@ -260,7 +301,7 @@ pub fn Tower.withdraw(edit self, id: Str) -> Offer? {
     found.id == id and (old self).holds(found) and @drops(old self, id)
   }
 
-  claim @keeps_offers_of(old self, id) and @ladder() == (old self).ladder()
+  claim @keeps_offers_of(old self, id) and @keeps_terms_of(old self)
 
   withdrawn = try @offers().first_where(offer => offer.id == id)
   @layers = @layers.map(layer => layer.without(id))
@@ -304,8 +345,8 @@ pub fn Tower.replace(edit self, id: Str, offer: Offer) {
   }
 
   claim if (old self).can_replace(id, offer) { succeeds }
-  claim if succeeds { @is_confirmed(offer) == @has_layer(offer.band) }
-  claim @keeps_offers_of(old self, id) and @ladder() == (old self).ladder()
+  claim if succeeds { @is_confirmed(offer) == @has_terms_of(offer) }
+  claim @keeps_offers_of(old self, id) and @keeps_terms_of(old self)
 
   var next = self
   earlier = next.withdraw(id) else fail Refusal.no_such_offer

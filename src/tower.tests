@@ -41,6 +41,17 @@ test "an offer and an edit of the layers merge the same way in either order" {
   expect offer_first == edit_first
 }
 
+test "an offer and a change of its layer's price merge the same way in either order" {
+  made = each(offer("a", 0, 10, 20), offer("a", 10, 50, 30, 30))
+  pricing = Pricing { band: Band { from: 10, to: 50 }, price: Price { premium: 5 }, was: none }
+  var offer_first = tower_with([made]), price_first = tower_with([])
+  offer_first.reprice(pricing)
+  price_first.reprice(pricing)
+  price_first.record(made)
+  expect offer_first == price_first
+  expect offer_first.unconfirmed.has(made) == (made.band == pricing.band)
+}
+
 test "an offer is only overwritten by naming it" {
   first = offer("a", 0, 10, 20)
   second = Offer { ..first, id: "second", offered: 25 }

@@ -1,4 +1,4 @@
-// Amounts of loss, bands of them, and shares.
+// Amounts of loss, bands of them, shares and prices.
 
 pub type Money = Decimal(2)
 
@@ -19,3 +19,8 @@ pub type Percent = Decimal(4)
 
 // A part of one layer.
 pub type Share = Percent where 0 <= it <= 100
+
+pub type Premium = Amount where it > 0, "must be more than 0"
+
+// `premium` is for 100% of a layer, and `brokerage` is the percentage of it that brokers keep.
+pub data Price { premium: Premium, brokerage: Share = 0 }
