@@ -47,6 +47,9 @@ Amounts have up to two decimals, and percentages up to four. Whoever creates a c
 who is also one of its brokers. Someone who isn't on a chart gets 404, and the wrong role gets 403.
 A refusal is `{"error": code, "message": text}`. To retry a write safely, send an `Idempotency-Key`.
 
+A price is `{"premium": amount, "brokerage": percentage}`. The premium is for 100% of a layer, and
+is above 0. The brokerage is 0 if it's left out.
+
 | Route | Who | What it takes or gives |
 |-|-|-|
 | `POST /join` | anyone, with the join code if one is set | `name`, `password`. Gives a bearer `token`, until `POST /logout` |
@@ -58,12 +61,13 @@ A refusal is `{"error": code, "message": text}`. To retry a write safely, send a
 | `GET /charts/:id/people` | brokers | |
 | `POST /charts/:id/people` | lead | An account's `name`, and a `role` of `broker` or `insurer` |
 | `DELETE /charts/:id/people/:name` | lead | |
-| `GET /charts/:id/layers` | brokers | Each layer with its offers and their shares, and the `unconfirmed` offers |
-| `POST /charts/:id/layers/split` | brokers | `at`, a new boundary. This and the next three give the merged layers |
+| `GET /charts/:id/layers` | brokers | Each layer with its `price` or null, its offers and their shares, and the `unconfirmed` offers |
+| `POST /charts/:id/layers/split` | brokers | `at`, a new boundary. This and the next four give the merged layers |
 | `POST /charts/:id/layers/move` | brokers | `from`, a boundary or the top, and `to` |
 | `POST /charts/:id/layers/join` | brokers | `at`, a boundary to remove |
 | `POST /charts/:id/layers/add` | brokers | `from`, the top, and `to`, a higher one. The new layer is empty |
-| `POST /charts/:id/offers` | brokers | `insurer`, the band `from` and `to`, `offered`, and optionally `guaranteed` and `replaces` |
+| `POST /charts/:id/layers/price` | brokers | A layer's `from` and `to`, its new `price`, and `was`, the price that you saw, if it had one |
+| `POST /charts/:id/offers` | brokers | `insurer`, the band `from` and `to`, `offered`, and optionally `price`, `guaranteed` and `replaces` |
 | `DELETE /charts/:id/offers/:offer_id` | brokers | |
 | `GET /charts/:id/gaps` | lead | Each layer that's short, with its `unplaced` percentage |
 | `GET /charts/:id/loss?amount=` | lead | The `payments` and the `uncovered` amount, in all and by layer |
@@ -78,8 +82,11 @@ arrives.
   does a move that would reach another boundary.
 - An added layer gets 409 if its `from` is no longer the top, unless exactly that band is already a
   layer. Then it succeeds, and changes nothing.
-- An offer names the band that the insurer was shown. It's confirmed if that's a layer, and until
-  that layer changes. Otherwise it's kept as unconfirmed, and is assigned nothing.
+- A pricing gets 409 `no_such_layer` if its band isn't a layer. If the layer already has that price
+  it succeeds, and changes nothing. Otherwise it gets 409 `price_changed` unless `was` is the
+  layer's price. A layer whose band changes loses its price.
+- An offer names the band and the price that the insurer was shown. It's confirmed if a layer has
+  both, and until either changes. Otherwise it's kept as unconfirmed, and is assigned nothing.
 - To change or reconfirm an offer, record the insurer's new answer with the old one's id in
   `replaces`. That gets 409 if another broker has replaced or withdrawn it first.
 

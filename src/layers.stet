@@ -1,4 +1,4 @@
-// The routes that show a chart's layers to its brokers, and redraw them.
+// The routes that show a chart's layers to its brokers, and redraw and price them.
 import error
 import json { Json }
 import server/http { Request, Response, SignedIn }
@@ -9,8 +9,8 @@ import ./boundaries { Conflict, Edit }
 import ./layer { Layer, Offer }
 import ./signing { Line, Status }
 import ./state { State, database }
-import ./tower { Tower }
-import ./units { Amount, Band, Percent, Share }
+import ./tower { PriceConflict, Pricing, Tower }
+import ./units { Amount, Band, Percent, Price, Share }
 
 pub fn add_routes(edit router: http.Router<Text>) {
   router.read("GET /charts/:id/layers", show)
@@ -18,22 +18,27 @@ pub fn add_routes(edit router: http.Router<Text>) {
   router.write("POST /charts/:id/layers/move", move)
   router.write("POST /charts/:id/layers/join", join)
   router.write("POST /charts/:id/layers/add", add)
+  router.write("POST /charts/:id/layers/price", reprice)
 }
 
-pub data OfferReply is Json {
+pub data OfferReply {
   id: Text,
   insurer: Text,
   from: Amount,
   to: Amount,
+  price: Price?,
   offered: Share,
   guaranteed: Share,
   status: Status,
   share: Share,
 }
 
+pub OfferReply is Json { writes_null = true }
+
 spec fn OfferReply.shows(self, line: Line) -> Bool {
   (@id, @insurer) == (line.offer.id, line.offer.insurer.name)
     and (@from, @to) == (line.offer.band.from, line.offer.band.to)
+    and @price == line.offer.price
     and (@offered, @guaranteed) == (line.offer.offered, line.offer.guaranteed)
     and (@status, @share) == (line.status, line.share)
 }
@@ -45,12 +50,13 @@ spec fn show_all(offers: [OfferReply], lines: [Line]) -> Bool {
 pub fn OfferReply.new(line: Line) -> OfferReply {
   claim result.shows(line)
 
-  Offer { id, insurer, band, offered, guaranteed, price: _ } = line.offer
+  Offer { id, insurer, band, offered, guaranteed, price } = line.offer
   OfferReply {
     id,
     insurer: insurer.name,
     from: band.from,
     to: band.to,
+    price,
     offered,
     guaranteed,
     status: line.status,
@@ -61,15 +67,19 @@ pub fn OfferReply.new(line: Line) -> OfferReply {
 pub data LayerReply {
   from: Amount,
   to: Amount,
+  price: Price?,
   offered: Percent,
   placed: Share,
   offers: List<OfferReply>,
 }
 
+pub LayerReply is Json { writes_null = true }
+
 fn LayerReply.new(layer: Layer) -> LayerReply {
   LayerReply {
     from: layer.band.from,
     to: layer.band.to,
+    price: layer.price,
     offered: layer.offered(),
     placed: signing.placed(layer),
     offers: signing.lines(layer).map(line => OfferReply(line)),
@@ -98,6 +108,7 @@ pub fn layers_for(state: State, caller: SignedIn<Text>, id: Str) -> TowerReply {
       and result.layers.size == saved.layers.size
       and every i, layer in saved.layers {
         (result.layers[i].from, result.layers[i].to) == (layer.band.from, layer.band.to)
+          and result.layers[i].price == layer.price
           and result.layers[i].offered == layer.offers.sum(offer => offer.offered)
           and result.layers[i].placed == min(layer.offers.sum(offer => offer.offered), 100)
           and show_all(result.layers[i].offers, signing.lines(layer))
@@ -130,15 +141,18 @@ fn add(caller: SignedIn<Text>, request: Request, id: Str, new: NewLayer) -> Towe
   redraw(caller, request, id, :add(Band { from: new.from, to: new.to }))
 }
 
-// A write's reply is stored for a day under its idempotency key, so the layers are read afterward.
 fn redraw(caller: SignedIn<Text>, request: Request, id: Str, change: Edit) -> TowerReply {
-  _ = access.write(
-    request,
-    caller,
-    id,
-    :edit_placement,
-    (state, tx) => redraw_in(edit state, tx, id, change),
-  )
+  write_and_show(caller, request, id, (state, tx) => redraw_in(edit state, tx, id, change))
+}
+
+// A write's reply is stored for a day under its idempotency key, so the layers are read afterward.
+fn write_and_show(
+  caller: SignedIn<Text>,
+  request: Request,
+  id: Str,
+  change: saved_state.Edit<State, Response>,
+) -> TowerReply {
+  _ = access.write(request, caller, id, :edit_placement, change)
   layers_for(database.state(), caller, id)
 }
 
@@ -187,5 +201,34 @@ fn refusal(conflict: Conflict) -> error.Error {
     :not_the_top =>
       error.conflict("That isn't the top now. Read the chart again.", code: "not_the_top")
     :too_many_layers => error.conflict("This chart has too many layers.", code: "too_many_layers")
+  }
+}
+
+data NewPrice is Json { from: Amount, to: Amount, price: Price, was: Price? }
+
+fn reprice(caller: SignedIn<Text>, request: Request, id: Str, new: NewPrice) -> TowerReply {
+  error.check(new.from < new.to, "`from` must be less than `to`.")
+  pricing = Pricing { band: Band { from: new.from, to: new.to }, price: new.price, was: new.was }
+  write_and_show(caller, request, id, (state, tx) => reprice_in(edit state, tx, id, pricing))
+}
+
+pub fn reprice_in(edit state: State, tx: Tx, id: Str, pricing: Pricing) -> Response {
+  claim if succeeds { state.differs_only_in_tower(old state, id) }
+
+  viewer = access.writer_for(state, tx, id)
+  var tower = access.tower(state, viewer)
+  tower.reprice(pricing) catch conflict { fail price_refusal(conflict) }
+  access.save_tower(edit state, viewer, tower)
+  http.empty(204)
+}
+
+fn price_refusal(conflict: PriceConflict) -> error.Error {
+  match conflict {
+    :no_such_layer =>
+      error.conflict("That band isn't a layer now. Read the chart again.", code: "no_such_layer")
+    :price_changed => error.conflict(
+      "That isn't the layer's price now. Read the chart again.",
+      code: "price_changed",
+    )
   }
 }

@@ -1,7 +1,8 @@
 import tasks
 import server/scenarios { Reply, TestClient }
 import ./scenes {
-  bands, bring_in, new_chart, number, post_offer, set_up_placement, sign_up, with_server,
+  bands, bring_in, is_conflict, new_chart, number, post_offer, set_up_placement, sign_up,
+  with_server,
 }
 import ./units { Money }
 
@@ -73,10 +74,6 @@ test "a broker who is removed during a split is told whether it was saved" with 
 
 fn add_layer(broker: TestClient, chart: Str, from: Money, to: Money) -> Reply {
   broker.post("{chart}/layers/add", json.object().put("from", from).put("to", to).finish())
-}
-
-fn is_conflict(reply: Reply, code: Str) -> Bool {
-  reply.status() == 409 and reply.text_at("error") == code
 }
 
 test "an added layer is empty, and changes no offer or payment" with scenarios {

@@ -3,7 +3,9 @@ import tasks
 import server/access_test { Customer }
 import server/request_search
 import server/scenarios { Reply, TestClient }
-import ./scenes { bring_in, new_chart, post_offer, set_up_placement, sign_up, with_server }
+import ./scenes {
+  bring_in, new_chart, post_offer, post_price, priced, set_up_placement, sign_up, with_server,
+}
 
 fn set_up_customer(name: Str) -> Customer {
   lead = sign_up(name)
@@ -19,6 +21,8 @@ fn set_up_customer(name: Str) -> Customer {
   expect broker.post("{chart}/layers/move", `{"from":60,"to":70}`).status() == 200
   expect broker.post("{chart}/layers/join", `{"at":70}`).status() == 200
   expect broker.post("{chart}/layers/add", `{"from":100,"to":120}`).status() == 200
+  expect post_price(broker, chart, 100, 120, priced(5, 10)).status() == 200
+  expect post_offer(broker, chart, insurer.name, 100, 120, 30, price: priced(5, 10)).status() == 201
   Customer {
     people: [lead, broker, insurer],
     refused: [

@@ -10,7 +10,7 @@ import ./layers { OfferReply }
 import ./signing
 import ./state { State }
 import ./tower { Refusal, Tower }
-import ./units { Amount, Band, Share }
+import ./units { Amount, Band, Price, Share }
 
 pub fn add_routes(edit router: http.Router<Text>) {
   router.write("POST /charts/:id/offers", record)
@@ -19,11 +19,12 @@ pub fn add_routes(edit router: http.Router<Text>) {
 
 pub type Offered = Share where it > 0, "must be more than 0"
 
-// `from` and `to` are the layer as the insurer was shown it.
+// `from`, `to` and `price` are the layer as the insurer was shown it.
 pub data NewOffer is Json {
   insurer: Text,
   from: Amount,
   to: Amount,
+  price: Price?,
   offered: Offered,
   guaranteed: Share = 0,
   replaces: Text?,
@@ -46,7 +47,7 @@ spec fn is_as_sent(state: State, tx: Tx, chart: Str, new: NewOffer, offer: Offer
     and (offer.band.from, offer.band.to) == (new.from, new.to)
     and offer.offered == new.offered
     and offer.guaranteed == new.guaranteed
-    and offer.price is none
+    and offer.price == new.price
 }
 
 pub fn record_in(edit state: State, tx: Tx, id: Str, offer_id: Str, new: NewOffer) -> Response {
@@ -87,6 +88,7 @@ pub fn record_in(edit state: State, tx: Tx, id: Str, offer_id: Str, new: NewOffe
     band: Band { from: new.from, to: new.to },
     offered: new.offered,
     guaranteed: new.guaranteed,
+    price: new.price,
   }
 
   {

@@ -13,6 +13,7 @@ import ./participation
 import ./people { NewPerson }
 import ./reports
 import ./state { State }
+import ./tower { Pricing }
 import ./units { Amount }
 
 type Outcome<T, E> = replied(T) | refused(E)
@@ -83,6 +84,7 @@ pub type Write =
   | add_person(NewPerson)
   | remove_person(name: Text)
   | redraw(Edit)
+  | reprice(Pricing)
   | record(offer_id: Text, new: NewOffer)
   | withdraw(offer_id: Text)
 
@@ -92,6 +94,7 @@ fn reply_to(edit state: State, tx: Tx, id: Str, write: Write) -> http.Response {
     :add_person(new) => people.add_in(edit state, tx, id, new)
     :remove_person(name) => people.remove_in(edit state, tx, id, name)
     :redraw(change) => layers.redraw_in(edit state, tx, id, change)
+    :reprice(pricing) => layers.reprice_in(edit state, tx, id, pricing)
     :record(offer_id, new) => offers.record_in(edit state, tx, id, offer_id, new)
     :withdraw(offer_id) => offers.withdraw_in(edit state, tx, id, offer_id)
   }

@@ -2,7 +2,8 @@
 import server/scenarios { Reply, TestClient, anonymous }
 import server/two_worlds
 import ./scenes {
-  bring_in, new_chart, number, person, post_offer, set_up_placement, sign_up, with_server,
+  bring_in, new_chart, number, person, post_offer, post_price, priced, set_up_placement, sign_up,
+  with_server,
 }
 
 with scenarios
@@ -12,6 +13,7 @@ fn try_redrawing(outsider: TestClient, chart: Str) {
   _ = outsider.post("{chart}/layers/move", `{"from":70,"to":80}`)
   _ = outsider.post("{chart}/layers/join", `{"at":70}`)
   _ = outsider.post("{chart}/layers/add", `{"from":200,"to":300}`)
+  _ = post_price(outsider, chart, 150, 200, priced(7, 10))
 }
 
 test "a scaled share doesn't tell an insurer who its rivals are, or what they offered" {
@@ -47,6 +49,8 @@ fn work_above_40(lead: TestClient, chart: Str) -> Reply {
   expect post_offer(lead, chart, "boreal", 70, 100, 50, replaces: replaced).status() == 201
   expect lead.post("{chart}/layers/move", `{"from":100,"to":150}`).status() == 200
   expect lead.post("{chart}/layers/add", `{"from":150,"to":200}`).status() == 200
+  expect post_price(lead, chart, 150, 200, priced(7, 10)).status() == 200
+  expect post_offer(lead, chart, "boreal", 150, 200, 50, price: priced(7, 10)).status() == 201
 
   // This one is unconfirmed, and touches every layer.
   post_offer(lead, chart, "cedar", 0, 200, 10)

@@ -1,6 +1,9 @@
 // Requests that are repeated with their Idempotency-Key, and what's stored for them.
 import server/scenarios { Call, TestClient, served_routes, stored_rows }
-import ./scenes { bands, new_chart, person, post_offer, set_up_placement, sign_up, with_server }
+import ./scenes {
+  bands, new_chart, person, post_offer, post_price, priced, rows, set_up_placement, sign_up,
+  with_server,
+}
 import ./units { Money }
 
 with scenarios
@@ -37,6 +40,7 @@ fn every_write(sender: TestClient, chart: Str) -> List<Call> {
     ("POST /charts/:id/layers/move", `{"from":40,"to":50}`),
     ("POST /charts/:id/layers/join", `{"at":50}`),
     ("POST /charts/:id/layers/add", `{"from":100,"to":120}`),
+    ("POST /charts/:id/layers/price", `{"from":0,"to":100,"price":{"premium":5}}`),
     ("POST /charts/:id/offers", `{"insurer":"atlas","from":0,"to":100,"offered":10}`),
     ("DELETE /charts/:id/offers/:offer_id", ""),
     ("DELETE /charts/:id", ""),
@@ -82,6 +86,18 @@ test "a repeated edit of the layers isn't made again, and gets the layers as the
     expect ann.post("{chart}/layers/move", `{"from":40,"to":50}`).status() == 200
     expect bands(repeater.post("{chart}/layers/split", `{"at":40}`), "layers") == "0-50 50-100"
     expect repeater.post("{chart}/layers/split", `{"at":60}`).text_at("error") == "key_reused"
+  })
+}
+
+test "a repeated pricing isn't made again, even if the layer is back at the price that it saw" {
+  with_server(() => {
+    (chart, ann, bo, _, _) = set_up_placement()
+    (high, low) = (priced(5, 10), priced(4, 10))
+    repeater = bo.with_header("idempotency-key", "price")
+    expect post_price(ann, chart, 0, 100, high).status() == 200
+    expect rows(post_price(repeater, chart, 0, 100, low, high), "layers", "price") == "4 at 10"
+    expect post_price(ann, chart, 0, 100, high, low).status() == 200
+    expect rows(post_price(repeater, chart, 0, 100, low, high), "layers", "price") == "5 at 10"
   })
 }
 

@@ -1,7 +1,9 @@
 import json
 import server/scenarios { anonymous }
 import server/two_worlds
-import ./scenes { bands, number, sign_up, post_offer, set_up_placement, with_server }
+import ./scenes {
+  bands, number, sign_up, post_offer, post_price, priced, set_up_placement, with_server,
+}
 
 test "the lead, and nobody else, sees the gaps" with scenarios {
   with_server(() => {
@@ -76,6 +78,7 @@ test "until its share is scaled down, an insurer can't tell that another has mad
       _ = outsider.post("{chart}/layers/move", `{"from":40,"to":50}`)
       _ = outsider.post("{chart}/layers/join", `{"at":40}`)
       _ = outsider.post("{chart}/layers/add", `{"from":100,"to":120}`)
+      _ = post_price(outsider, chart, 0, 40, priced(7, 10))
     }
   })
 }

@@ -2,7 +2,7 @@
 import json
 import server/scenarios { Reply, TestClient, anonymous, as_user }
 import ./main
-import ./units { Money, Percent }
+import ./units { Money, Percent, Premium, Price, Share }
 
 pub fn with_server(scene: fn()) { scenarios.run(main.main, scene) }
 
@@ -49,6 +49,7 @@ pub fn post_offer(
   offered: Percent,
   guaranteed: Percent = 0,
   replaces: Text? = none,
+  price: Price? = none,
 ) -> Reply {
   body = json.object()
     .put("insurer", insurer)
@@ -57,11 +58,74 @@ pub fn post_offer(
     .put("offered", offered)
     .put("guaranteed", guaranteed)
     .put("replaces", replaces)
+    .put("price", price)
   broker.post("{chart}/offers", body.finish())
+}
+
+pub fn priced(premium: Premium, brokerage: Share) -> Price { Price { premium, brokerage } }
+
+pub fn post_price(
+  broker: TestClient,
+  chart: Str,
+  from: Money,
+  to: Money,
+  price: Price,
+  was: Price? = none,
+) -> Reply {
+  body = json.object().put("from", from).put("to", to).put("price", price).put("was", was)
+  broker.post("{chart}/layers/price", body.finish())
+}
+
+// The boundaries and prices of `set_up_priced_placement`.
+pub const ten_m: Money = 10_000_000
+pub const fifty_m: Money = 50_000_000
+pub const lower_price = priced(1_000_000, 10)
+pub const upper_price = priced(600_000, 12.5)
+
+// A placement with two priced layers. Atlas has all of the lower one, and a guaranteed 40% of the
+// upper one, where Boreal's 80% is scaled down to 60%. Cedar is an insurer with no offers.
+pub fn set_up_priced_placement() -> (Text, TestClient, TestClient, TestClient, TestClient) {
+  (chart, ann, bo, atlas, boreal) = set_up_placement(fifty_m)
+  _ = bring_in(ann, chart, "cedar", "insurer")
+  expect bo.post("{chart}/layers/split", `{"at":10000000}`).status() == 200
+  expect post_price(bo, chart, 0, ten_m, lower_price).status() == 200
+  expect post_price(bo, chart, ten_m, fifty_m, upper_price).status() == 200
+  for made in [
+    post_offer(bo, chart, "atlas", 0, ten_m, 100, price: lower_price),
+    post_offer(bo, chart, "atlas", ten_m, fifty_m, 40, 40, price: upper_price),
+    post_offer(bo, chart, "boreal", ten_m, fifty_m, 80, price: upper_price),
+  ] {
+    expect made.status() == 201 and made.text_at("status") == "confirmed"
+  }
+
+  (chart, ann, bo, atlas, boreal)
+}
+
+pub fn is_conflict(reply: Reply, code: Str) -> Bool {
+  reply.status() == 409 and reply.text_at("error") == code
 }
 
 // A number in a reply, with no zeros at the end of its decimals.
 pub fn number(reply: Reply, path: Str) -> Text { reply.json_at(path).without_trailing_zeros() }
+
+// A field of a reply, in short. A price is written as in "600 at 12.5".
+fn field(reply: Reply, path: Str) -> Text {
+  value = reply.json_at(path)
+  if value == "null" { return value }
+  if value.starts_with(`"`) { return reply.text_at(path) }
+  if not path.ends_with("price") { return number(reply, path) }
+  "{number(reply, "{path}.premium")} at {number(reply, "{path}.brokerage")}"
+}
+
+// Some fields of one object in a reply, as in "atlas 40" for the names "insurer share".
+pub fn fields(reply: Reply, names: Str, prefix: Str = "") -> Text {
+  names.words().map(name => field(reply, "{prefix}{name}")).join(" ")
+}
+
+// The same for each object in a list, with commas between them.
+pub fn rows(reply: Reply, list: Str, names: Str) -> Text {
+  List.filled_by(reply.int_at("{list}.size"), i => fields(reply, names, "{list}.{i}.")).join(", ")
+}
 
 // The bands of a list in a reply, as in "0-40 40-100".
 pub fn bands(reply: Reply, list: Str) -> Text {

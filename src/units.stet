@@ -1,4 +1,5 @@
 // Amounts of loss, bands of them, shares and prices.
+import json { Json }
 
 pub type Money = Decimal(2)
 
@@ -23,4 +24,4 @@ pub type Share = Percent where 0 <= it <= 100
 pub type Premium = Amount where it > 0, "must be more than 0"
 
 // `premium` is for 100% of a layer, and `brokerage` is the percentage of it that brokers keep.
-pub data Price { premium: Premium, brokerage: Share = 0 }
+pub data Price is Json { premium: Premium, brokerage: Share = 0 }
