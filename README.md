@@ -71,7 +71,7 @@ is above 0. The brokerage is 0 if it's left out.
 | `DELETE /charts/:id/offers/:offer_id` | brokers | |
 | `GET /charts/:id/gaps` | lead | Each layer that's short, with its `unplaced` percentage |
 | `GET /charts/:id/loss?amount=` | lead | The `payments` and the `uncovered` amount, in all and by layer |
-| `GET /charts/:id/participation` | insurers | Your offers and shares, and the present bands of the layers that they touch |
+| `GET /charts/:id/participation` | insurers | Your offers and shares, and the present bands and prices of the layers that they touch |
 
 ## How edits merge
 
@@ -87,6 +87,8 @@ arrives.
   layer's price. A layer whose band changes loses its price.
 - An offer names the band and the price that the insurer was shown. It's confirmed if a layer has
   both, and until either changes. Otherwise it's kept as unconfirmed, and is assigned nothing.
+- An offer's `reason` is null if it's confirmed. Otherwise it's `band` if its band isn't a layer now,
+  `price` if that layer has another price, or else `reconfirm`.
 - To change or reconfirm an offer, record the insurer's new answer with the old one's id in
   `replaces`. That gets 409 if another broker has replaced or withdrawn it first.
 

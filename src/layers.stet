@@ -6,7 +6,8 @@ import server/saved_state { Tx }
 import server/verbs { Verbs }
 import ./access
 import ./boundaries { Conflict, Edit }
-import ./layer { Layer, Offer }
+import ./layer { Layer, Offer, Terms }
+import ./reasons { Reason }
 import ./signing { Line, Status }
 import ./state { State, database }
 import ./tower { PriceConflict, Pricing, Tower }
@@ -30,6 +31,7 @@ pub data OfferReply {
   offered: Share,
   guaranteed: Share,
   status: Status,
+  reason: Reason?,
   share: Share,
 }
 
@@ -47,7 +49,7 @@ spec fn show_all(offers: [OfferReply], lines: [Line]) -> Bool {
   offers.size == lines.size and every i, line in lines { offers[i].shows(line) }
 }
 
-pub fn OfferReply.new(line: Line) -> OfferReply {
+pub fn OfferReply.new(line: Line, layers: [Terms]) -> OfferReply {
   claim result.shows(line)
 
   Offer { id, insurer, band, offered, guaranteed, price } = line.offer
@@ -60,6 +62,7 @@ pub fn OfferReply.new(line: Line) -> OfferReply {
     offered,
     guaranteed,
     status: line.status,
+    reason: reasons.of(line, layers),
     share: line.share,
   }
 }
@@ -82,16 +85,17 @@ fn LayerReply.new(layer: Layer) -> LayerReply {
     price: layer.price,
     offered: layer.offered(),
     placed: signing.placed(layer),
-    offers: signing.lines(layer).map(line => OfferReply(line)),
+    offers: signing.lines(layer).map(line => OfferReply(line, [layer.terms()])),
   }
 }
 
 pub data TowerReply is Json { layers: List<LayerReply>, unconfirmed: List<OfferReply> }
 
 fn reply_for(tower: Tower) -> TowerReply {
+  terms = tower.terms()
   TowerReply {
     layers: tower.layers.map(layer => LayerReply(layer)),
-    unconfirmed: signing.unconfirmed_lines(tower).map(line => OfferReply(line)),
+    unconfirmed: signing.unconfirmed_lines(tower).map(line => OfferReply(line, terms)),
   }
 }
 

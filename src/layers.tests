@@ -96,7 +96,9 @@ test "an added layer is empty, and changes no offer or payment" with scenarios {
       expect number(added, "layers.{layer}.offers.{offer}.share") == share
     }
 
-    expect added.json_at("unconfirmed") == "[{early.body}]"
+    // The early offer is as it was, except that its band is now a layer.
+    expect early.text_at("reason") == "band"
+    expect added.json_at("unconfirmed") == "[{early.body.replace("band", "reconfirm")}]"
     gaps = ann.get("{chart}/gaps")
     expect bands(gaps, "gaps") == "50000000-80000000" and number(gaps, "gaps.0.unplaced") == "100"
     for settled in [before, ann.get(loss)] {

@@ -102,9 +102,8 @@ pub fn record_in(edit state: State, tx: Tx, id: Str, offer_id: Str, new: NewOffe
     and tower.is_confirmed(offer) == tower.has_terms_of(offer)
 
   lines = signing.all_lines(tower)
-  reply = OfferReply(
-    lines.first_where(line => line.offer.id == offer.id) else panic("it was just recorded")
-  )
+  recorded = lines.first_where(line => line.offer.id == offer.id) else panic("it was just recorded")
+  reply = OfferReply(recorded, tower.terms())
   access.save_tower(edit state, viewer, tower)
   Created(reply).respond()
 }

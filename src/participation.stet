@@ -1,19 +1,18 @@
 // The part of a chart that one insurer may see.
 part participation_lemmas
 
-import ./layer { Layer, Offer }
+import ./layer { Layer, Offer, Terms }
 import ./signing { Line }
 import ./tower { Tower }
-import ./units { Band }
 
-// `layers` has the present bands of the layers that its offers touch, so that it can see the new
-// terms for one that's unconfirmed.
-pub data Participation { lines: List<Line>, layers: List<Band> }
+// `layers` has the present terms of the layers that its offers touch, so that it can answer them if
+// an offer is unconfirmed.
+pub data Participation { lines: List<Line>, layers: List<Terms> }
 
 pub fn of(tower: Tower, insurer_id: Str) -> Participation {
   claim every line in result.lines { line.offer.insurer.id == insurer_id }
-  claim every band in result.layers {
-    any line in result.lines { line.offer.band.overlaps(band) }
+  claim every terms in result.layers {
+    any line in result.lines { line.offer.band.overlaps(terms.band) }
   }
 
   // It's shown each of its offers, with the status and the share that the brokers see.
@@ -32,26 +31,25 @@ pub fn of(tower: Tower, insurer_id: Str) -> Participation {
   // It's shown every layer that one of them touches.
   claim every layer in tower.layers {
     if any line in result.lines { line.offer.band.overlaps(layer.band) } {
-      result.layers.has(layer.band)
+      result.layers.has(layer.terms())
     }
   }
 
   // Nothing else goes into it, not even by way of its order. `shows_nothing_else` rests on these.
-  claim result.layers == touched(tower, insurer_id).map(layer => layer.band)
+  claim result.layers == touched(tower, insurer_id).map(layer => layer.terms())
   claim every layer in tower.layers { signing.lines(layer) returns _ }
   claim result.lines
     == touched(tower, insurer_id).flat_map(layer => own_lines(signing.lines(layer), insurer_id))
       + own_lines(signing.unconfirmed_lines(tower), insurer_id)
 
   lines = signing.all_lines(tower).filter(line => line.offer.insurer.id == insurer_id)
-  bands = tower.layers.map(layer => layer.band)
-  layers = bands.filter(band => lines.any(line => line.offer.band.overlaps(band)))
+  layers = tower.terms().filter(terms => lines.any(line => line.offer.band.overlaps(terms.band)))
   proof lines_of_touched(tower, insurer_id)
-  proof bands_of_touched(tower, insurer_id, lines)
+  proof terms_of_touched(tower, insurer_id, lines)
   Participation { lines, layers }
 }
 
-// All that an insurer may know of a tower: its own offers, their shares, and the bands of the
+// All that an insurer may know of a tower: its own offers, their shares, and the terms of the
 // layers that they touch. Two towers that agree on those may differ in any other offer or layer.
 pub spec fn is_same_part(a: Tower, b: Tower, insurer_id: Str) -> Bool {
   (first, second) = (touched(a, insurer_id), touched(b, insurer_id))
@@ -62,6 +60,7 @@ pub spec fn is_same_part(a: Tower, b: Tower, insurer_id: Str) -> Bool {
 
 spec fn is_same_stake(a: Layer, b: Layer, insurer_id: Str) -> Bool {
   a.band == b.band
+    and a.price == b.price
     and own_lines(signing.lines(a), insurer_id) == own_lines(signing.lines(b), insurer_id)
 }
 
@@ -101,7 +100,8 @@ pub proof fn shows_nothing_else(a: Tower, b: Tower, insurer_id: Str) {
 // Other insurers' offers only show through a share if the layer is oversubscribed.
 pub proof fn unscaled_share_hides_others(a: Layer, b: Layer, insurer_id: Str) {
   require signing.lines(a) returns _, signing.lines(b) returns _
-  require a.band == b.band, own_offers(a.offers, insurer_id) == own_offers(b.offers, insurer_id)
+  require a.band == b.band, a.price == b.price
+  require own_offers(a.offers, insurer_id) == own_offers(b.offers, insurer_id)
   require a.offers.sum(offer => offer.offered) <= 100, b.offers.sum(offer => offer.offered) <= 100
   claim is_same_stake(a, b, insurer_id)
 

@@ -41,13 +41,13 @@ proof fn lines_of_touched(tower: Tower, insurer_id: Str) {
   )
 }
 
-proof fn bands_of_touched(tower: Tower, insurer_id: Str, lines: [Line]) {
+proof fn terms_of_touched(tower: Tower, insurer_id: Str, lines: [Line]) {
   require every layer in tower.layers {
     is_touched(tower, layer, insurer_id) == lines.any(line => line.offer.band.overlaps(layer.band))
   }
 
   claim tower.layers
-      .map(layer => layer.band)
-      .filter(band => lines.any(line => line.offer.band.overlaps(band)))
-    == touched(tower, insurer_id).map(layer => layer.band)
+      .map(layer => layer.terms())
+      .filter(terms => lines.any(line => line.offer.band.overlaps(terms.band)))
+    == touched(tower, insurer_id).map(layer => layer.terms())
 }

@@ -14,8 +14,8 @@ test "offers at their layers' prices are confirmed, and outlast a restart" {
     (chart, _, bo, _, _) = set_up_priced_placement()
     shown = bo.get("{chart}/layers")
     expect rows(shown, "layers", "price") == "1000000 at 10, 600000 at 12.5"
-    expect rows(shown, "layers.0.offers", "status price") == "confirmed 1000000 at 10"
-    expect rows(shown, "layers.1.offers", "status") == "confirmed, confirmed"
+    expect rows(shown, "layers.0.offers", "status reason price") == "confirmed null 1000000 at 10"
+    expect rows(shown, "layers.1.offers", "status reason") == "confirmed null, confirmed null"
 
     kill()
     start([])
@@ -31,13 +31,14 @@ test "a new price unconfirms a layer's offers, and the old price doesn't bring t
     expect rows(cut, "layers", "price placed") == "1000000 at 10 100, 500000 at 12.5 0"
     expect rows(cut, "unconfirmed", "insurer price")
       == "atlas 600000 at 12.5, boreal 600000 at 12.5"
+    expect rows(cut, "unconfirmed", "reason") == "price, price"
     expect rows(ann.get("{chart}/gaps"), "gaps", "from to unplaced") == "10000000 50000000 100"
     loss = ann.get("{chart}/loss?amount=20000000")
     expect loss.json_at("payments") == `{"atlas":10000000.00}`
     expect number(loss, "uncovered") == "10000000"
 
     restored = post_price(bo, chart, ten_m, fifty_m, upper_price, was: cut_price)
-    expect rows(restored, "unconfirmed", "insurer") == "atlas, boreal"
+    expect rows(restored, "unconfirmed", "insurer reason") == "atlas reconfirm, boreal reconfirm"
 
     replaces = restored.text_at("unconfirmed.1.id")
     again = post_offer(bo, chart, "boreal", ten_m, fifty_m, 80, 0, replaces, upper_price)
@@ -120,7 +121,7 @@ test "a layer's first price needs a `was` of none, and unconfirms its offers" {
 
     first = bo.post("{chart}/layers/price", `{"from":0,"to":100,"price":{"premium":6},"was":null}`)
     expect rows(first, "layers", "price placed") == "6 at 0 0"
-    expect rows(first, "unconfirmed", "insurer") == "boreal, atlas"
+    expect rows(first, "unconfirmed", "insurer reason") == "boreal reconfirm, atlas price"
   })
 }
 
@@ -130,7 +131,8 @@ test "an offer at another price is kept unconfirmed, and its guarantee isn't cou
     before = bo.get("{chart}/layers").json_at("layers")
     asked = priced(650_000, 12.5)
     first = post_offer(bo, chart, "cedar", ten_m, fifty_m, 70, 70, price: asked)
-    expect first.status() == 201 and fields(first, "status price") == "unconfirmed 650000 at 12.5"
+    expect first.status() == 201
+      and fields(first, "status reason price") == "unconfirmed price 650000 at 12.5"
     expect bo.get("{chart}/layers").json_at("layers") == before
 
     second = post_offer(bo, chart, "cedar", ten_m, fifty_m, 10, price: upper_price)
@@ -138,10 +140,11 @@ test "an offer at another price is kept unconfirmed, and its guarantee isn't cou
     matched =
       post_offer(bo, chart, "cedar", ten_m, fifty_m, 70, 70, first.text_at("id"), upper_price)
     expect is_conflict(matched, "over_guaranteed")
-    expect fields(post_offer(bo, chart, "cedar", 0, ten_m, 10), "status") == "unconfirmed"
+    expect fields(post_offer(bo, chart, "cedar", 0, ten_m, 10), "status reason")
+      == "unconfirmed price"
 
     raised = post_price(bo, chart, ten_m, fifty_m, asked, was: upper_price)
-    expect fields(raised, "insurer offered", "unconfirmed.0.") == "cedar 70"
+    expect fields(raised, "insurer offered reason", "unconfirmed.0.") == "cedar 70 reconfirm"
     expect raised.int_at("layers.1.offers.size") == 0
   })
 }
@@ -158,11 +161,11 @@ test "a layer keeps its price for just as long as it keeps its band" {
 
     split = bo.post("{chart}/layers/split", `{"at":30000000}`)
     expect rows(split, "layers", "price") == "1000000 at 10, null, null, null"
-    expect rows(split, "unconfirmed", "insurer") == "atlas, boreal"
+    expect rows(split, "unconfirmed", "insurer reason") == "atlas band, boreal band"
 
     joined = bo.post("{chart}/layers/join", `{"at":30000000}`)
     expect rows(joined, "layers", "price") == "1000000 at 10, null, null"
-    expect rows(joined, "unconfirmed", "insurer") == "atlas, boreal"
+    expect rows(joined, "unconfirmed", "insurer reason") == "atlas price, boreal price"
     for shown in [added, split, joined] {
       expect shown.json_at("layers.0") == before.json_at("layers.0")
     }

@@ -4,13 +4,14 @@ import server/http { Request, SignedIn }
 import server/verbs { Verbs }
 import ./access
 import ./gaps { Gap }
-import ./layer { Offer }
+import ./layer { Offer, Terms }
 import ./participation { Participation }
+import ./reasons { Reason }
 import ./settlement { Settlement }
 import ./signing { Line, Status }
 import ./state { State, database }
 import ./tower { Tower }
-import ./units { Amount, Band, Share }
+import ./units { Amount, Price, Share }
 
 pub fn add_routes(edit router: http.Router<Text>) {
   router.read("GET /charts/:id/gaps", show_gaps)
@@ -65,40 +66,60 @@ pub fn loss_for(state: State, caller: SignedIn<Text>, id: Str, loss: Amount) -> 
 pub data OwnOffer {
   from: Amount,
   to: Amount,
+  price: Price?,
   offered: Share,
   guaranteed: Share,
   status: Status,
+  reason: Reason?,
   share: Share,
   max_payment: Amount,
 }
 
+pub OwnOffer is Json { writes_null = true }
+
 spec fn OwnOffer.shows(self, line: Line) -> Bool {
   (@from, @to) == (line.offer.band.from, line.offer.band.to)
+    and @price == line.offer.price
     and (@offered, @guaranteed) == (line.offer.offered, line.offer.guaranteed)
     and (@status, @share) == (line.status, line.share)
     and @max_payment.units == (@to.units - @from.units) * @share.units / 1_000_000
 }
 
-fn OwnOffer.new(line: Line) -> OwnOffer {
-  Offer { band, offered, guaranteed, .. } = line.offer
+fn OwnOffer.new(line: Line, layers: [Terms]) -> OwnOffer {
+  Offer { band, price, offered, guaranteed, .. } = line.offer
   OwnOffer {
     from: band.from,
     to: band.to,
+    price,
     offered,
     guaranteed,
     status: line.status,
+    reason: reasons.of(line, layers),
     share: line.share,
     max_payment: settlement.part_of(band.to - band.from, line.share),
   }
 }
 
-pub data ParticipationReply is Json { offers: List<OwnOffer>, layers: List<Band> }
+pub data OwnLayer { from: Amount, to: Amount, price: Price? }
+pub OwnLayer is Json { writes_null = true }
+
+fn OwnLayer.new(terms: Terms) -> OwnLayer {
+  OwnLayer { from: terms.band.from, to: terms.band.to, price: terms.price }
+}
+
+pub data ParticipationReply is Json { offers: List<OwnOffer>, layers: List<OwnLayer> }
 
 fn ParticipationReply.new(part: Participation) -> ParticipationReply {
-  claim result.layers == part.layers and result.offers.size == part.lines.size
+  claim result.layers.size == part.layers.size and result.offers.size == part.lines.size
   claim every i, line in part.lines { result.offers[i].shows(line) }
+  claim every i, terms in part.layers {
+    result.layers[i] == OwnLayer { from: terms.band.from, to: terms.band.to, price: terms.price }
+  }
 
-  ParticipationReply { offers: part.lines.map(line => OwnOffer(line)), layers: part.layers }
+  ParticipationReply {
+    offers: part.lines.map(line => OwnOffer(line, part.layers)),
+    layers: part.layers.map(terms => OwnLayer(terms)),
+  }
 }
 
 fn show_participation(caller: SignedIn<Text>, request: Request, id: Str) -> ParticipationReply {

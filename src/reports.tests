@@ -2,7 +2,8 @@ import json
 import server/scenarios { anonymous }
 import server/two_worlds
 import ./scenes {
-  bands, number, sign_up, post_offer, post_price, priced, set_up_placement, with_server,
+  bands, fifty_m, lower_price, number, post_offer, post_price, priced, rows, set_up_placement,
+  set_up_priced_placement, sign_up, ten_m, upper_price, with_server,
 }
 
 test "the lead, and nobody else, sees the gaps" with scenarios {
@@ -56,6 +57,30 @@ test "an insurer sees its own shares, and the new terms for an unconfirmed offer
     expect bands(shown, "layers") == "0-20 40-70 70-100"
     expect bands(boreal.get("{chart}/participation"), "layers") == "0-20"
     expect bo.get("{chart}/participation").status() == 403
+  })
+}
+
+test "an insurer sees the present prices of its own layers, and of no others" with scenarios {
+  with_server(() => {
+    (chart, _, bo, _, boreal) = set_up_priced_placement()
+    own = "{chart}/participation"
+    shown = boreal.get(own)
+    expect rows(shown, "offers", "reason price") == "null 600000 at 12.5"
+    expect rows(shown, "layers", "from to price") == "10000000 50000000 600000 at 12.5"
+    expect post_price(bo, chart, 0, ten_m, priced(900_000, 10), was: lower_price).status() == 200
+    expect boreal.get(own).body == shown.body
+
+    cut_price = priced(500_000, 12.5)
+    expect post_price(bo, chart, ten_m, fifty_m, cut_price, was: upper_price).status() == 200
+    expect rows(boreal.get(own), "offers", "reason price") == "price 600000 at 12.5"
+    expect rows(boreal.get(own), "layers", "price") == "500000 at 12.5"
+
+    expect post_price(bo, chart, ten_m, fifty_m, upper_price, was: cut_price).status() == 200
+    expect rows(boreal.get(own), "offers", "reason") == "reconfirm"
+
+    expect bo.post("{chart}/layers/split", `{"at":30000000}`).status() == 200
+    expect rows(boreal.get(own), "offers", "reason") == "band"
+    expect rows(boreal.get(own), "layers", "price") == "null, null"
   })
 }
 

@@ -1,7 +1,7 @@
 // A chart's stack of layers, and every offer on it.
 import server/store
 import ./boundaries { Edit }
-import ./layer { Layer, Offer }
+import ./layer { Layer, Offer, Terms }
 import ./units { Amount, Band, Price }
 
 // An offer is confirmed while it's in a layer. It moves to `unconfirmed` when that layer's band or
@@ -33,6 +33,9 @@ fn Tower.boundaries(self) -> List<Amount> {
   amounts.push(@top())
   amounts
 }
+
+// Each layer's band and price, lowest first.
+pub fn Tower.terms(self) -> List<Terms> { @layers.map(layer => layer.terms()) }
 
 // The confirmed offers from the lowest layer up, and then the unconfirmed ones.
 pub fn Tower.offers(self) -> List<Offer> {
