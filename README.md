@@ -95,6 +95,12 @@ arrives.
 If a layer's confirmed offers come to over 100%, each gets its `guaranteed` part, and the rest of
 the layer is divided in proportion to what each offered beyond that.
 
+## Premiums
+
+Wherever an offer is shown, it has `gross` (its assigned share of the premium), `commission` (the
+brokerage on that) and `net` (what's left). The first two are rounded down to a cent. All three are
+0 if it's unconfirmed or has no price.
+
 ## What's proved, and what's tested
 
 The proofs are about calls that return. They don't rule out a panic, which fails that request and

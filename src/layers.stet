@@ -6,12 +6,13 @@ import server/saved_state { Tx }
 import server/verbs { Verbs }
 import ./access
 import ./boundaries { Conflict, Edit }
+import ./earnings { Earnings }
 import ./layer { Layer, Offer, Terms }
 import ./reasons { Reason }
 import ./signing { Line, Status }
 import ./state { State, database }
 import ./tower { PriceConflict, Pricing, Tower }
-import ./units { Amount, Band, Percent, Price, Share }
+import ./units { Amount, Band, Money, Percent, Price, Share }
 
 pub fn add_routes(edit router: http.Router<Text>) {
   router.read("GET /charts/:id/layers", show)
@@ -33,6 +34,9 @@ pub data OfferReply {
   status: Status,
   reason: Reason?,
   share: Share,
+  gross: Money,
+  commission: Money,
+  net: Money,
 }
 
 pub OfferReply is Json { writes_null = true }
@@ -53,6 +57,7 @@ pub fn OfferReply.new(line: Line, layers: [Terms]) -> OfferReply {
   claim result.shows(line)
 
   Offer { id, insurer, band, offered, guaranteed, price } = line.offer
+  Earnings { gross, commission, net } = earnings.of(line)
   OfferReply {
     id,
     insurer: insurer.name,
@@ -64,6 +69,9 @@ pub fn OfferReply.new(line: Line, layers: [Terms]) -> OfferReply {
     status: line.status,
     reason: reasons.of(line, layers),
     share: line.share,
+    gross,
+    commission,
+    net,
   }
 }
 

@@ -9,13 +9,16 @@ import ./units { Price }
 
 with scenarios
 
-test "offers at their layers' prices are confirmed, and outlast a restart" {
+test "offers at their layers' prices earn their shares of the premium, and outlast a restart" {
   with_server(() => {
     (chart, _, bo, _, _) = set_up_priced_placement()
     shown = bo.get("{chart}/layers")
     expect rows(shown, "layers", "price") == "1000000 at 10, 600000 at 12.5"
     expect rows(shown, "layers.0.offers", "status reason price") == "confirmed null 1000000 at 10"
     expect rows(shown, "layers.1.offers", "status reason") == "confirmed null, confirmed null"
+    expect rows(shown, "layers.0.offers", "gross commission net") == "1000000 100000 900000"
+    expect rows(shown, "layers.1.offers", "gross commission net")
+      == "240000 30000 210000, 360000 45000 315000"
 
     kill()
     start([])
@@ -31,7 +34,7 @@ test "a new price unconfirms a layer's offers, and the old price doesn't bring t
     expect rows(cut, "layers", "price placed") == "1000000 at 10 100, 500000 at 12.5 0"
     expect rows(cut, "unconfirmed", "insurer price")
       == "atlas 600000 at 12.5, boreal 600000 at 12.5"
-    expect rows(cut, "unconfirmed", "reason") == "price, price"
+    expect rows(cut, "unconfirmed", "reason gross commission net") == "price 0 0 0, price 0 0 0"
     expect rows(ann.get("{chart}/gaps"), "gaps", "from to unplaced") == "10000000 50000000 100"
     loss = ann.get("{chart}/loss?amount=20000000")
     expect loss.json_at("payments") == `{"atlas":10000000.00}`
@@ -42,7 +45,7 @@ test "a new price unconfirms a layer's offers, and the old price doesn't bring t
 
     replaces = restored.text_at("unconfirmed.1.id")
     again = post_offer(bo, chart, "boreal", ten_m, fifty_m, 80, 0, replaces, upper_price)
-    expect fields(again, "status share") == "confirmed 80"
+    expect fields(again, "status share gross commission net") == "confirmed 80 480000 60000 420000"
   })
 }
 
@@ -111,7 +114,8 @@ test "a price has to make sense, and be set by a broker" {
 test "a layer's first price needs a `was` of none, and unconfirms its offers" {
   with_server(() => {
     (chart, _, bo, _, _) = set_up_placement()
-    expect fields(post_offer(bo, chart, "atlas", 0, 100, 40), "status price") == "confirmed null"
+    unpriced = post_offer(bo, chart, "atlas", 0, 100, 40)
+    expect fields(unpriced, "status price gross commission net") == "confirmed null 0 0 0"
     early = post_offer(bo, chart, "boreal", 0, 100, 40, price: priced(6, 0))
     expect early.text_at("status") == "unconfirmed"
     expect is_conflict(

@@ -3,6 +3,7 @@ import json { Json }
 import server/http { Request, SignedIn }
 import server/verbs { Verbs }
 import ./access
+import ./earnings { Earnings }
 import ./gaps { Gap }
 import ./layer { Offer, Terms }
 import ./participation { Participation }
@@ -11,7 +12,7 @@ import ./settlement { Settlement }
 import ./signing { Line, Status }
 import ./state { State, database }
 import ./tower { Tower }
-import ./units { Amount, Price, Share }
+import ./units { Amount, Money, Price, Share }
 
 pub fn add_routes(edit router: http.Router<Text>) {
   router.read("GET /charts/:id/gaps", show_gaps)
@@ -72,6 +73,9 @@ pub data OwnOffer {
   status: Status,
   reason: Reason?,
   share: Share,
+  gross: Money,
+  commission: Money,
+  net: Money,
   max_payment: Amount,
 }
 
@@ -87,6 +91,7 @@ spec fn OwnOffer.shows(self, line: Line) -> Bool {
 
 fn OwnOffer.new(line: Line, layers: [Terms]) -> OwnOffer {
   Offer { band, price, offered, guaranteed, .. } = line.offer
+  Earnings { gross, commission, net } = earnings.of(line)
   OwnOffer {
     from: band.from,
     to: band.to,
@@ -96,7 +101,10 @@ fn OwnOffer.new(line: Line, layers: [Terms]) -> OwnOffer {
     status: line.status,
     reason: reasons.of(line, layers),
     share: line.share,
-    max_payment: settlement.part_of(band.to - band.from, line.share),
+    gross,
+    commission,
+    net,
+    max_payment: units.part_of(band.to - band.from, line.share),
   }
 }
 

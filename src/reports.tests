@@ -66,6 +66,7 @@ test "an insurer sees the present prices of its own layers, and of no others" wi
     own = "{chart}/participation"
     shown = boreal.get(own)
     expect rows(shown, "offers", "reason price") == "null 600000 at 12.5"
+    expect rows(shown, "offers", "gross commission net") == "360000 45000 315000"
     expect rows(shown, "layers", "from to price") == "10000000 50000000 600000 at 12.5"
     expect post_price(bo, chart, 0, ten_m, priced(900_000, 10), was: lower_price).status() == 200
     expect boreal.get(own).body == shown.body

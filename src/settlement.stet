@@ -12,13 +12,6 @@ pub fn loss_in(band: Band, loss: Amount) -> Amount {
   if loss <= band.from { 0 } else { min(loss, band.to) - band.from }
 }
 
-// A share of an amount. It's rounded down, so that nobody pays a cent more than they offered to.
-pub fn part_of(amount: Amount, share: Share) -> Amount {
-  claim result.units * 1_000_000 <= amount.units * share.units < (result.units + 1) * 1_000_000
-
-  amount.mul_div(share.units, 1_000_000, :down) else never
-}
-
 pub data Payment { insurer: Text, amount: Money }
 
 pub data LayerLoss {
@@ -30,7 +23,7 @@ pub data LayerLoss {
 }
 
 fn payment_for(line: Line, loss: Amount) -> Payment {
-  Payment { insurer: line.offer.insurer.name, amount: part_of(loss, line.share) }
+  Payment { insurer: line.offer.insurer.name, amount: units.part_of(loss, line.share) }
 }
 
 fn settle_layer(layer: Layer, whole_loss: Amount) -> LayerLoss {

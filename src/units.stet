@@ -25,3 +25,10 @@ pub type Premium = Amount where it > 0, "must be more than 0"
 
 // `premium` is for 100% of a layer, and `brokerage` is the percentage of it that brokers keep.
 pub data Price is Json { premium: Premium, brokerage: Share = 0 }
+
+// A share of an amount. It's rounded down, so that nobody pays a cent more than they offered to.
+pub fn part_of(amount: Amount, share: Share) -> Amount {
+  claim result.units * 1_000_000 <= amount.units * share.units < (result.units + 1) * 1_000_000
+
+  amount.mul_div(share.units, 1_000_000, :down) else never
+}
