@@ -2,8 +2,8 @@
 
 An HTTP service where brokers edit one chart of insurers' shares across the layers of a large risk.
 It merges their edits, scales down oversubscribed layers around guaranteed shares, and flags offers
-whose terms have changed. The lead broker sees the gaps and who would pay a sample loss. Each
-insurer sees only its own participation.
+whose terms have changed. The lead broker sees the gaps, who would pay a sample loss, and every
+insurer's premium. Each insurer sees only its own participation.
 
 ## Running it
 
@@ -71,6 +71,7 @@ is above 0. The brokerage is 0 if it's left out.
 | `DELETE /charts/:id/offers/:offer_id` | brokers | |
 | `GET /charts/:id/gaps` | lead | Each layer that's short, with its `unplaced` percentage |
 | `GET /charts/:id/loss?amount=` | lead | The `payments` and the `uncovered` amount, in all and by layer |
+| `GET /charts/:id/premiums` | lead | Where the premiums go, in all, by layer and by insurer (see Premiums) |
 | `GET /charts/:id/participation` | insurers | Your offers and shares, and the present bands and prices of the layers that they touch |
 
 ## How edits merge
@@ -100,6 +101,20 @@ the layer is divided in proportion to what each offered beyond that.
 Wherever an offer is shown, it has `gross` (its assigned share of the premium), `commission` (the
 brokerage on that) and `net` (what's left). The first two are rounded down to a cent. All three are
 0 if it's unconfirmed or has no price.
+
+The lead's `GET /charts/:id/premiums` gives:
+
+- `layers`: each priced layer, lowest first, with its `from`, `to` and `premium`, its offers' total
+  `gross`, `commission` and `net`, `unplaced` (its gap's share of the premium, rounded down) and
+  `rounding` (the cents left over).
+- The same six sums for the whole chart.
+- `insurers`: the totals of each insurer that has a confirmed offer on a priced layer, as in
+  `{"atlas": {"gross": 100.00, "commission": 10.00, "net": 90.00}}`.
+- `unpriced`: the `from` and `to` of each layer that has confirmed offers but no price, lowest
+  first. The totals miss that cover.
+
+Totals are exact, and can have 17 digits. Read them as decimals, since JavaScript's `JSON.parse`
+and other readers that use floats may round one of over 15.
 
 ## What's proved, and what's tested
 

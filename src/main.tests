@@ -21,7 +21,8 @@ fn set_up_customer(name: Str) -> Customer {
   expect broker.post("{chart}/layers/move", `{"from":60,"to":70}`).status() == 200
   expect broker.post("{chart}/layers/join", `{"at":70}`).status() == 200
   expect broker.post("{chart}/layers/add", `{"from":100,"to":120}`).status() == 200
-  expect post_price(broker, chart, 100, 120, priced(5, 10)).status() == 200
+  expect post_price(broker, chart, 100, 120, priced(4, 10)).status() == 200
+  expect post_price(broker, chart, 100, 120, priced(5, 10), was: priced(4, 10)).status() == 200
   expect post_offer(broker, chart, insurer.name, 100, 120, 30, price: priced(5, 10)).status() == 201
   Customer {
     people: [lead, broker, insurer],
@@ -29,6 +30,7 @@ fn set_up_customer(name: Str) -> Customer {
       (broker, "POST DELETE /charts/:id/people/*"),
       (broker, "/charts/:id/gaps"),
       (broker, "/charts/:id/loss"),
+      (broker, "/charts/:id/premiums"),
       (broker, "DELETE /charts/:id"),
 
       // These cover a new route too, even if it was left out of privacy.stet.

@@ -1,8 +1,11 @@
 // Compares the chart with a plain model, which is written from SPEC.md and NOTES.md and calls none
 // of the real code. It counts in cents and in millionths of a layer.
+import ./earnings { Earnings }
 import ./gaps
 import ./layer { Insurer, Offer }
 import ./participation
+import ./premiums
+import ./reasons { Reason }
 import ./settlement
 import ./signing
 import ./tower { Pricing, Tower }
@@ -114,6 +117,37 @@ fn Model.payment(self, insurer: Str, loss: Int) -> Int {
   @entries
     .filter(it => it.insurer == insurer)
     .sum(it => (loss.clamp(it.from, it.to) - it.from) * @share(it) / whole)
+}
+
+fn Model.reason(self, entry: Entry) -> Reason? {
+  band = (entry.from, entry.to)
+  if entry.is_confirmed { return none }
+  if not @bands().has(band) { return :band }
+  if @quotes.get(band) == entry.quote { :reconfirm } else { :price }
+}
+
+// The total gross, commission and net of some entries.
+fn Model.earned(self, entries: [Entry]) -> (Int, Int, Int) {
+  var gross = 0, commission = 0
+  for entry in entries {
+    quote = entry.quote else continue
+    own = millionths(quote.premium, @share(entry))
+    gross += own
+    commission += millionths(own, quote.brokerage)
+  }
+
+  (gross, commission, gross - commission)
+}
+
+fn millionths(amount: Int, count: Int) -> Int { Int(i128(amount) * i128(count) / whole) }
+
+// A priced layer's premium, gross, commission, net, unplaced and rounding.
+fn Model.premium_sums(self, band: (Int, Int)) -> [Int; 6]? {
+  premium = try @quotes.get(band)?.premium
+  entries = @confirmed_on(band.0)
+  (gross, commission, net) = @earned(entries)
+  unplaced = millionths(premium, whole - entries.sum(it => @share(it)))
+  [premium, gross, commission, net, unplaced, premium - net - commission - unplaced]
 }
 
 // There are few points, insurers and ids, so that steps often meet.
@@ -259,13 +293,45 @@ fn compare(tower: Tower, model: Model, loss: Int) {
     expect (settled.payments.get(who.name) else 0).units == model.payment(who.name, loss)
 
     own = model.entries.filter(it => it.insurer == who.name)
-    lines = participation.of(tower, who.name).lines
+    participation.Participation { lines, layers } = participation.of(tower, who.name)
     expect lines.size == own.size
     for entry in own {
       line = lines.first_where(it => it.offer == offer_for(entry)) else panic("an offer is lost")
       expect (line.status is :confirmed) == entry.is_confirmed
         and line.share.units == model.share(entry)
+      expect in_cents(earnings.of(line)) == model.earned([entry])
+      expect reasons.of(line, layers) == model.reason(entry)
+      expect reasons.of(line, tower.terms()) == model.reason(entry)
     }
+  }
+}
+
+fn in_cents(earned: Earnings) -> (Int, Int, Int) {
+  (earned.gross.units, earned.commission.units, earned.net.units)
+}
+
+fn compare_premiums(tower: Tower, model: Model) {
+  shown = premiums.of(tower)
+  expected = model.bands().filter_map(band => model.premium_sums(band))
+  expect shown.layers.map(it => (it.from.units, it.to.units))
+    == model.bands().filter(band => model.quotes.has(band))
+  for i, it in shown.layers {
+    for column, sum in [it.premium, it.gross, it.commission, it.net, it.unplaced, it.rounding] {
+      expect sum.units == expected[i][column]
+    }
+  }
+
+  totals = [shown.premium, shown.gross, shown.commission, shown.net, shown.unplaced, shown.rounding]
+  for column, total in totals { expect total.units == expected.sum(sums => sums[column]) }
+
+  expect shown.unpriced.map(it => (it.from.units, it.to.units))
+    == model.bands().filter(band => model.confirmed_on(band.0).any(it => it.quote is none))
+
+  for who in Who.all {
+    own = model.entries.filter(it => it.insurer == who.name)
+    is_listed = own.any(it => it.is_confirmed and it.quote is not none)
+    expect shown.insurers.has(who.name) == is_listed
+    if shown.insurers.get(who.name) is some(total) { expect in_cents(total) == model.earned(own) }
   }
 }
 
@@ -292,5 +358,6 @@ test "the chart agrees with a plain model" (
   for id, step in first_steps + steps {
     take_step(edit tower, edit model, id, step)
     compare(tower, model, loss)
+    compare_premiums(tower, model)
   }
 }

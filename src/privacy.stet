@@ -64,6 +64,7 @@ pub fn no_read_tells(
   tower = reads_alike(a, b, state => layers.layers_for(state, caller, id))
   gaps = reads_alike(a, b, state => reports.gaps_for(state, caller, id))
   payments = reads_alike(a, b, state => reports.loss_for(state, caller, id, loss))
+  premiums = reads_alike(a, b, state => reports.premiums_for(state, caller, id))
   part = reads_alike(a, b, state => reports.participation_for(state, caller, id))
   prove if look_alike(a, b, caller.id, id) { part } by {
     if a.seat(caller.id, id) is not none
@@ -75,7 +76,7 @@ pub fn no_read_tells(
 
   proof_only(
     not look_alike(a, b, caller.id, id)
-      or (chart and seats and tower and gaps and payments and part)
+      or (chart and seats and tower and gaps and payments and premiums and part)
   )
 }
 

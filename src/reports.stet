@@ -7,6 +7,7 @@ import ./earnings { Earnings }
 import ./gaps { Gap }
 import ./layer { Offer, Terms }
 import ./participation { Participation }
+import ./premiums { Premiums }
 import ./reasons { Reason }
 import ./settlement { Settlement }
 import ./signing { Line, Status }
@@ -17,6 +18,7 @@ import ./units { Amount, Money, Price, Share }
 pub fn add_routes(edit router: http.Router<Text>) {
   router.read("GET /charts/:id/gaps", show_gaps)
   router.read("GET /charts/:id/loss", show_loss)
+  router.read("GET /charts/:id/premiums", show_premiums)
   router.read("GET /charts/:id/participation", show_participation)
 }
 
@@ -60,6 +62,20 @@ pub fn loss_for(state: State, caller: SignedIn<Text>, id: Str, loss: Amount) -> 
   }
 
   settlement.settle(tower_to_report(state, caller, id), loss)
+}
+
+fn show_premiums(caller: SignedIn<Text>, request: Request, id: Str) -> Premiums {
+  database.read(request, state => premiums_for(state, caller, id))
+}
+
+pub fn premiums_for(state: State, caller: SignedIn<Text>, id: Str) -> Premiums {
+  // The lead, and nobody else, is sent the saved chart's premiums.
+  claim succeeds == (state.seat(caller.id, id)?.role == :lead)
+  claim if succeeds {
+    state.tower(id) is some(saved) and identical(result, premiums.of(saved))
+  }
+
+  premiums.of(tower_to_report(state, caller, id))
 }
 
 // This has no id, since an offer's would tell how busy the brokers have been. `max_payment` is what
