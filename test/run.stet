@@ -15,19 +15,41 @@ data Person is Json { name: Text, role: Text }
 data NewChart is Json { name: Text, currency: Text, top: Int }
 data Split is Json { at: Int }
 data NewLayer is Json { from: Int, to: Int }
-data NewOffer is Json { insurer: Text, from: Int, to: Int, offered: Int, guaranteed: Int }
-data Offer { share: Percent }
+data Price { premium: Int, brokerage: Int }
+data NewPrice is Json { from: Int, to: Int, price: Price, was: Price? }
+
+data NewOffer is Json {
+  insurer: Text,
+  from: Int,
+  to: Int,
+  price: Price,
+  offered: Int,
+  guaranteed: Int,
+}
+
+data Offer { share: Percent, gross: Money, reason: Text? }
 data Layer { placed: Percent, offers: List<Offer> }
 data Layers is Json { layers: List<Layer>, unconfirmed: List<Offer> }
 data Gap { unplaced: Percent }
 data Gaps is Json { gaps: List<Gap> }
 data Loss is Json { payments: Map<Text, Money>, uncovered: Money }
+data Earnings { gross: Money }
+
+data Premiums is Json {
+  premium: Money,
+  commission: Money,
+  net: Money,
+  unplaced: Money,
+  insurers: Map<Text, Earnings>,
+}
+
 data Participation is Json { offers: List<Offer> }
 
 const top = 1_000_000_000_000
 const layer_count = 200
 const insurer_count = 10
 const width = top / layer_count
+const price = Price { premium: top, brokerage: 25 }
 
 // Starts the server, and waits until it says that it's ready.
 fn start() -> exec.Child {
@@ -54,6 +76,11 @@ fn add_top_layer(lead: web.Client, id: Str) -> Layers {
   }))
 }
 
+fn price_layer(lead: web.Client, id: Str, layer: Int, new: Price, was: Price?) -> Layers {
+  body = NewPrice { from: layer * width, to: (layer + 1) * width, price: new, was }
+  lead.post_json<Layers>("/charts/{id}/layers/price", json.encode(body))
+}
+
 // Each insurer offers 20% of each layer, so each is scaled down to 10%.
 fn fill(lead: web.Client, id: Str) {
   for i in 1..layer_count {
@@ -61,6 +88,7 @@ fn fill(lead: web.Client, id: Str) {
   }
 
   _ = add_top_layer(lead, id)
+  for i in 0..layer_count { _ = price_layer(lead, id, i, price, none) }
 
   for n in 0..insurer_count {
     insurer = "insurer {n}"
@@ -70,7 +98,15 @@ fn fill(lead: web.Client, id: Str) {
     }))
 
     for i in 0..layer_count {
-      offer = NewOffer { insurer, from: i * width, to: (i + 1) * width, offered: 20, guaranteed: 5 }
+      offer = NewOffer {
+        insurer,
+        from: i * width,
+        to: (i + 1) * width,
+        price,
+        offered: 20,
+        guaranteed: 5,
+      }
+
       _ = lead.post_json<Created>("/charts/{id}/offers", json.encode(offer))
     }
   }
@@ -105,8 +141,20 @@ fn main() {
     panic("a total loss isn't shared equally")
   }
 
+  premiums = lead.get_json<Premiums>("/charts/{id}/premiums")
+  total = layer_count * top
+  if premiums.premium != Money(total)
+      or premiums.commission != Money(total / 4)
+      or premiums.net != Money(total / 4 * 3)
+      or premiums.unplaced != 0
+      or premiums.insurers.values()
+        != List.filled(insurer_count, Earnings { gross: Money(total / insurer_count) }) {
+    panic("the premiums aren't shared equally")
+  }
+
   own = insurers[0].get_json<Participation>("/charts/{id}/participation").offers
-  if own.size != layer_count or own.any(offer => offer.share != 10) {
+  if own.size != layer_count
+      or own.any(offer => offer.share != 10 or offer.gross != Money(top / 10)) {
     panic("an insurer's shares are wrong")
   }
 
@@ -114,6 +162,11 @@ fn main() {
   if joined.unconfirmed.size != 2 * insurer_count { panic("a join didn't flag its offers") }
   if lead.get_json<Gaps>("/charts/{id}/gaps").gaps != [Gap { unplaced: 100 }] {
     panic("a join didn't leave a gap")
+  }
+
+  cut = price_layer(lead, id, layer_count - 1, Price { ..price, premium: 1 }, price)
+  if cut.unconfirmed.count(offer => offer.reason == "price") != insurer_count {
+    panic("a new price didn't flag its offers")
   }
 
   // On Windows, :term is a kill.
