@@ -180,10 +180,16 @@ pub fn redraw_in(edit state: State, tx: Tx, id: Str, change: Edit) -> Response {
   claim if succeeds {
     (old state).tower(id) is some(was)
       and state.tower(id) is some(now)
+      and now.may_follow(was)
       and now.keeps_offers_of(was, none)
       and every amount: Amount {
         now.ladder().has(amount) == boundaries.has_after(was.ladder(), change, amount)
       }
+  }
+
+  // A layer keeps its price if it keeps its band, and otherwise has none.
+  claim if succeeds {
+    (old state).tower(id) is some(was) and state.tower(id) is some(now) and now.keeps_prices_of(was)
   }
 
   // extension.stet proves from this that adding a layer changes no share and no payment.
@@ -226,6 +232,18 @@ fn reprice(caller: SignedIn<Text>, request: Request, id: Str, new: NewPrice) -> 
 
 pub fn reprice_in(edit state: State, tx: Tx, id: Str, pricing: Pricing) -> Response {
   claim if succeeds { state.differs_only_in_tower(old state, id) }
+
+  // A broker's price is saved just if that layer has it already, or has the one that they saw.
+  claim if (old state).tower(id) is some(was) {
+    succeeds == ((old state).is_broker(tx.user_id, id) and was.can_reprice(pricing))
+  }
+
+  claim if succeeds {
+    (old state).tower(id) is some(was)
+      and state.tower(id) is some(now)
+      and now.reprices(was, pricing)
+      and now.may_follow(was)
+  }
 
   viewer = access.writer_for(state, tx, id)
   var tower = access.tower(state, viewer)

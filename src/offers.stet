@@ -57,6 +57,7 @@ pub fn record_in(edit state: State, tx: Tx, id: Str, offer_id: Str, new: NewOffe
   claim if succeeds {
     (old state).tower(id) is some(was)
       and state.tower(id) is some(now)
+      and now.may_follow(was)
       and now.keeps_terms_of(was)
       and now.keeps_offers_of(was, new.replaces)
       and any offer: Offer {
@@ -140,7 +141,10 @@ pub fn withdraw_in(edit state: State, tx: Tx, id: Str, offer_id: Str) -> Respons
   }
 
   claim if succeeds {
-    (old state).tower(id) is some(was) and state.tower(id) is some(now) and now.drops(was, offer_id)
+    (old state).tower(id) is some(was)
+      and state.tower(id) is some(now)
+      and now.drops(was, offer_id)
+      and now.may_follow(was)
   }
 
   viewer = access.writer_for(state, tx, id)

@@ -84,10 +84,12 @@ pub fn unconfirmed_lines(tower: Tower) -> List<Line> {
 
 // A line for each offer on the chart, with the confirmed ones first.
 pub fn all_lines(tower: Tower) -> List<Line> {
-  // An offer only has a share if it was made on the present band of one of the layers.
+  // An offer only has a share if it was made on the present band and price of one of the layers.
   claim every line in result {
     line.share == 0 or any layer in tower.layers {
-      layer.band == line.offer.band and layer.offers.has(line.offer)
+      layer.band == line.offer.band
+        and layer.price == line.offer.price
+        and layer.offers.has(line.offer)
     }
   }
 

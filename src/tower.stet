@@ -108,6 +108,11 @@ spec fn Tower.rewrites_nothing_in(self, was: Tower) -> Bool {
 
 // One change keeps every offer, or else leaves the layers alone and keeps all but one.
 pub spec fn Tower.may_follow(self, was: Tower) -> Bool {
+  opaque
+
+  // A change to one chart leaves the others as they are.
+  claim if self == was { result }
+
   @rewrites_nothing_in(was)
     and (@keeps_offers_of(was, none)
       or (@keeps_terms_of(was) and any id: Text { @keeps_offers_of(was, id) }))
@@ -124,6 +129,13 @@ pub spec fn Tower.extends(self, was: Tower) -> Bool {
         layer.offers.is_empty() and layer.price is none
       }
     }
+}
+
+// Whether each layer has the price that its band had in `was`, or none if that wasn't a layer.
+pub spec fn Tower.keeps_prices_of(self, was: Tower) -> Bool {
+  every layer in @layers {
+    if was.has_layer(layer.band) { was.layers.has(layer) } else { layer.price is none }
+  }
 }
 
 // Fails with a `boundaries.Conflict`, and then changes nothing.
@@ -150,7 +162,7 @@ pub fn Tower.redraw(edit self, change: Edit) {
   }
 
   // Any other layer has no price.
-  claim every layer in @layers { (old self).has_layer(layer.band) or layer.price is none }
+  claim @keeps_prices_of(old self)
 
   // The offers on the other layers become unconfirmed, and no others do.
   claim every offer: Offer {
@@ -209,8 +221,38 @@ pub data Pricing { band: Band, price: Price, was: Price? }
 
 pub type PriceConflict = no_such_layer | price_changed
 
+// Whether a pricing has to be taken.
+pub spec fn Tower.can_reprice(self, pricing: Pricing) -> Bool {
+  any layer in @layers {
+    layer.band == pricing.band and (layer.price == pricing.was or layer.price == pricing.price)
+  }
+}
+
+// Whether this is `was` with that layer at that price. If it had another or none, its offers are
+// now unconfirmed. Every other layer and offer is as it was.
+pub spec fn Tower.reprices(self, was: Tower, pricing: Pricing) -> Bool {
+  @layers.size == was.layers.size and every i, layer in was.layers {
+    if layer.band != pricing.band {
+      @layers[i] == layer
+    } else if layer.price == pricing.price {
+      self == was
+    } else {
+      @layers[i].band == layer.band
+        and @layers[i].price == pricing.price
+        and @layers[i].offers.is_empty()
+        and @unconfirmed == was.unconfirmed + layer.offers
+    }
+  }
+}
+
 pub fn Tower.reprice(edit self, pricing: Pricing) {
   claim if fails { self == old self }
+  claim succeeds == (old self).can_reprice(pricing)
+  claim if succeeds { @reprices(old self, pricing) }
+
+  // No offer is lost, and none becomes confirmed.
+  claim every offer: Offer { @holds(offer) == (old self).holds(offer) }
+  claim @keeps_offers_of(old self, none)
 
   index =
     @layers.find_where(layer => layer.band == pricing.band) else fail PriceConflict.no_such_layer
