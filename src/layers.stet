@@ -47,14 +47,17 @@ spec fn OfferReply.shows(self, line: Line) -> Bool {
     and @price == line.offer.price
     and (@offered, @guaranteed) == (line.offer.offered, line.offer.guaranteed)
     and (@status, @share) == (line.status, line.share)
+    and Earnings { gross: @gross, commission: @commission, net: @net } == earnings.of(line)
 }
 
-spec fn show_all(offers: [OfferReply], lines: [Line]) -> Bool {
-  offers.size == lines.size and every i, line in lines { offers[i].shows(line) }
+spec fn show_all(offers: [OfferReply], lines: [Line], tower: Tower) -> Bool {
+  offers.size == lines.size and every i, line in lines {
+    offers[i].shows(line) and reasons.explains(offers[i].reason, line, tower)
+  }
 }
 
 pub fn OfferReply.new(line: Line, layers: [Terms]) -> OfferReply {
-  claim result.shows(line)
+  claim result.shows(line) and result.reason == reasons.of(line, layers)
 
   Offer { id, insurer, band, offered, guaranteed, price } = line.offer
   Earnings { gross, commission, net } = earnings.of(line)
@@ -116,14 +119,14 @@ pub fn layers_for(state: State, caller: SignedIn<Text>, id: Str) -> TowerReply {
   claim succeeds == state.is_broker(caller.id, id)
   claim if succeeds {
     state.tower(id) is some(saved)
-      and show_all(result.unconfirmed, signing.unconfirmed_lines(saved))
+      and show_all(result.unconfirmed, signing.unconfirmed_lines(saved), saved)
       and result.layers.size == saved.layers.size
       and every i, layer in saved.layers {
         (result.layers[i].from, result.layers[i].to) == (layer.band.from, layer.band.to)
           and result.layers[i].price == layer.price
           and result.layers[i].offered == layer.offers.sum(offer => offer.offered)
           and result.layers[i].placed == min(layer.offers.sum(offer => offer.offered), 100)
-          and show_all(result.layers[i].offers, signing.lines(layer))
+          and show_all(result.layers[i].offers, signing.lines(layer), saved)
       }
   }
 

@@ -2,6 +2,7 @@
 part participation_lemmas
 
 import ./layer { Layer, Offer, Terms }
+import ./reasons
 import ./signing { Line }
 import ./tower { Tower }
 
@@ -34,6 +35,8 @@ pub fn of(tower: Tower, insurer_id: Str) -> Participation {
       result.layers.has(layer.terms())
     }
   }
+
+  claim every line in result.lines { reasons.surround(result.layers, line, tower) }
 
   // Nothing else goes into it, not even by way of its order. `shows_nothing_else` rests on these.
   claim result.layers == touched(tower, insurer_id).map(layer => layer.terms())

@@ -1,12 +1,36 @@
 // Why an offer is unconfirmed. It isn't saved, since it changes with the chart.
 import ./layer { Terms }
 import ./signing { Line }
+import ./tower { Tower }
 
 pub type Reason = band | price | reconfirm
 
-// `layers` has to include every layer that the offer overlaps. Returns none if it's confirmed.
+// Whether this is the reason that the line has to show.
+pub spec fn explains(reason: Reason?, line: Line, tower: Tower) -> Bool {
+  if line.status is :confirmed { return reason is none }
+  if not tower.has_layer(line.offer.band) { return reason == :band }
+  if not tower.has_terms_of(line.offer) { reason == :price } else { reason == :reconfirm }
+}
+
+// Whether `layers` has only the tower's terms, and has those of each layer that the line overlaps.
+pub spec fn surround(layers: [Terms], line: Line, tower: Tower) -> Bool {
+  are_present = every terms in layers {
+    any layer in tower.layers { layer.terms() == terms }
+  }
+
+  are_present and every layer in tower.layers {
+    if line.offer.band.overlaps(layer.band) { layers.has(layer.terms()) }
+  }
+}
+
+// This only needs the layers that the offer overlaps, so an insurer's own part is enough.
 pub fn of(line: Line, layers: [Terms]) -> Reason? {
+  claim (result is none) == (line.status is :confirmed)
+  claim every tower: Tower {
+    if surround(layers, line, tower) { explains(result, line, tower) }
+  }
+
   if line.status is :confirmed { return none }
-  layer = layers.first_where(terms => terms.band == line.offer.band) else return :band
-  if layer.price != line.offer.price { :price } else { :reconfirm }
+  if not layers.any(terms => terms.band == line.offer.band) { return :band }
+  if layers.has(line.offer.terms()) { :reconfirm } else { :price }
 }

@@ -102,6 +102,7 @@ spec fn OwnOffer.shows(self, line: Line) -> Bool {
     and @price == line.offer.price
     and (@offered, @guaranteed) == (line.offer.offered, line.offer.guaranteed)
     and (@status, @share) == (line.status, line.share)
+    and Earnings { gross: @gross, commission: @commission, net: @net } == earnings.of(line)
     and @max_payment.units == (@to.units - @from.units) * @share.units / 1_000_000
 }
 
@@ -135,7 +136,10 @@ pub data ParticipationReply is Json { offers: List<OwnOffer>, layers: List<OwnLa
 
 fn ParticipationReply.new(part: Participation) -> ParticipationReply {
   claim result.layers.size == part.layers.size and result.offers.size == part.lines.size
-  claim every i, line in part.lines { result.offers[i].shows(line) }
+  claim every i, line in part.lines {
+    result.offers[i].shows(line) and result.offers[i].reason == reasons.of(line, part.layers)
+  }
+
   claim every i, terms in part.layers {
     result.layers[i] == OwnLayer { from: terms.band.from, to: terms.band.to, price: terms.price }
   }
@@ -156,6 +160,13 @@ pub fn participation_for(state: State, caller: SignedIn<Text>, id: Str) -> Parti
   claim if succeeds {
     state.tower(id) is some(saved)
       and result == ParticipationReply(participation.of(saved, caller.id))
+  }
+
+  // Its reasons are those of the whole chart, though they're worked out from its own part.
+  claim if succeeds {
+    state.tower(id) is some(saved) and every i, line in participation.of(saved, caller.id).lines {
+      reasons.explains(result.offers[i].reason, line, saved)
+    }
   }
 
   ParticipationReply(access.own_part(state, access.viewer_for(state, caller, id)))
