@@ -5,6 +5,12 @@ import ./units { Money, part_of }
 // `commission` is the brokers' part of `gross`, and `net` is the insurer's.
 pub data Earnings { gross: Money = 0, commission: Money = 0, net: Money = 0 }
 
+pub fn Earnings.add(edit self, other: Earnings) {
+  @gross += other.gross
+  @commission += other.commission
+  @net += other.net
+}
+
 pub fn of(line: Line) -> Earnings {
   claim result.net + result.commission == result.gross
   claim result.net >= 0 and result.commission >= 0

@@ -19,19 +19,45 @@ pub data LayerPremium {
   rounding: Money,
 }
 
-// Returns none if the layer has no price.
-fn of_layer(layer: Layer) -> LayerPremium? {
-  premium = try layer.price?.premium
-  earned = signing.lines(layer).map(line => earnings.of(line))
-  gross = earned.sum(it => it.gross)
+fn of_layer(layer: Layer) -> LayerPremium {
+  proved require layer.price is not none
+  claim (result.from, result.to) == (layer.band.from, layer.band.to)
+  claim layer.price is some(price) and result.premium == price.premium
+
+  // Every cent of the premium goes somewhere, and no more than that is given out.
+  claim result.net + result.commission + result.unplaced + result.rounding == result.premium
+  claim result.net >= 0 and result.commission >= 0 and result.unplaced >= 0 and result.rounding >= 0
+
+  claim result.gross == signing.lines(layer).sum(line => earnings.of(line).gross)
+  claim result.commission == signing.lines(layer).sum(line => earnings.of(line).commission)
+  claim result.net + result.commission == result.gross
+  claim result.unplaced.units
+    == result.premium.units * max(1_000_000 - layer.offers.sum(offer => offer.offered.units), 0)
+      / 1_000_000
+
+  // No premium is withheld as rounding, beyond a cent for each offer.
+  claim result.rounding.units <= layer.offers.size
+
+  premium = layer.price?.premium else never
+  lines = signing.lines(layer)
+  var total = Earnings {}
+  for done, line in lines {
+    invariant total.gross.units * 1_000_000
+      <= premium.units * lines[..done].sum(each => each.share.units)
+      <= (total.gross.units + done) * 1_000_000
+
+    total.add(earnings.of(line))
+  }
+
+  Earnings { gross, commission, net } = total
   unplaced = part_of(premium, 100 - signing.placed(layer))
   LayerPremium {
     from: layer.band.from,
     to: layer.band.to,
     premium,
     gross,
-    commission: earned.sum(it => it.commission),
-    net: earned.sum(it => it.net),
+    commission,
+    net,
     unplaced,
     rounding: premium - gross - unplaced,
   }
@@ -52,7 +78,30 @@ pub data Premiums is Json {
 }
 
 pub fn of(tower: Tower) -> Premiums {
-  layers = tower.layers.filter_map(layer => of_layer(layer))
+  // In all, as in each layer, every cent of the premium goes somewhere.
+  claim result.net + result.commission + result.unplaced + result.rounding == result.premium
+  claim result.net >= 0 and result.commission >= 0 and result.unplaced >= 0 and result.rounding >= 0
+
+  // Each priced layer is listed once, in order, and the sums are theirs.
+  claim result.layers.size == priced_layers(tower).size
+  claim every i, layer in priced_layers(tower) { result.layers[i] == of_layer(layer) }
+  claim result.premium == result.layers.sum(it => it.premium)
+    and result.gross == result.layers.sum(it => it.gross)
+    and result.commission == result.layers.sum(it => it.commission)
+    and result.unplaced == result.layers.sum(it => it.unplaced)
+    and result.net + result.commission == result.gross
+
+  // All the cover that those miss is listed, and nothing else.
+  claim every band: Band {
+    result.unpriced.has(band) == any layer in tower.layers {
+      layer.band == band and layer.price is none and layer.offers.size > 0
+    }
+  }
+
+  // An insurer's totals are those of its offers.
+  claim has_totals_of(result.insurers, signing.all_lines(tower))
+
+  layers = tower.layers.filter(layer => layer.price is not none).map(layer => of_layer(layer))
   unpriced = tower.layers.filter(layer => layer.price is none and not layer.offers.is_empty())
   Premiums {
     premium: layers.sum(it => it.premium),
@@ -67,15 +116,38 @@ pub fn of(tower: Tower) -> Premiums {
   }
 }
 
+spec fn priced_layers(tower: Tower) -> [Layer] {
+  tower.layers.filter(layer => layer.price is not none)
+}
+
+// Whether `totals` has just the insurers that have a confirmed, priced line, with what each earns.
+spec fn has_totals_of(totals: Map<Text, Earnings>, lines: [Line]) -> Bool {
+  every name: Text {
+    own = lines.filter(
+      line => line.offer.insurer.name == name
+        and line.status is :confirmed
+        and line.offer.price is not none
+    )
+    if totals.get(name) is some(total) {
+      own.size > 0
+        and total.gross == own.sum(line => earnings.of(line).gross)
+        and total.commission == own.sum(line => earnings.of(line).commission)
+        and total.net + total.commission == total.gross
+    } else {
+      own.size == 0
+    }
+  }
+}
+
 fn by_insurer(lines: [Line]) -> Map<Text, Earnings> {
+  claim has_totals_of(result, lines)
+
   var totals = Map<Text, Earnings>()
-  for line in lines {
+  for done, line in lines {
+    invariant has_totals_of(totals, lines[..done])
+
     if line.status is :unconfirmed or line.offer.price is none { continue }
-    earned = earnings.of(line)
-    edit total = totals.get_or_insert(line.offer.insurer.name, Earnings {})
-    total.gross += earned.gross
-    total.commission += earned.commission
-    total.net += earned.net
+    totals.get_or_insert(line.offer.insurer.name, Earnings {}).add(earnings.of(line))
   }
 
   totals
