@@ -41,7 +41,8 @@ None.
 - Only the lead sees gaps and sample losses. Other brokers see every layer and offer.
 - An insurer may learn how far its share was scaled down, the bands and prices of the layers that
   its offers overlap, even unconfirmed ones, and whatever the timing of its replies tells it. It
-  learns of nobody on the chart but the lead.
+  learns of nobody on the chart but the lead. If it was scaled down, it can work out what the rest
+  of that layer earns in all, but not who earns it.
 - An insurer has at most one offer on each band, whatever its price or status.
 - An unconfirmed offer stays listed until a broker replaces or withdraws it. After a split, record
   one half as a new offer and have the other replace the old one.

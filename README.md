@@ -19,6 +19,9 @@ or gets 403 `bad_join_code`. A code is 16 to 200 printable ASCII characters with
 server won't start with any other value, even an empty one. Wrong guesses aren't limited, so use a
 random code, as from `openssl rand -hex 16`. Setting or changing it leaves existing accounts alone.
 
+Data from before there were prices opens as it is. Once a layer or an offer has a price, those
+earlier builds refuse to start on it, so take a backup first if you may want to go back.
+
 To try a server that has no code, in another shell:
 
 ```sh
@@ -127,33 +130,49 @@ saves nothing, and they take the word of Stet's libraries, such as the store and
   shares add up to its confirmed offers or to 100%, whichever is less. Scaling down is in
   proportion, to within 0.0001%. An insurer has at most one confirmed offer on a layer.
 - Layers run from 0 to the top, and never overlap.
-- A layer only holds offers that were made on exactly its band, and an unconfirmed offer's share is 0.
+- A layer only holds offers that were made on exactly its band and price, and an unconfirmed offer's
+  share is 0.
 - The insurers' payments plus the uncovered amount equal the loss exactly. In every layer that the
   loss reaches, each confirmed offer pays its assigned share, rounded down to a cent, and no other
   offer pays. So beyond its gap, a layer leaves at most a cent uncovered for each offer.
 - The gaps are exactly the layers whose confirmed offers come to under 100%.
+
+**Proved of premiums,** for every chart:
+
+- An offer's gross is its share of the premium, and its commission is the brokerage on that, each
+  rounded down to a cent. Its net is the rest. An unconfirmed or unpriced offer earns nothing.
+- In each layer and in all, net plus commission plus unplaced plus rounding equals the premium
+  exactly, and none is negative. A layer's unplaced premium is its gap's share, rounded down, and
+  its rounding is at most a cent for each offer.
+- Each priced layer is listed once, lowest first, with its offers' totals, and the chart's sums are
+  those layers'. Just the insurers with a confirmed, priced offer are listed, with their offers'
+  totals. Just the layers with confirmed offers and no price are listed as unpriced.
 
 **Proved of what's saved:**
 
 - A broker's split, move or join changes just the boundary that it names, and loses no offer. It
   unconfirms the offers on the layers that it changes, and no others. It's only refused if it names
   no boundary, splits above the top, reaches another boundary, moves 0, removes 0 or the top, or
-  makes a 201st layer.
-- A broker's added layer is saved on its band with no offers, and changes no other layer, no offer's
-  status or share, and no insurer's payment for any loss. A band that's already a layer is taken and
-  changes nothing. Another is refused just if it doesn't start at the top, or would be the 201st.
-- A broker's offer is saved as it was sent, and is confirmed just if a layer has its band. One that's
-  well formed is only refused if it isn't for an insurer on the chart, repeats that insurer's band,
-  takes a layer's guarantees over 100%, would be the 2,001st, or replaces something other than that
-  insurer's offer. A broker can withdraw any offer.
+  makes a 201st layer. The layers that it changes have no price, and the others keep theirs.
+- A broker's added layer is saved on its band with no offers or price, and changes no other layer,
+  no offer's status or share, and no insurer's payment for any loss. A band that's already a layer
+  is taken and changes nothing. Another is refused just if it doesn't start at the top, or would be
+  the 201st.
+- A broker's pricing is taken just if its band is a layer whose price is `was`, or is already the
+  new one, which changes nothing. A new price unconfirms all of that layer's offers, confirms none
+  and loses none, and changes no other layer.
+- A broker's offer is saved as it was sent, and is confirmed just if a layer has its band and price.
+  One that's well formed is only refused if it isn't for an insurer on the chart, repeats that
+  insurer's band, takes a layer's confirmed guarantees over 100%, would be the 2,001st, or replaces
+  something other than that insurer's offer. A broker can withdraw any offer.
 - Recording, replacing or withdrawing an offer loses none but the one that the request names. It
-  changes no other offer's status, and no layer's band.
+  changes no other offer's status, and no layer's band or price.
 - Every route, including any that's added later, keeps these rules. Only the lead changes a chart's
   name or people, or deletes it, and only its brokers change its layers and offers. Short of deleting
-  the chart, a change drops at most one offer's id, and none if it changes the layers. Each other
-  offer keeps its status, or is unconfirmed if its layer changed. No saved offer is edited or
-  becomes confirmed, and a change of layers adds no offer. Deleting a chart deletes its people,
-  layers and offers.
+  the chart, a change drops at most one offer's id, and none if it changes a band or a price. Each
+  other offer keeps its status, or is unconfirmed if its layer's band or price changed. No saved
+  offer is edited or becomes confirmed, and a change of bands or prices adds no offer. Deleting a
+  chart deletes its people, layers and offers.
 - Whichever route changes it, a chart has exactly one lead, its creator, for as long as it exists.
   That's also checked on every change. A chart that was saved before this rule is taken to have one
   lead, as the routes of the time ensured.
@@ -165,13 +184,15 @@ library's other ways to make an account are ruled out by name, in package.stet.
 **Proved of what's shown** (src/privacy.stet has the last three):
 
 - Everyone on a chart gets the name that's saved for its lead.
-- Brokers, and nobody else, get every saved layer with its totals, and every offer with its status
-  and share. The lead, and nobody else, gets the saved chart's gaps and losses.
-- An insurer gets all of its own offers and no others, with the status and share that brokers see.
+- Brokers, and nobody else, get every saved layer with its price and totals, and every offer with
+  its price, status, reason, share and premium. The lead, and nobody else, gets the saved chart's
+  gaps, losses and premiums.
+- An insurer gets all of its own offers and no others, with the price, status, reason, share and
+  premium that brokers see, and the band and price of each layer that they touch.
 - An insurer's replies from the routes at or under `/charts/:id`, including refusals, depend only on
   the chart's name, currency and lead, its own offers with their statuses and shares, and the bands
-  of the layers that those touch. Others' offers can only show through its share, and only on an
-  oversubscribed layer.
+  and prices of the layers that those overlap. Others' offers can only show through its share, and
+  only on an oversubscribed layer.
 - A stranger's replies from those routes are the same whatever is on the chart, or if there's none.
 - Nobody's list of charts depends on any layer or offer.
 
@@ -186,13 +207,15 @@ leads at most 1,000 charts, and a new offer's id isn't in use on its chart.
 **Only tested:**
 
 - The routes' sign-in, validation and JSON, the reply to a write that succeeds, and which error a
-  broker's refused edit gets.
+  broker's refused edit or pricing gets.
 - Reading and validating `JOIN_CODE`, that the check is given that code and reads `Join-Code`, that
   a refusal hides whether a name is taken, and that the code is never stored, logged or sent back.
 - Creating and listing charts, that the name saved for a lead is their account's, and adding,
   listing and removing people.
-- Who gets a spare 0.0001%, and that no unconfirmed offer is listed twice. A plain model checks
-  those, along with the edits and calculations above.
+- Who gets a spare 0.0001%, that no unconfirmed offer is listed twice, and that unpriced layers are
+  listed once each, lowest first. A plain model checks those, along with the edits and calculations
+  above.
+- That a chart which was saved before there were prices is read with none.
 - That the whole server, with its list of charts, its ids and its repeated requests, hides other
   offers, layers and people from an insurer.
 - That a repeated request is only answered while its sender has the role, and that little is stored
