@@ -1,13 +1,17 @@
 # Notes
 
 ## Open questions
-None.
+- Should offers stay confirmed when a chart's currency is corrected? The ticket doesn't say. An offer
+  on 10m–50m of USD isn't one on 10m–50m of CAD, and the service can't tell which the insurer was
+  shown. So by rule 3 each is kept but unconfirmed, and a broker has to record it again.
+- Should an offer or a pricing name its currency? Neither does, so one that arrives after a
+  correction is taken to be in the new currency, even if its broker hadn't seen the correction.
 
 ## Rules that must always hold
 1. No insurer is assigned more than it offered, or less than it was guaranteed.
 2. No layer is placed over 100%, and no part of a loss is in two layers.
 3. An offer on changed terms is unconfirmed. It counts as cover, or earns premium, only while its
-   layer has kept the band and price that it was made on.
+   layer has kept the band and price that it was made on, in the same currency.
 4. For any loss, the insurers' payments plus the uncovered amount equal that loss exactly.
 5. Every band that isn't fully placed is shown to the lead as a gap.
 6. One broker's edit never silently loses an offer that another recorded.
@@ -20,10 +24,17 @@ None.
 11. In each layer and in all, net plus commission plus unplaced plus rounding equals the premium
     exactly, and none is negative.
 12. An insurer never sees another's premium, or the price of a layer that its offers don't overlap.
+13. Only a chart's lead can correct it.
+14. A correction loses nothing that was entered on the chart, beyond the name or currency that it
+    replaces, and changes no other chart.
 
 ## Other rules
-- An offer's terms are the band of loss and the price that it was made on, and nothing else. No
-  price matches only no price, so a layer's first price unconfirms its offers.
+- An offer's terms are the band of loss and the price that it was made on, in the chart's currency
+  at the time, and nothing else. No price matches only no price, so a layer's first price unconfirms
+  its offers.
+- A new currency unconfirms every offer on the chart, priced or not, and changing it back confirms
+  none. Every amount keeps its number, and layers keep their prices. A new name unconfirms nothing.
+- Of two corrections to the same field, the one that arrives last stands.
 - A layer whose band changes loses its price. There's no other way to remove one.
 - Layers and offers that were saved before there were prices have none.
 - An unconfirmed offer is shown, but is assigned, pays and earns nothing, so its share is a gap.
@@ -69,7 +80,7 @@ None.
   needs, or the chart is gone, it gets 403 or 404 though it was saved. Creating or deleting a chart
   can always be repeated. A first reply from before an upgrade lacks the fields that it added.
 - A deleted chart's stored replies may stay for a day. Each has at most one offer, one person, or
-  the chart's name and lead.
+  the chart's name, currency and lead.
 - A broker who loses the chart just after their edit of the layers is saved gets 404 in place of
   the layers, with the header `x-partly-done`.
 - An amount is at most 1,000,000,000,000, though a total of premiums may be more. A chart has at
