@@ -13,6 +13,8 @@ import ./units { Band, Money, Percent, Price }
 
 const whole = 1_000_000
 
+type Currency = usd | cad
+
 data Quote { premium: Int, brokerage: Int }
 
 data Entry {
@@ -23,6 +25,7 @@ data Entry {
   offered: Int,
   guaranteed: Int,
   quote: Quote?,
+  currency: Currency,
   is_confirmed: Bool,
 }
 
@@ -31,6 +34,7 @@ data Model {
   boundaries: List<Int>,
   entries: List<Entry> = [],
   quotes: Map<(Int, Int), Quote> = Map(),
+  currency: Currency = :usd,
 }
 
 fn Model.bands(self) -> List<(Int, Int)> {
@@ -97,6 +101,7 @@ fn Model.flag_changed_terms(edit self) {
   for edit entry in @entries {
     band = (entry.from, entry.to)
     if not bands.has(band) or @quotes.get(band) != entry.quote { entry.is_confirmed = false }
+    if entry.currency != @currency { entry.is_confirmed = false }
   }
 }
 
@@ -181,6 +186,7 @@ type Step =
   | record(Terms)
   | replace(Pick, Terms)
   | withdraw(Pick)
+  | correct(Currency)
 
 const percentages = [0, 1, 200_000, 333_333, 500_000, 700_000, 999_999, whole]
 
@@ -217,7 +223,17 @@ fn entry_for(model: Model, id: Int, terms: Terms) -> Entry {
   quote = quote_for(model, (from, to), terms.price)
   offered = percentages[max(terms.offered, 1)]
   guaranteed = if terms.guaranteed <= terms.offered { percentages[terms.guaranteed] } else { 0 }
-  Entry { id, insurer: terms.who.name, from, to, offered, guaranteed, quote, is_confirmed: true }
+  Entry {
+    id,
+    insurer: terms.who.name,
+    from,
+    to,
+    offered,
+    guaranteed,
+    quote,
+    currency: model.currency,
+    is_confirmed: true,
+  }
 }
 
 fn offer_for(entry: Entry) -> Offer {
@@ -270,6 +286,10 @@ fn take_step(edit tower: Tower, edit model: Model, id: Int, step: Step) {
       expect (tower.withdraw("{id - back}") is not none)
         == model.entries.any(it => it.id == id - back)
       model.entries.retain(it => it.id != id - back)
+    }
+    :correct(currency) => {
+      if currency != model.currency { tower = tower.in_new_currency() }
+      model.currency = currency
     }
   }
 

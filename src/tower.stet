@@ -5,7 +5,7 @@ import ./layer { Layer, Offer, Terms }
 import ./units { Amount, Band, Price }
 
 // An offer is confirmed while it's in a layer. It moves to `unconfirmed` when that layer's band or
-// price changes, and nothing moves it back.
+// price changes, or the chart's currency does, and nothing moves it back.
 pub type Tower { pub readonly layers: List<Layer>, pub readonly unconfirmed: List<Offer> = [] }
   // The layers run from 0 to the top, with no overlap and nothing left out.
   claim @layers.size >= 1 and @layers[0].band.from == 0
@@ -262,6 +262,12 @@ pub fn Tower.reprice(edit self, pricing: Pricing) {
   if @layers[index].price != pricing.was { fail PriceConflict.price_changed }
   @unconfirmed.extend(@layers[index].offers)
   @layers[index] = Layer(pricing.band, pricing.price)
+}
+
+// Every band and price keeps its number, but is now another sum of money than the insurers agreed
+// to. So no offer is confirmed.
+pub fn Tower.in_new_currency(self) -> Tower {
+  Tower { layers: @layers.map(layer => Layer(layer.band, layer.price)), unconfirmed: @offers() }
 }
 
 pub type Refusal = no_such_offer | other_insurer | offer_exists | over_guaranteed | too_many_offers

@@ -52,6 +52,21 @@ test "an offer and a change of its layer's price merge the same way in either or
   expect offer_first.unconfirmed.has(made) == (made.band == pricing.band)
 }
 
+test "a new currency keeps every band, price and offer, and leaves no offer confirmed" {
+  price = Price { premium: 5 }
+  (unpriced, stale) = (offer("a", 0, 10, 20, 20), offer("b", 0, 20, 40))
+  priced = Offer { ..offer("a", 10, 50, 30), price }
+  var tower = tower_with([unpriced, stale])
+  tower.reprice(Pricing { band: priced.band, price, was: none })
+  tower.record(priced)
+  expect tower.unconfirmed == [stale]
+
+  corrected = tower.in_new_currency()
+  expect corrected.terms() == tower.terms()
+  expect corrected.layers.all(layer => layer.offers.is_empty())
+  expect corrected.unconfirmed == [unpriced, priced, stale]
+}
+
 test "an offer is only overwritten by naming it" {
   first = offer("a", 0, 10, 20)
   second = Offer { ..first, id: "second", offered: 25 }
