@@ -60,6 +60,7 @@ is above 0. The brokerage is 0 if it's left out.
 | `POST /charts` | signed in | `name`, `currency`, `top`. It starts as one layer, from 0 to `top` |
 | `GET /charts` | signed in | Your charts, by `?limit=`. Pass `next` as `?from=` for more |
 | `GET /charts/:id` | on the chart | Its `name`, `currency` and `lead` (an account's name), and your `role`. The two above give those too |
+| `PATCH /charts/:id` | lead | A corrected `name`, `currency` or both. Gives the chart. A new currency unconfirms every offer |
 | `DELETE /charts/:id` | lead | |
 | `GET /charts/:id/people` | brokers | |
 | `POST /charts/:id/people` | lead | An account's `name`, and a `role` of `broker` or `insurer` |
@@ -90,11 +91,16 @@ arrives.
   it succeeds, and changes nothing. Otherwise it gets 409 `price_changed` unless `was` is the
   layer's price. A layer whose band changes loses its price.
 - An offer names the band and the price that the insurer was shown. It's confirmed if a layer has
-  both, and until either changes. Otherwise it's kept as unconfirmed, and is assigned nothing.
+  both, and until either or the currency changes. Otherwise it's kept as unconfirmed, and is
+  assigned nothing.
 - An offer's `reason` is null if it's confirmed. Otherwise it's `band` if its band isn't a layer now,
   `price` if that layer has another price, or else `reconfirm`.
 - To change or reconfirm an offer, record the insurer's new answer with the old one's id in
   `replaces`. That gets 409 if another broker has replaced or withdrawn it first.
+- A correction leaves alone a field that's missing or null, and of two to the same field, the last
+  stands. A new currency converts nothing: every band, price and offer keeps its numbers. But those
+  are no longer the sums that the insurers agreed to, so every offer is unconfirmed until it's
+  recorded again. An offer or a pricing is taken to be in the chart's currency when it arrives.
 
 If a layer's confirmed offers come to over 100%, each gets its `guaranteed` part, and the rest of
 the layer is divided in proportion to what each offered beyond that.

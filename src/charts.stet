@@ -1,11 +1,12 @@
 // The routes for charts as a whole.
 import codec
+import error
 import json { Json }
 import server/http { Created, Reply, Request, Response, SignedIn }
 import server/private_rows { Private }
 import server/saved_state { Tx }
 import server/verbs { Verbs }
-import ./access
+import ./access { Viewer }
 import ./state { Chart, ChartName, Currency, Role, Seat, State, database }
 import ./tower { Top, Tower }
 
@@ -13,6 +14,7 @@ pub fn add_routes(edit router: http.Router<Text>) {
   router.write("POST /charts", create)
   router.read("GET /charts", list)
   router.read("GET /charts/:id", show)
+  router.write("PATCH /charts/:id", correct)
   router.write("DELETE /charts/:id", delete)
 }
 
@@ -24,7 +26,10 @@ pub fn chart_for(state: State, caller: SignedIn<Text>, id: Str) -> ChartReply {
   claim succeeds == (state.seat(caller.id, id) is not none)
   claim if succeeds { state.is_led_by(result.lead, id) }
 
-  viewer = access.viewer_for(state, caller, id)
+  reply_for(state, access.viewer_for(state, caller, id), id)
+}
+
+fn reply_for(state: State, viewer: Viewer, id: Str) -> ChartReply {
   chart = access.chart(state, viewer)
   lead = access.lead_name(state, viewer)
   ChartReply { id, name: chart.name, currency: chart.currency, lead, role: viewer.role }
@@ -62,6 +67,27 @@ pub fn charts_for(state: State, caller: SignedIn<Text>, wanted: Wanted) -> Chart
 
 fn show(caller: SignedIn<Text>, request: Request, id: Str) -> ChartReply {
   database.read(request, state => chart_for(state, caller, id))
+}
+
+// A field that's none stays as it is.
+pub data Correction is Json { name: ChartName?, currency: Currency? }
+
+fn correct(caller: SignedIn<Text>, request: Request, id: Str, new: Correction) -> Response {
+  error.check(new.name is not none or new.currency is not none, "Give a `name` or a `currency`.")
+  access.write(request, caller, id, :manage, (state, tx) => correct_in(edit state, tx, id, new))
+}
+
+pub fn correct_in(edit state: State, tx: Tx, id: Str, new: Correction) -> Response {
+  viewer = access.writer_for(state, tx, id)
+  viewer.permit(:manage)
+  chart = access.chart(state, viewer)
+  corrected = Chart { name: new.name else chart.name, currency: new.currency else chart.currency }
+  if corrected.currency != chart.currency {
+    access.save_tower(edit state, viewer, access.tower(state, viewer).in_new_currency())
+  }
+
+  state.charts.put(id, Private(id, corrected))
+  Reply.respond(reply_for(state, viewer, id))
 }
 
 // Its reply is empty, and a repeat should get that even though the caller's seat has gone.

@@ -13,6 +13,7 @@ fn set_up_customer(name: Str) -> Customer {
   broker = bring_in(lead, chart, "{name}-broker", "broker")
   insurer = bring_in(lead, chart, "{name}-insurer", "insurer")
   spare = bring_in(lead, chart, "{name}-spare", "broker")
+  expect lead.patch(chart, `{"name":"Harbour","currency":"CAD"}`).status() == 200
   expect broker.post("{chart}/layers/split", `{"at":40}`).status() == 200
   first = post_offer(broker, chart, insurer.name, 0, 40, 70, 60)
   expect post_offer(broker, chart, insurer.name, 0, 40, 80, 60, first.text_at("id")).status() == 201
@@ -31,7 +32,7 @@ fn set_up_customer(name: Str) -> Customer {
       (broker, "/charts/:id/gaps"),
       (broker, "/charts/:id/loss"),
       (broker, "/charts/:id/premiums"),
-      (broker, "DELETE /charts/:id"),
+      (broker, "PATCH DELETE /charts/:id"),
 
       // These cover a new route too, even if it was left out of privacy.stet.
       (insurer, "/charts/:id/* except /charts/:id /charts/:id/participation"),

@@ -6,7 +6,7 @@ import server/http { SignedIn }
 import server/saved_state { Tx }
 import ./access { Action }
 import ./boundaries { Edit }
-import ./charts { Wanted }
+import ./charts { Correction, Wanted }
 import ./layers
 import ./offers { NewOffer }
 import ./participation
@@ -81,6 +81,7 @@ pub fn no_read_tells(
 }
 
 pub type Write =
+  | correct_chart(Correction)
   | delete_chart
   | add_person(NewPerson)
   | remove_person(name: Text)
@@ -91,6 +92,7 @@ pub type Write =
 
 fn reply_to(edit state: State, tx: Tx, id: Str, write: Write) -> http.Response {
   match write {
+    :correct_chart(new) => charts.correct_in(edit state, tx, id, new)
     :delete_chart => charts.delete_in(edit state, tx, id)
     :add_person(new) => people.add_in(edit state, tx, id, new)
     :remove_person(name) => people.remove_in(edit state, tx, id, name)

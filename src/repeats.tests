@@ -43,6 +43,7 @@ fn every_write(sender: TestClient, chart: Str) -> List<Call> {
     ("POST /charts/:id/layers/price", `{"from":0,"to":100,"price":{"premium":5}}`),
     ("POST /charts/:id/offers", `{"insurer":"atlas","from":0,"to":100,"offered":10}`),
     ("DELETE /charts/:id/offers/:offer_id", ""),
+    ("PATCH /charts/:id", `{"name":"Harbour","currency":"CAD"}`),
     ("DELETE /charts/:id", ""),
   ]
 
@@ -178,7 +179,7 @@ test "once a lead has deleted a chart, the only write to it that can be repeated
     writes = every_write(ann, chart)
     for write in writes { expect write.send().status() < 300 }
     for write in writes {
-      if write.path == chart {
+      if write.method == "DELETE" and write.path == chart {
         expect write.send().status() == 204
       } else if write.path.starts_with(chart) {
         expect is_refused_as_new(write)

@@ -11,8 +11,8 @@ pub fn sign_up(name: Str) -> TestClient {
 }
 
 // Creates a chart with one layer from 0 to `top`, and returns its path.
-pub fn new_chart(lead: TestClient, top: Money = 100) -> Text {
-  body = json.object().put("name", "Port").put("currency", "USD").put("top", top)
+pub fn new_chart(lead: TestClient, top: Money = 100, name: Str = "Port") -> Text {
+  body = json.object().put("name", name).put("currency", "USD").put("top", top)
   created = lead.post("/charts", body.finish())
   "/charts/{created.text_at("id")}"
 }

@@ -1,0 +1,168 @@
+// Correcting a chart's name or currency, and what that does to the rest of it.
+import json
+import server/scenarios { TestClient, anonymous, kill, start }
+import ./scenes {
+  bring_in, fields, fifty_m, new_chart, number, post_offer, post_price, rows, sign_up, ten_m,
+  upper_price, with_server,
+}
+
+with scenarios
+
+// The path of "Prot", in USD, with its lead Ann, the broker Bo and the insurer Atlas. It has two
+// layers, and the upper one is priced.
+fn set_up_mistyped() -> (Text, TestClient, TestClient, TestClient) {
+  ann = sign_up("ann")
+  chart = new_chart(ann, fifty_m, "Prot")
+  (bo, atlas) = (bring_in(ann, chart, "bo", "broker"), bring_in(ann, chart, "atlas", "insurer"))
+  expect bo.post("{chart}/layers/split", `{"at":10000000}`).status() == 200
+  expect post_price(bo, chart, ten_m, fifty_m, upper_price).status() == 200
+  (chart, ann, bo, atlas)
+}
+
+// Records Atlas's 40% of the upper layer, and returns its id.
+fn record_offer(broker: TestClient, chart: Str, replaces: Text? = none) -> Text {
+  post_offer(broker, chart, "atlas", ten_m, fifty_m, 40, 0, replaces, upper_price).text_at("id")
+}
+
+test "everyone on a chart sees its corrected name, which outlasts a restart" {
+  with_server(() => {
+    (chart, ann, bo, atlas) = set_up_mistyped()
+    (id, other) = (chart.trim_prefix("/charts/"), new_chart(ann, name: "Prot"))
+    corrected = ann.patch(chart, `{"name":"Port"}`)
+    expect corrected.status() == 200
+    expect fields(corrected, "id name currency lead role") == "{id} Port USD ann lead"
+
+    if each(false, true) {
+      kill()
+      start([])
+    }
+
+    expect ann.get(chart).body == corrected.body
+    expect ann.get(other).text_at("name") == "Prot"
+    for member in [bo, atlas] {
+      expect member.get(chart).text_at("name") == "Port"
+      expect rows(member.get("/charts"), "charts", "id name") == "{id} Port"
+    }
+
+    // Two charts may have the same name.
+    expect ann.patch(other, `{"name":"Port"}`).status() == 200
+  })
+}
+
+test "a corrected currency keeps the chart's layers, prices and people" {
+  with_server(() => {
+    (chart, ann, _, _) = set_up_mistyped()
+    corrected = ann.patch(chart, `{"currency":"CAD"}`)
+    expect corrected.status() == 200 and fields(corrected, "name currency") == "Prot CAD"
+    expect rows(ann.get("{chart}/layers"), "layers", "from to price")
+      == "0 10000000 null, 10000000 50000000 600000 at 12.5"
+    expect rows(ann.get("{chart}/people"), "people", "name role")
+      == "ann lead, atlas insurer, bo broker"
+
+    both = ann.patch(chart, `{"name":"Harbour","currency":"EUR"}`)
+    expect fields(both, "name currency") == "Harbour EUR"
+  })
+}
+
+test "a corrected name leaves an offer confirmed, even if the same currency is sent with it" {
+  with_server(() => {
+    (chart, ann, bo, _) = set_up_mistyped()
+    id = record_offer(bo, chart)
+    body = each(`{"name":"Port"}`, `{"name":"Port","currency":"USD"}`)
+    expect ann.patch(chart, body).status() == 200
+    expect rows(bo.get("{chart}/layers"), "layers.1.offers", "id status gross")
+      == "{id} confirmed 240000"
+    expect number(ann.get("{chart}/loss?amount=20000000"), "payments.atlas") == "4000000"
+  })
+}
+
+test "a new currency unconfirms an offer until it's recorded again, even if it's changed back" {
+  with_server(() => {
+    (chart, ann, bo, atlas) = set_up_mistyped()
+    id = record_offer(bo, chart)
+    for body in [`{"currency":"CAD"}`, `{"currency":"USD"}`] {
+      expect ann.patch(chart, body).status() == 200
+      expect rows(bo.get("{chart}/layers"), "unconfirmed", "id from to price offered")
+        == "{id} 10000000 50000000 600000 at 12.5 40"
+      expect rows(atlas.get("{chart}/participation"), "offers", "status reason share gross")
+        == "unconfirmed reconfirm 0 0"
+      expect rows(ann.get("{chart}/gaps"), "gaps", "unplaced") == "100, 100"
+      expect number(ann.get("{chart}/loss?amount=20000000"), "uncovered") == "20000000"
+    }
+
+    again = record_offer(bo, chart, replaces: id)
+    expect rows(bo.get("{chart}/layers"), "layers.1.offers", "id status gross")
+      == "{again} confirmed 240000"
+  })
+}
+
+test "a new currency leaves the lead's other charts and their offers alone" {
+  with_server(() => {
+    (chart, ann, bo, _) = set_up_mistyped()
+    _ = record_offer(bo, chart)
+    before = (ann.get(chart).body, ann.get("{chart}/layers").body)
+    expect ann.patch(new_chart(ann, name: "Prot"), `{"currency":"CAD"}`).status() == 200
+    expect (ann.get(chart).body, ann.get("{chart}/layers").body) == before
+  })
+}
+
+test "sending what a chart already has changes nothing, and nor does a null" {
+  with_server(() => {
+    (chart, ann, bo, _) = set_up_mistyped()
+    _ = record_offer(bo, chart)
+    before = (ann.get(chart).body, ann.get("{chart}/layers").body)
+    same = ann.patch(chart, `{"name":"Prot","currency":"USD"}`)
+    expect same.status() == 200 and (same.body, ann.get("{chart}/layers").body) == before
+
+    renamed = ann.patch(chart, `{"name":"Port","currency":null}`)
+    expect fields(renamed, "name currency") == "Port USD"
+    expect fields(ann.patch(chart, `{"name":null,"currency":"CAD"}`), "name currency") == "Port CAD"
+  })
+}
+
+fn name_of_length(length: Size) -> Text { json.object().put("name", "é".repeat(length)).finish() }
+
+test "a correction that's empty, invalid or has another field gets 400, and changes nothing" {
+  with_server(() => {
+    (chart, ann, _, _) = set_up_mistyped()
+    bodies: List<Text> = [
+      `{}`,
+      `{"name":null,"currency":null}`,
+      `{"name":""}`,
+      `{"name":"","currency":"CAD"}`,
+      name_of_length(201),
+      `{"name":"Port","currency":"cad"}`,
+      `{"name":"Port","currency":""}`,
+      `{"name":"Port","top":100}`,
+      `{"name":"Port","top":null}`,
+      `{"name":"Port","lead":"bo"}`,
+    ]
+    for body in bodies {
+      expect ann.patch(chart, body).status() == 400
+      expect fields(ann.get(chart), "name currency") == "Prot USD"
+    }
+
+    expect ann.patch(chart, name_of_length(200)).status() == 200
+  })
+}
+
+test "only its lead can correct a chart" {
+  with_server(() => {
+    (chart, ann, bo, atlas) = set_up_mistyped()
+    senders = [bo, atlas, sign_up("stranger"), anonymous()]
+    expect senders.map(it => it.patch(chart, `{"name":"Port"}`).status()) == [403, 403, 404, 401]
+    expect ann.get(chart).text_at("name") == "Prot"
+  })
+}
+
+test "a repeated correction gets its first reply, and doesn't undo a later one" {
+  with_server(() => {
+    (chart, ann, _, _) = set_up_mistyped()
+    repeater = ann.with_header("idempotency-key", "correction")
+    first = repeater.patch(chart, `{"name":"Port"}`)
+    expect ann.patch(chart, `{"name":"Harbour"}`).status() == 200
+    repeat = repeater.patch(chart, `{"name":"Port"}`)
+    expect repeat.status() == 200 and repeat.body == first.body and repeat.text_at("name") == "Port"
+    expect ann.get(chart).text_at("name") == "Harbour"
+  })
+}
