@@ -1,6 +1,7 @@
 // Correcting a chart's name or currency, and what that does to the rest of it.
 import json
-import server/scenarios { TestClient, anonymous, kill, start }
+import tasks
+import server/scenarios { Reply, TestClient, anonymous, kill, start }
 import ./scenes {
   bring_in, fields, fifty_m, new_chart, number, post_offer, post_price, rows, sign_up, ten_m,
   upper_price, with_server,
@@ -164,5 +165,36 @@ test "a repeated correction gets its first reply, and doesn't undo a later one" 
     repeat = repeater.patch(chart, `{"name":"Port"}`)
     expect repeat.status() == 200 and repeat.body == first.body and repeat.text_at("name") == "Port"
     expect ann.get(chart).text_at("name") == "Harbour"
+  })
+}
+
+// Requests 0 and 1 each correct one field, and request 2 records an offer.
+fn send_write(ann: TestClient, bo: TestClient, chart: Str, i: Int) -> Reply {
+  client = (if i == 2 { bo } else { ann }).with_header("idempotency-key", "key-{i}")
+  match i {
+    0 => client.patch(chart, `{"name":"Port"}`)
+    1 => client.patch(chart, `{"currency":"CAD"}`)
+    else => post_offer(client, chart, "atlas", 0, ten_m, 10)
+  }
+}
+
+// This runs many times, each with a different order, crash, power loss or disk fault.
+test "writes at the same time are all kept, and a currency is never saved without its effect" {
+  set_time_limit(2m)
+  with_server(() => {
+    (chart, ann, bo, _) = set_up_mistyped()
+    _ = record_offer(bo, chart)
+    replies = simulate(() => tasks.map_index(3, i => send_write(ann, bo, chart, i)))
+
+    (saved, layers) = (ann.get(chart), ann.get("{chart}/layers"))
+    if replies[0].end is :status(200) { expect saved.text_at("name") == "Port" }
+    if replies[1].end is :status(200) { expect saved.text_at("currency") == "CAD" }
+    if replies[2].end is :status(201) { expect layers.contains(replies[2].text_at("id")) }
+    expect (layers.int_at("layers.1.offers.size") == 1) == (saved.text_at("currency") == "USD")
+
+    retries = tasks.map_index(3, i => send_write(ann, bo, chart, i))
+    expect retries.map(reply => reply.status()) == [200, 200, 201]
+    expect fields(ann.get(chart), "name currency") == "Port CAD"
+    expect ann.get("{chart}/layers").contains(retries[2].text_at("id"))
   })
 }

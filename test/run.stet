@@ -13,6 +13,7 @@ data Joined is Json { token: Text }
 data Created is Json { id: Text }
 data Person is Json { name: Text, role: Text }
 data NewChart is Json { name: Text, currency: Text, top: Int }
+data Correction is Json { name: Text, currency: Text }
 data Split is Json { at: Int }
 data NewLayer is Json { from: Int, to: Int }
 data Price { premium: Int, brokerage: Int }
@@ -167,6 +168,13 @@ fn main() {
   cut = price_layer(lead, id, layer_count - 1, Price { ..price, premium: 1 }, price)
   if cut.unconfirmed.count(offer => offer.reason == "price") != insurer_count {
     panic("a new price didn't flag its offers")
+  }
+
+  correction = json.encode(Correction { name: "𝄞".repeat(200), currency: "CAD" })
+  _ = lead.request("/charts/{id}", web.Request { method: "PATCH", body: :json(correction) })
+  corrected = lead.get_json<Layers>("/charts/{id}/layers")
+  if corrected.unconfirmed.size != layer_count * insurer_count {
+    panic("a new currency didn't flag every offer")
   }
 
   // On Windows, :term is a kill.
