@@ -78,6 +78,32 @@ fn correct(caller: SignedIn<Text>, request: Request, id: Str, new: Correction) -
 }
 
 pub fn correct_in(edit state: State, tx: Tx, id: Str, new: Correction) -> Response {
+  // The lead's correction is always taken, and nobody else's is.
+  claim succeeds == ((old state).seat(tx.user_id, id)?.role == :lead)
+  claim if fails { identical(state, old state) }
+
+  // It changes nobody's seat, and no other chart.
+  claim identical(state, State { ..old state, charts: state.charts, towers: state.towers })
+  claim state.charts.differs_only_at(old state.charts, id)
+  claim state.towers.differs_only_at(old state.towers, id)
+
+  // A field that's sent is saved, and any other stays.
+  claim if succeeds {
+    (old state).chart(id) is some(was)
+      and state.chart(id) is some(now)
+      and now.name == (new.name else was.name)
+      and now.currency == (new.currency else was.currency)
+  }
+
+  // No band, price or offer is lost, and no insurer is held to its offer in another currency.
+  claim if state.chart(id)?.currency == (old state).chart(id)?.currency {
+    identical(state.towers, old state.towers)
+  } else {
+    (old state).tower(id) is some(was)
+      and state.tower(id) is some(now)
+      and now.unconfirms_all_of(was)
+  }
+
   viewer = access.writer_for(state, tx, id)
   viewer.permit(:manage)
   chart = access.chart(state, viewer)

@@ -111,13 +111,18 @@ pub State is saved_state.Stored {
       message: "This chart has too many people.",
     )
 
-    // No route loses an offer by accident. This is only proved, since testing it on each change
-    // would compare every offer with every other. The `if` is for tests that break a rule on
-    // purpose.
+    // No route loses an offer by accident, or leaves one confirmed in another currency. This is
+    // only proved, since testing it on each change would compare every offer with every other. The
+    // `if` is for tests that break a rule on purpose.
     if not tx.skips_proof {
       proved require every id: Text {
         if before.tower(id) is some(was) and charts.has(id) {
-          after.tower(id) is some(now) and now.may_follow(was)
+          after.tower(id) is some(now)
+            and if after.chart(id)?.currency == before.chart(id)?.currency {
+              now.may_follow(was)
+            } else {
+              now.unconfirms_all_of(was)
+            }
         }
       }
 
@@ -153,6 +158,12 @@ pub fn State.seat(self, member: Str, chart: Str) -> Seat? {
   }
 
   stored = try @seats.get((chart, member))
+  stored.read(private_rows.read_as(chart))
+}
+
+// The name and currency that are saved for a chart. Only claims can call this.
+pub spec fn State.chart(self, chart: Str) -> Chart? {
+  stored = try @charts.row(chart)
   stored.read(private_rows.read_as(chart))
 }
 

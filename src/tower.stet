@@ -264,9 +264,18 @@ pub fn Tower.reprice(edit self, pricing: Pricing) {
   @layers[index] = Layer(pricing.band, pricing.price)
 }
 
+// Whether this has just the bands, prices and offers of `was`, and none of them is confirmed.
+pub spec fn Tower.unconfirms_all_of(self, was: Tower) -> Bool {
+  @keeps_terms_of(was) and every offer: Offer {
+    @holds(offer) == was.holds(offer) and not @is_confirmed(offer)
+  }
+}
+
 // Every band and price keeps its number, but is now another sum of money than the insurers agreed
 // to. So no offer is confirmed.
 pub fn Tower.in_new_currency(self) -> Tower {
+  claim result.unconfirms_all_of(self)
+
   Tower { layers: @layers.map(layer => Layer(layer.band, layer.price)), unconfirmed: @offers() }
 }
 
