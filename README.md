@@ -173,12 +173,16 @@ saves nothing, and they take the word of Stet's libraries, such as the store and
   something other than that insurer's offer. A broker can withdraw any offer.
 - Recording, replacing or withdrawing an offer loses none but the one that the request names. It
   changes no other offer's status, and no layer's band or price.
+- The lead's well-formed correction is always taken, and anyone else's is refused and changes
+  nothing. It saves each field that was sent, keeps any other, and changes no chart's people and no
+  other chart. If the currency stays, so does every layer and offer.
 - Every route, including any that's added later, keeps these rules. Only the lead changes a chart's
-  name or people, or deletes it, and only its brokers change its layers and offers. Short of deleting
-  the chart, a change drops at most one offer's id, and none if it changes a band or a price. Each
-  other offer keeps its status, or is unconfirmed if its layer's band or price changed. No saved
-  offer is edited or becomes confirmed, and a change of bands or prices adds no offer. Deleting a
-  chart deletes its people, layers and offers.
+  name, currency or people, or deletes it, and only its brokers change its layers and offers. A
+  change of currency keeps every band, price and offer, adds none, and leaves no offer confirmed.
+  Short of deleting the chart, any other change drops at most one offer's id, and none if it changes
+  a band or a price. Each other offer keeps its status, or is unconfirmed if its layer's band or
+  price changed. No saved offer is edited or becomes confirmed, and a change of bands or prices adds
+  no offer. Deleting a chart deletes its people, layers and offers.
 - Whichever route changes it, a chart has exactly one lead, its creator, for as long as it exists.
   That's also checked on every change. A chart that was saved before this rule is taken to have one
   lead, as the routes of the time ensured.
