@@ -222,6 +222,7 @@ leads at most 1,000 charts, and a new offer's id isn't in use on its chart.
   a refusal hides whether a name is taken, and that the code is never stored, logged or sent back.
 - Creating and listing charts, that the name saved for a lead is their account's, and adding,
   listing and removing people.
+- That everyone on a chart is shown its corrected name and currency.
 - Who gets a spare 0.0001%, that no unconfirmed offer is listed twice, and that unpriced layers are
   listed once each, lowest first. A plain model checks those, along with the edits and calculations
   above.
