@@ -127,17 +127,24 @@ and other readers that use floats may round one of over 15.
 
 ## What's proved, and what's tested
 
-The proofs are about calls that return. They don't rule out a panic, which fails that request and
-saves nothing, and they take the word of Stet's libraries, such as the store and its accounts.
+These limits apply to everything that's called proved:
+
+- A proof about a particular route covers what it does with a valid request. Signing in, reading and
+  validating the request, passing it on and writing the JSON are only tested.
+- The proofs take the word of Stet's libraries, such as the store and its accounts. They don't rule
+  out a panic, a full store or a rate limit, so a request that the rules accept can still fail. A
+  change is then saved whole or not at all.
+- An offer doesn't say which currency it was made in. So nothing proves that a confirmed offer was
+  made in the chart's currency: one that arrives after a correction is taken to be in the new one.
 
 **Proved of shares and losses,** for every chart and loss:
 
 - A confirmed offer's share is at most what was offered and at least what was guaranteed. A layer's
-  shares add up to its confirmed offers or to 100%, whichever is less. Scaling down is in
-  proportion, to within 0.0001%. An insurer has at most one confirmed offer on a layer.
+  shares add up to its confirmed offers or to 100%, whichever is less. When a layer is scaled down,
+  what the guarantees leave is divided in proportion to what each offered beyond its guarantee, to
+  within 0.0001%. An insurer has at most one confirmed offer on a layer.
 - Layers run from 0 to the top, and never overlap.
-- A layer only holds offers that were made on exactly its band and price, and an unconfirmed offer's
-  share is 0.
+- A confirmed offer names exactly its layer's band and price. An unconfirmed offer's share is 0.
 - The insurers' payments plus the uncovered amount equal the loss exactly. In every layer that the
   loss reaches, each confirmed offer pays its assigned share, rounded down to a cent, and no other
   offer pays. So beyond its gap, a layer leaves at most a cent uncovered for each offer.
@@ -150,48 +157,54 @@ saves nothing, and they take the word of Stet's libraries, such as the store and
 - In each layer and in all, net plus commission plus unplaced plus rounding equals the premium
   exactly, and none is negative. A layer's unplaced premium is its gap's share, rounded down, and
   its rounding is at most a cent for each offer.
-- Each priced layer is listed once, lowest first, with its offers' totals, and the chart's sums are
-  those layers'. Just the insurers with a confirmed, priced offer are listed, with their offers'
-  totals. Just the layers with confirmed offers and no price are listed as unpriced.
+- Each priced layer is listed once, lowest first, with its offers' totals, and the chart's sums add
+  up those layers.
+- `insurers` has exactly those with a confirmed, priced offer, each with its offers' totals.
+  `unpriced` has exactly the layers with confirmed offers and no price.
 
-**Proved of what's saved:**
+**Proved of each edit:**
 
-- A broker's split, move or join changes just the boundary that it names, and loses no offer. It
-  unconfirms the offers on the layers that it changes, and no others. It's only refused if it names
-  no boundary, splits above the top, reaches another boundary, moves 0, removes 0 or the top, or
-  makes a 201st layer. The layers that it changes have no price, and the others keep theirs.
-- A broker's added layer is saved on its band with no offers or price, and changes no other layer,
-  no offer's status or share, and no insurer's payment for any loss. A band that's already a layer
-  is taken and changes nothing. Another is refused just if it doesn't start at the top, or would be
-  the 201st.
-- A broker's pricing is taken just if its band is a layer whose price is `was`, or is already the
-  new one, which changes nothing. A new price unconfirms all of that layer's offers, confirms none
-  and loses none, and changes no other layer.
-- A broker's offer is saved as it was sent, and is confirmed just if a layer has its band and price.
-  One that's well formed is only refused if it isn't for an insurer on the chart, repeats that
-  insurer's band, takes a layer's confirmed guarantees over 100%, would be the 2,001st, or replaces
-  something other than that insurer's offer. A broker can withdraw any offer.
+- A broker's split, move or join changes only the boundary that it names, and loses no offer. The
+  layers that it changes lose their prices, and their offers become unconfirmed. Other layers keep
+  both. It's only refused if it moves or removes a boundary that isn't there, splits above the top,
+  moves a boundary to or past another, moves 0, removes 0 or the top, or makes a 201st layer.
+- A layer that a broker adds starts with no offers or price. It changes no other layer, no offer's
+  status or share, and no insurer's payment for any loss. Adding a band that's already a layer
+  succeeds, and changes nothing. Any other band is accepted exactly when it starts at the top and
+  wouldn't be the 201st layer.
+- A broker's pricing is accepted exactly when its band is a layer whose price is `was`, or is
+  already the new price. In the second case nothing changes. A new price unconfirms all of that
+  layer's offers, confirms none and loses none, and changes no other layer.
+- A broker's offer is saved as it was sent, and is confirmed exactly when a layer has its band and
+  price. It's only refused if it isn't for an insurer on the chart, is that insurer's second on that
+  band, takes a layer's confirmed guarantees over 100%, would be the 2,001st, or replaces something
+  other than that insurer's offer. A broker can withdraw any offer.
 - Recording, replacing or withdrawing an offer loses none but the one that the request names. It
   changes no other offer's status, and no layer's band or price.
-- The lead's well-formed correction is always taken, and anyone else's is refused and changes
-  nothing. It saves each field that was sent, keeps any other, and changes no chart's people and no
-  other chart. If the currency stays, so does every layer and offer.
-- Every route, including any that's added later, keeps these rules. Only the lead changes a chart's
-  name, currency or people, or deletes it, and only its brokers change its layers and offers. A
-  change of currency keeps every band, price and offer, adds none, and leaves no offer confirmed.
-  Short of deleting the chart, any other change drops at most one offer's id, and none if it changes
-  a band or a price. Each other offer keeps its status, or is unconfirmed if its layer's band or
-  price changed. No saved offer is edited or becomes confirmed, and a change of bands or prices adds
-  no offer. Deleting a chart deletes its people, layers and offers.
-- Whichever route changes it, a chart has exactly one lead, its creator, for as long as it exists.
-  That's also checked on every change. A chart that was saved before this rule is taken to have one
-  lead, as the routes of the time ensured.
+- The lead's correction is accepted, and anyone else's is refused and changes nothing. It saves each
+  field that was sent and keeps the other, and changes no chart's people and no other chart. If the
+  currency stays, so does every layer and offer.
+
+**Proved of every route,** including any that's added later:
+
+- Only the lead changes a chart's name, currency or people, or deletes it. Only its brokers change
+  its layers and offers. Deleting a chart deletes its people, layers and offers.
+- A saved offer is never edited, and an unconfirmed one never becomes confirmed. It can only be
+  replaced by a new one.
+- A change of currency keeps every band, price and offer, adds no offer, and leaves none confirmed.
+- A change of bands or prices adds no offer and loses none. It unconfirms the offers on the layers
+  that it changes, and no others.
+- Any other change, short of deleting the chart, removes at most one offer, as told by its id, and
+  leaves the status of the rest alone.
+- A chart has exactly one lead, its creator, for as long as it exists. That's also checked on every
+  change. A chart that was saved before this rule is assumed to have one lead, as the routes of the
+  time ensured.
 
 **Proved of signing up:** an account is only made by `POST /join`, after the join code's check has
-passed. Given a code, that check passes just if the header that it read is exactly that code. The
+passed. Given a code, that check passes exactly when the header that it reads is that code. The
 library's other ways to make an account are ruled out by name, in package.stet.
 
-**Proved of what's shown** (src/privacy.stet has the last three):
+**Proved of what's shown:**
 
 - Everyone on a chart gets the name that's saved for its lead.
 - Brokers, and nobody else, get every saved layer with its price and totals, and every offer with
@@ -202,14 +215,13 @@ library's other ways to make an account are ruled out by name, in package.stet.
 - An insurer's replies from the routes at or under `/charts/:id`, including refusals, depend only on
   the chart's name, currency and lead, its own offers with their statuses and shares, and the bands
   and prices of the layers that those overlap. Others' offers can only show through its share, and
-  only on an oversubscribed layer.
+  only on an oversubscribed layer. There it may be able to work out what the others offered in all.
 - A stranger's replies from those routes are the same whatever is on the chart, or if there's none.
 - Nobody's list of charts depends on any layer or offer.
 
-The proofs about particular routes stop at the function that each handler calls. They don't cover
-signing in, reading and validating the request, passing it on, or writing the JSON. They say nothing
-of how long a reply takes, and the privacy proofs only cover a new route once it's listed there.
-Until then, a test fails if it's under `/charts/:id` and doesn't refuse an insurer.
+The last three are in src/privacy.stet. They say nothing of what a reply's timing gives away, and
+only cover a new route once it's listed there. Until then, a test fails if that route is under
+`/charts/:id` and doesn't refuse an insurer.
 
 **Checked at run time,** on every change, and not proved: a chart has at most 500 people, a member
 leads at most 1,000 charts, and a new offer's id isn't in use on its chart.
