@@ -1,6 +1,6 @@
 // Helpers for the tests that run the real server on a simulated network, disk and clock.
 import json
-import server/scenarios { Reply, TestClient, anonymous, as_user }
+import server/scenarios { Reply, TestClient, anonymous, as_user, kill, start }
 import ./main
 import ./units { Money, Percent, Premium, Price, Share }
 
@@ -50,8 +50,9 @@ pub fn post_offer(
   guaranteed: Percent = 0,
   replaces: Text? = none,
   price: Price? = none,
+  currency: Text? = none,
 ) -> Reply {
-  body = json.object()
+  var body = json.object()
     .put("insurer", insurer)
     .put("from", from)
     .put("to", to)
@@ -59,6 +60,7 @@ pub fn post_offer(
     .put("guaranteed", guaranteed)
     .put("replaces", replaces)
     .put("price", price)
+  if currency is some(named) { body = body.put("currency", named) }
   broker.post("{chart}/offers", body.finish())
 }
 
@@ -71,8 +73,10 @@ pub fn post_price(
   to: Money,
   price: Price,
   was: Price? = none,
+  currency: Text? = none,
 ) -> Reply {
-  body = json.object().put("from", from).put("to", to).put("price", price).put("was", was)
+  var body = json.object().put("from", from).put("to", to).put("price", price).put("was", was)
+  if currency is some(named) { body = body.put("currency", named) }
   broker.post("{chart}/layers/price", body.finish())
 }
 
@@ -99,6 +103,38 @@ pub fn set_up_priced_placement() -> (Text, TestClient, TestClient, TestClient, T
   }
 
   (chart, ann, bo, atlas, boreal)
+}
+
+// The path of a chart in USD, with its lead Ann and the brokers Bo and Cy. It has two layers, and
+// the upper one is priced. Atlas and Boreal are its insurers, and have no offers.
+pub fn set_up_unplaced() -> (Text, TestClient, TestClient, TestClient) {
+  (chart, ann, bo, _, _) = set_up_placement(fifty_m)
+  expect bo.post("{chart}/layers/split", `{"at":10000000}`).status() == 200
+  expect post_price(bo, chart, ten_m, fifty_m, upper_price).status() == 200
+  cy = bring_in(ann, chart, "cy", "broker")
+  (chart, ann, bo, cy)
+}
+
+// Records an offer on that upper layer, at its price.
+pub fn offer_upper(
+  broker: TestClient,
+  chart: Str,
+  insurer: Str = "atlas",
+  offered: Percent = 40,
+  replaces: Text? = none,
+  currency: Text? = none,
+) -> Reply {
+  post_offer(broker, chart, insurer, ten_m, fifty_m, offered, 0, replaces, upper_price, currency)
+}
+
+// Who pays what of a loss, as in `{"atlas":4000000.00}`.
+pub fn payments(lead: TestClient, chart: Str, loss: Int = 20_000_000) -> Text {
+  lead.get("{chart}/loss?amount={loss}").json_at("payments")
+}
+
+pub fn restart() {
+  kill()
+  start([])
 }
 
 pub fn is_conflict(reply: Reply, code: Str) -> Bool {

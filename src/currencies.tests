@@ -1,0 +1,146 @@
+// Offers and pricings that name their currency, or were sent before their chart's was corrected.
+import json
+import tasks
+import server/scenarios { TestClient }
+import ./scenes {
+  fields, fifty_m, is_conflict, number, offer_upper, payments, post_offer, post_price, priced,
+  restart, rows, set_up_unplaced, ten_m, upper_price, with_server,
+}
+import ./units { Money, Price }
+
+with scenarios
+
+fn correct_currency(lead: TestClient, chart: Str, currency: Str) {
+  expect lead.patch(chart, json.object().put("currency", currency).finish()).status() == 200
+}
+
+test "a late offer in the old currency is unconfirmed, until it's recorded in the new one" {
+  with_server(() => {
+    (chart, ann, bo, _) = set_up_unplaced()
+    correct_currency(ann, chart, "GBP")
+    late = offer_upper(bo, chart, currency: "USD")
+    expect late.status() == 201
+    expect fields(late, "status reason share gross") == "unconfirmed reconfirm 0 0"
+    expect number(ann.get("{chart}/loss?amount=20000000"), "uncovered") == "20000000"
+
+    still_late = offer_upper(bo, chart, replaces: late.text_at("id"), currency: "USD")
+    expect fields(still_late, "status reason share gross") == "unconfirmed reconfirm 0 0"
+    again = offer_upper(bo, chart, replaces: still_late.text_at("id"), currency: "GBP")
+    expect fields(again, "status reason share gross") == "confirmed null 40 240000"
+    expect payments(ann, chart) == `{"atlas":4000000.00}`
+  })
+}
+
+test "once a chart's currency has changed, an offer has to name one, even if it's changed back" {
+  with_server(() => {
+    (chart, ann, bo, _) = set_up_unplaced()
+    expect ann.patch(chart, `{"name":"Harbour","currency":"USD"}`).status() == 200
+    expect offer_upper(bo, chart).text_at("status") == "confirmed"
+
+    correct_currency(ann, chart, "GBP")
+    before = bo.get("{chart}/layers").body
+    expect is_conflict(offer_upper(bo, chart, "boreal", 30), "currency_needed")
+    null_currency = `{"insurer":"boreal","from":0,"to":10000000,"offered":30,"currency":null}`
+    expect is_conflict(bo.post("{chart}/offers", null_currency), "currency_needed")
+
+    restart()
+    expect is_conflict(offer_upper(bo, chart, "boreal", 30), "currency_needed")
+    for body in [`{"currency":"USD"}`, `{"name":"Port"}`, `{"currency":"USD"}`] {
+      expect ann.patch(chart, body).status() == 200
+      expect is_conflict(offer_upper(bo, chart, "boreal", 30), "currency_needed")
+    }
+
+    expect offer_upper(bo, chart, "boreal", 30, currency: "usd").status() == 400
+    expect bo.get("{chart}/layers").body == before
+    expect offer_upper(bo, chart, "boreal", 30, currency: "USD").text_at("status") == "confirmed"
+    expect payments(ann, chart) == `{"boreal":3000000.00}`
+    expect rows(bo.get("{chart}/layers"), "unconfirmed", "insurer") == "atlas"
+  })
+}
+
+test "a pricing in another currency is refused, even if the layer already has that price" {
+  with_server(() => {
+    (chart, ann, bo, _) = set_up_unplaced()
+    price = priced(900_000, 0)
+    expect is_conflict(post_price(bo, chart, 0, ten_m, price, currency: "GBP"), "currency_changed")
+
+    correct_currency(ann, chart, "GBP")
+    before = bo.get("{chart}/layers").body
+
+    // These are unpriced, at that price already, at another price than `was`, and not a layer.
+    pricings: List<(Money, Money, Price)> = [
+      (0, ten_m, price),
+      (ten_m, fifty_m, upper_price),
+      (ten_m, fifty_m, price),
+      (0, 5_000_000, price),
+    ]
+    for (from, to, new) in pricings {
+      expect is_conflict(post_price(bo, chart, from, to, new, currency: "USD"), "currency_changed")
+      expect is_conflict(post_price(bo, chart, from, to, new), "currency_needed")
+      expect post_price(bo, chart, from, to, new, currency: "gbp").status() == 400
+    }
+
+    expect bo.get("{chart}/layers").body == before
+    saved = post_price(bo, chart, 0, ten_m, price, currency: "GBP")
+    expect saved.status() == 200 and rows(saved, "layers", "price") == "900000 at 0, 600000 at 12.5"
+  })
+}
+
+test "an offer's missing currency is refused before its other conflicts" {
+  with_server(() => {
+    (chart, ann, bo, _) = set_up_unplaced()
+    id = offer_upper(bo, chart).text_at("id")
+    correct_currency(ann, chart, "GBP")
+    conflicts: List<(Text, Text?, Text)> = [
+      ("nobody", none, "no_such_insurer"),
+      ("atlas", none, "offer_exists"),
+      ("atlas", "unused", "no_such_offer"),
+      ("boreal", id, "other_insurer"),
+    ]
+    for (insurer, replaces, code) in conflicts {
+      expect is_conflict(offer_upper(bo, chart, insurer, 40, replaces), "currency_needed")
+      expect is_conflict(offer_upper(bo, chart, insurer, 40, replaces, each("USD", "GBP")), code)
+    }
+  })
+}
+
+test "an offer that arrives before its chart has its currency stays unconfirmed" {
+  with_server(() => {
+    (chart, ann, bo, _) = set_up_unplaced()
+    early = offer_upper(bo, chart, currency: "GBP")
+    expect early.status() == 201 and early.text_at("status") == "unconfirmed"
+    correct_currency(ann, chart, "GBP")
+    expect bo.get("{chart}/layers").json_at("unconfirmed") == "[{early.body}]"
+    expect payments(ann, chart) == `{}`
+  })
+}
+
+test "a guarantee in another currency isn't counted" {
+  with_server(() => {
+    (chart, _, bo, _) = set_up_unplaced()
+    expect post_offer(bo, chart, "atlas", 0, ten_m, 60, 60, currency: "USD").status() == 201
+    expect is_conflict(post_offer(bo, chart, "boreal", 0, ten_m, 60, 60), "over_guaranteed")
+    other = post_offer(bo, chart, "boreal", 0, ten_m, 60, 60, currency: "GBP")
+    expect other.text_at("status") == "unconfirmed"
+  })
+}
+
+test "an offer that crosses with a new currency is never cover, whichever is first" {
+  currency: Text? = each(none, "USD")
+  with_server(() => {
+    (chart, ann, bo, _) = set_up_unplaced()
+    (correction, offer) = simulate(
+      only: [],
+      () => tasks.all(
+        () => ann.patch(chart, `{"currency":"GBP"}`),
+        () => offer_upper(bo, chart, currency: currency),
+      ),
+    )
+    expect correction.status() == 200 and payments(ann, chart) == `{}`
+    if offer.status() == 201 {
+      expect rows(bo.get("{chart}/layers"), "unconfirmed", "id") == offer.text_at("id")
+    } else {
+      expect currency is none and is_conflict(offer, "currency_needed")
+    }
+  })
+}
