@@ -7,8 +7,9 @@ import server/private_rows { Private }
 import server/saved_state { Tx }
 import server/verbs { Verbs }
 import ./access { Viewer }
-import ./state { Chart, ChartName, Currency, Role, Seat, State, database }
+import ./state { Chart, ChartName, Role, Seat, State, database }
 import ./tower { Top, Tower }
+import ./units { Currency }
 
 pub fn add_routes(edit router: http.Router<Text>) {
   router.write("POST /charts", create)

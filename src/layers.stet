@@ -12,7 +12,7 @@ import ./reasons { Reason }
 import ./signing { Line, Status }
 import ./state { State, database }
 import ./tower { PriceConflict, Pricing, Tower }
-import ./units { Amount, Band, Money, Percent, Price, Share }
+import ./units { Amount, Band, Currency, Money, Percent, Price, Share }
 
 pub fn add_routes(edit router: http.Router<Text>) {
   router.read("GET /charts/:id/layers", show)
@@ -59,7 +59,7 @@ spec fn show_all(offers: [OfferReply], lines: [Line], tower: Tower) -> Bool {
 pub fn OfferReply.new(line: Line, layers: [Terms]) -> OfferReply {
   claim result.shows(line) and result.reason == reasons.of(line, layers)
 
-  Offer { id, insurer, band, offered, guaranteed, price } = line.offer
+  Offer { id, insurer, band, offered, guaranteed, price, .. } = line.offer
   Earnings { gross, commission, net } = earnings.of(line)
   OfferReply {
     id,
@@ -225,16 +225,30 @@ fn refusal(conflict: Conflict) -> error.Error {
   }
 }
 
-data NewPrice is Json { from: Amount, to: Amount, price: Price, was: Price? }
+data NewPrice is Json { from: Amount, to: Amount, price: Price, was: Price?, currency: Currency? }
 
 fn reprice(caller: SignedIn<Text>, request: Request, id: Str, new: NewPrice) -> TowerReply {
   error.check(new.from < new.to, "`from` must be less than `to`.")
   pricing = Pricing { band: Band { from: new.from, to: new.to }, price: new.price, was: new.was }
-  write_and_show(caller, request, id, (state, tx) => reprice_in(edit state, tx, id, pricing))
+  write_and_show(caller, request, id, (state, tx) => {
+    reprice_in(edit state, tx, id, pricing, new.currency)
+  })
 }
 
-pub fn reprice_in(edit state: State, tx: Tx, id: Str, pricing: Pricing) -> Response {
+pub fn reprice_in(
+  edit state: State,
+  tx: Tx,
+  id: Str,
+  pricing: Pricing,
+  currency: Currency?,
+) -> Response {
   claim if succeeds { state.differs_only_in_tower(old state, id) }
+
+  // No price is taken in a currency that its broker may not have meant.
+  claim if succeeds {
+    state.chart(id) is some(chart)
+      and (currency == chart.currency or (currency is none and not chart.has_changed_currency))
+  }
 
   // A broker's price is saved just if that layer has it already, or has the one that they saw.
   claim if (old state).tower(id) is some(was) {

@@ -10,7 +10,7 @@ import ./layers { OfferReply }
 import ./signing
 import ./state { State }
 import ./tower { Refusal, Tower }
-import ./units { Amount, Band, Price, Share }
+import ./units { Amount, Band, Currency, Price, Share }
 
 pub fn add_routes(edit router: http.Router<Text>) {
   router.write("POST /charts/:id/offers", record)
@@ -19,12 +19,13 @@ pub fn add_routes(edit router: http.Router<Text>) {
 
 pub type Offered = Share where it > 0, "must be more than 0"
 
-// `from`, `to` and `price` are the layer as the insurer was shown it.
+// `from`, `to`, `price` and `currency` are the layer as the insurer was shown it.
 pub data NewOffer is Json {
   insurer: Text,
   from: Amount,
   to: Amount,
   price: Price?,
+  currency: Currency?,
   offered: Offered,
   guaranteed: Share = 0,
   replaces: Text?,
@@ -48,6 +49,7 @@ spec fn is_as_sent(state: State, tx: Tx, chart: Str, new: NewOffer, offer: Offer
     and offer.offered == new.offered
     and offer.guaranteed == new.guaranteed
     and offer.price == new.price
+    and offer.currency == new.currency
 }
 
 pub fn record_in(edit state: State, tx: Tx, id: Str, offer_id: Str, new: NewOffer) -> Response {
@@ -90,6 +92,7 @@ pub fn record_in(edit state: State, tx: Tx, id: Str, offer_id: Str, new: NewOffe
     offered: new.offered,
     guaranteed: new.guaranteed,
     price: new.price,
+    currency: new.currency,
   }
 
   {

@@ -14,7 +14,7 @@ import ./people { NewPerson }
 import ./reports
 import ./state { State }
 import ./tower { Pricing }
-import ./units { Amount }
+import ./units { Amount, Currency }
 
 type Outcome<T, E> = replied(T) | refused(E)
 
@@ -34,7 +34,8 @@ fn reads_alike<T, E>(a: State, b: State, reply: fn(State) -> T fails E) -> Proof
 spec fn look_alike(a: State, b: State, member: Str, id: Str) -> Bool {
   match (a.seat(member, id)?.role, b.seat(member, id)?.role) {
     (none, none) => true
-    (some(:insurer), some(:insurer)) => a.charts.row(id) == b.charts.row(id)
+    (some(:insurer), some(:insurer)) => a.chart(id)?.name == b.chart(id)?.name
+      and a.chart(id)?.currency == b.chart(id)?.currency
       and have_same_lead(a, b, id)
       and a.tower(id) is some(first)
       and b.tower(id) is some(second)
@@ -86,7 +87,7 @@ pub type Write =
   | add_person(NewPerson)
   | remove_person(name: Text)
   | redraw(Edit)
-  | reprice(Pricing)
+  | reprice(Pricing, Currency?)
   | record(offer_id: Text, new: NewOffer)
   | withdraw(offer_id: Text)
 
@@ -97,7 +98,7 @@ fn reply_to(edit state: State, tx: Tx, id: Str, write: Write) -> http.Response {
     :add_person(new) => people.add_in(edit state, tx, id, new)
     :remove_person(name) => people.remove_in(edit state, tx, id, name)
     :redraw(change) => layers.redraw_in(edit state, tx, id, change)
-    :reprice(pricing) => layers.reprice_in(edit state, tx, id, pricing)
+    :reprice(pricing, currency) => layers.reprice_in(edit state, tx, id, pricing, currency)
     :record(offer_id, new) => offers.record_in(edit state, tx, id, offer_id, new)
     :withdraw(offer_id) => offers.withdraw_in(edit state, tx, id, offer_id)
   }

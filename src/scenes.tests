@@ -52,7 +52,7 @@ pub fn post_offer(
   price: Price? = none,
   currency: Text? = none,
 ) -> Reply {
-  var body = json.object()
+  body = json.object()
     .put("insurer", insurer)
     .put("from", from)
     .put("to", to)
@@ -60,7 +60,7 @@ pub fn post_offer(
     .put("guaranteed", guaranteed)
     .put("replaces", replaces)
     .put("price", price)
-  if currency is some(named) { body = body.put("currency", named) }
+    .put("currency", currency)
   broker.post("{chart}/offers", body.finish())
 }
 
@@ -75,8 +75,12 @@ pub fn post_price(
   was: Price? = none,
   currency: Text? = none,
 ) -> Reply {
-  var body = json.object().put("from", from).put("to", to).put("price", price).put("was", was)
-  if currency is some(named) { body = body.put("currency", named) }
+  body = json.object()
+    .put("from", from)
+    .put("to", to)
+    .put("price", price)
+    .put("was", was)
+    .put("currency", currency)
   broker.post("{chart}/layers/price", body.finish())
 }
 

@@ -2,16 +2,14 @@
 import server/private_rows { Private }
 import server/saved_state { Tx }
 import server/store
+import ./layer { Offer }
 import ./tower { Tower }
+import ./units { Currency }
 
 pub type ChartName = Text where 1 <= it.char_count() <= 200
 
-pub type Currency = Text
-  where it.size == 3 and it.bytes.all(letter => letter is 'A'..='Z'),
-    "must be three capital letters"
-
 // What a chart is about, which everyone on it may see.
-pub data Chart { name: ChartName, currency: Currency }
+pub data Chart { name: ChartName, currency: Currency, has_changed_currency: Bool = false }
 
 pub type Role = lead | broker | insurer
 
@@ -126,6 +124,14 @@ pub State is saved_state.Stored {
         }
       }
 
+      // No route makes an offer cover in a currency that it may not have been made in.
+      proved require every id: Text {
+        if before.has_cover_in_own_currency(id) { after.has_cover_in_own_currency(id) }
+      }
+
+      // A chart remembers that its currency has changed, and then takes no offer that names none.
+      proved require every id: Text { after.minds_currency_since(before, id) }
+
       // The rules on leads only look at the rows that changed. This says that that's enough.
       proved require every id: Text {
         if before.has_one_lead(id) { after.keeps_lead_of(before, id, tx.user_id) }
@@ -175,6 +181,28 @@ pub spec fn State.tower(self, chart: Str) -> Tower? {
 
 pub spec fn State.is_broker(self, member: Str, chart: Str) -> Bool {
   @seat(member, chart) is some(seat) and seat.role is :lead | :broker
+}
+
+// Whether each confirmed offer named the chart's currency, or named none and the chart has had no
+// other. That's so of a chart that was saved before offers could name one.
+spec fn State.has_cover_in_own_currency(self, id: Str) -> Bool {
+  chart = @chart(id) else return true
+  tower = @tower(id) else return true
+  every offer: Offer {
+    if tower.is_confirmed(offer) {
+      offer.currency == chart.currency
+        or (offer.currency is none and not chart.has_changed_currency)
+    }
+  }
+}
+
+spec fn State.minds_currency_since(self, was: State, id: Str) -> Bool {
+  (some(earlier), some(chart)) = (was.chart(id), @chart(id)) else return true
+  (some(earlier_tower), some(tower)) = (was.tower(id), @tower(id)) else return true
+  has_changed = earlier.has_changed_currency or chart.currency != earlier.currency
+  chart.has_changed_currency == has_changed and every offer: Offer {
+    if has_changed and offer.currency is none and tower.holds(offer) { earlier_tower.holds(offer) }
+  }
 }
 
 // Whether the chart has exactly one lead if it exists, and otherwise none.

@@ -1,10 +1,14 @@
-// Amounts of loss, bands of them, shares and prices.
+// Amounts of loss, their currencies, bands of them, shares and prices.
 import json { Json }
 
 pub type Money = Decimal(2)
 
 // The limit keeps an amount to 15 digits, which any JSON reader takes without rounding.
 pub type Amount = Money where 0 <= it <= 1_000_000_000_000
+
+pub type Currency = Text
+  where it.size == 3 and it.bytes.all(letter => letter is 'A'..='Z'),
+    "must be three capital letters"
 
 // The part of a loss that lies above `from`, up to `to`.
 pub data Band { from: Amount, to: Amount } where from < to
