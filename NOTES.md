@@ -1,17 +1,14 @@
 # Notes
 
 ## Open questions
-- Should offers stay confirmed when a chart's currency is corrected? The ticket doesn't say. An offer
-  on 10m–50m of USD isn't one on 10m–50m of CAD, and the service can't tell which the insurer was
-  shown. So by rule 3 each is kept but unconfirmed, and a broker has to record it again.
-- Should an offer or a pricing name its currency? Neither does, so one that arrives after a
-  correction is taken to be in the new currency, even if its broker hadn't seen the correction.
+None.
 
 ## Rules that must always hold
 1. No insurer is assigned more than it offered, or less than it was guaranteed.
 2. No layer is placed over 100%, and no part of a loss is in two layers.
-3. An offer on changed terms is unconfirmed. It counts as cover, or earns premium, only while its
-   layer has kept the band and price that it was made on, in the same currency.
+3. An offer on changed terms is unconfirmed. It counts as cover, or earns premium, only if its layer
+   had its band, price and currency when it arrived, and has kept them since. It doesn't matter
+   whether they were changed and changed back before it arrived.
 4. For any loss, the insurers' payments plus the uncovered amount equal that loss exactly.
 5. Every band that isn't fully placed is shown to the lead as a gap.
 6. One broker's edit never silently loses an offer that another recorded.
@@ -27,11 +24,12 @@
 13. Only a chart's lead can correct it.
 14. A correction loses nothing that was entered on the chart, beyond the name or currency that it
     replaces, and changes no other chart.
+15. No offer counts as cover or earns premium in a currency other than the one that it named, and a
+    chart whose currency has changed takes no offer or pricing that names none.
 
 ## Other rules
-- An offer's terms are the band of loss and the price that it was made on, in the chart's currency
-  at the time, and nothing else. No price matches only no price, so a layer's first price unconfirms
-  its offers.
+- An offer's terms are the band of loss, the price and the currency that it was made on, and nothing
+  else. No price matches only no price, so a layer's first price unconfirms its offers.
 - A new currency unconfirms every offer on the chart, priced or not, and changing it back confirms
   none. Every amount keeps its number, and layers keep their prices. A new name unconfirms nothing.
 - Of two corrections to the same field, the one that arrives last stands.
@@ -41,7 +39,10 @@
 - An offer doesn't come back if its layer is changed back, since the insurer may have used its
   capacity elsewhere. A broker has to record it again.
 - An offer that arrives before a layer has its terms stays unconfirmed until it's recorded again,
-  whether a split, an added layer or a pricing makes those terms. Only its `reason` changes.
+  whether a split, an added layer, a pricing or a correction makes those terms. Only its `reason`
+  changes.
+- An offer's currency isn't shown, and has no `reason` of its own. One in another currency than the
+  chart's can replace a confirmed offer, as one on an old band or price can.
 - An offer that would take a layer's guaranteed shares over 100% is refused. An unconfirmed offer's
   guarantee isn't counted.
 - Gross and commission are rounded down for each offer, and totals add up those rounded amounts.
@@ -54,7 +55,7 @@
   its offers overlap, even unconfirmed ones, and whatever the timing of its replies tells it. It
   learns of nobody on the chart but the lead. If it was scaled down, it can work out what the rest
   of that layer earns in all, but not who earns it.
-- An insurer has at most one offer on each band, whatever its price or status.
+- An insurer has at most one offer on each band, whatever its price, currency or status.
 - An unconfirmed offer stays listed until a broker replaces or withdraws it. After a split, record
   one half as a new offer and have the other replace the old one.
 - An offer is for more than 0%. Only brokers record offers, and only for an insurer on the chart.

@@ -19,8 +19,13 @@ or gets 403 `bad_join_code`. A code is 16 to 200 printable ASCII characters with
 server won't start with any other value, even an empty one. Wrong guesses aren't limited, so use a
 random code, as from `openssl rand -hex 16`. Setting or changing it leaves existing accounts alone.
 
-Data from before there were prices opens as it is. Once a layer or an offer has a price, those
-earlier builds refuse to start on it, so take a backup first if you may want to go back.
+Data from earlier builds opens as it is. But they refuse to start on data that uses what they lack:
+a price, an offer that names its currency, or a currency that this build has changed. So take a
+backup first if you may want to go back.
+
+A chart that was saved before offers could name a currency counts as never having changed its own,
+even if it had. Until its next change, it takes an offer or a pricing that names none to be in its
+present currency. The offers that it already has keep their statuses.
 
 To try a server that has no code, in another shell:
 
@@ -51,7 +56,7 @@ who is also one of its brokers. Someone who isn't on a chart gets 404, and the w
 A refusal is `{"error": code, "message": text}`. To retry a write safely, send an `Idempotency-Key`.
 
 A price is `{"premium": amount, "brokerage": percentage}`. The premium is for 100% of a layer, and
-is above 0. The brokerage is 0 if it's left out.
+is above 0. The brokerage is 0 if it's left out. A currency is three capital letters.
 
 | Route | Who | What it takes or gives |
 |-|-|-|
@@ -70,8 +75,8 @@ is above 0. The brokerage is 0 if it's left out.
 | `POST /charts/:id/layers/move` | brokers | `from`, a boundary or the top, and `to` |
 | `POST /charts/:id/layers/join` | brokers | `at`, a boundary to remove |
 | `POST /charts/:id/layers/add` | brokers | `from`, the top, and `to`, a higher one. The new layer is empty |
-| `POST /charts/:id/layers/price` | brokers | A layer's `from` and `to`, its new `price`, and `was`, the price that you saw, if it had one |
-| `POST /charts/:id/offers` | brokers | `insurer`, the band `from` and `to`, `offered`, and optionally `price`, `guaranteed` and `replaces` |
+| `POST /charts/:id/layers/price` | brokers | A layer's `from` and `to`, its new `price` and that price's `currency`, and `was`, the price that you saw, if it had one |
+| `POST /charts/:id/offers` | brokers | `insurer`, the band `from` and `to`, `offered`, `currency`, and optionally `price`, `guaranteed` and `replaces` |
 | `DELETE /charts/:id/offers/:offer_id` | brokers | |
 | `GET /charts/:id/gaps` | lead | Each layer that's short, with its `unplaced` percentage |
 | `GET /charts/:id/loss?amount=` | lead | The `payments` and the `uncovered` amount, in all and by layer |
@@ -90,9 +95,13 @@ arrives.
 - A pricing gets 409 `no_such_layer` if its band isn't a layer. If the layer already has that price
   it succeeds, and changes nothing. Otherwise it gets 409 `price_changed` unless `was` is the
   layer's price. A layer whose band changes loses its price.
-- An offer names the band and the price that the insurer was shown. It's confirmed if a layer has
-  both, and until either or the currency changes. Otherwise it's kept as unconfirmed, and is
-  assigned nothing.
+- An offer names the band, the price and the currency that the insurer was shown. It's confirmed if
+  a layer has all three when it arrives, and until one of them changes. Otherwise it's kept as
+  unconfirmed, and is assigned nothing.
+- An offer or a pricing whose `currency` is missing or null is in the chart's, until the chart's
+  first changes. From then on it gets 409 `currency_needed`, even if the currency is changed back.
+  A pricing in another currency than the chart's gets 409 `currency_changed`, even if the layer
+  already has that price. Those two come before the chart's other 409s.
 - An offer's `reason` is null if it's confirmed. Otherwise it's `band` if its band isn't a layer now,
   `price` if that layer has another price, or else `reconfirm`.
 - To change or reconfirm an offer, record the insurer's new answer with the old one's id in
@@ -100,7 +109,7 @@ arrives.
 - A correction leaves alone a field that's missing or null, and of two to the same field, the last
   stands. A new currency converts nothing: every band, price and offer keeps its numbers. But those
   are no longer the sums that the insurers agreed to, so every offer is unconfirmed until it's
-  recorded again. An offer or a pricing is taken to be in the chart's currency when it arrives.
+  recorded again.
 
 If a layer's confirmed offers come to over 100%, each gets its `guaranteed` part, and the rest of
 the layer is divided in proportion to what each offered beyond that.

@@ -108,13 +108,25 @@ pub fn correct_in(edit state: State, tx: Tx, id: Str, new: Correction) -> Respon
   viewer = access.writer_for(state, tx, id)
   viewer.permit(:manage)
   chart = access.chart(state, viewer)
-  corrected = Chart { name: new.name else chart.name, currency: new.currency else chart.currency }
-  if corrected.currency != chart.currency {
+  var corrected = Chart { ..chart, name: new.name else chart.name }
+  if new.currency is some(currency) and currency != chart.currency {
+    corrected.currency = currency
+    corrected.has_changed_currency = true
     access.save_tower(edit state, viewer, access.tower(state, viewer).in_new_currency())
   }
 
   state.charts.put(id, Private(id, corrected))
   Reply.respond(reply_for(state, viewer, id))
+}
+
+// Once a chart has had two currencies, an offer or a pricing that names none could be in either.
+pub fn check_currency_named(chart: Chart, named: Currency?) {
+  if named is none and chart.has_changed_currency {
+    fail error.conflict(
+      "This chart's currency has changed. Give the `currency` that these amounts are in.",
+      code: "currency_needed",
+    )
+  }
 }
 
 // Its reply is empty, and a repeat should get that even though the caller's seat has gone.

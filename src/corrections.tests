@@ -3,8 +3,8 @@ import json
 import tasks
 import server/scenarios { Reply, TestClient, anonymous, kill, start }
 import ./scenes {
-  bring_in, fields, fifty_m, new_chart, number, post_offer, post_price, rows, sign_up, ten_m,
-  upper_price, with_server,
+  bring_in, fields, fifty_m, new_chart, number, offer_upper, post_offer, post_price, rows, sign_up,
+  ten_m, upper_price, with_server,
 }
 
 with scenarios
@@ -21,9 +21,7 @@ fn set_up_mistyped() -> (Text, TestClient, TestClient, TestClient) {
 }
 
 // Records Atlas's 40% of the upper layer, and returns its id.
-fn record_offer(broker: TestClient, chart: Str, replaces: Text? = none) -> Text {
-  post_offer(broker, chart, "atlas", ten_m, fifty_m, 40, 0, replaces, upper_price).text_at("id")
-}
+fn record_offer(broker: TestClient, chart: Str) -> Text { offer_upper(broker, chart).text_at("id") }
 
 test "everyone on a chart sees its corrected name, which outlasts a restart" {
   with_server(() => {
@@ -91,7 +89,7 @@ test "a new currency unconfirms an offer until it's recorded again, even if it's
       expect number(ann.get("{chart}/loss?amount=20000000"), "uncovered") == "20000000"
     }
 
-    again = record_offer(bo, chart, replaces: id)
+    again = offer_upper(bo, chart, replaces: id, currency: "USD").text_at("id")
     expect rows(bo.get("{chart}/layers"), "layers.1.offers", "id status gross")
       == "{again} confirmed 240000"
   })
@@ -174,7 +172,7 @@ fn send_write(ann: TestClient, bo: TestClient, chart: Str, i: Int) -> Reply {
   match i {
     0 => client.patch(chart, `{"name":"Port"}`)
     1 => client.patch(chart, `{"currency":"CAD"}`)
-    else => post_offer(client, chart, "atlas", 0, ten_m, 10)
+    else => post_offer(client, chart, "atlas", 0, ten_m, 10, currency: "USD")
   }
 }
 
@@ -195,6 +193,6 @@ test "writes at the same time are all kept, and a currency is never saved withou
     retries = tasks.map_index(3, i => send_write(ann, bo, chart, i))
     expect retries.map(reply => reply.status()) == [200, 200, 201]
     expect fields(ann.get(chart), "name currency") == "Port CAD"
-    expect ann.get("{chart}/layers").contains(retries[2].text_at("id"))
+    expect ann.get("{chart}/layers").json_at("unconfirmed").contains(retries[2].text_at("id"))
   })
 }

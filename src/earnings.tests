@@ -9,7 +9,7 @@ fn earned(share: Share, premium: Premium, brokerage: Share) -> Text {
   made = Offer { ..offer("a", 0, 10, share), price }
   var tower = tower_with([])
   tower.reprice(Pricing { band: made.band, price, was: none })
-  tower.record(made)
+  tower.record(made, "USD")
   Earnings { gross, commission, net } = of(signing.all_lines(tower)[0])
   "{gross} / {commission} / {net}"
 }

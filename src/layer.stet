@@ -23,6 +23,9 @@ pub data Offer {
 
 pub fn Offer.terms(self) -> Terms { Terms { band: @band, price: @price } }
 
+// An offer that names no currency is in its chart's.
+pub fn Offer.is_in(self, currency: Currency) -> Bool { @currency is none or @currency == currency }
+
 // `offers` are the confirmed ones, oldest first.
 pub type Layer {
   pub readonly band: Band,

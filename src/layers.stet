@@ -6,6 +6,7 @@ import server/saved_state { Tx }
 import server/verbs { Verbs }
 import ./access
 import ./boundaries { Conflict, Edit }
+import ./charts
 import ./earnings { Earnings }
 import ./layer { Layer, Offer, Terms }
 import ./reasons { Reason }
@@ -250,9 +251,14 @@ pub fn reprice_in(
       and (currency == chart.currency or (currency is none and not chart.has_changed_currency))
   }
 
-  // A broker's price is saved just if that layer has it already, or has the one that they saw.
-  claim if (old state).tower(id) is some(was) {
-    succeeds == ((old state).is_broker(tx.user_id, id) and was.can_reprice(pricing))
+  // A broker's price is saved just if it's in the chart's currency, and that layer has it already
+  // or has the one that they saw.
+  claim if (old state).tower(id) is some(was) and (old state).chart(id) is some(chart) {
+    succeeds
+      == ((old state).is_broker(tx.user_id, id)
+        and chart.understands(currency)
+        and (currency else chart.currency) == chart.currency
+        and was.can_reprice(pricing))
   }
 
   claim if succeeds {
@@ -264,6 +270,15 @@ pub fn reprice_in(
 
   viewer = access.writer_for(state, tx, id)
   var tower = access.tower(state, viewer)
+  chart = access.chart(state, viewer)
+  charts.check_currency_named(chart, currency)
+  if currency is some(named) and named != chart.currency {
+    fail error.conflict(
+      "That isn't the chart's currency now. Read the chart again.",
+      code: "currency_changed",
+    )
+  }
+
   tower.reprice(pricing) catch conflict { fail price_refusal(conflict) }
   access.save_tower(edit state, viewer, tower)
   http.empty(204)

@@ -15,16 +15,37 @@ fn set_up_customer(name: Str) -> Customer {
   spare = bring_in(lead, chart, "{name}-spare", "broker")
   expect lead.patch(chart, `{"name":"Harbour","currency":"CAD"}`).status() == 200
   expect broker.post("{chart}/layers/split", `{"at":40}`).status() == 200
-  first = post_offer(broker, chart, insurer.name, 0, 40, 70, 60)
-  expect post_offer(broker, chart, insurer.name, 0, 40, 80, 60, first.text_at("id")).status() == 201
-  expect post_offer(broker, chart, insurer.name, 40, 70, 30).status() == 201
+  first = post_offer(broker, chart, insurer.name, 0, 40, 70, 60, currency: "CAD")
+  expect post_offer(
+    broker,
+    chart,
+    insurer.name,
+    0,
+    40,
+    80,
+    60,
+    first.text_at("id"),
+    currency: "CAD",
+  ).status() == 201
+  expect post_offer(broker, chart, insurer.name, 40, 70, 30, currency: "CAD").status() == 201
   expect broker.post("{chart}/layers/split", `{"at":60}`).status() == 200
   expect broker.post("{chart}/layers/move", `{"from":60,"to":70}`).status() == 200
   expect broker.post("{chart}/layers/join", `{"at":70}`).status() == 200
   expect broker.post("{chart}/layers/add", `{"from":100,"to":120}`).status() == 200
-  expect post_price(broker, chart, 100, 120, priced(4, 10)).status() == 200
-  expect post_price(broker, chart, 100, 120, priced(5, 10), was: priced(4, 10)).status() == 200
-  expect post_offer(broker, chart, insurer.name, 100, 120, 30, price: priced(5, 10)).status() == 201
+  expect post_price(broker, chart, 100, 120, priced(4, 10), currency: "CAD").status() == 200
+  expect post_price(broker, chart, 100, 120, priced(5, 10), was: priced(4, 10), currency: "CAD")
+      .status()
+    == 200
+  expect post_offer(
+    broker,
+    chart,
+    insurer.name,
+    100,
+    120,
+    30,
+    price: priced(5, 10),
+    currency: "CAD",
+  ).status() == 201
   Customer {
     people: [lead, broker, insurer],
     refused: [

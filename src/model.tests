@@ -26,6 +26,7 @@ data Entry {
   guaranteed: Int,
   quote: Quote?,
   currency: Currency,
+  names_currency: Bool,
   is_confirmed: Bool,
 }
 
@@ -89,7 +90,7 @@ fn Model.record(edit self, entry: Entry, replaces: Int?) -> Bool {
   same_band = others.filter(it => it.from == entry.from and it.to == entry.to)
   if same_band.any(it => it.insurer == entry.insurer) { return false }
   guaranteed = same_band.filter(it => it.is_confirmed).sum(it => it.guaranteed)
-  is_counted = entry.quote == @quotes.get((entry.from, entry.to))
+  is_counted = entry.quote == @quotes.get((entry.from, entry.to)) and entry.currency == @currency
   if is_counted and guaranteed + entry.guaranteed > whole { return false }
   @entries = others + [entry]
   true
@@ -167,7 +168,8 @@ type QuotePick = Int where 0 <= it <= 4
 // The price that someone saw on a layer.
 type Seen = present | no_price | other(QuotePick)
 
-// A stale offer is on any band. Another is on one of the present layers.
+// A stale offer is on any band. Another is on one of the present layers. One that names no currency
+// is in the chart's.
 data Terms {
   who: Who,
   layer: Pick,
@@ -175,6 +177,7 @@ data Terms {
   offered: Weight,
   guaranteed: Weight,
   price: Seen,
+  currency: Currency?,
 }
 
 type Step =
@@ -218,6 +221,8 @@ fn price_for(quote: Quote) -> Price {
   Price { premium: Money.units(quote.premium), brokerage: Percent.units(quote.brokerage) }
 }
 
+fn code_for(currency: Currency) -> units.Currency { currency.name.upper_ascii() }
+
 fn entry_for(model: Model, id: Int, terms: Terms) -> Entry {
   (from, to) = band_for(model, terms.layer, terms.is_stale)
   quote = quote_for(model, (from, to), terms.price)
@@ -231,7 +236,8 @@ fn entry_for(model: Model, id: Int, terms: Terms) -> Entry {
     offered,
     guaranteed,
     quote,
-    currency: model.currency,
+    currency: terms.currency else model.currency,
+    names_currency: terms.currency is not none,
     is_confirmed: true,
   }
 }
@@ -244,6 +250,7 @@ fn offer_for(entry: Entry) -> Offer {
     offered: Percent.units(entry.offered),
     guaranteed: Percent.units(entry.guaranteed),
     price: entry.quote.map(price_for),
+    currency: if entry.names_currency { code_for(entry.currency) } else { none },
   }
 }
 
@@ -275,11 +282,13 @@ fn take_step(edit tower: Tower, edit model: Model, id: Int, step: Step) {
     }
     :record(terms) => {
       entry = entry_for(model, id, terms)
-      expect succeeds_in(() => tower.record(offer_for(entry))) == model.record(entry, none)
+      expect succeeds_in(() => tower.record(offer_for(entry), code_for(model.currency)))
+        == model.record(entry, none)
     }
     :replace(back, terms) => {
       entry = entry_for(model, id, terms)
-      is_taken = succeeds_in(() => tower.replace("{id - back}", offer_for(entry)))
+      is_taken =
+        succeeds_in(() => tower.replace("{id - back}", offer_for(entry), code_for(model.currency)))
       expect is_taken == model.record(entry, id - back)
     }
     :withdraw(back) => {
@@ -357,8 +366,8 @@ fn compare_premiums(tower: Tower, model: Model) {
 
 type Loss = Int where 0 <= it <= 9_000
 
-// The chart starts with `opening` on it, at its layers' prices, so that they're often
-// oversubscribed.
+// The chart starts with `opening` on it, at its layers' prices and in its currency, so that they're
+// often oversubscribed.
 test "the chart agrees with a plain model" (
   prices: [QuotePick?; 2],
   opening: [Terms; 6],
@@ -372,7 +381,7 @@ test "the chart agrees with a plain model" (
   }
 
   for terms in opening {
-    first_steps.push(:record(Terms { ..terms, price: :present }))
+    first_steps.push(:record(Terms { ..terms, price: :present, currency: none }))
   }
 
   for id, step in first_steps + steps {

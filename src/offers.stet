@@ -5,6 +5,7 @@ import server/http { Created, Reply, Request, Response, SignedIn }
 import server/saved_state { Tx }
 import server/verbs { Verbs }
 import ./access { Viewer }
+import ./charts
 import ./layer { Insurer, Offer }
 import ./layers { OfferReply }
 import ./signing
@@ -59,13 +60,15 @@ pub fn record_in(edit state: State, tx: Tx, id: Str, offer_id: Str, new: NewOffe
   claim if succeeds {
     (old state).tower(id) is some(was)
       and state.tower(id) is some(now)
+      and state.chart(id) is some(chart)
+      and chart.understands(new.currency)
       and now.may_follow(was)
       and now.keeps_terms_of(was)
       and now.keeps_offers_of(was, new.replaces)
       and any offer: Offer {
         offer.id == offer_id
           and is_as_sent(old state, tx, id, new, offer)
-          and now.is_confirmed(offer) == now.has_terms_of(offer)
+          and now.is_confirmed(offer) == now.confirms(offer, chart.currency)
           and every other: Offer {
             now.holds(other) == (other == offer or (was.holds(other) and other.id != new.replaces))
           }
@@ -73,11 +76,14 @@ pub fn record_in(edit state: State, tx: Tx, id: Str, offer_id: Str, new: NewOffe
   }
 
   // A broker's offer is saved whenever the chart can take it.
-  claim if (old state).is_broker(tx.user_id, id) and (old state).tower(id) is some(was) {
+  claim if (old state).is_broker(tx.user_id, id)
+      and (old state).tower(id) is some(was)
+      and (old state).chart(id) is some(chart)
+      and chart.understands(new.currency) {
     every offer: Offer {
       if offer.id == offer_id
           and is_as_sent(old state, tx, id, new, offer)
-          and can_take(was, offer, new.replaces) {
+          and can_take(was, offer, new.replaces, chart.currency) {
         succeeds
       }
     }
@@ -85,6 +91,8 @@ pub fn record_in(edit state: State, tx: Tx, id: Str, offer_id: Str, new: NewOffe
 
   viewer = access.writer_for(state, tx, id)
   var tower = access.tower(state, viewer)
+  chart = access.chart(state, viewer)
+  charts.check_currency_named(chart, new.currency)
   offer = Offer {
     id: offer_id,
     insurer: insurer_named(state, tx, viewer, new.insurer),
@@ -96,14 +104,18 @@ pub fn record_in(edit state: State, tx: Tx, id: Str, offer_id: Str, new: NewOffe
   }
 
   {
-    if new.replaces is some(earlier) { tower.replace(earlier, offer) } else { tower.record(offer) }
+    if new.replaces is some(earlier) {
+      tower.replace(earlier, offer, chart.currency)
+    } else {
+      tower.record(offer, chart.currency)
+    }
   } catch reason {
     fail refusal(reason)
   }
 
   // This is the offer that the second claim is about.
   prove is_as_sent(state, tx, id, new, offer)
-    and tower.is_confirmed(offer) == tower.has_terms_of(offer)
+    and tower.is_confirmed(offer) == tower.confirms(offer, chart.currency)
 
   lines = signing.all_lines(tower)
   recorded = lines.first_where(line => line.offer.id == offer.id) else panic("it was just recorded")
@@ -112,8 +124,12 @@ pub fn record_in(edit state: State, tx: Tx, id: Str, offer_id: Str, new: NewOffe
   Created(reply).respond()
 }
 
-spec fn can_take(was: Tower, offer: Offer, replaces: Text?) -> Bool {
-  if replaces is some(id) { was.can_replace(id, offer) } else { was.has_room_for(offer) }
+spec fn can_take(was: Tower, offer: Offer, replaces: Text?, currency: Currency) -> Bool {
+  if replaces is some(id) {
+    was.can_replace(id, offer, currency)
+  } else {
+    was.has_room_for(offer, currency)
+  }
 }
 
 fn insurer_named(state: State, tx: Tx, viewer: Viewer, name: Str) -> Insurer {

@@ -13,6 +13,6 @@ pub fn tower_with(offers: [Offer]) -> Tower {
   var made = Tower(100)
   made.redraw(:split(10))
   made.redraw(:split(50))
-  for one in offers { made.record(one) }
+  for one in offers { made.record(one, "USD") }
   made
 }

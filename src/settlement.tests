@@ -31,6 +31,6 @@ test "a fraction of a cent is left uncovered" {
 
 test "the largest loss doesn't overflow" {
   var tower = Tower(1_000_000_000_000)
-  tower.record(offer("a", 0, 1_000_000_000_000, 99.9999))
+  tower.record(offer("a", 0, 1_000_000_000_000, 99.9999), "USD")
   expect outcome(tower, 1_000_000_000_000) == "a 999999000000.00, 1000000.00 uncovered"
 }

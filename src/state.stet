@@ -8,8 +8,14 @@ import ./units { Currency }
 
 pub type ChartName = Text where 1 <= it.char_count() <= 200
 
-// What a chart is about, which everyone on it may see.
+// What a chart is about, which everyone on it may see. `has_changed_currency` stays true if the
+// currency is changed back.
 pub data Chart { name: ChartName, currency: Currency, has_changed_currency: Bool = false }
+
+// Whether a request that gives this currency, or none, leaves no doubt about which it means.
+pub spec fn Chart.understands(self, named: Currency?) -> Bool {
+  named is not none or not @has_changed_currency
+}
 
 pub type Role = lead | broker | insurer
 

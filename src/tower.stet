@@ -2,7 +2,7 @@
 import server/store
 import ./boundaries { Edit }
 import ./layer { Layer, Offer, Terms }
-import ./units { Amount, Band, Price }
+import ./units { Amount, Band, Currency, Price }
 
 // An offer is confirmed while it's in a layer. It moves to `unconfirmed` when that layer's band or
 // price changes, or the chart's currency does, and nothing moves it back.
@@ -283,30 +283,34 @@ pub type Refusal = no_such_offer | other_insurer | offer_exists | over_guarantee
 
 const max_offers = 2_000
 
+// Whether a new offer has to be confirmed. Here and below, `currency` is the chart's.
+pub spec fn Tower.confirms(self, offer: Offer, currency: Currency) -> Bool {
+  @has_terms_of(offer) and (offer.currency is none or offer.currency == currency)
+}
+
 // Whether a new offer has to be taken.
-pub spec fn Tower.has_room_for(self, offer: Offer) -> Bool {
+pub spec fn Tower.has_room_for(self, offer: Offer, currency: Currency) -> Bool {
   is_repeat = any other: Offer {
     @holds(other) and other.insurer.id == offer.insurer.id and other.band == offer.band
   }
 
-  is_over_guaranteed = any layer in @layers {
+  is_over_guaranteed = @confirms(offer, currency) and any layer in @layers {
     layer.band == offer.band
-      and layer.price == offer.price
       and layer.offers.sum(other => other.guaranteed) + offer.guaranteed > 100
   }
 
   not is_repeat and not is_over_guaranteed and @offer_count() < 2_000
 }
 
-// Whether this is `was` with one more offer, which is confirmed if a layer has its terms, and is
-// otherwise unconfirmed. Every layer and every other offer is as it was.
-pub spec fn Tower.adds(self, was: Tower, offer: Offer) -> Bool {
+// Whether this is `was` with one more offer, which is confirmed if it has to be, and is otherwise
+// unconfirmed. Every layer and every other offer is as it was.
+pub spec fn Tower.adds(self, was: Tower, offer: Offer, currency: Currency) -> Bool {
+  is_cover = was.confirms(offer, currency)
   @keeps_terms_of(was)
-    and @unconfirmed
-      == if was.has_terms_of(offer) { was.unconfirmed } else { was.unconfirmed + [offer] }
+    and @unconfirmed == if is_cover { was.unconfirmed } else { was.unconfirmed + [offer] }
     and every i, layer in was.layers {
       @layers[i].offers
-        == if layer.terms() == offer.terms() { layer.offers + [offer] } else { layer.offers }
+        == if is_cover and layer.band == offer.band { layer.offers + [offer] } else { layer.offers }
     }
 }
 
@@ -320,18 +324,18 @@ pub spec fn Tower.drops(self, was: Tower, id: Str) -> Bool {
     }
 }
 
-// If no layer has the offer's terms, as when another broker has just changed them, the offer is
-// kept as unconfirmed. That's how it would have ended had it arrived first.
-pub fn Tower.record(edit self, offer: Offer) {
+// If no layer has the offer's terms in its currency, as when another broker has just changed them,
+// the offer is kept as unconfirmed. That's how it would have ended had it arrived first.
+pub fn Tower.record(edit self, offer: Offer, currency: Currency) {
   require @is_unused(offer.id)
   claim if fails { self == old self }
   claim if succeeds {
     every other: Offer { @holds(other) == (other == offer or (old self).holds(other)) }
   }
 
-  claim succeeds == (old self).has_room_for(offer)
-  claim if succeeds { @adds(old self, offer) }
-  claim if succeeds { @is_confirmed(offer) == @has_terms_of(offer) }
+  claim succeeds == (old self).has_room_for(offer, currency)
+  claim if succeeds { @adds(old self, offer, currency) }
+  claim if succeeds { @is_confirmed(offer) == @confirms(offer, currency) }
   claim @keeps_offers_of(old self, none) and @keeps_terms_of(old self)
 
   offers = @offers()
@@ -340,7 +344,8 @@ pub fn Tower.record(edit self, offer: Offer) {
   }
 
   if offers.size >= max_offers { fail Refusal.too_many_offers }
-  if @layers.find_where(layer => layer.terms() == offer.terms()) is some(index) {
+  if offer.is_in(currency)
+      and @layers.find_where(layer => layer.terms() == offer.terms()) is some(index) {
     if not @layers[index].add(offer) { fail Refusal.over_guaranteed }
   } else {
     @unconfirmed.push(offer)
@@ -370,19 +375,19 @@ pub fn Tower.withdraw(edit self, id: Str) -> Offer? {
 }
 
 // Whether the id is of one of this insurer's offers, and there's room for the new one without it.
-pub spec fn Tower.can_replace(self, id: Str, offer: Offer) -> Bool {
+pub spec fn Tower.can_replace(self, id: Str, offer: Offer, currency: Currency) -> Bool {
   is_own = every earlier: Offer {
     if @holds(earlier) and earlier.id == id { earlier.insurer.id == offer.insurer.id }
   }
 
   @has_id(id) and is_own and every rest: Tower {
-    if rest.drops(self, id) { rest.has_room_for(offer) }
+    if rest.drops(self, id) { rest.has_room_for(offer, currency) }
   }
 }
 
 // Records an insurer's new answer in place of an earlier one. Of two brokers who replace the same
 // offer, the second is refused.
-pub fn Tower.replace(edit self, id: Str, offer: Offer) {
+pub fn Tower.replace(edit self, id: Str, offer: Offer, currency: Currency) {
   require @is_unused(offer.id)
   claim if fails { self == old self }
   claim if succeeds {
@@ -394,7 +399,9 @@ pub fn Tower.replace(edit self, id: Str, offer: Offer) {
   // It's a withdrawal and then a new offer from the same insurer, and is taken if both can be.
   claim if succeeds {
     any between: Tower {
-      between.drops(old self, id) and between.has_room_for(offer) and @adds(between, offer)
+      between.drops(old self, id)
+        and between.has_room_for(offer, currency)
+        and @adds(between, offer, currency)
     }
   }
 
@@ -404,13 +411,13 @@ pub fn Tower.replace(edit self, id: Str, offer: Offer) {
     }
   }
 
-  claim if (old self).can_replace(id, offer) { succeeds }
-  claim if succeeds { @is_confirmed(offer) == @has_terms_of(offer) }
+  claim if (old self).can_replace(id, offer, currency) { succeeds }
+  claim if succeeds { @is_confirmed(offer) == @confirms(offer, currency) }
   claim @keeps_offers_of(old self, id) and @keeps_terms_of(old self)
 
   var next = self
   earlier = next.withdraw(id) else fail Refusal.no_such_offer
   if earlier.insurer.id != offer.insurer.id { fail Refusal.other_insurer }
-  next.record(offer)
+  next.record(offer, currency)
   self = next
 }

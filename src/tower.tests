@@ -27,7 +27,7 @@ test "an offer stays unconfirmed when its layer is changed back, until it's reco
   expect tower.unconfirmed == [first] and tower.layers[0].offers == []
 
   again = Offer { ..first, id: "again" }
-  tower.replace(first.id, again)
+  tower.replace(first.id, again, "USD")
   expect tower.unconfirmed == [] and tower.layers[0].offers == [again]
 }
 
@@ -37,7 +37,7 @@ test "an offer and an edit of the layers merge the same way in either order" {
   var offer_first = tower_with([made]), edit_first = tower_with([])
   offer_first.redraw(change)
   edit_first.redraw(change)
-  edit_first.record(made)
+  edit_first.record(made, "USD")
   expect offer_first == edit_first
 }
 
@@ -47,7 +47,7 @@ test "an offer and a change of its layer's price merge the same way in either or
   var offer_first = tower_with([made]), price_first = tower_with([])
   offer_first.reprice(pricing)
   price_first.reprice(pricing)
-  price_first.record(made)
+  price_first.record(made, "USD")
   expect offer_first == price_first
   expect offer_first.unconfirmed.has(made) == (made.band == pricing.band)
 }
@@ -58,7 +58,7 @@ test "a new currency keeps every band, price and offer, and leaves no offer conf
   priced = Offer { ..offer("a", 10, 50, 30), price }
   var tower = tower_with([unpriced, stale])
   tower.reprice(Pricing { band: priced.band, price, was: none })
-  tower.record(priced)
+  tower.record(priced, "USD")
   expect tower.unconfirmed == [stale]
 
   corrected = tower.in_new_currency()
@@ -71,22 +71,22 @@ test "an offer is only overwritten by naming it" {
   first = offer("a", 0, 10, 20)
   second = Offer { ..first, id: "second", offered: 25 }
   var tower = tower_with([first])
-  expect tower.record(second) fails :offer_exists
-  expect tower.replace(first.id, offer("b", 0, 10, 5)) fails :other_insurer
-  tower.replace(first.id, second)
-  expect tower.replace(first.id, Offer { ..first, id: "third" }) fails :no_such_offer
+  expect tower.record(second, "USD") fails :offer_exists
+  expect tower.replace(first.id, offer("b", 0, 10, 5), "USD") fails :other_insurer
+  tower.replace(first.id, second, "USD")
+  expect tower.replace(first.id, Offer { ..first, id: "third" }, "USD") fails :no_such_offer
   expect tower.offers() == [second]
 }
 
 test "a layer's guarantees can come to 100%, and no more" {
   var tower = tower_with([offer("a", 0, 10, 70, 60)])
-  expect tower.record(offer("b", 0, 10, 50, 40.0001)) fails :over_guaranteed
-  tower.record(offer("b", 0, 10, 50, 40))
-  tower.record(offer("c", 0, 10, 50))
+  expect tower.record(offer("b", 0, 10, 50, 40.0001), "USD") fails :over_guaranteed
+  tower.record(offer("b", 0, 10, 50, 40), "USD")
+  tower.record(offer("c", 0, 10, 50), "USD")
   expect tower.layers[0].offers.size == 3
 }
 
 test "a chart has at most 2,000 offers" {
   var tower = tower_with(List.filled_by(2_000, i => offer("{i}", 0, 10, 1)))
-  expect tower.record(offer("a", 0, 20, 1)) fails :too_many_offers
+  expect tower.record(offer("a", 0, 20, 1), "USD") fails :too_many_offers
 }

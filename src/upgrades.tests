@@ -2,10 +2,14 @@
 import bytes
 import codec
 import json
+import ./charts
+import ./layer { Offer }
 import ./premiums
 import ./reasons
+import ./samples
 import ./settlement
 import ./signing
+import ./state { Chart }
 import ./tower { Pricing, Tower }
 import ./units { Band, Price }
 
@@ -34,4 +38,28 @@ test "a chart from before there were prices keeps its cover, until that layer is
   expect reasons.of(signing.all_lines(tower)[0], tower.terms()) == :price
   after = premiums.of(tower)
   expect after.unpriced.is_empty() and after.unplaced == 600_000
+}
+
+// The last build whose offers named no currency wrote these, for a chart that it had corrected to
+// GBP. Atlas's 40% of 10m-50m is from before the correction, and its 25% of 0-10m from after.
+const corrected_chart = "82df30c45b44506f727443474250"
+
+const corrected_tower: Text =
+  "82e81e11fba203d32d6e4e32ab82610ab8151b00ca9a3b00e0a106d32d6e4e6657d85df4d6c1f682610ab815"
+    + "1b00ca9a3b00e000413282df30d85d4561746c61734561746c61731a90d00382610ab8151c00f2052a011b00"
+    + "ca9a3b82be150ed61a48e8011b0087930360a106d32d6e4e6657d85df4d6c1f682610ab8151c00f2052a011b"
+    + "00ca9a3b82be150ed61a48e8011b0087930300413182df30d85d4561746c61734561746c61731a801a06"
+
+test "a chart that was corrected before offers named a currency counts as never changed" {
+  chart_row = codec.from_hex(corrected_chart) else panic("that's hex")
+  tower_row = codec.from_hex(corrected_tower) else panic("that's hex")
+  chart = bytes.read_row<Chart>(chart_row) else panic("the old chart can't be read")
+  var tower = bytes.read_row<Tower>(tower_row) else panic("the old tower can't be read")
+  expect chart.currency == "GBP"
+  expect charts.check_currency_named(chart, none) succeeds
+
+  unnamed = Offer { ..samples.offer("boreal", 0, 10_000_000, 30), currency: none }
+  tower.record(unnamed, chart.currency)
+  expect signing.all_lines(tower).map(line => (line.offer.offered, line.status))
+    == [(25, :confirmed), (30, :confirmed), (40, :unconfirmed)]
 }

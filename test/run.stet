@@ -26,6 +26,7 @@ data NewOffer is Json {
   price: Price,
   offered: Int,
   guaranteed: Int,
+  currency: Text,
 }
 
 data Offer { share: Percent, gross: Money, reason: Text? }
@@ -106,6 +107,7 @@ fn fill(lead: web.Client, id: Str) {
         price,
         offered: 20,
         guaranteed: 5,
+        currency: "USD",
       }
 
       _ = lead.post_json<Created>("/charts/{id}/offers", json.encode(offer))
