@@ -1,8 +1,8 @@
 // Requests that are repeated with their Idempotency-Key, and what's stored for them.
 import server/scenarios { Call, TestClient, served_routes, stored_rows }
 import ./scenes {
-  bands, new_chart, person, post_offer, post_price, priced, rows, set_up_placement, sign_up,
-  with_server,
+  bands, is_conflict, new_chart, offer_upper, person, post_offer, post_price, priced, restart, rows,
+  set_up_placement, set_up_unplaced, sign_up, with_server,
 }
 import ./units { Money }
 
@@ -99,6 +99,37 @@ test "a repeated pricing isn't made again, even if the layer is back at the pric
     expect rows(post_price(repeater, chart, 0, 100, low, high), "layers", "price") == "4 at 10"
     expect post_price(ann, chart, 0, 100, high, low).status() == 200
     expect rows(post_price(repeater, chart, 0, 100, low, high), "layers", "price") == "5 at 10"
+  })
+}
+
+test "a refused offer that's repeated doesn't bring back cover that was withdrawn" {
+  with_server(() => {
+    (chart, _, bo, cy) = set_up_unplaced()
+    id = offer_upper(cy, chart).text_at("id")
+    repeater = bo.with_header("idempotency-key", "offer")
+    expect is_conflict(offer_upper(repeater, chart), "offer_exists")
+    expect cy.delete("{chart}/offers/{id}").status() == 204
+
+    expect is_conflict(offer_upper(repeater, chart), "offer_exists")
+    restart()
+    expect is_conflict(offer_upper(repeater, chart), "offer_exists")
+    expect not cy.get("{chart}/layers").contains("atlas")
+
+    afresh = if each(false, true) { bo.with_header("idempotency-key", "new") } else { bo }
+    expect offer_upper(afresh, chart).status() == 201
+  })
+}
+
+test "a refused join that's repeated doesn't remove a boundary that has come back" {
+  with_server(() => {
+    (chart, _, bo, cy) = set_up_unplaced()
+    join = bo.with_header("idempotency-key", "join")
+      .new_request("POST", "{chart}/layers/join", `{"at":10000000}`)
+    expect cy.post("{chart}/layers/move", `{"from":10000000,"to":15000000}`).status() == 200
+    expect is_conflict(join.send(), "no_such_boundary")
+    expect cy.post("{chart}/layers/move", `{"from":15000000,"to":10000000}`).status() == 200
+    expect is_conflict(join.send(), "no_such_boundary")
+    expect cy.get("{chart}/layers").int_at("layers.size") == 2
   })
 }
 
