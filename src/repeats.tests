@@ -1,8 +1,9 @@
 // Requests that are repeated with their Idempotency-Key, and what's stored for them.
-import server/scenarios { Call, TestClient, served_routes, stored_rows }
+import tasks
+import server/scenarios { Call, TestClient, served_routes, stored_rows, wait }
 import ./scenes {
-  bands, is_conflict, new_chart, offer_upper, person, post_offer, post_price, priced, restart, rows,
-  set_up_placement, set_up_unplaced, sign_up, with_server,
+  bands, bring_in, is_conflict, new_chart, offer_upper, person, post_offer, post_price, priced,
+  restart, rows, set_up_placement, set_up_unplaced, sign_up, with_server,
 }
 import ./units { Money }
 
@@ -215,6 +216,98 @@ test "once a lead has deleted a chart, the only write to it that can be repeated
       } else if write.path.starts_with(chart) {
         expect is_refused_as_new(write)
       }
+    }
+  })
+}
+
+fn with_key(write: Call, key: Str) -> Call {
+  others = write.headers.filter(((name, _)) => name != "idempotency-key")
+  Call { ..write, headers: others + [("idempotency-key", key)] }
+}
+
+fn all_of(lead: TestClient, chart: Str) -> List<Text> {
+  ["", "/people", "/layers"].map(page => lead.get("{chart}{page}").body)
+}
+
+type Pick = Int where 0 <= it < 100
+
+test "whatever is written meanwhile, a write that got 409 gets it again, and changes nothing" (
+  picks: [Pick; 16],
+) {
+  set_time_limit(2m)
+  with_server(() => {
+    (chart, ann, _, _, _) = set_up_placement()
+    writes = every_write(ann, chart)
+      .filter(it => it.path.starts_with(chart) and not (it.method == "DELETE" and it.path == chart))
+    var refused = List<(Call, Text)>()
+    for i, pick in picks {
+      write = with_key(writes[pick % writes.size], "pick-{i}")
+      first = write.send()
+      if first.status() == 409 { refused.push((write, first.body)) }
+
+      before = all_of(ann, chart)
+      for (earlier, refusal) in refused {
+        repeat = earlier.send()
+        expect repeat.status() == 409 and repeat.body == refusal
+      }
+
+      expect all_of(ann, chart) == before
+    }
+  })
+}
+
+test "a refusal is kept for a day, even if its key is sent with another request" {
+  with_server(() => {
+    (chart, _, bo, cy) = set_up_unplaced()
+    id = offer_upper(cy, chart).text_at("id")
+    repeater = bo.with_header("idempotency-key", "offer")
+    expect is_conflict(offer_upper(repeater, chart), "offer_exists")
+    expect is_conflict(offer_upper(repeater, chart, each("boreal", "nobody")), "key_reused")
+    expect cy.delete("{chart}/offers/{id}").status() == 204
+
+    wait(23h + 59m)
+    expect is_conflict(offer_upper(repeater, chart), "offer_exists")
+    wait(2m)
+    expect offer_upper(repeater, chart).status() == 201
+  })
+}
+
+test "someone who was refused for a full chart isn't added by a repeat, once there's room" {
+  set_time_limit(5m)
+  with_server(() => {
+    (chart, ann, _, _, _) = set_up_placement()
+    for i in 4..500 { _ = bring_in(ann, chart, "broker{i}", "broker") }
+    _ = sign_up("cy")
+    add = ann.with_header("idempotency-key", "add")
+      .new_request("POST", "{chart}/people", person("cy", "broker"))
+    first = add.send()
+    expect is_conflict(first, "conflict")
+    expect first.text_at("message") == "This chart has too many people."
+
+    expect ann.delete("{chart}/people/bo").status() == 204
+    expect add.send().body == first.body
+    expect with_key(add, "new").send().status() == 201
+  })
+}
+
+// This runs many times, each with a different order, crash, power loss or disk fault.
+test "whatever fails, an offer that got 409 isn't recorded by its twin or its repeat" {
+  set_time_limit(2m)
+  with_server(() => {
+    (chart, _, bo, cy) = set_up_unplaced()
+    withdrawal = "{chart}/offers/{offer_upper(cy, chart).text_at("id")}"
+    (repeater, withdrawer) =
+      (bo.with_header("idempotency-key", "offer"), cy.with_header("idempotency-key", "withdrawal"))
+    replies = simulate(() => tasks.map_index(3, i => {
+      if i == 1 { withdrawer.delete(withdrawal) } else { offer_upper(repeater, chart) }
+    }))
+
+    expect withdrawer.delete(withdrawal).status() == 204
+    repeat = offer_upper(repeater, chart)
+    expect repeat.status() == 201 or is_conflict(repeat, "offer_exists")
+    expect cy.get("{chart}/layers").contains("atlas") == (repeat.status() == 201)
+    for reply in [replies[0], replies[2]] {
+      if reply.end is :status(201 | 409) { expect reply.body == repeat.body }
     }
   })
 }
