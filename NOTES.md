@@ -26,6 +26,8 @@ None.
     replaces, and changes no other chart.
 15. No offer counts as cover or earns premium in a currency other than the one that it named, and a
     chart whose currency has changed takes no offer or pricing that names none.
+16. A write that a chart refused with 409 is never carried out by repeating it with its key within a
+    day.
 
 ## Other rules
 - An offer's terms are the band of loss, the price and the currency that it was made on, and nothing
@@ -75,13 +77,27 @@ None.
 - Nobody has to agree to be on a chart. Any lead can add any account, and only the lead removes it.
 - A member has one role on a chart. The lead can't be removed or changed, and an insurer can't be
   removed while it has offers. What a removed broker recorded stays.
-- A request that's repeated with its `Idempotency-Key` within a day gets its first reply, except
-  that an edit or a pricing of the layers gets the layers as they are now. So a repeated offer shows
-  the status, `reason` and premium that it first had. If its sender has since lost the role that it
-  needs, or the chart is gone, it gets 403 or 404 though it was saved. Creating or deleting a chart
-  can always be repeated. A first reply from before an upgrade lacks the fields that it added.
-- A deleted chart's stored replies may stay for a day. Each has at most one offer, one person, or
-  the chart's name, currency and lead.
+- A request that's repeated with its `Idempotency-Key` within a day gets its first reply, even if
+  that was a chart's 409. So a repeated offer shows the status, `reason` and premium that it first
+  had. These are the exceptions:
+  - Signing up, logging in and logging out ignore the key. A repeated sign-up gets 409 `taken`, so
+    log in. A repeated login gets another token, and a repeated logout gets 401.
+  - A read ignores the key.
+  - An edit or a pricing of the layers that was saved gets the layers as they are now.
+  - If the sender's token has ended, a repeat gets 401 until it's sent with a new one.
+  - If the sender has since lost the role that it needs, or the chart is gone, it gets 403 or 404
+    even if it was saved. Creating or deleting a chart can always be repeated.
+  - Any refusal but a chart's 409 isn't stored, so its repeat is judged afresh. That includes a 400,
+    401, 403, 404 or 429, the 409 for creating a 1,001st chart, and 409 `key_reused`.
+  - After a 5xx, or a 404 with `x-partly-done`, a write may have been saved. If so, its repeat is
+    answered as that of any saved write, and otherwise it's judged afresh.
+  - A first reply from before an upgrade lacks the fields that it added, and a 409 from a build that
+    didn't store them is judged afresh.
+- A key whose write was saved, or got a chart's 409, is used up for a day. Any other request with it
+  gets 409 `key_reused`, so a mended request needs a new key.
+- If there's no room to store a 409 for its key, the write gets 507 in its place.
+- A deleted chart's stored replies may stay for a day. Each has at most one offer, one person, one
+  refusal, or the chart's name, currency and lead.
 - A broker who loses the chart just after their edit of the layers is saved gets 404 in place of
   the layers, with the header `x-partly-done`.
 - An amount is at most 1,000,000,000,000, though a total of premiums may be more. A chart has at

@@ -53,7 +53,11 @@ as $ann $chart/gaps                    # so both layers are wholly unplaced
 
 Amounts have up to two decimals, and percentages up to four. Whoever creates a chart is its lead,
 who is also one of its brokers. Someone who isn't on a chart gets 404, and the wrong role gets 403.
-A refusal is `{"error": code, "message": text}`. To retry a write safely, send an `Idempotency-Key`.
+A refusal is `{"error": code, "message": text}`.
+
+To retry a write to a chart safely, send an `Idempotency-Key`. For a day, a repeat with that key gets
+the first reply, even if that was a 409. To have a refused write judged afresh, or to send a mended
+one, use a new key. NOTES.md lists the exceptions, such as signing up.
 
 A price is `{"premium": amount, "brokerage": percentage}`. The premium is for 100% of a layer, and
 is above 0. The brokerage is 0 if it's left out. A currency is three capital letters.

@@ -140,24 +140,24 @@ data Move is Json { from: Amount, to: Amount }
 // `from` is the top, as the broker saw it.
 data NewLayer is Json { from: Amount, to: Amount }
 
-fn split(caller: SignedIn<Text>, request: Request, id: Str, boundary: Boundary) -> TowerReply {
+fn split(caller: SignedIn<Text>, request: Request, id: Str, boundary: Boundary) -> Response {
   redraw(caller, request, id, :split(boundary.at))
 }
 
-fn move(caller: SignedIn<Text>, request: Request, id: Str, wanted: Move) -> TowerReply {
+fn move(caller: SignedIn<Text>, request: Request, id: Str, wanted: Move) -> Response {
   redraw(caller, request, id, :move(wanted.from, wanted.to))
 }
 
-fn join(caller: SignedIn<Text>, request: Request, id: Str, boundary: Boundary) -> TowerReply {
+fn join(caller: SignedIn<Text>, request: Request, id: Str, boundary: Boundary) -> Response {
   redraw(caller, request, id, :join(boundary.at))
 }
 
-fn add(caller: SignedIn<Text>, request: Request, id: Str, new: NewLayer) -> TowerReply {
+fn add(caller: SignedIn<Text>, request: Request, id: Str, new: NewLayer) -> Response {
   error.check(new.from < new.to, "`from` must be less than `to`.")
   redraw(caller, request, id, :add(Band { from: new.from, to: new.to }))
 }
 
-fn redraw(caller: SignedIn<Text>, request: Request, id: Str, change: Edit) -> TowerReply {
+fn redraw(caller: SignedIn<Text>, request: Request, id: Str, change: Edit) -> Response {
   write_and_show(caller, request, id, (state, tx) => redraw_in(edit state, tx, id, change))
 }
 
@@ -167,9 +167,10 @@ fn write_and_show(
   request: Request,
   id: Str,
   change: saved_state.Edit<State, Response>,
-) -> TowerReply {
-  _ = access.write(request, caller, id, :edit_placement, change)
-  layers_for(database.state(), caller, id)
+) -> Response {
+  reply = access.write(request, caller, id, :edit_placement, change)
+  if reply.status == 409 { return reply }
+  http.json_of(200, layers_for(database.state(), caller, id))
 }
 
 // Merges the edit into the chart as it now is.
@@ -228,7 +229,7 @@ fn refusal(conflict: Conflict) -> error.Error {
 
 data NewPrice is Json { from: Amount, to: Amount, price: Price, was: Price?, currency: Currency? }
 
-fn reprice(caller: SignedIn<Text>, request: Request, id: Str, new: NewPrice) -> TowerReply {
+fn reprice(caller: SignedIn<Text>, request: Request, id: Str, new: NewPrice) -> Response {
   error.check(new.from < new.to, "`from` must be less than `to`.")
   pricing = Pricing { band: Band { from: new.from, to: new.to }, price: new.price, was: new.was }
   write_and_show(caller, request, id, (state, tx) => {

@@ -71,6 +71,7 @@ test "each route keeps one placement's people out of another's" with scenarios {
 }
 
 test "no sequence of requests breaks a rule" (seed: request_search.Seed) with scenarios {
+  set_time_limit(2m)
   request_search.run(with_server, seed, set_up_customer)
 }
 

@@ -6,7 +6,7 @@ import server/private_rows { Private }
 import server/saved_state { Tx }
 import server/verbs { Verbs }
 import ./access
-import ./state { Role, Seat, State, database }
+import ./state { Role, Seat, State, database, max_people }
 
 pub fn add_routes(edit router: http.Router<Text>) {
   router.read("GET /charts/:id/people", list)
@@ -40,6 +40,10 @@ pub fn add_in(edit state: State, tx: Tx, id: Str, new: NewPerson) -> Response {
     else fail error.conflict("Nobody has signed up with that name.", code: "no_such_account")
   if state.seats.has((id, member.id)) {
     fail error.conflict("They are already on this chart.", code: "already_on_chart")
+  }
+
+  if state.seats.count_under(id) >= max_people {
+    fail error.conflict("This chart has too many people.")
   }
 
   state.seats.insert((id, member.id), Private(id, Seat { name: member.name, role: new.role }))

@@ -1,6 +1,6 @@
 // Requests that are repeated with their Idempotency-Key, and what's stored for them.
 import tasks
-import server/scenarios { Call, TestClient, served_routes, stored_rows, wait }
+import server/scenarios { Call, TestClient, served_routes, set_disk_fault, stored_rows, wait }
 import ./scenes {
   bands, bring_in, is_conflict, new_chart, offer_upper, person, post_offer, post_price, priced,
   restart, rows, set_up_placement, set_up_unplaced, sign_up, with_server,
@@ -244,6 +244,7 @@ test "whatever is written meanwhile, a write that got 409 gets it again, and cha
       write = with_key(writes[pick % writes.size], "pick-{i}")
       first = write.send()
       if first.status() == 409 { refused.push((write, first.body)) }
+      expect not first.contains("x-partly-done")
 
       before = all_of(ann, chart)
       for (earlier, refusal) in refused {
@@ -269,6 +270,16 @@ test "a refusal is kept for a day, even if its key is sent with another request"
     expect is_conflict(offer_upper(repeater, chart), "offer_exists")
     wait(2m)
     expect offer_upper(repeater, chart).status() == 201
+  })
+}
+
+test "on a full disk, a 409 is only sent if it has no key to be stored for" {
+  with_server(() => {
+    (chart, _, bo, cy) = set_up_unplaced()
+    expect offer_upper(cy, chart).status() == 201
+    set_disk_fault(:full)
+    expect is_conflict(offer_upper(bo, chart), "offer_exists")
+    expect offer_upper(bo.with_header("idempotency-key", "offer"), chart).status() == 507
   })
 }
 

@@ -22,6 +22,8 @@ pub type Role = lead | broker | insurer
 // A member's place on a chart. `name` is their account's, which never changes.
 pub data Seat { name: Text, role: Role }
 
+pub const max_people = 500
+
 // A lead's seat is found by its member in `lead`, and by its chart in `led_chart`.
 pub data SeatIndexes {
   member: store.Index<Text>,
@@ -109,10 +111,10 @@ pub State is saved_state.Stored {
       message: "You lead too many charts.",
     )
 
+    // This has no `message`, since `access.write` couldn't store that 409. The route refuses first.
     tx.guard_rule(
       "a chart has at most 500 people",
-      seats.all_changes(before.seats, ((id, _), _, _) => seats.count_under(id) <= 500),
-      message: "This chart has too many people.",
+      seats.all_changes(before.seats, ((id, _), _, _) => seats.count_under(id) <= max_people),
     )
 
     // No route loses an offer by accident, or leaves one confirmed in another currency. This is
