@@ -1,6 +1,9 @@
 import tasks
 import server/scenarios
-import ./scenes { bands, number, post_offer, set_up_placement, with_server }
+import ./scenes {
+  bands, bring_in, is_conflict, number, offer_upper, payments, post_offer, set_up_placement,
+  set_up_unplaced, sign_up, with_server,
+}
 
 test "a split flags an offer, and recording it on the new terms confirms it" with scenarios {
   with_server(() => {
@@ -56,6 +59,55 @@ test "of two brokers who replace the same offer at once, one is told" with scena
   })
 }
 
+test "a broker who withdraws an offer that was replaced is told to read the chart again"
+    with scenarios {
+  with_server(() => {
+    (chart, ann, bo, cy) = set_up_unplaced()
+    first = offer_upper(bo, chart).text_at("id")
+    second = offer_upper(cy, chart, offered: 45, replaces: first).text_at("id")
+    missed = bo.delete("{chart}/offers/{first}")
+    expect is_conflict(missed, "no_such_offer") and missed.contains("Read the chart again.")
+    expect missed.body == offer_upper(bo, chart, replaces: first).body
+    expect payments(ann, chart) == `{"atlas":4500000.00}`
+
+    (insurer, stranger) = (bring_in(ann, chart, "cedar", "insurer"), sign_up("stranger"))
+    for id in [first, second, "unused"] {
+      expect insurer.delete("{chart}/offers/{id}").status() == 403
+      expect stranger.delete("{chart}/offers/{id}").status() == 404
+    }
+
+    repeater = bo.with_header("idempotency-key", "withdrawal")
+    for _ in 0..2 {
+      expect repeater.delete("{chart}/offers/{second}").status() == 204
+    }
+
+    for id in [second, "unused"] {
+      expect is_conflict(bo.delete("{chart}/offers/{id}"), "no_such_offer")
+    }
+  })
+}
+
+test "of a withdrawal and a replacement that cross, one is taken and the other is told"
+    with scenarios {
+  with_server(() => {
+    (chart, ann, bo, cy) = set_up_unplaced()
+    id = offer_upper(bo, chart).text_at("id")
+    (withdrawal, replacement) = simulate(
+      only: [],
+      () => tasks.all(
+        () => bo.delete("{chart}/offers/{id}"),
+        () => offer_upper(cy, chart, offered: 45, replaces: id),
+      ),
+    )
+    if withdrawal.status() == 204 {
+      expect is_conflict(replacement, "no_such_offer") and payments(ann, chart) == `{}`
+    } else {
+      expect is_conflict(withdrawal, "no_such_offer")
+      expect payments(ann, chart) == `{"atlas":4500000.00}`
+    }
+  })
+}
+
 test "of two guarantees made at once that can't both be kept, one is refused" with scenarios {
   with_server(() => {
     (chart, ann, bo, _, _) = set_up_placement()
@@ -94,7 +146,7 @@ test "an insurer can only be removed once its offers are withdrawn" with scenari
     expect ann.delete("{chart}/people/atlas").text_at("error") == "has_offers"
     expect atlas.delete("{chart}/offers/{id}").status() == 403
     expect bo.delete("{chart}/offers/{id}").status() == 204
-    expect bo.delete("{chart}/offers/{id}").status() == 404
+    expect is_conflict(bo.delete("{chart}/offers/{id}"), "no_such_offer")
     expect ann.delete("{chart}/people/atlas").status() == 204
   })
 }
