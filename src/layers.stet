@@ -176,6 +176,7 @@ fn write_and_show(
 // Merges the edit into the chart as it now is.
 pub fn redraw_in(edit state: State, tx: Tx, id: Str, change: Edit) -> Response {
   claim if succeeds { state.differs_only_in_tower(old state, id) }
+  claim if fails error.Error(refused) { (old state).may_refuse(tx.user_id, id, refused) }
 
   // A broker's edit is saved whenever the boundaries allow it, and loses no offer.
   claim if (old state).tower(id) is some(was) {
@@ -245,6 +246,7 @@ pub fn reprice_in(
   currency: Currency?,
 ) -> Response {
   claim if succeeds { state.differs_only_in_tower(old state, id) }
+  claim if fails error.Error(refused) { (old state).may_refuse(tx.user_id, id, refused) }
 
   // No price is taken in a currency that its broker may not have meant.
   claim if succeeds {

@@ -55,6 +55,7 @@ spec fn is_as_sent(state: State, tx: Tx, chart: Str, new: NewOffer, offer: Offer
 
 pub fn record_in(edit state: State, tx: Tx, id: Str, offer_id: Str, new: NewOffer) -> Response {
   claim if succeeds { state.differs_only_in_tower(old state, id) }
+  claim if fails error.Error(refused) { (old state).may_refuse(tx.user_id, id, refused) }
 
   // What's saved is the offer that was sent, and every earlier one but the one that it replaces.
   claim if succeeds {
@@ -153,6 +154,7 @@ fn withdraw(caller: SignedIn<Text>, request: Request, id: Str, offer_id: Str) ->
 
 pub fn withdraw_in(edit state: State, tx: Tx, id: Str, offer_id: Str) -> Response {
   claim if succeeds { state.differs_only_in_tower(old state, id) }
+  claim if fails error.Error(refused) { (old state).may_refuse(tx.user_id, id, refused) }
 
   // A broker can withdraw any offer, and what's saved lacks just that one.
   claim if (old state).tower(id) is some(was) {

@@ -1,4 +1,5 @@
 // The stored data, and the rules that every change to it follows.
+import error
 import server/private_rows { Private }
 import server/saved_state { Tx }
 import server/store
@@ -189,6 +190,12 @@ pub spec fn State.tower(self, chart: Str) -> Tower? {
 
 pub spec fn State.is_broker(self, member: Str, chart: Str) -> Bool {
   @seat(member, chart) is some(seat) and seat.role is :lead | :broker
+}
+
+// A broker's refusal is a conflict. A 404 would say that what they meant to change has gone, when
+// another broker may only have replaced it.
+pub spec fn State.may_refuse(self, member: Str, chart: Str, refusal: error.Error) -> Bool {
+  (refusal.status == 409) == @is_broker(member, chart)
 }
 
 // Whether each confirmed offer named the chart's currency, or named none and the chart has had no
