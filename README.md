@@ -110,6 +110,8 @@ arrives.
   `price` if that layer has another price, or else `reconfirm`.
 - To change or reconfirm an offer, record the insurer's new answer with the old one's id in
   `replaces`. That gets 409 if another broker has replaced or withdrawn it first.
+- Withdrawing an id that isn't on the chart gets that same 409, `no_such_offer`. Read the chart
+  again, since the offer may have been replaced, and its insurer may still be paying.
 - A correction leaves alone a field that's missing or null, and of two to the same field, the last
   stands. A new currency converts nothing: every band, price and offer keeps its numbers. But those
   are no longer the sums that the insurers agreed to, so every offer is unconfirmed until it's

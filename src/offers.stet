@@ -170,7 +170,7 @@ pub fn withdraw_in(edit state: State, tx: Tx, id: Str, offer_id: Str) -> Respons
 
   viewer = access.writer_for(state, tx, id)
   var tower = access.tower(state, viewer)
-  _ = error.found(tower.withdraw(offer_id))
+  if tower.withdraw(offer_id) is none { fail refusal(:no_such_offer) }
   access.save_tower(edit state, viewer, tower)
   http.empty(204)
 }
