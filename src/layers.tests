@@ -1,8 +1,8 @@
 import tasks
 import server/scenarios { Reply, TestClient }
 import ./scenes {
-  bands, bring_in, is_conflict, new_chart, number, post_offer, set_up_placement, sign_up,
-  with_server,
+  bands, bring_in, is_conflict, new_chart, fifty_m, number, payments, post_offer, post_price, rows,
+  set_up_placement, set_up_unplaced, sign_up, upper_price, with_server,
 }
 import ./units { Money }
 
@@ -173,5 +173,64 @@ test "two brokers who add a layer at once both succeed only if it's the same one
     top = if statuses[0] == 200 { tops[0] } else { tops[1] }
     expect bands(ann.get("{chart}/layers"), "layers")
       == "0-100 100-{top.text().without_trailing_zeros()}"
+  })
+}
+
+fn move_boundary(broker: TestClient, chart: Str, from: Money, to: Money, is_top: Bool?) -> Reply {
+  body = json.object().put("from", from).put("to", to).put("is_top", is_top)
+  broker.post("{chart}/layers/move", body.finish())
+}
+
+test "a late move of the top leaves another broker's new layer alone" with scenarios {
+  with_server(() => {
+    (chart, ann, bo, _) = set_up_unplaced()
+    expect add_layer(bo, chart, fifty_m, 100_000_000).status() == 200
+    expect post_price(bo, chart, fifty_m, 100_000_000, upper_price).status() == 200
+    expect post_offer(bo, chart, "atlas", fifty_m, 100_000_000, 40, price: upper_price).status()
+      == 201
+
+    // The last three have another conflict too.
+    moves: List<(Money, Money)> = [
+      (fifty_m, 60_000_000),
+      (70_000_000, 80_000_000),
+      (fifty_m, 120_000_000),
+      (0, 1),
+    ]
+    for (from, to) in moves {
+      expect is_conflict(move_boundary(ann, chart, from, to, true), "not_the_top")
+    }
+
+    expect is_conflict(move_boundary(ann, chart, 100_000_000, fifty_m, true), "crosses_boundary")
+    expect rows(ann.get("{chart}/layers"), "layers", "price")
+      == "null, 600000 at 12.5, 600000 at 12.5"
+    expect payments(ann, chart, 100_000_000) == `{"atlas":20000000.00}`
+
+    expect move_boundary(ann, chart, 100_000_000, 120_000_000, true).status() == 200
+    inner = if each(false, true) {
+      move_boundary(ann, chart, fifty_m, 60_000_000, each(false, none))
+    } else {
+      ann.post("{chart}/layers/move", `{"from":50000000,"to":60000000}`)
+    }
+
+    expect bands(inner, "layers") == "0-10000000 10000000-60000000 60000000-120000000"
+  })
+}
+
+test "of a move of the top and an added layer that cross, only the first is taken" with scenarios {
+  with_server(() => {
+    (chart, ann, bo, _, _) = set_up_placement()
+    (moved, added) = simulate(
+      only: [],
+      () => tasks.all(
+        () => move_boundary(ann, chart, 100, 120, true),
+        () => add_layer(bo, chart, 100, 200),
+      ),
+    )
+    layers = bands(ann.get("{chart}/layers"), "layers")
+    if moved.status() == 200 {
+      expect is_conflict(added, "not_the_top") and layers == "0-120"
+    } else {
+      expect is_conflict(moved, "not_the_top") and layers == "0-100 100-200"
+    }
   })
 }
