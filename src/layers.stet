@@ -135,7 +135,7 @@ pub fn layers_for(state: State, caller: SignedIn<Text>, id: Str) -> TowerReply {
 }
 
 data Boundary is Json { at: Amount }
-data Move is Json { from: Amount, to: Amount }
+data Move is Json { from: Amount, to: Amount, is_top: Bool? }
 
 // `from` is the top, as the broker saw it.
 data NewLayer is Json { from: Amount, to: Amount }
@@ -145,7 +145,8 @@ fn split(caller: SignedIn<Text>, request: Request, id: Str, boundary: Boundary) 
 }
 
 fn move(caller: SignedIn<Text>, request: Request, id: Str, wanted: Move) -> Response {
-  redraw(caller, request, id, :move(wanted.from, wanted.to))
+  Move { from, to, is_top } = wanted
+  redraw(caller, request, id, if is_top == true { :move_top(from, to) } else { :move(from, to) })
 }
 
 fn join(caller: SignedIn<Text>, request: Request, id: Str, boundary: Boundary) -> Response {
@@ -196,6 +197,15 @@ pub fn redraw_in(edit state: State, tx: Tx, id: Str, change: Edit) -> Response {
   // A layer keeps its price if it keeps its band, and otherwise has none.
   claim if succeeds {
     (old state).tower(id) is some(was) and state.tower(id) is some(now) and now.keeps_prices_of(was)
+  }
+
+  // A move that's meant for the top moves no other boundary.
+  claim if succeeds and change is :move_top(_, _) {
+    (old state).tower(id) is some(was)
+      and state.tower(id) is some(now)
+      and every amount: Amount {
+        if was.ladder().has(amount) and amount != was.top() { now.ladder().has(amount) }
+      }
   }
 
   // extension.stet proves from this that adding a layer changes no share and no payment.

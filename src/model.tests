@@ -61,6 +61,11 @@ fn Model.move(edit self, from: Int, to: Int) -> Bool {
   true
 }
 
+fn Model.move_top(edit self, from: Int, to: Int) -> Bool {
+  if @boundaries.max() != from { return false }
+  @move(from, to)
+}
+
 fn Model.join(edit self, at: Int) -> Bool {
   if not @boundaries[1..@boundaries.size - 1].has(at) { return false }
   @boundaries.retain(boundary => boundary != at)
@@ -183,6 +188,7 @@ data Terms {
 type Step =
   | split(Point)
   | move(Point, Point)
+  | move_top(Point, Point)
   | join(Point)
   | add(Point, Width)
   | price(layer: Pick, is_stale: Bool, quote: QuotePick, was: Seen)
@@ -267,6 +273,10 @@ fn take_step(edit tower: Tower, edit model: Model, id: Int, step: Step) {
     :move(from, to) => {
       is_taken = succeeds_in(() => tower.redraw(:move(money(from), money(to))))
       expect is_taken == model.move(cents(from), cents(to))
+    }
+    :move_top(from, to) => {
+      is_taken = succeeds_in(() => tower.redraw(:move_top(money(from), money(to))))
+      expect is_taken == model.move_top(cents(from), cents(to))
     }
     :add(from, width) => {
       band = Band { from: money(from), to: money(from + width) }
