@@ -28,6 +28,7 @@ None.
     chart whose currency has changed takes no offer or pricing that names none.
 16. A write that a chart refused with 409 is never carried out by repeating it with its key within a
     day.
+17. A move that's meant for the top never moves another boundary.
 
 ## Other rules
 - An offer's terms are the band of loss, the price and the currency that it was made on, and nothing

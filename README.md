@@ -76,7 +76,7 @@ is above 0. The brokerage is 0 if it's left out. A currency is three capital let
 | `DELETE /charts/:id/people/:name` | lead | |
 | `GET /charts/:id/layers` | brokers | Each layer with its `price` or null, its offers and their shares, and the `unconfirmed` offers |
 | `POST /charts/:id/layers/split` | brokers | `at`, a new boundary. This and the next four give the merged layers |
-| `POST /charts/:id/layers/move` | brokers | `from`, a boundary or the top, and `to` |
+| `POST /charts/:id/layers/move` | brokers | `from`, a boundary or the top, and `to`. Add `"is_top": true` if you mean the top |
 | `POST /charts/:id/layers/join` | brokers | `at`, a boundary to remove |
 | `POST /charts/:id/layers/add` | brokers | `from`, the top, and `to`, a higher one. The new layer is empty |
 | `POST /charts/:id/layers/price` | brokers | A layer's `from` and `to`, its new `price` and that price's `currency`, and `was`, the price that you saw, if it had one |
@@ -94,6 +94,9 @@ arrives.
 
 - A boundary is named by its amount. A move or a join gets 409 if that boundary has gone, and so
   does a move that would reach another boundary.
+- A move whose `is_top` is true gets 409 `not_the_top`, before any other conflict, if its `from`
+  isn't the top. A move without it may move what has become an inner boundary, as when another
+  broker has just added a layer, and so cost that layer its price and unconfirm its offers.
 - An added layer gets 409 if its `from` is no longer the top, unless exactly that band is already a
   layer. Then it succeeds, and changes nothing.
 - A pricing gets 409 `no_such_layer` if its band isn't a layer. If the layer already has that price

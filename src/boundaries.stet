@@ -4,7 +4,12 @@
 // other brokers have done to other boundaries, and is refused if its own has gone.
 import ./units { Amount, Band }
 
-pub type Edit = split(at: Amount) | move(from: Amount, to: Amount) | move_top(from: Amount, to: Amount) | join(at: Amount) | add(Band)
+pub type Edit =
+  | split(at: Amount)
+  | move(from: Amount, to: Amount)
+  | move_top(from: Amount, to: Amount)
+  | join(at: Amount)
+  | add(Band)
 
 pub type Conflict =
   | outside_chart
@@ -30,9 +35,8 @@ pub spec fn allows(boundaries: [Amount], change: Edit) -> Bool {
     :move(from, to) => from != 0 and boundaries.has(from) and every other in boundaries {
       other == from or other < min(from, to) or other > max(from, to)
     }
-    :move_top(from, to) => boundaries.has(from) and every other in boundaries {
-      other == from or other < min(from, to)
-    }
+    :move_top(from, to) => boundaries.has(from)
+      and every other in boundaries { other == from or other < min(from, to) }
     :join(at) => at != 0 and boundaries.has(at) and is_below_top(boundaries, at)
     :add(band) => is_layer(boundaries, band)
       or (boundaries.has(band.from)
@@ -55,7 +59,8 @@ spec fn is_below_top(boundaries: [Amount], amount: Amount) -> Bool {
 pub spec fn has_after(boundaries: [Amount], change: Edit, amount: Amount) -> Bool {
   match change {
     :split(at) => amount == at or boundaries.has(amount)
-    :move(from, to) | :move_top(from, to) => amount == to or (amount != from and boundaries.has(amount))
+    :move(from, to) | :move_top(from, to) =>
+      amount == to or (amount != from and boundaries.has(amount))
     :join(at) => amount != at and boundaries.has(amount)
     :add(band) => amount == band.to or boundaries.has(amount)
   }
@@ -85,6 +90,7 @@ pub fn edited(boundaries: [Amount], change: Edit) -> List<Amount> {
       next.insert(above, at)
     }
     :move(from, to) | :move_top(from, to) => {
+      if change is :move_top(_, _) and from != boundaries[last] { fail Conflict.not_the_top }
       index = boundaries.find(from) else fail Conflict.no_such_boundary
       if index == 0 { fail Conflict.outer_boundary }
       if to <= boundaries[index - 1] or (index < last and to >= boundaries[index + 1]) {

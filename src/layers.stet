@@ -201,11 +201,9 @@ pub fn redraw_in(edit state: State, tx: Tx, id: Str, change: Edit) -> Response {
 
   // A move that's meant for the top moves no other boundary.
   claim if succeeds and change is :move_top(_, _) {
-    (old state).tower(id) is some(was)
-      and state.tower(id) is some(now)
-      and every amount: Amount {
-        if was.ladder().has(amount) and amount != was.top() { now.ladder().has(amount) }
-      }
+    (old state).tower(id) is some(was) and state.tower(id) is some(now) and every amount: Amount {
+      if was.ladder().has(amount) and amount != was.top() { now.ladder().has(amount) }
+    }
   }
 
   // extension.stet proves from this that adding a layer changes no share and no payment.
