@@ -30,7 +30,8 @@ fn set_up_customer(name: Str) -> Customer {
   expect post_offer(broker, chart, insurer.name, 40, 70, 30, currency: "CAD").status() == 201
   expect broker.post("{chart}/layers/split", `{"at":60}`).status() == 200
   expect broker.post("{chart}/layers/move", `{"from":60,"to":70}`).status() == 200
-  expect broker.post("{chart}/layers/join", `{"at":70}`).status() == 200
+  expect broker.post("{chart}/layers/split", `{"at":80}`).status() == 200
+  expect broker.post("{chart}/layers/join", `{"at":80}`).status() == 200
   expect broker.post("{chart}/layers/add", `{"from":100,"to":120}`).status() == 200
   expect post_price(broker, chart, 100, 120, priced(4, 10), currency: "CAD").status() == 200
   expect post_price(broker, chart, 100, 120, priced(5, 10), was: priced(4, 10), currency: "CAD")
@@ -46,6 +47,7 @@ fn set_up_customer(name: Str) -> Customer {
     price: priced(5, 10),
     currency: "CAD",
   ).status() == 201
+  expect broker.post("{chart}/layers/move", `{"from":120,"to":120,"is_top":true}`).status() == 200
   Customer {
     people: [lead, broker, insurer],
     refused: [
