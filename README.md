@@ -59,12 +59,16 @@ To retry a write to a chart safely, send an `Idempotency-Key`. For a day, a repe
 the first reply, even if that was a 409. To have a refused write judged afresh, or to send a mended
 one, use a new key. NOTES.md lists the exceptions, such as signing up.
 
+A token lasts until `POST /logout`, or for 30 days however much it's used. An account has at most 20
+tokens, and a login beyond that ends the least recently used, so an unused token ends after 20
+further logins. A token that has ended gets 401. Log in again for a new one.
+
 A price is `{"premium": amount, "brokerage": percentage}`. The premium is for 100% of a layer, and
 is above 0. The brokerage is 0 if it's left out. A currency is three capital letters.
 
 | Route | Who | What it takes or gives |
 |-|-|-|
-| `POST /join` | anyone, with the join code if one is set | `name`, `password`. Gives a bearer `token`, until `POST /logout` |
+| `POST /join` | anyone, with the join code if one is set | `name`, `password`. Gives a bearer `token` |
 | `POST /login` | anyone | The same, for an account that exists |
 | `POST /charts` | signed in | `name`, `currency`, `top`. It starts as one layer, from 0 to `top` |
 | `GET /charts` | signed in | Your charts, by `?limit=`. Pass `next` as `?from=` for more |
