@@ -21,7 +21,8 @@ random code, as from `openssl rand -hex 16`. Setting or changing it leaves exist
 
 Data from earlier builds opens as it is. But they refuse to start on data that uses what they lack:
 a price, an offer that names its currency, or a currency that this build has changed. So take a
-backup first if you may want to go back.
+backup first if you may want to go back. A build that didn't store 409s also misreports one that
+this build stored, if it's repeated within its day: it changes nothing, but answers with a 2xx.
 
 A chart that was saved before offers could name a currency counts as never having changed its own,
 even if it had. Until its next change, it takes an offer or a pricing that names none to be in its
@@ -55,9 +56,9 @@ Amounts have up to two decimals, and percentages up to four. Whoever creates a c
 who is also one of its brokers. Someone who isn't on a chart gets 404, and the wrong role gets 403.
 A refusal is `{"error": code, "message": text}`.
 
-To retry a write to a chart safely, send an `Idempotency-Key`. For a day, a repeat with that key gets
-the first reply, even if that was a 409. To have a refused write judged afresh, or to send a mended
-one, use a new key. NOTES.md lists the exceptions, such as signing up.
+To retry a write to a chart safely, send an `Idempotency-Key`. For a day, a repeat with that key
+gets the first reply, even if that was a 409. To have a refused write judged afresh, or to send a
+mended one, use a new key. NOTES.md lists the exceptions, such as signing up.
 
 A token lasts until `POST /logout`, or for 30 days however much it's used. An account has at most 20
 tokens, and a login beyond that ends the least recently used, so an unused token ends after 20
@@ -113,8 +114,8 @@ arrives.
   first changes. From then on it gets 409 `currency_needed`, even if the currency is changed back.
   A pricing in another currency than the chart's gets 409 `currency_changed`, even if the layer
   already has that price. Those two come before the chart's other 409s.
-- An offer's `reason` is null if it's confirmed. Otherwise it's `band` if its band isn't a layer now,
-  `price` if that layer has another price, or else `reconfirm`.
+- An offer's `reason` is null if it's confirmed. Otherwise it's `band` if its band isn't a layer
+  now, `price` if that layer has another price, or else `reconfirm`.
 - To change or reconfirm an offer, record the insurer's new answer with the old one's id in
   `replaces`. That gets 409 if another broker has replaced or withdrawn it first.
 - Withdrawing an id that isn't on the chart gets that same 409, `no_such_offer`. Read the chart
@@ -156,8 +157,8 @@ These limits apply to everything that's called proved:
 - The proofs take the word of Stet's libraries, such as the store and its accounts. They don't rule
   out a panic, a full store or a rate limit, so a request that the rules accept can still fail. A
   change is then saved whole or not at all.
-- An offer doesn't say which currency it was made in. So nothing proves that a confirmed offer was
-  made in the chart's currency: one that arrives after a correction is taken to be in the new one.
+- An offer or a pricing that names no currency is taken to be in its chart's. On a chart whose
+  currency was corrected before they could name one, nothing shows that it was meant to be.
 
 **Proved of shares and losses,** for every chart and loss:
 
@@ -189,18 +190,22 @@ These limits apply to everything that's called proved:
 - A broker's split, move or join changes only the boundary that it names, and loses no offer. The
   layers that it changes lose their prices, and their offers become unconfirmed. Other layers keep
   both. It's only refused if it moves or removes a boundary that isn't there, splits above the top,
-  moves a boundary to or past another, moves 0, removes 0 or the top, or makes a 201st layer.
+  moves a boundary to or past another, moves 0, removes 0 or the top, makes a 201st layer, or is
+  meant for the top and names another amount. A move that's meant for the top moves nothing else.
 - A layer that a broker adds starts with no offers or price. It changes no other layer, no offer's
   status or share, and no insurer's payment for any loss. Adding a band that's already a layer
   succeeds, and changes nothing. Any other band is accepted exactly when it starts at the top and
   wouldn't be the 201st layer.
-- A broker's pricing is accepted exactly when its band is a layer whose price is `was`, or is
-  already the new price. In the second case nothing changes. A new price unconfirms all of that
-  layer's offers, confirms none and loses none, and changes no other layer.
+- A broker's pricing has to name the chart's currency, or none if that has never changed. It's then
+  accepted exactly when its band is a layer whose price is `was`, or is already the new price. In
+  the second case nothing changes. A new price unconfirms all of that layer's offers, confirms none
+  and loses none, and changes no other layer.
 - A broker's offer is saved as it was sent, and is confirmed exactly when a layer has its band and
-  price. It's only refused if it isn't for an insurer on the chart, is that insurer's second on that
+  price, and it names no other currency than the chart's. It's only refused if it names no currency
+  once the chart's has changed, isn't for an insurer on the chart, is that insurer's second on that
   band, takes a layer's confirmed guarantees over 100%, would be the 2,001st, or replaces something
-  other than that insurer's offer. A broker can withdraw any offer.
+  other than that insurer's offer. A broker can withdraw any offer, and is refused any other id.
+- When one of those edits refuses a broker, it's with 409.
 - Recording, replacing or withdrawing an offer loses none but the one that the request names. It
   changes no other offer's status, and no layer's band or price.
 - The lead's correction is accepted, and anyone else's is refused and changes nothing. It saves each
@@ -214,6 +219,8 @@ These limits apply to everything that's called proved:
 - A saved offer is never edited, and an unconfirmed one never becomes confirmed. It can only be
   replaced by a new one.
 - A change of currency keeps every band, price and offer, adds no offer, and leaves none confirmed.
+- A confirmed offer named its chart's currency, or named none and that currency has never changed.
+  Once it has changed, even back, the chart takes no offer that names none.
 - A change of bands or prices adds no offer and loses none. It unconfirms the offers on the layers
   that it changes, and no others.
 - Any other change, short of deleting the chart, removes at most one offer, as told by its id, and
@@ -250,8 +257,9 @@ leads at most 1,000 charts, and a new offer's id isn't in use on its chart.
 
 **Only tested:**
 
-- The routes' sign-in, validation and JSON, the reply to a write that succeeds, and which error a
-  broker's refused edit or pricing gets.
+- The routes' sign-in, validation and JSON, the reply to a write that succeeds, and which 409 a
+  broker's refused edit gets. That includes reading `is_top` as meaning the top.
+- When a token ends.
 - Reading and validating `JOIN_CODE`, that the check is given that code and reads `Join-Code`, that
   a refusal hides whether a name is taken, and that the code is never stored, logged or sent back.
 - Creating and listing charts, that the name saved for a lead is their account's, and adding,
@@ -260,9 +268,12 @@ leads at most 1,000 charts, and a new offer's id isn't in use on its chart.
 - Who gets a spare 0.0001%, that no unconfirmed offer is listed twice, and that unpriced layers are
   listed once each, lowest first. A plain model checks those, along with the edits and calculations
   above.
-- That a chart which was saved before there were prices is read with none.
+- That a chart which was saved before there were prices is read with none, and that one from before
+  offers named a currency is read as never having changed its own.
 - That the whole server, with its list of charts, its ids and its repeated requests, hides other
   offers, layers and people from an insurer.
 - That a repeated request is only answered while its sender has the role, and that little is stored
   for it.
+- That a write which a chart refused with 409 gets the same refusal when it's repeated within a day,
+  and isn't carried out.
 - Edits made at the same time, and what survives a crash or a disk fault.

@@ -211,6 +211,8 @@ spec fn State.has_cover_in_own_currency(self, id: Str) -> Bool {
   }
 }
 
+// Whether the chart is marked just if its currency has ever changed, and if so has gained no offer
+// that names none.
 spec fn State.minds_currency_since(self, was: State, id: Str) -> Bool {
   (some(earlier), some(chart)) = (was.chart(id), @chart(id)) else return true
   (some(earlier_tower), some(tower)) = (was.tower(id), @tower(id)) else return true
