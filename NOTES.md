@@ -6,29 +6,28 @@ None.
 ## Rules that must always hold
 1. No insurer is assigned more than it offered, or less than it was guaranteed.
 2. No layer is placed over 100%, and no part of a loss is in two layers.
-3. An offer on changed terms is unconfirmed. It counts as cover, or earns premium, only if its layer
-   had its band, price and currency when it arrived, and has kept them since. It doesn't matter
-   whether they were changed and changed back before it arrived.
+3. An offer on changed terms is unconfirmed. Its terms are a band, a price and a currency, and it
+   counts as cover, or earns premium, only if its layer had all three when it arrived, and has kept
+   them since. It doesn't matter whether they were changed and changed back before it arrived. A
+   chart whose currency has changed takes no offer or pricing that names none.
 4. For any loss, the insurers' payments plus the uncovered amount equal that loss exactly.
-5. Every band that isn't fully placed is shown to the lead as a gap.
-6. One broker's edit never silently loses an offer that another recorded.
-7. An insurer sees only its own participation and who leads the chart, a stranger sees nothing, and
-   only a chart's brokers can change it.
-8. While a join code is set, nobody gets an account without it. The code is never stored, logged or
-   sent back.
+5. In each layer and in all, net plus commission plus unplaced plus rounding equals the premium
+   exactly, and none is negative.
+6. Every band that isn't fully placed is shown to the lead as a gap.
+7. An edit changes no more than it was meant to:
+   - One broker's edit never silently loses an offer that another recorded.
+   - Adding a layer changes no offer's status or share, and no insurer's payment for any loss.
+   - A move that's meant for the top never moves another boundary.
+   - A correction loses nothing that was entered on the chart, beyond the name or currency that it
+     replaces, and changes no other chart.
+8. Only a chart's brokers can change it, and only its lead can correct it. A stranger sees nothing.
+   An insurer sees only its own participation and who leads the chart, and never another's premium
+   or the price of a layer that its offers don't overlap.
 9. A chart has exactly one lead, its creator, for as long as it exists.
-10. Adding a layer changes no offer's status or share, and no insurer's payment for any loss.
-11. In each layer and in all, net plus commission plus unplaced plus rounding equals the premium
-    exactly, and none is negative.
-12. An insurer never sees another's premium, or the price of a layer that its offers don't overlap.
-13. Only a chart's lead can correct it.
-14. A correction loses nothing that was entered on the chart, beyond the name or currency that it
-    replaces, and changes no other chart.
-15. No offer counts as cover or earns premium in a currency other than the one that it named, and a
-    chart whose currency has changed takes no offer or pricing that names none.
-16. A write that a chart refused with 409 is never carried out by repeating it with its key within a
+10. While a join code is set, nobody gets an account without it. The code is never stored, logged or
+    sent back.
+11. A write that a chart refused with 409 is never carried out by repeating it with its key within a
     day.
-17. A move that's meant for the top never moves another boundary.
 
 ## Other rules
 - An offer's terms are the band of loss, the price and the currency that it was made on, and nothing
