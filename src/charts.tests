@@ -1,5 +1,5 @@
 import server/scenarios { anonymous, start }
-import ./scenes { new_chart, person, set_up_placement, sign_up, with_server }
+import ./scenes { Placement, new_chart, person, set_up_placement, sign_up, with_server }
 
 test "a signed-in member creates a chart" with scenarios {
   with_server(() => {
@@ -38,7 +38,7 @@ test "a stranger can't see or delete a chart, and its lead can" with scenarios {
 
 test "everyone on a chart is told its lead, and of nobody else" with scenarios {
   with_server(() => {
-    (chart, ann, bo, atlas, _) = set_up_placement()
+    Placement { chart, ann, bo, atlas, .. } = set_up_placement()
     for (member, role) in [(ann, "lead"), (bo, "broker"), (atlas, "insurer")] {
       expected = json.object()
         .put("id", chart.trim_prefix("/charts/"))

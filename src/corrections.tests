@@ -1,40 +1,26 @@
 // Correcting a chart's name or currency, and what that does to the rest of it.
 import json
 import tasks
-import server/scenarios { Reply, TestClient, anonymous, kill, start }
+import server/scenarios { Reply, TestClient, anonymous }
 import ./scenes {
-  bring_in, fields, fifty_m, new_chart, number, offer_upper, post_offer, post_price, rows, sign_up,
-  ten_m, upper_price, with_server,
+  Placement, fields, new_chart, number, offer_upper, post_offer, restart, rows, set_up_two_layers,
+  sign_up, ten_m, with_server,
 }
 
 with scenarios
-
-// The path of "Prot", in USD, with its lead Ann, the broker Bo and the insurer Atlas. It has two
-// layers, and the upper one is priced.
-fn set_up_mistyped() -> (Text, TestClient, TestClient, TestClient) {
-  ann = sign_up("ann")
-  chart = new_chart(ann, fifty_m, "Prot")
-  (bo, atlas) = (bring_in(ann, chart, "bo", "broker"), bring_in(ann, chart, "atlas", "insurer"))
-  expect bo.post("{chart}/layers/split", `{"at":10000000}`).status() == 200
-  expect post_price(bo, chart, ten_m, fifty_m, upper_price).status() == 200
-  (chart, ann, bo, atlas)
-}
 
 // Records Atlas's 40% of the upper layer, and returns its id.
 fn record_offer(broker: TestClient, chart: Str) -> Text { offer_upper(broker, chart).text_at("id") }
 
 test "everyone on a chart sees its corrected name, which outlasts a restart" {
   with_server(() => {
-    (chart, ann, bo, atlas) = set_up_mistyped()
+    Placement { chart, ann, bo, atlas, .. } = set_up_two_layers(name: "Prot")
     (id, other) = (chart.trim_prefix("/charts/"), new_chart(ann, name: "Prot"))
     corrected = ann.patch(chart, `{"name":"Port"}`)
     expect corrected.status() == 200
     expect fields(corrected, "id name currency lead role") == "{id} Port USD ann lead"
 
-    if each(false, true) {
-      kill()
-      start([])
-    }
+    if each(false, true) { restart() }
 
     expect ann.get(chart).body == corrected.body
     expect ann.get(other).text_at("name") == "Prot"
@@ -50,13 +36,13 @@ test "everyone on a chart sees its corrected name, which outlasts a restart" {
 
 test "a corrected currency keeps the chart's layers, prices and people" {
   with_server(() => {
-    (chart, ann, _, _) = set_up_mistyped()
+    Placement { chart, ann, .. } = set_up_two_layers(name: "Prot")
     corrected = ann.patch(chart, `{"currency":"CAD"}`)
     expect corrected.status() == 200 and fields(corrected, "name currency") == "Prot CAD"
     expect rows(ann.get("{chart}/layers"), "layers", "from to price")
       == "0 10000000 null, 10000000 50000000 600000 at 12.5"
     expect rows(ann.get("{chart}/people"), "people", "name role")
-      == "ann lead, atlas insurer, bo broker"
+      == "ann lead, atlas insurer, bo broker, boreal insurer"
 
     both = ann.patch(chart, `{"name":"Harbour","currency":"EUR"}`)
     expect fields(both, "name currency") == "Harbour EUR"
@@ -65,7 +51,7 @@ test "a corrected currency keeps the chart's layers, prices and people" {
 
 test "a corrected name leaves an offer confirmed, even if the same currency is sent with it" {
   with_server(() => {
-    (chart, ann, bo, _) = set_up_mistyped()
+    Placement { chart, ann, bo, .. } = set_up_two_layers(name: "Prot")
     id = record_offer(bo, chart)
     body = each(`{"name":"Port"}`, `{"name":"Port","currency":"USD"}`)
     expect ann.patch(chart, body).status() == 200
@@ -77,7 +63,7 @@ test "a corrected name leaves an offer confirmed, even if the same currency is s
 
 test "a new currency unconfirms an offer until it's recorded again, even if it's changed back" {
   with_server(() => {
-    (chart, ann, bo, atlas) = set_up_mistyped()
+    Placement { chart, ann, bo, atlas, .. } = set_up_two_layers(name: "Prot")
     id = record_offer(bo, chart)
     for body in [`{"currency":"CAD"}`, `{"currency":"USD"}`] {
       expect ann.patch(chart, body).status() == 200
@@ -97,7 +83,7 @@ test "a new currency unconfirms an offer until it's recorded again, even if it's
 
 test "a new currency leaves the lead's other charts and their offers alone" {
   with_server(() => {
-    (chart, ann, bo, _) = set_up_mistyped()
+    Placement { chart, ann, bo, .. } = set_up_two_layers(name: "Prot")
     _ = record_offer(bo, chart)
     before = (ann.get(chart).body, ann.get("{chart}/layers").body)
     expect ann.patch(new_chart(ann, name: "Prot"), `{"currency":"CAD"}`).status() == 200
@@ -107,7 +93,7 @@ test "a new currency leaves the lead's other charts and their offers alone" {
 
 test "sending what a chart already has changes nothing, and nor does a null" {
   with_server(() => {
-    (chart, ann, bo, _) = set_up_mistyped()
+    Placement { chart, ann, bo, .. } = set_up_two_layers(name: "Prot")
     _ = record_offer(bo, chart)
     before = (ann.get(chart).body, ann.get("{chart}/layers").body)
     same = ann.patch(chart, `{"name":"Prot","currency":"USD"}`)
@@ -123,7 +109,7 @@ fn name_of_length(length: Size) -> Text { json.object().put("name", "é".repeat(
 
 test "a correction that's empty, invalid or has another field gets 400, and changes nothing" {
   with_server(() => {
-    (chart, ann, _, _) = set_up_mistyped()
+    Placement { chart, ann, .. } = set_up_two_layers(name: "Prot")
     bodies: List<Text> = [
       `{}`,
       `{"name":null,"currency":null}`,
@@ -147,7 +133,7 @@ test "a correction that's empty, invalid or has another field gets 400, and chan
 
 test "only its lead can correct a chart" {
   with_server(() => {
-    (chart, ann, bo, atlas) = set_up_mistyped()
+    Placement { chart, ann, bo, atlas, .. } = set_up_two_layers(name: "Prot")
     senders = [bo, atlas, sign_up("stranger"), anonymous()]
     expect senders.map(it => it.patch(chart, `{"name":"Port"}`).status()) == [403, 403, 404, 401]
     expect ann.get(chart).text_at("name") == "Prot"
@@ -156,7 +142,7 @@ test "only its lead can correct a chart" {
 
 test "a repeated correction gets its first reply, and doesn't undo a later one" {
   with_server(() => {
-    (chart, ann, _, _) = set_up_mistyped()
+    Placement { chart, ann, .. } = set_up_two_layers(name: "Prot")
     repeater = ann.with_header("idempotency-key", "correction")
     first = repeater.patch(chart, `{"name":"Port"}`)
     expect ann.patch(chart, `{"name":"Harbour"}`).status() == 200
@@ -180,7 +166,7 @@ fn send_write(ann: TestClient, bo: TestClient, chart: Str, i: Int) -> Reply {
 test "writes at the same time are all kept, and a currency is never saved without its effect" {
   set_time_limit(2m)
   with_server(() => {
-    (chart, ann, bo, _) = set_up_mistyped()
+    Placement { chart, ann, bo, .. } = set_up_two_layers(name: "Prot")
     _ = record_offer(bo, chart)
     replies = simulate(() => tasks.map_index(3, i => send_write(ann, bo, chart, i)))
 

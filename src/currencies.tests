@@ -3,8 +3,8 @@ import json
 import tasks
 import server/scenarios { TestClient }
 import ./scenes {
-  fields, fifty_m, is_conflict, number, offer_upper, payments, post_offer, post_price, priced,
-  restart, rows, set_up_unplaced, ten_m, upper_price, with_server,
+  Placement, fields, fifty_m, is_conflict, number, offer_upper, payments, post_offer, post_price,
+  priced, restart, rows, set_up_two_layers, ten_m, upper_price, with_server,
 }
 import ./units { Money, Price }
 
@@ -16,7 +16,7 @@ fn correct_currency(lead: TestClient, chart: Str, currency: Str) {
 
 test "a late offer in the old currency is unconfirmed, until it's recorded in the new one" {
   with_server(() => {
-    (chart, ann, bo, _) = set_up_unplaced()
+    Placement { chart, ann, bo, .. } = set_up_two_layers()
     correct_currency(ann, chart, "GBP")
     late = offer_upper(bo, chart, currency: "USD")
     expect late.status() == 201
@@ -33,7 +33,7 @@ test "a late offer in the old currency is unconfirmed, until it's recorded in th
 
 test "once a chart's currency has changed, an offer has to name one, even if it's changed back" {
   with_server(() => {
-    (chart, ann, bo, _) = set_up_unplaced()
+    Placement { chart, ann, bo, .. } = set_up_two_layers()
     expect ann.patch(chart, `{"name":"Harbour","currency":"USD"}`).status() == 200
     expect offer_upper(bo, chart).text_at("status") == "confirmed"
 
@@ -60,7 +60,7 @@ test "once a chart's currency has changed, an offer has to name one, even if it'
 
 test "a pricing in another currency is refused, even if the layer already has that price" {
   with_server(() => {
-    (chart, ann, bo, _) = set_up_unplaced()
+    Placement { chart, ann, bo, .. } = set_up_two_layers()
     price = priced(900_000, 0)
     expect is_conflict(post_price(bo, chart, 0, ten_m, price, currency: "GBP"), "currency_changed")
 
@@ -88,7 +88,7 @@ test "a pricing in another currency is refused, even if the layer already has th
 
 test "an offer's missing currency is refused before its other conflicts" {
   with_server(() => {
-    (chart, ann, bo, _) = set_up_unplaced()
+    Placement { chart, ann, bo, .. } = set_up_two_layers()
     id = offer_upper(bo, chart).text_at("id")
     correct_currency(ann, chart, "GBP")
     conflicts: List<(Text, Text?, Text)> = [
@@ -106,7 +106,7 @@ test "an offer's missing currency is refused before its other conflicts" {
 
 test "an offer that arrives before its chart has its currency stays unconfirmed" {
   with_server(() => {
-    (chart, ann, bo, _) = set_up_unplaced()
+    Placement { chart, ann, bo, .. } = set_up_two_layers()
     early = offer_upper(bo, chart, currency: "GBP")
     expect early.status() == 201 and early.text_at("status") == "unconfirmed"
     correct_currency(ann, chart, "GBP")
@@ -117,7 +117,7 @@ test "an offer that arrives before its chart has its currency stays unconfirmed"
 
 test "a guarantee in another currency isn't counted" {
   with_server(() => {
-    (chart, _, bo, _) = set_up_unplaced()
+    Placement { chart, bo, .. } = set_up_two_layers()
     expect post_offer(bo, chart, "atlas", 0, ten_m, 60, 60, currency: "USD").status() == 201
     expect is_conflict(post_offer(bo, chart, "boreal", 0, ten_m, 60, 60), "over_guaranteed")
     other = post_offer(bo, chart, "boreal", 0, ten_m, 60, 60, currency: "GBP")
@@ -128,7 +128,7 @@ test "a guarantee in another currency isn't counted" {
 test "an offer that crosses with a new currency is never cover, whichever is first" {
   currency: Text? = each(none, "USD")
   with_server(() => {
-    (chart, ann, bo, _) = set_up_unplaced()
+    Placement { chart, ann, bo, .. } = set_up_two_layers()
     (correction, offer) = simulate(
       only: [],
       () => tasks.all(

@@ -1,8 +1,8 @@
 import tasks
 import server/scenarios { Reply, TestClient }
 import ./scenes {
-  bands, bring_in, is_conflict, new_chart, fifty_m, number, payments, post_offer, post_price, rows,
-  set_up_placement, set_up_unplaced, sign_up, upper_price, with_server,
+  Placement, bands, bring_in, fifty_m, is_conflict, new_chart, number, payments, post_offer,
+  post_price, rows, set_up_placement, set_up_two_layers, sign_up, upper_price, with_server,
 }
 import ./units { Money }
 
@@ -78,7 +78,7 @@ fn add_layer(broker: TestClient, chart: Str, from: Money, to: Money) -> Reply {
 
 test "an added layer is empty, and changes no offer or payment" with scenarios {
   with_server(() => {
-    (chart, ann, bo, _, _) = set_up_placement(top: 50_000_000)
+    Placement { chart, ann, bo, .. } = set_up_placement(top: 50_000_000)
     expect bo.post("{chart}/layers/split", `{"at":10000000}`).status() == 200
     expect post_offer(bo, chart, "atlas", 0, 10_000_000, 100).status() == 201
     expect post_offer(bo, chart, "atlas", 10_000_000, 50_000_000, 40, 40).status() == 201
@@ -118,7 +118,7 @@ test "an added layer is empty, and changes no offer or payment" with scenarios {
 test "only a broker adds a layer, from the top, and one that's there changes nothing"
     with scenarios {
   with_server(() => {
-    (chart, _, bo, atlas, _) = set_up_placement(top: 10_000_000)
+    Placement { chart, bo, atlas, .. } = set_up_placement(top: 10_000_000)
     expect add_layer(bo, chart, 10_000_000, 50_000_000).status() == 200
     expect add_layer(bo, chart, 50_000_000, 80_000_000).status() == 200
     expect post_offer(bo, chart, "atlas", 10_000_000, 50_000_000, 40, 40).status() == 201
@@ -145,7 +145,7 @@ test "only a broker adds a layer, from the top, and one that's there changes not
 
 test "at 200 layers, only a layer that's already there can be added" with scenarios {
   with_server(() => {
-    (chart, _, bo, _, _) = set_up_placement(top: 1)
+    Placement { chart, bo, .. } = set_up_placement(top: 1)
     for top in 1..200 {
       expect add_layer(bo, chart, Money(top), Money(top + 1)).status() == 200
     }
@@ -163,7 +163,7 @@ test "at 200 layers, only a layer that's already there can be added" with scenar
 test "two brokers who add a layer at once both succeed only if it's the same one" with scenarios {
   tops: [Money; 2] = [150, each(150, 200)]
   with_server(() => {
-    (chart, ann, bo, _, _) = set_up_placement()
+    Placement { chart, ann, bo, .. } = set_up_placement()
     brokers = [ann, bo]
     statuses = simulate(only: [], () => tasks.map_index(2, i => {
       add_layer(brokers[i], chart, 100, tops[i]).status()
@@ -183,7 +183,7 @@ fn move_boundary(broker: TestClient, chart: Str, from: Money, to: Money, is_top:
 
 test "a late move of the top leaves another broker's new layer alone" with scenarios {
   with_server(() => {
-    (chart, ann, bo, _) = set_up_unplaced()
+    Placement { chart, ann, bo, .. } = set_up_two_layers()
     expect add_layer(bo, chart, fifty_m, 100_000_000).status() == 200
     expect post_price(bo, chart, fifty_m, 100_000_000, upper_price).status() == 200
     expect post_offer(bo, chart, "atlas", fifty_m, 100_000_000, 40, price: upper_price).status()
@@ -218,7 +218,7 @@ test "a late move of the top leaves another broker's new layer alone" with scena
 
 test "of a move of the top and an added layer that cross, only the first is taken" with scenarios {
   with_server(() => {
-    (chart, ann, bo, _, _) = set_up_placement()
+    Placement { chart, ann, bo, .. } = set_up_placement()
     (moved, added) = simulate(
       only: [],
       () => tasks.all(

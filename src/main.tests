@@ -4,7 +4,8 @@ import server/access_test { Customer }
 import server/request_search
 import server/scenarios { Reply, TestClient }
 import ./scenes {
-  bring_in, new_chart, post_offer, post_price, priced, set_up_placement, sign_up, with_server,
+  Placement, bring_in, new_chart, post_offer, post_price, priced, set_up_placement, sign_up,
+  with_server,
 }
 
 fn set_up_customer(name: Str) -> Customer {
@@ -88,7 +89,7 @@ fn send_edit(broker: TestClient, chart: Str, i: Int) -> Reply {
 test "whatever fails, an acknowledged edit is kept and a retry doesn't repeat it" with scenarios {
   set_time_limit(2m)
   with_server(() => {
-    (chart, ann, bo, _, _) = set_up_placement()
+    Placement { chart, ann, bo, .. } = set_up_placement()
     expect ann.post("{chart}/layers/split", `{"at":40}`).status() == 200
     brokers = [ann, bo, ann]
     replies = simulate(() => tasks.map_index(3, i => send_edit(brokers[i], chart, i)))

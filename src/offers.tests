@@ -1,13 +1,13 @@
 import tasks
 import server/scenarios
 import ./scenes {
-  bands, bring_in, is_conflict, number, offer_upper, payments, post_offer, set_up_placement,
-  set_up_unplaced, sign_up, with_server,
+  Placement, bands, bring_in, is_conflict, number, offer_upper, payments, post_offer,
+  set_up_placement, set_up_two_layers, sign_up, with_server,
 }
 
 test "a split flags an offer, and recording it on the new terms confirms it" with scenarios {
   with_server(() => {
-    (chart, ann, bo, _, _) = set_up_placement()
+    Placement { chart, ann, bo, .. } = set_up_placement()
     made = post_offer(bo, chart, "atlas", 0, 100, 30)
     expect made.status() == 201 and made.text_at("status") == "confirmed"
 
@@ -29,7 +29,7 @@ test "a split flags an offer, and recording it on the new terms confirms it" wit
 
 test "an offer that crosses with a split ends up unconfirmed, whichever is first" with scenarios {
   with_server(() => {
-    (chart, ann, bo, _, _) = set_up_placement()
+    Placement { chart, ann, bo, .. } = set_up_placement()
     statuses = simulate(
       only: [],
       () => tasks.all(
@@ -45,7 +45,7 @@ test "an offer that crosses with a split ends up unconfirmed, whichever is first
 
 test "of two brokers who replace the same offer at once, one is told" with scenarios {
   with_server(() => {
-    (chart, ann, bo, _, _) = set_up_placement()
+    Placement { chart, ann, bo, .. } = set_up_placement()
     first = post_offer(ann, chart, "atlas", 0, 100, 30).text_at("id")
     brokers = [ann, bo]
     replies = simulate(only: [], () => tasks.map_index(2, i => {
@@ -62,7 +62,8 @@ test "of two brokers who replace the same offer at once, one is told" with scena
 test "a broker who withdraws an offer that was replaced is told to read the chart again"
     with scenarios {
   with_server(() => {
-    (chart, ann, bo, cy) = set_up_unplaced()
+    Placement { chart, ann, bo, .. } = set_up_two_layers()
+    cy = bring_in(ann, chart, "cy", "broker")
     first = offer_upper(bo, chart).text_at("id")
     second = offer_upper(cy, chart, offered: 45, replaces: first).text_at("id")
     missed = bo.delete("{chart}/offers/{first}")
@@ -90,7 +91,8 @@ test "a broker who withdraws an offer that was replaced is told to read the char
 test "of a withdrawal and a replacement that cross, one is taken and the other is told"
     with scenarios {
   with_server(() => {
-    (chart, ann, bo, cy) = set_up_unplaced()
+    Placement { chart, ann, bo, .. } = set_up_two_layers()
+    cy = bring_in(ann, chart, "cy", "broker")
     id = offer_upper(bo, chart).text_at("id")
     (withdrawal, replacement) = simulate(
       only: [],
@@ -110,7 +112,7 @@ test "of a withdrawal and a replacement that cross, one is taken and the other i
 
 test "of two guarantees made at once that can't both be kept, one is refused" with scenarios {
   with_server(() => {
-    (chart, ann, bo, _, _) = set_up_placement()
+    Placement { chart, ann, bo, .. } = set_up_placement()
     (first, second) = simulate(
       only: [],
       () => tasks.all(
@@ -124,7 +126,7 @@ test "of two guarantees made at once that can't both be kept, one is refused" wi
 
 test "an offer has to make sense, and be recorded by a broker for an insurer" with scenarios {
   with_server(() => {
-    (chart, _, bo, atlas, _) = set_up_placement()
+    Placement { chart, bo, atlas, .. } = set_up_placement()
     expect post_offer(bo, chart, "atlas", 0, 100, 0).status() == 400
     expect post_offer(bo, chart, "atlas", 0, 100, 100.0001).status() == 400
     expect post_offer(bo, chart, "atlas", 0, 100, 10, guaranteed: 10.0001).status() == 400
@@ -141,7 +143,7 @@ test "an offer has to make sense, and be recorded by a broker for an insurer" wi
 
 test "an insurer can only be removed once its offers are withdrawn" with scenarios {
   with_server(() => {
-    (chart, ann, bo, atlas, _) = set_up_placement()
+    Placement { chart, ann, bo, atlas, .. } = set_up_placement()
     id = post_offer(bo, chart, "atlas", 0, each(100, 50), 30).text_at("id")
     expect ann.delete("{chart}/people/atlas").text_at("error") == "has_offers"
     expect atlas.delete("{chart}/offers/{id}").status() == 403
@@ -154,7 +156,7 @@ test "an insurer can only be removed once its offers are withdrawn" with scenari
 test "an oversubscribed layer is scaled down, and scaled back up when an offer goes"
     with scenarios {
   with_server(() => {
-    (chart, ann, bo, _, _) = set_up_placement()
+    Placement { chart, ann, bo, .. } = set_up_placement()
     expect number(post_offer(ann, chart, "atlas", 0, 100, 60, guaranteed: 20), "share") == "60"
     second = post_offer(bo, chart, "boreal", 0, 100, 80, guaranteed: 20)
     expect number(second, "share") == "56"

@@ -1,7 +1,7 @@
-import server/scenarios { kill, start }
+import server/scenarios
 import ./scenes {
-  bands, bring_in, fields, fifty_m, number, post_offer, post_price, priced, rows, set_up_placement,
-  set_up_priced_placement, sign_up, ten_m, upper_price, with_server,
+  Placement, bands, bring_in, fields, fifty_m, number, post_offer, post_price, priced, restart,
+  rows, set_up_fully_placed, set_up_placement, sign_up, ten_m, upper_price, with_server,
 }
 
 with scenarios
@@ -10,7 +10,7 @@ const sums = "premium gross commission net unplaced rounding"
 
 test "the lead, and nobody else, sees the premiums by layer, by insurer and in all" {
   with_server(() => {
-    (chart, ann, bo, _, boreal) = set_up_priced_placement()
+    Placement { chart, ann, bo, boreal, .. } = set_up_fully_placed()
     shown = ann.get("{chart}/premiums")
     expect fields(shown, sums) == "1600000 1600000 175000 1425000 0 0"
     expect bands(shown, "layers") == "0-10000000 10000000-50000000"
@@ -23,15 +23,14 @@ test "the lead, and nobody else, sees the premiums by layer, by insurer and in a
     for other in [bo, boreal] { expect other.get("{chart}/premiums").status() == 403 }
     expect sign_up("zed").get("{chart}/premiums").status() == 404
 
-    kill()
-    start([])
+    restart()
     expect ann.get("{chart}/premiums").body == shown.body
   })
 }
 
 test "a repriced layer's premium is unplaced until its offers are recorded again" {
   with_server(() => {
-    (chart, ann, bo, _, _) = set_up_priced_placement()
+    Placement { chart, ann, bo, .. } = set_up_fully_placed()
     cut_price = priced(500_000, 12.5)
     expect post_price(bo, chart, ten_m, fifty_m, cut_price, was: upper_price).status() == 200
     cut = ann.get("{chart}/premiums")
@@ -50,7 +49,7 @@ test "a repriced layer's premium is unplaced until its offers are recorded again
 
 test "the cents that rounding down leaves over are shown" {
   with_server(() => {
-    (chart, ann, bo, _, _) = set_up_placement(top: 1_000)
+    Placement { chart, ann, bo, .. } = set_up_placement(top: 1_000)
     _ = bring_in(ann, chart, "cedar", "insurer")
     price = priced(100.01, 15)
     expect post_price(bo, chart, 0, 1_000, price).status() == 200
@@ -72,7 +71,7 @@ test "the cents that rounding down leaves over are shown" {
 
 test "the totals are exact above the limit on one amount" {
   with_server(() => {
-    (chart, ann, bo, _, _) = set_up_placement(top: 200)
+    Placement { chart, ann, bo, .. } = set_up_placement(top: 200)
     most = priced(1_000_000_000_000, 0)
     for to in 1..=200 {
       expect bo.post("{chart}/layers/split", json.object().put("at", to).finish()).status() == 200
@@ -89,7 +88,7 @@ test "the totals are exact above the limit on one amount" {
 
 test "a layer with no price is listed only if it has a confirmed offer" {
   with_server(() => {
-    (chart, ann, bo, _, _) = set_up_placement()
+    Placement { chart, ann, bo, .. } = set_up_placement()
     expect bo.post("{chart}/layers/split", `{"at":40}`).status() == 200
     expect post_offer(bo, chart, "atlas", 40, 100, 40).status() == 201
     expect post_offer(bo, chart, "atlas", 0, 40, 40, price: priced(5, 0)).status() == 201

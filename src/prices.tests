@@ -1,9 +1,9 @@
 // Pricing a layer, and what that does to its offers.
 import tasks
-import server/scenarios { kill, start }
+import server/scenarios
 import ./scenes {
-  fields, fifty_m, is_conflict, lower_price, number, post_offer, post_price, priced, rows,
-  set_up_placement, set_up_priced_placement, sign_up, ten_m, upper_price, with_server,
+  Placement, fields, fifty_m, is_conflict, lower_price, number, post_offer, post_price, priced,
+  restart, rows, set_up_fully_placed, set_up_placement, sign_up, ten_m, upper_price, with_server,
 }
 import ./units { Price }
 
@@ -11,7 +11,7 @@ with scenarios
 
 test "offers at their layers' prices earn their shares of the premium, and outlast a restart" {
   with_server(() => {
-    (chart, _, bo, _, _) = set_up_priced_placement()
+    Placement { chart, bo, .. } = set_up_fully_placed()
     shown = bo.get("{chart}/layers")
     expect rows(shown, "layers", "price") == "1000000 at 10, 600000 at 12.5"
     expect rows(shown, "layers.0.offers", "status reason price") == "confirmed null 1000000 at 10"
@@ -20,15 +20,14 @@ test "offers at their layers' prices earn their shares of the premium, and outla
     expect rows(shown, "layers.1.offers", "gross commission net")
       == "240000 30000 210000, 360000 45000 315000"
 
-    kill()
-    start([])
+    restart()
     expect bo.get("{chart}/layers").body == shown.body
   })
 }
 
 test "a new price unconfirms a layer's offers, and the old price doesn't bring them back" {
   with_server(() => {
-    (chart, ann, bo, _, _) = set_up_priced_placement()
+    Placement { chart, ann, bo, .. } = set_up_fully_placed()
     cut_price = priced(500_000, 12.5)
     cut = post_price(bo, chart, ten_m, fifty_m, cut_price, was: upper_price)
     expect rows(cut, "layers", "price placed") == "1000000 at 10 100, 500000 at 12.5 0"
@@ -51,7 +50,7 @@ test "a new price unconfirms a layer's offers, and the old price doesn't bring t
 
 test "a pricing has to name a layer and the price that it has, unless it changes nothing" {
   with_server(() => {
-    (chart, _, bo, _, _) = set_up_priced_placement()
+    Placement { chart, bo, .. } = set_up_fully_placed()
     before = bo.get("{chart}/layers").body
     stale_prices: List<Price?> = [none, priced(600_000, 10)]
     for was in stale_prices {
@@ -76,7 +75,7 @@ test "a pricing has to name a layer and the price that it has, unless it changes
 
 test "a price has to make sense, and be set by a broker" {
   with_server(() => {
-    (chart, _, bo, _, boreal) = set_up_priced_placement()
+    Placement { chart, bo, boreal, .. } = set_up_fully_placed()
     before = bo.get("{chart}/layers").body
     band = `{"from":10000000,"to":50000000`
     for bad in [
@@ -113,7 +112,7 @@ test "a price has to make sense, and be set by a broker" {
 
 test "a layer's first price needs a `was` of none, and unconfirms its offers" {
   with_server(() => {
-    (chart, _, bo, _, _) = set_up_placement()
+    Placement { chart, bo, .. } = set_up_placement()
     unpriced = post_offer(bo, chart, "atlas", 0, 100, 40)
     expect fields(unpriced, "status price gross commission net") == "confirmed null 0 0 0"
     early = post_offer(bo, chart, "boreal", 0, 100, 40, price: priced(6, 0))
@@ -131,7 +130,7 @@ test "a layer's first price needs a `was` of none, and unconfirms its offers" {
 
 test "an offer at another price is kept unconfirmed, and its guarantee isn't counted" {
   with_server(() => {
-    (chart, _, bo, _, _) = set_up_priced_placement()
+    Placement { chart, bo, .. } = set_up_fully_placed()
     before = bo.get("{chart}/layers").json_at("layers")
     asked = priced(650_000, 12.5)
     first = post_offer(bo, chart, "cedar", ten_m, fifty_m, 70, 70, price: asked)
@@ -155,7 +154,7 @@ test "an offer at another price is kept unconfirmed, and its guarantee isn't cou
 
 test "a layer keeps its price for just as long as it keeps its band" {
   with_server(() => {
-    (chart, _, bo, _, _) = set_up_priced_placement()
+    Placement { chart, bo, .. } = set_up_fully_placed()
     before = bo.get("{chart}/layers")
     expect bo.post("{chart}/layers/split", `{"at":10000000}`).body == before.body
     expect bo.post("{chart}/layers/add", `{"from":10000000,"to":50000000}`).body == before.body
@@ -182,7 +181,7 @@ test "a layer keeps its price for just as long as it keeps its band" {
 test "two brokers who price a layer at once both succeed only if it's the same price" {
   prices = [priced(5, 10), priced(5, each(10, 20))]
   with_server(() => {
-    (chart, ann, bo, _, _) = set_up_placement()
+    Placement { chart, ann, bo, .. } = set_up_placement()
     brokers = [ann, bo]
     statuses = simulate(only: [], () => tasks.map_index(2, i => {
       post_price(brokers[i], chart, 0, 100, prices[i]).status()
@@ -196,7 +195,7 @@ test "two brokers who price a layer at once both succeed only if it's the same p
 
 test "an offer that crosses with a new price ends up unconfirmed, whichever is first" {
   with_server(() => {
-    (chart, ann, bo, _, _) = set_up_placement()
+    Placement { chart, ann, bo, .. } = set_up_placement()
     expect post_price(ann, chart, 0, 100, priced(5, 10)).status() == 200
     statuses = simulate(
       only: [],

@@ -2,8 +2,8 @@
 import server/scenarios { Reply, TestClient, anonymous }
 import server/two_worlds
 import ./scenes {
-  bring_in, new_chart, number, person, post_offer, post_price, priced, set_up_placement, sign_up,
-  with_server,
+  Placement, bring_in, new_chart, number, person, post_offer, post_price, priced, set_up_placement,
+  sign_up, with_server,
 }
 
 with scenarios
@@ -19,7 +19,7 @@ fn try_redrawing(outsider: TestClient, chart: Str) {
 test "a scaled share doesn't tell an insurer who its rivals are, or what they offered" {
   set_time_limit(5m)
   two_worlds.run(with_server, worlds => {
-    (chart, ann, _, atlas, _) = set_up_placement()
+    Placement { chart, ann, atlas, .. } = set_up_placement()
     _ = bring_in(ann, chart, "cedar", "insurer")
 
     // Either way, Atlas is scaled down from 60% to 40%.
@@ -59,7 +59,7 @@ fn work_above_40(lead: TestClient, chart: Str) -> Reply {
 test "an insurer can't tell of others' unconfirmed offers, other layers or who is on the chart" {
   set_time_limit(5m)
   two_worlds.run(with_server, worlds => {
-    (chart, ann, _, atlas, _) = set_up_placement()
+    Placement { chart, ann, atlas, .. } = set_up_placement()
     (stranger, _) = (sign_up("stranger"), sign_up("cedar"))
     expect ann.post("{chart}/layers/split", `{"at":40}`).status() == 200
     expect post_offer(ann, chart, "atlas", 0, 40, 30).text_at("status") == "confirmed"
@@ -73,7 +73,7 @@ test "an insurer can't tell of others' unconfirmed offers, other layers or who i
 test "an offer's id doesn't tell how many have been recorded on other charts" {
   set_time_limit(5m)
   two_worlds.run(with_server, worlds => {
-    (chart, ann, _, atlas, _) = set_up_placement()
+    Placement { chart, ann, atlas, .. } = set_up_placement()
     own = new_chart(atlas)
     expect atlas.post("{own}/people", person("boreal", "insurer")).status() == 201
     _ = worlds.secretly(
@@ -88,7 +88,7 @@ test "an offer's id doesn't tell how many have been recorded on other charts" {
 
 test "a broker who becomes an insurer can't get the layers by repeating an old request" {
   with_server(() => {
-    (chart, ann, bo, _, _) = set_up_placement()
+    Placement { chart, ann, bo, .. } = set_up_placement()
     expect post_offer(ann, chart, "boreal", 0, 100, 70).status() == 201
     repeater = bo.with_header("idempotency-key", "split")
     for _ in 0..2 {
@@ -103,7 +103,7 @@ test "a broker who becomes an insurer can't get the layers by repeating an old r
 
 test "once a chart is deleted, a repeated split shows none of it" {
   with_server(() => {
-    (chart, ann, bo, _, _) = set_up_placement()
+    Placement { chart, ann, bo, .. } = set_up_placement()
     repeater = bo.with_header("idempotency-key", "split")
     expect repeater.post("{chart}/layers/split", `{"at":40}`).status() == 200
     expect post_offer(ann, chart, "boreal", 0, 40, 70).status() == 201

@@ -2,8 +2,8 @@
 import tasks
 import server/scenarios { Call, TestClient, served_routes, set_disk_fault, stored_rows, wait }
 import ./scenes {
-  bands, bring_in, is_conflict, new_chart, offer_upper, person, post_offer, post_price, priced,
-  restart, rows, set_up_placement, set_up_unplaced, sign_up, with_server,
+  Placement, bands, bring_in, is_conflict, new_chart, offer_upper, person, post_offer, post_price,
+  priced, restart, rows, set_up_placement, set_up_two_layers, sign_up, with_server,
 }
 import ./units { Money }
 
@@ -13,7 +13,7 @@ fn stored_size() -> Int { stored_rows().sum(row => row.key.size + row.value.size
 
 test "splits that change nothing don't fill the store with copies of the chart" {
   with_server(() => {
-    (chart, ann, _, _, _) = set_up_placement()
+    Placement { chart, ann, .. } = set_up_placement()
     for to in 1..=30 {
       expect post_offer(ann, chart, "atlas", 0, Money(to), 10).status() == 201
     }
@@ -66,7 +66,7 @@ fn every_write(sender: TestClient, chart: Str) -> List<Call> {
 
 test "however large the chart is, every write stores little for its key, and can be repeated" {
   with_server(() => {
-    (chart, ann, _, _, _) = set_up_placement()
+    Placement { chart, ann, .. } = set_up_placement()
     for to in 1..=each(0, 30) {
       expect post_offer(ann, chart, "atlas", 0, Money(to), 10).status() == 201
     }
@@ -82,7 +82,7 @@ test "however large the chart is, every write stores little for its key, and can
 
 test "a repeated edit of the layers isn't made again, and gets the layers as they are now" {
   with_server(() => {
-    (chart, ann, bo, _, _) = set_up_placement()
+    Placement { chart, ann, bo, .. } = set_up_placement()
     repeater = bo.with_header("idempotency-key", "split")
     expect bands(repeater.post("{chart}/layers/split", `{"at":40}`), "layers") == "0-40 40-100"
     expect ann.post("{chart}/layers/move", `{"from":40,"to":50}`).status() == 200
@@ -93,7 +93,7 @@ test "a repeated edit of the layers isn't made again, and gets the layers as the
 
 test "a repeated pricing isn't made again, even if the layer is back at the price that it saw" {
   with_server(() => {
-    (chart, ann, bo, _, _) = set_up_placement()
+    Placement { chart, ann, bo, .. } = set_up_placement()
     (high, low) = (priced(5, 10), priced(4, 10))
     repeater = bo.with_header("idempotency-key", "price")
     expect post_price(ann, chart, 0, 100, high).status() == 200
@@ -105,7 +105,8 @@ test "a repeated pricing isn't made again, even if the layer is back at the pric
 
 test "a refused offer that's repeated doesn't bring back cover that was withdrawn" {
   with_server(() => {
-    (chart, _, bo, cy) = set_up_unplaced()
+    Placement { chart, ann, bo, .. } = set_up_two_layers()
+    cy = bring_in(ann, chart, "cy", "broker")
     id = offer_upper(cy, chart).text_at("id")
     repeater = bo.with_header("idempotency-key", "offer")
     expect is_conflict(offer_upper(repeater, chart), "offer_exists")
@@ -123,7 +124,8 @@ test "a refused offer that's repeated doesn't bring back cover that was withdraw
 
 test "a refused join that's repeated doesn't remove a boundary that has come back" {
   with_server(() => {
-    (chart, _, bo, cy) = set_up_unplaced()
+    Placement { chart, ann, bo, .. } = set_up_two_layers()
+    cy = bring_in(ann, chart, "cy", "broker")
     join = bo.with_header("idempotency-key", "join")
       .new_request("POST", "{chart}/layers/join", `{"at":10000000}`)
     expect cy.post("{chart}/layers/move", `{"from":10000000,"to":15000000}`).status() == 200
@@ -136,7 +138,7 @@ test "a refused join that's repeated doesn't remove a boundary that has come bac
 
 test "once a chart is deleted, a repeated request doesn't show an offer that was on it" {
   with_server(() => {
-    (chart, ann, bo, _, _) = set_up_placement()
+    Placement { chart, ann, bo, .. } = set_up_placement()
     repeater = bo.with_header("idempotency-key", "offer")
     expect post_offer(repeater, chart, "atlas", 0, 100, 30).status() == 201
     expect ann.delete(chart).status() == 204
@@ -146,7 +148,7 @@ test "once a chart is deleted, a repeated request doesn't show an offer that was
 
 test "a stranger can't spoil a broker's retry by adding them to a chart and removing them" {
   with_server(() => {
-    (chart, _, bo, _, _) = set_up_placement()
+    Placement { chart, bo, .. } = set_up_placement()
     repeater = bo.with_header("idempotency-key", "offer")
     id = post_offer(repeater, chart, "atlas", 0, 100, 30).text_at("id")
 
@@ -191,7 +193,7 @@ fn is_refused_as_new(write: Call) -> Bool {
 test "a broker's write can be repeated for just as long as they are a broker on its chart" {
   event = each(Event.all)
   with_server(() => {
-    (chart, ann, bo, _, _) = set_up_placement()
+    Placement { chart, ann, bo, .. } = set_up_placement()
     writes = every_write(bo, chart)
     firsts = writes.map(write => write.send())
     make_happen(event, ann, chart)
@@ -207,7 +209,7 @@ test "a broker's write can be repeated for just as long as they are a broker on 
 
 test "once a lead has deleted a chart, the only write to it that can be repeated is that one" {
   with_server(() => {
-    (chart, ann, _, _, _) = set_up_placement()
+    Placement { chart, ann, .. } = set_up_placement()
     writes = every_write(ann, chart)
     for write in writes { expect write.send().status() < 300 }
     for write in writes {
@@ -236,7 +238,7 @@ test "whatever is written meanwhile, a write that got 409 gets it again, and cha
 ) {
   set_time_limit(2m)
   with_server(() => {
-    (chart, ann, _, _, _) = set_up_placement()
+    Placement { chart, ann, .. } = set_up_placement()
     writes = every_write(ann, chart)
       .filter(it => it.path.starts_with(chart) and not (it.method == "DELETE" and it.path == chart))
     var refused = List<(Call, Text)>()
@@ -259,7 +261,8 @@ test "whatever is written meanwhile, a write that got 409 gets it again, and cha
 
 test "a refusal is kept for a day, even if its key is sent with another request" {
   with_server(() => {
-    (chart, _, bo, cy) = set_up_unplaced()
+    Placement { chart, ann, bo, .. } = set_up_two_layers()
+    cy = bring_in(ann, chart, "cy", "broker")
     id = offer_upper(cy, chart).text_at("id")
     repeater = bo.with_header("idempotency-key", "offer")
     expect is_conflict(offer_upper(repeater, chart), "offer_exists")
@@ -275,7 +278,8 @@ test "a refusal is kept for a day, even if its key is sent with another request"
 
 test "on a full disk, a 409 is only sent if it has no key to be stored for" {
   with_server(() => {
-    (chart, _, bo, cy) = set_up_unplaced()
+    Placement { chart, ann, bo, .. } = set_up_two_layers()
+    cy = bring_in(ann, chart, "cy", "broker")
     expect offer_upper(cy, chart).status() == 201
     set_disk_fault(:full)
     expect is_conflict(offer_upper(bo, chart), "offer_exists")
@@ -286,7 +290,7 @@ test "on a full disk, a 409 is only sent if it has no key to be stored for" {
 test "someone who was refused for a full chart isn't added by a repeat, once there's room" {
   set_time_limit(5m)
   with_server(() => {
-    (chart, ann, _, _, _) = set_up_placement()
+    Placement { chart, ann, .. } = set_up_placement()
     for i in 4..500 { _ = bring_in(ann, chart, "broker{i}", "broker") }
     _ = sign_up("cy")
     add = ann.with_header("idempotency-key", "add")
@@ -305,7 +309,8 @@ test "someone who was refused for a full chart isn't added by a repeat, once the
 test "whatever fails, an offer that got 409 isn't recorded by its twin or its repeat" {
   set_time_limit(2m)
   with_server(() => {
-    (chart, _, bo, cy) = set_up_unplaced()
+    Placement { chart, ann, bo, .. } = set_up_two_layers()
+    cy = bring_in(ann, chart, "cy", "broker")
     withdrawal = "{chart}/offers/{offer_upper(cy, chart).text_at("id")}"
     (repeater, withdrawer) =
       (bo.with_header("idempotency-key", "offer"), cy.with_header("idempotency-key", "withdrawal"))

@@ -2,13 +2,13 @@ import json
 import server/scenarios { anonymous }
 import server/two_worlds
 import ./scenes {
-  bands, fifty_m, lower_price, number, post_offer, post_price, priced, rows, set_up_placement,
-  set_up_priced_placement, sign_up, ten_m, upper_price, with_server,
+  Placement, bands, fifty_m, lower_price, number, post_offer, post_price, priced, rows,
+  set_up_fully_placed, set_up_placement, sign_up, ten_m, upper_price, with_server,
 }
 
 test "the lead, and nobody else, sees the gaps" with scenarios {
   with_server(() => {
-    (chart, ann, bo, atlas, _) = set_up_placement()
+    Placement { chart, ann, bo, atlas, .. } = set_up_placement()
     expect bo.post("{chart}/layers/split", `{"at":40}`).status() == 200
     expect post_offer(bo, chart, "atlas", 0, 40, 100).status() == 201
     expect post_offer(bo, chart, "atlas", 40, 100, 62.5).status() == 201
@@ -22,7 +22,7 @@ test "the lead, and nobody else, sees the gaps" with scenarios {
 
 test "the lead, and nobody else, sees who would pay a loss" with scenarios {
   with_server(() => {
-    (chart, ann, bo, atlas, _) = set_up_placement()
+    Placement { chart, ann, bo, atlas, .. } = set_up_placement()
     expect post_offer(bo, chart, "atlas", 0, 100, 60).status() == 201
     expect post_offer(bo, chart, "boreal", 0, 100, 10).status() == 201
 
@@ -39,7 +39,7 @@ test "the lead, and nobody else, sees who would pay a loss" with scenarios {
 
 test "an insurer sees its own shares, and the new terms for an unconfirmed offer" with scenarios {
   with_server(() => {
-    (chart, _, bo, atlas, boreal) = set_up_placement()
+    Placement { chart, bo, atlas, boreal, .. } = set_up_placement()
     for at in [20, 40] {
       expect bo.post("{chart}/layers/split", json.object().put("at", at).finish()).status() == 200
     }
@@ -62,7 +62,7 @@ test "an insurer sees its own shares, and the new terms for an unconfirmed offer
 
 test "an insurer sees the present prices of its own layers, and of no others" with scenarios {
   with_server(() => {
-    (chart, _, bo, _, boreal) = set_up_priced_placement()
+    Placement { chart, bo, boreal, .. } = set_up_fully_placed()
     own = "{chart}/participation"
     shown = boreal.get(own)
     expect rows(shown, "offers", "reason price") == "null 600000 at 12.5"
@@ -89,7 +89,7 @@ test "an insurer sees the present prices of its own layers, and of no others" wi
 test "until its share is scaled down, an insurer can't tell that another has made an offer"
     with scenarios {
   two_worlds.run(with_server, worlds => {
-    (chart, ann, bo, atlas, _) = set_up_placement()
+    Placement { chart, ann, bo, atlas, .. } = set_up_placement()
     stranger = sign_up("stranger")
     expect bo.post("{chart}/layers/split", `{"at":40}`).status() == 200
     _ = worlds.secretly(

@@ -28,16 +28,56 @@ pub fn bring_in(lead: TestClient, chart: Str, name: Str, role: Str) -> TestClien
   client
 }
 
-// A new chart's path, with its lead Ann, the broker Bo, and the insurers Atlas and Boreal.
-pub fn set_up_placement(
-  top: Money = 100,
-) -> (Text, TestClient, TestClient, TestClient, TestClient) {
+// A chart's path, with its lead Ann, the broker Bo, and the insurers Atlas and Boreal.
+pub data Placement {
+  chart: Text,
+  ann: TestClient,
+  bo: TestClient,
+  atlas: TestClient,
+  boreal: TestClient,
+}
+
+// A placement in USD, with one unpriced layer and no offers.
+pub fn set_up_placement(top: Money = 100, name: Str = "Port") -> Placement {
   ann = sign_up("ann")
-  chart = new_chart(ann, top)
+  chart = new_chart(ann, top, name)
   bo = bring_in(ann, chart, "bo", "broker")
   atlas = bring_in(ann, chart, "atlas", "insurer")
   boreal = bring_in(ann, chart, "boreal", "insurer")
-  (chart, ann, bo, atlas, boreal)
+  Placement { chart, ann, bo, atlas, boreal }
+}
+
+pub const ten_m: Money = 10_000_000
+pub const fifty_m: Money = 50_000_000
+pub const lower_price = priced(1_000_000, 10)
+pub const upper_price = priced(600_000, 12.5)
+
+// A placement with the layers 0-10m and 10m-50m, and no offers. Only the upper one is priced.
+pub fn set_up_two_layers(name: Str = "Port") -> Placement {
+  placement = set_up_placement(fifty_m, name)
+  Placement { chart, bo, .. } = placement
+  expect bo.post("{chart}/layers/split", `{"at":10000000}`).status() == 200
+  expect post_price(bo, chart, ten_m, fifty_m, upper_price).status() == 200
+  placement
+}
+
+// Those two layers, both priced and fully placed. Atlas has all of the lower one, and a guaranteed
+// 40% of the upper one, where Boreal's 80% is scaled down to 60%. Cedar is an insurer with no
+// offers.
+pub fn set_up_fully_placed() -> Placement {
+  placement = set_up_two_layers()
+  Placement { chart, ann, bo, .. } = placement
+  _ = bring_in(ann, chart, "cedar", "insurer")
+  expect post_price(bo, chart, 0, ten_m, lower_price).status() == 200
+  for made in [
+    post_offer(bo, chart, "atlas", 0, ten_m, 100, price: lower_price),
+    post_offer(bo, chart, "atlas", ten_m, fifty_m, 40, 40, price: upper_price),
+    post_offer(bo, chart, "boreal", ten_m, fifty_m, 80, price: upper_price),
+  ] {
+    expect made.status() == 201 and made.text_at("status") == "confirmed"
+  }
+
+  placement
 }
 
 pub fn post_offer(
@@ -84,42 +124,7 @@ pub fn post_price(
   broker.post("{chart}/layers/price", body.finish())
 }
 
-// The boundaries and prices of `set_up_priced_placement`.
-pub const ten_m: Money = 10_000_000
-pub const fifty_m: Money = 50_000_000
-pub const lower_price = priced(1_000_000, 10)
-pub const upper_price = priced(600_000, 12.5)
-
-// A placement with two priced layers. Atlas has all of the lower one, and a guaranteed 40% of the
-// upper one, where Boreal's 80% is scaled down to 60%. Cedar is an insurer with no offers.
-pub fn set_up_priced_placement() -> (Text, TestClient, TestClient, TestClient, TestClient) {
-  (chart, ann, bo, atlas, boreal) = set_up_placement(fifty_m)
-  _ = bring_in(ann, chart, "cedar", "insurer")
-  expect bo.post("{chart}/layers/split", `{"at":10000000}`).status() == 200
-  expect post_price(bo, chart, 0, ten_m, lower_price).status() == 200
-  expect post_price(bo, chart, ten_m, fifty_m, upper_price).status() == 200
-  for made in [
-    post_offer(bo, chart, "atlas", 0, ten_m, 100, price: lower_price),
-    post_offer(bo, chart, "atlas", ten_m, fifty_m, 40, 40, price: upper_price),
-    post_offer(bo, chart, "boreal", ten_m, fifty_m, 80, price: upper_price),
-  ] {
-    expect made.status() == 201 and made.text_at("status") == "confirmed"
-  }
-
-  (chart, ann, bo, atlas, boreal)
-}
-
-// The path of a chart in USD, with its lead Ann and the brokers Bo and Cy. It has two layers, and
-// the upper one is priced. Atlas and Boreal are its insurers, and have no offers.
-pub fn set_up_unplaced() -> (Text, TestClient, TestClient, TestClient) {
-  (chart, ann, bo, _, _) = set_up_placement(fifty_m)
-  expect bo.post("{chart}/layers/split", `{"at":10000000}`).status() == 200
-  expect post_price(bo, chart, ten_m, fifty_m, upper_price).status() == 200
-  cy = bring_in(ann, chart, "cy", "broker")
-  (chart, ann, bo, cy)
-}
-
-// Records an offer on that upper layer, at its price.
+// Records an offer on the upper layer of `set_up_two_layers`, at its price.
 pub fn offer_upper(
   broker: TestClient,
   chart: Str,
