@@ -3,14 +3,11 @@ import json
 import tasks
 import server/scenarios { Reply, TestClient, anonymous }
 import ./scenes {
-  Placement, fields, new_chart, number, offer_upper, post_offer, restart, rows, set_up_two_layers,
-  sign_up, ten_m, with_server,
+  Placement, fields, new_chart, number, offer_of, post_offer, record_offer, restart, rows,
+  set_up_two_layers, sign_up, ten_m, upper_offer, with_server,
 }
 
 with scenarios
-
-// Records Atlas's 40% of the upper layer, and returns its id.
-fn record_offer(broker: TestClient, chart: Str) -> Text { offer_upper(broker, chart).text_at("id") }
 
 test "everyone on a chart sees its corrected name, which outlasts a restart" {
   with_server(() => {
@@ -52,7 +49,7 @@ test "a corrected currency keeps the chart's layers, prices and people" {
 test "a corrected name leaves an offer confirmed, even if the same currency is sent with it" {
   with_server(() => {
     Placement { chart, ann, bo, .. } = set_up_two_layers(name: "Prot")
-    id = record_offer(bo, chart)
+    id = post_offer(bo, chart, upper_offer()).text_at("id")
     body = each(`{"name":"Port"}`, `{"name":"Port","currency":"USD"}`)
     expect ann.patch(chart, body).status() == 200
     expect rows(bo.get("{chart}/layers"), "layers.1.offers", "id status gross")
@@ -64,7 +61,7 @@ test "a corrected name leaves an offer confirmed, even if the same currency is s
 test "a new currency unconfirms an offer until it's recorded again, even if it's changed back" {
   with_server(() => {
     Placement { chart, ann, bo, atlas, .. } = set_up_two_layers(name: "Prot")
-    id = record_offer(bo, chart)
+    id = post_offer(bo, chart, upper_offer()).text_at("id")
     for body in [`{"currency":"CAD"}`, `{"currency":"USD"}`] {
       expect ann.patch(chart, body).status() == 200
       expect rows(bo.get("{chart}/layers"), "unconfirmed", "id from to price offered")
@@ -75,7 +72,7 @@ test "a new currency unconfirms an offer until it's recorded again, even if it's
       expect number(ann.get("{chart}/loss?amount=20000000"), "uncovered") == "20000000"
     }
 
-    again = offer_upper(bo, chart, replaces: id, currency: "USD").text_at("id")
+    again = post_offer(bo, chart, upper_offer().naming("USD").replacing(id)).text_at("id")
     expect rows(bo.get("{chart}/layers"), "layers.1.offers", "id status gross")
       == "{again} confirmed 240000"
   })
@@ -84,7 +81,7 @@ test "a new currency unconfirms an offer until it's recorded again, even if it's
 test "a new currency leaves the lead's other charts and their offers alone" {
   with_server(() => {
     Placement { chart, ann, bo, .. } = set_up_two_layers(name: "Prot")
-    _ = record_offer(bo, chart)
+    record_offer(bo, chart, upper_offer())
     before = (ann.get(chart).body, ann.get("{chart}/layers").body)
     expect ann.patch(new_chart(ann, name: "Prot"), `{"currency":"CAD"}`).status() == 200
     expect (ann.get(chart).body, ann.get("{chart}/layers").body) == before
@@ -94,7 +91,7 @@ test "a new currency leaves the lead's other charts and their offers alone" {
 test "sending what a chart already has changes nothing, and nor does a null" {
   with_server(() => {
     Placement { chart, ann, bo, .. } = set_up_two_layers(name: "Prot")
-    _ = record_offer(bo, chart)
+    record_offer(bo, chart, upper_offer())
     before = (ann.get(chart).body, ann.get("{chart}/layers").body)
     same = ann.patch(chart, `{"name":"Prot","currency":"USD"}`)
     expect same.status() == 200 and (same.body, ann.get("{chart}/layers").body) == before
@@ -158,7 +155,7 @@ fn send_write(ann: TestClient, bo: TestClient, chart: Str, i: Int) -> Reply {
   match i {
     0 => client.patch(chart, `{"name":"Port"}`)
     1 => client.patch(chart, `{"currency":"CAD"}`)
-    else => post_offer(client, chart, "atlas", 0, ten_m, 10, currency: "USD")
+    else => post_offer(client, chart, offer_of("atlas", 10).on(0, ten_m).naming("USD"))
   }
 }
 
@@ -167,7 +164,7 @@ test "writes at the same time are all kept, and a currency is never saved withou
   set_time_limit(2m)
   with_server(() => {
     Placement { chart, ann, bo, .. } = set_up_two_layers(name: "Prot")
-    _ = record_offer(bo, chart)
+    record_offer(bo, chart, upper_offer())
     replies = simulate(() => tasks.map_index(3, i => send_write(ann, bo, chart, i)))
 
     (saved, layers) = (ann.get(chart), ann.get("{chart}/layers"))

@@ -3,8 +3,9 @@ import json
 import tasks
 import server/scenarios { TestClient }
 import ./scenes {
-  Placement, fields, fifty_m, is_conflict, number, offer_upper, payments, post_offer, post_price,
-  priced, restart, rows, set_up_two_layers, ten_m, upper_price, with_server,
+  Placement, fields, fifty_m, is_conflict, number, offer_of, payments, post_offer, post_price,
+  priced, record_offer, restart, rows, set_up_two_layers, ten_m, upper_offer, upper_price,
+  with_server,
 }
 import ./units { Money, Price }
 
@@ -18,14 +19,14 @@ test "a late offer in the old currency is unconfirmed, until it's recorded in th
   with_server(() => {
     Placement { chart, ann, bo, .. } = set_up_two_layers()
     correct_currency(ann, chart, "GBP")
-    late = offer_upper(bo, chart, currency: "USD")
+    late = post_offer(bo, chart, upper_offer().naming("USD"))
     expect late.status() == 201
     expect fields(late, "status reason share gross") == "unconfirmed reconfirm 0 0"
     expect number(ann.get("{chart}/loss?amount=20000000"), "uncovered") == "20000000"
 
-    still_late = offer_upper(bo, chart, replaces: late.text_at("id"), currency: "USD")
+    still_late = post_offer(bo, chart, upper_offer().naming("USD").replacing(late.text_at("id")))
     expect fields(still_late, "status reason share gross") == "unconfirmed reconfirm 0 0"
-    again = offer_upper(bo, chart, replaces: still_late.text_at("id"), currency: "GBP")
+    again = post_offer(bo, chart, upper_offer().naming("GBP").replacing(still_late.text_at("id")))
     expect fields(again, "status reason share gross") == "confirmed null 40 240000"
     expect payments(ann, chart) == `{"atlas":4000000.00}`
   })
@@ -35,24 +36,25 @@ test "once a chart's currency has changed, an offer has to name one, even if it'
   with_server(() => {
     Placement { chart, ann, bo, .. } = set_up_two_layers()
     expect ann.patch(chart, `{"name":"Harbour","currency":"USD"}`).status() == 200
-    expect offer_upper(bo, chart).text_at("status") == "confirmed"
+    expect post_offer(bo, chart, upper_offer()).text_at("status") == "confirmed"
 
     correct_currency(ann, chart, "GBP")
     before = bo.get("{chart}/layers").body
-    expect is_conflict(offer_upper(bo, chart, "boreal", 30), "currency_needed")
+    expect is_conflict(post_offer(bo, chart, upper_offer("boreal", 30)), "currency_needed")
     null_currency = `{"insurer":"boreal","from":0,"to":10000000,"offered":30,"currency":null}`
     expect is_conflict(bo.post("{chart}/offers", null_currency), "currency_needed")
 
     restart()
-    expect is_conflict(offer_upper(bo, chart, "boreal", 30), "currency_needed")
+    expect is_conflict(post_offer(bo, chart, upper_offer("boreal", 30)), "currency_needed")
     for body in [`{"currency":"USD"}`, `{"name":"Port"}`, `{"currency":"USD"}`] {
       expect ann.patch(chart, body).status() == 200
-      expect is_conflict(offer_upper(bo, chart, "boreal", 30), "currency_needed")
+      expect is_conflict(post_offer(bo, chart, upper_offer("boreal", 30)), "currency_needed")
     }
 
-    expect offer_upper(bo, chart, "boreal", 30, currency: "usd").status() == 400
+    expect post_offer(bo, chart, upper_offer("boreal", 30).naming("usd")).status() == 400
     expect bo.get("{chart}/layers").body == before
-    expect offer_upper(bo, chart, "boreal", 30, currency: "USD").text_at("status") == "confirmed"
+    expect post_offer(bo, chart, upper_offer("boreal", 30).naming("USD")).text_at("status")
+      == "confirmed"
     expect payments(ann, chart) == `{"boreal":3000000.00}`
     expect rows(bo.get("{chart}/layers"), "unconfirmed", "insurer") == "atlas"
   })
@@ -89,7 +91,7 @@ test "a pricing in another currency is refused, even if the layer already has th
 test "an offer's missing currency is refused before its other conflicts" {
   with_server(() => {
     Placement { chart, ann, bo, .. } = set_up_two_layers()
-    id = offer_upper(bo, chart).text_at("id")
+    id = post_offer(bo, chart, upper_offer()).text_at("id")
     correct_currency(ann, chart, "GBP")
     conflicts: List<(Text, Text?, Text)> = [
       ("nobody", none, "no_such_insurer"),
@@ -98,8 +100,9 @@ test "an offer's missing currency is refused before its other conflicts" {
       ("boreal", id, "other_insurer"),
     ]
     for (insurer, replaces, code) in conflicts {
-      expect is_conflict(offer_upper(bo, chart, insurer, 40, replaces), "currency_needed")
-      expect is_conflict(offer_upper(bo, chart, insurer, 40, replaces, each("USD", "GBP")), code)
+      unnamed = upper_offer(insurer).replacing(replaces)
+      expect is_conflict(post_offer(bo, chart, unnamed), "currency_needed")
+      expect is_conflict(post_offer(bo, chart, unnamed.naming(each("USD", "GBP"))), code)
     }
   })
 }
@@ -107,7 +110,7 @@ test "an offer's missing currency is refused before its other conflicts" {
 test "an offer that arrives before its chart has its currency stays unconfirmed" {
   with_server(() => {
     Placement { chart, ann, bo, .. } = set_up_two_layers()
-    early = offer_upper(bo, chart, currency: "GBP")
+    early = post_offer(bo, chart, upper_offer().naming("GBP"))
     expect early.status() == 201 and early.text_at("status") == "unconfirmed"
     correct_currency(ann, chart, "GBP")
     expect bo.get("{chart}/layers").json_at("unconfirmed") == "[{early.body}]"
@@ -118,10 +121,10 @@ test "an offer that arrives before its chart has its currency stays unconfirmed"
 test "a guarantee in another currency isn't counted" {
   with_server(() => {
     Placement { chart, bo, .. } = set_up_two_layers()
-    expect post_offer(bo, chart, "atlas", 0, ten_m, 60, 60, currency: "USD").status() == 201
-    expect is_conflict(post_offer(bo, chart, "boreal", 0, ten_m, 60, 60), "over_guaranteed")
-    other = post_offer(bo, chart, "boreal", 0, ten_m, 60, 60, currency: "GBP")
-    expect other.text_at("status") == "unconfirmed"
+    record_offer(bo, chart, offer_of("atlas", 60).on(0, ten_m).guaranteeing(60).naming("USD"))
+    second = offer_of("boreal", 60).on(0, ten_m).guaranteeing(60)
+    expect is_conflict(post_offer(bo, chart, second), "over_guaranteed")
+    expect post_offer(bo, chart, second.naming("GBP")).text_at("status") == "unconfirmed"
   })
 }
 
@@ -133,7 +136,7 @@ test "an offer that crosses with a new currency is never cover, whichever is fir
       only: [],
       () => tasks.all(
         () => ann.patch(chart, `{"currency":"GBP"}`),
-        () => offer_upper(bo, chart, currency: currency),
+        () => post_offer(bo, chart, upper_offer().naming(currency)),
       ),
     )
     expect correction.status() == 200 and payments(ann, chart) == `{}`

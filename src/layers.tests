@@ -1,8 +1,9 @@
 import tasks
 import server/scenarios { Reply, TestClient }
 import ./scenes {
-  Placement, bands, bring_in, fifty_m, is_conflict, new_chart, number, payments, post_offer,
-  post_price, rows, set_up_placement, set_up_two_layers, sign_up, upper_price, with_server,
+  Placement, bands, bring_in, fifty_m, is_conflict, new_chart, number, offer_of, payments,
+  post_offer, post_price, record_offer, rows, set_up_placement, set_up_two_layers, sign_up,
+  upper_price, with_server,
 }
 import ./units { Money }
 
@@ -80,10 +81,11 @@ test "an added layer is empty, and changes no offer or payment" with scenarios {
   with_server(() => {
     Placement { chart, ann, bo, .. } = set_up_placement(top: 50_000_000)
     expect bo.post("{chart}/layers/split", `{"at":10000000}`).status() == 200
-    expect post_offer(bo, chart, "atlas", 0, 10_000_000, 100).status() == 201
-    expect post_offer(bo, chart, "atlas", 10_000_000, 50_000_000, 40, 40).status() == 201
-    expect post_offer(bo, chart, "boreal", 10_000_000, 50_000_000, 80).status() == 201
-    early = post_offer(bo, chart, "boreal", 50_000_000, 80_000_000, 30)
+    record_offer(bo, chart, offer_of("atlas", 100).on(0, 10_000_000))
+    record_offer(bo, chart, offer_of("atlas", 40).on(10_000_000, 50_000_000).guaranteeing(40))
+    record_offer(bo, chart, offer_of("boreal", 80).on(10_000_000, 50_000_000))
+    above_top = offer_of("boreal", 30).on(50_000_000, 80_000_000)
+    early = post_offer(bo, chart, above_top)
     expect early.text_at("status") == "unconfirmed"
     loss = "{chart}/loss?amount=60000000"
     before = ann.get(loss)
@@ -106,8 +108,7 @@ test "an added layer is empty, and changes no offer or payment" with scenarios {
       expect number(settled, "uncovered") == "10000000"
     }
 
-    again =
-      post_offer(bo, chart, "boreal", 50_000_000, 80_000_000, 30, replaces: early.text_at("id"))
+    again = post_offer(bo, chart, above_top.replacing(early.text_at("id")))
     expect again.text_at("status") == "confirmed"
     after = ann.get(loss)
     expect after.json_at("payments") == `{"atlas":26000000.00,"boreal":27000000.00}`
@@ -121,8 +122,8 @@ test "only a broker adds a layer, from the top, and one that's there changes not
     Placement { chart, bo, atlas, .. } = set_up_placement(top: 10_000_000)
     expect add_layer(bo, chart, 10_000_000, 50_000_000).status() == 200
     expect add_layer(bo, chart, 50_000_000, 80_000_000).status() == 200
-    expect post_offer(bo, chart, "atlas", 10_000_000, 50_000_000, 40, 40).status() == 201
-    expect post_offer(bo, chart, "boreal", 50_000_000, 80_000_000, 30).status() == 201
+    record_offer(bo, chart, offer_of("atlas", 40).on(10_000_000, 50_000_000).guaranteeing(40))
+    record_offer(bo, chart, offer_of("boreal", 30).on(50_000_000, 80_000_000))
     before = bo.get("{chart}/layers").body
 
     for same in [
@@ -186,8 +187,7 @@ test "a late move of the top leaves another broker's new layer alone" with scena
     Placement { chart, ann, bo, .. } = set_up_two_layers()
     expect add_layer(bo, chart, fifty_m, 100_000_000).status() == 200
     expect post_price(bo, chart, fifty_m, 100_000_000, upper_price).status() == 200
-    expect post_offer(bo, chart, "atlas", fifty_m, 100_000_000, 40, price: upper_price).status()
-      == 201
+    record_offer(bo, chart, offer_of("atlas", 40).on(fifty_m, 100_000_000).at(upper_price))
 
     // The last three have another conflict too.
     moves: List<(Money, Money)> = [

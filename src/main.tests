@@ -4,8 +4,8 @@ import server/access_test { Customer }
 import server/request_search
 import server/scenarios { Reply, TestClient }
 import ./scenes {
-  Placement, bring_in, new_chart, post_offer, post_price, priced, set_up_placement, sign_up,
-  with_server,
+  Placement, SentOffer, bring_in, new_chart, offer_of, post_offer, post_price, priced, record_offer,
+  set_up_placement, sign_up, with_server,
 }
 
 fn set_up_customer(name: Str) -> Customer {
@@ -16,19 +16,11 @@ fn set_up_customer(name: Str) -> Customer {
   spare = bring_in(lead, chart, "{name}-spare", "broker")
   expect lead.patch(chart, `{"name":"Harbour","currency":"CAD"}`).status() == 200
   expect broker.post("{chart}/layers/split", `{"at":40}`).status() == 200
-  first = post_offer(broker, chart, insurer.name, 0, 40, 70, 60, currency: "CAD")
-  expect post_offer(
-    broker,
-    chart,
-    insurer.name,
-    0,
-    40,
-    80,
-    60,
-    first.text_at("id"),
-    currency: "CAD",
-  ).status() == 201
-  expect post_offer(broker, chart, insurer.name, 40, 70, 30, currency: "CAD").status() == 201
+  offer = offer_of(insurer.name, 30).naming("CAD")
+  lower = offer.on(0, 40).guaranteeing(60)
+  first = post_offer(broker, chart, SentOffer { ..lower, offered: 70 }).text_at("id")
+  record_offer(broker, chart, SentOffer { ..lower, offered: 80 }.replacing(first))
+  record_offer(broker, chart, offer.on(40, 70))
   expect broker.post("{chart}/layers/split", `{"at":60}`).status() == 200
   expect broker.post("{chart}/layers/move", `{"from":60,"to":70}`).status() == 200
   expect broker.post("{chart}/layers/split", `{"at":80}`).status() == 200
@@ -38,16 +30,7 @@ fn set_up_customer(name: Str) -> Customer {
   expect post_price(broker, chart, 100, 120, priced(5, 10), was: priced(4, 10), currency: "CAD")
       .status()
     == 200
-  expect post_offer(
-    broker,
-    chart,
-    insurer.name,
-    100,
-    120,
-    30,
-    price: priced(5, 10),
-    currency: "CAD",
-  ).status() == 201
+  record_offer(broker, chart, offer.on(100, 120).at(priced(5, 10)))
   expect broker.post("{chart}/layers/move", `{"from":120,"to":120,"is_top":true}`).status() == 200
   Customer {
     people: [lead, broker, insurer],
@@ -82,7 +65,7 @@ test "no sequence of requests breaks a rule" (seed: request_search.Seed) with sc
 fn send_edit(broker: TestClient, chart: Str, i: Int) -> Reply {
   client = broker.with_header("idempotency-key", "key-{i}")
   if i == 0 { return client.post("{chart}/layers/split", `{"at":70}`) }
-  post_offer(client, chart, if i == 1 { "atlas" } else { "boreal" }, 0, 40, 60)
+  post_offer(client, chart, offer_of(if i == 1 { "atlas" } else { "boreal" }, 60).on(0, 40))
 }
 
 // This runs many times, each with a different crash, power loss or disk fault.

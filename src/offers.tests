@@ -1,14 +1,14 @@
 import tasks
 import server/scenarios
 import ./scenes {
-  Placement, bands, bring_in, is_conflict, number, offer_upper, payments, post_offer,
-  set_up_placement, set_up_two_layers, sign_up, with_server,
+  Placement, bands, bring_in, is_conflict, number, offer_of, payments, post_offer, record_offer,
+  set_up_placement, set_up_two_layers, sign_up, upper_offer, with_server,
 }
 
 test "a split flags an offer, and recording it on the new terms confirms it" with scenarios {
   with_server(() => {
     Placement { chart, ann, bo, .. } = set_up_placement()
-    made = post_offer(bo, chart, "atlas", 0, 100, 30)
+    made = post_offer(bo, chart, offer_of("atlas", 30))
     expect made.status() == 201 and made.text_at("status") == "confirmed"
 
     split = ann.post("{chart}/layers/split", `{"at":40}`)
@@ -17,10 +17,9 @@ test "a split flags an offer, and recording it on the new terms confirms it" wit
     expect split.text_at("unconfirmed.0.status") == "unconfirmed"
 
     // The old offer stays flagged until a broker replaces it, here once both halves are agreed.
-    expect post_offer(bo, chart, "atlas", 0, 40, 30).status() == 201
+    record_offer(bo, chart, offer_of("atlas", 30).on(0, 40))
     expect bands(ann.get("{chart}/layers"), "unconfirmed") == "0-100"
-    expect post_offer(bo, chart, "atlas", 40, 100, 12.5, replaces: made.text_at("id")).status()
-      == 201
+    record_offer(bo, chart, offer_of("atlas", 12.5).on(40, 100).replacing(made.text_at("id")))
     merged = ann.get("{chart}/layers")
     expect merged.int_at("unconfirmed.size") == 0
     expect number(merged, "layers.1.offers.0.offered") == "12.5"
@@ -34,7 +33,7 @@ test "an offer that crosses with a split ends up unconfirmed, whichever is first
       only: [],
       () => tasks.all(
         () => ann.post("{chart}/layers/split", `{"at":40}`).status(),
-        () => post_offer(bo, chart, "atlas", 0, 100, 30).status(),
+        () => post_offer(bo, chart, offer_of("atlas", 30)).status(),
       ),
     )
     expect statuses == (200, 201)
@@ -46,10 +45,10 @@ test "an offer that crosses with a split ends up unconfirmed, whichever is first
 test "of two brokers who replace the same offer at once, one is told" with scenarios {
   with_server(() => {
     Placement { chart, ann, bo, .. } = set_up_placement()
-    first = post_offer(ann, chart, "atlas", 0, 100, 30).text_at("id")
+    first = post_offer(ann, chart, offer_of("atlas", 30)).text_at("id")
     brokers = [ann, bo]
     replies = simulate(only: [], () => tasks.map_index(2, i => {
-      post_offer(brokers[i], chart, "atlas", 0, 100, 40, replaces: first)
+      post_offer(brokers[i], chart, offer_of("atlas", 40).replacing(first))
     }))
 
     expect replies.map(reply => reply.status()).sorted() == [201, 409]
@@ -64,11 +63,11 @@ test "a broker who withdraws an offer that was replaced is told to read the char
   with_server(() => {
     Placement { chart, ann, bo, .. } = set_up_two_layers()
     cy = bring_in(ann, chart, "cy", "broker")
-    first = offer_upper(bo, chart).text_at("id")
-    second = offer_upper(cy, chart, offered: 45, replaces: first).text_at("id")
+    first = post_offer(bo, chart, upper_offer()).text_at("id")
+    second = post_offer(cy, chart, upper_offer("atlas", 45).replacing(first)).text_at("id")
     missed = bo.delete("{chart}/offers/{first}")
     expect is_conflict(missed, "no_such_offer") and missed.contains("Read the chart again.")
-    expect missed.body == offer_upper(bo, chart, replaces: first).body
+    expect missed.body == post_offer(bo, chart, upper_offer().replacing(first)).body
     expect payments(ann, chart) == `{"atlas":4500000.00}`
 
     (insurer, stranger) = (bring_in(ann, chart, "cedar", "insurer"), sign_up("stranger"))
@@ -93,12 +92,12 @@ test "of a withdrawal and a replacement that cross, one is taken and the other i
   with_server(() => {
     Placement { chart, ann, bo, .. } = set_up_two_layers()
     cy = bring_in(ann, chart, "cy", "broker")
-    id = offer_upper(bo, chart).text_at("id")
+    id = post_offer(bo, chart, upper_offer()).text_at("id")
     (withdrawal, replacement) = simulate(
       only: [],
       () => tasks.all(
         () => bo.delete("{chart}/offers/{id}"),
-        () => offer_upper(cy, chart, offered: 45, replaces: id),
+        () => post_offer(cy, chart, upper_offer("atlas", 45).replacing(id)),
       ),
     )
     if withdrawal.status() == 204 {
@@ -116,8 +115,8 @@ test "of two guarantees made at once that can't both be kept, one is refused" wi
     (first, second) = simulate(
       only: [],
       () => tasks.all(
-        () => post_offer(ann, chart, "atlas", 0, 100, 60, 60).status(),
-        () => post_offer(bo, chart, "boreal", 0, 100, 60, 60).status(),
+        () => post_offer(ann, chart, offer_of("atlas", 60).guaranteeing(60)).status(),
+        () => post_offer(bo, chart, offer_of("boreal", 60).guaranteeing(60)).status(),
       ),
     )
     expect [first, second].sorted() == [201, 409]
@@ -127,24 +126,24 @@ test "of two guarantees made at once that can't both be kept, one is refused" wi
 test "an offer has to make sense, and be recorded by a broker for an insurer" with scenarios {
   with_server(() => {
     Placement { chart, bo, atlas, .. } = set_up_placement()
-    expect post_offer(bo, chart, "atlas", 0, 100, 0).status() == 400
-    expect post_offer(bo, chart, "atlas", 0, 100, 100.0001).status() == 400
-    expect post_offer(bo, chart, "atlas", 0, 100, 10, guaranteed: 10.0001).status() == 400
-    expect post_offer(bo, chart, "atlas", 100, 100, 10).status() == 400
+    expect post_offer(bo, chart, offer_of("atlas", 0)).status() == 400
+    expect post_offer(bo, chart, offer_of("atlas", 100.0001)).status() == 400
+    expect post_offer(bo, chart, offer_of("atlas", 10).guaranteeing(10.0001)).status() == 400
+    expect post_offer(bo, chart, offer_of("atlas", 10).on(100, 100)).status() == 400
 
     for name in ["ann", "nobody"] {
-      refused = post_offer(bo, chart, name, 0, 100, 10)
+      refused = post_offer(bo, chart, offer_of(name, 10))
       expect refused.text_at("error") == "no_such_insurer"
     }
 
-    expect post_offer(atlas, chart, "atlas", 0, 100, 10).status() == 403
+    expect post_offer(atlas, chart, offer_of("atlas", 10)).status() == 403
   })
 }
 
 test "an insurer can only be removed once its offers are withdrawn" with scenarios {
   with_server(() => {
     Placement { chart, ann, bo, atlas, .. } = set_up_placement()
-    id = post_offer(bo, chart, "atlas", 0, each(100, 50), 30).text_at("id")
+    id = post_offer(bo, chart, offer_of("atlas", 30).on(0, each(100, 50))).text_at("id")
     expect ann.delete("{chart}/people/atlas").text_at("error") == "has_offers"
     expect atlas.delete("{chart}/offers/{id}").status() == 403
     expect bo.delete("{chart}/offers/{id}").status() == 204
@@ -157,8 +156,8 @@ test "an oversubscribed layer is scaled down, and scaled back up when an offer g
     with scenarios {
   with_server(() => {
     Placement { chart, ann, bo, .. } = set_up_placement()
-    expect number(post_offer(ann, chart, "atlas", 0, 100, 60, guaranteed: 20), "share") == "60"
-    second = post_offer(bo, chart, "boreal", 0, 100, 80, guaranteed: 20)
+    expect number(post_offer(ann, chart, offer_of("atlas", 60).guaranteeing(20)), "share") == "60"
+    second = post_offer(bo, chart, offer_of("boreal", 80).guaranteeing(20))
     expect number(second, "share") == "56"
     merged = bo.get("{chart}/layers")
     expect number(merged, "layers.0.offered") == "140"
@@ -167,6 +166,6 @@ test "an oversubscribed layer is scaled down, and scaled back up when an offer g
 
     expect bo.delete("{chart}/offers/{second.text_at("id")}").status() == 204
     expect number(bo.get("{chart}/layers"), "layers.0.offers.0.share") == "60"
-    expect number(post_offer(bo, chart, "boreal", 0, 50, 80), "share") == "0"
+    expect number(post_offer(bo, chart, offer_of("boreal", 80).on(0, 50)), "share") == "0"
   })
 }

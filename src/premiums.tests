@@ -1,7 +1,8 @@
 import server/scenarios
 import ./scenes {
-  Placement, bands, bring_in, fields, fifty_m, number, post_offer, post_price, priced, restart,
-  rows, set_up_fully_placed, set_up_placement, sign_up, ten_m, upper_price, with_server,
+  Placement, bands, bring_in, fields, fifty_m, number, offer_of, post_offer, post_price, priced,
+  record_offer, restart, rows, set_up_fully_placed, set_up_placement, sign_up, ten_m, upper_offer,
+  upper_price, with_server,
 }
 
 with scenarios
@@ -41,8 +42,7 @@ test "a repriced layer's premium is unplaced until its offers are recorded again
     expect number(ann.get("{chart}/premiums"), "unplaced") == "600000"
 
     replaces = restored.text_at("unconfirmed.1.id")
-    expect post_offer(bo, chart, "boreal", ten_m, fifty_m, 80, 0, replaces, upper_price).status()
-      == 201
+    record_offer(bo, chart, upper_offer("boreal", 80).replacing(replaces))
     expect number(ann.get("{chart}/premiums"), "unplaced") == "120000"
   })
 }
@@ -54,9 +54,9 @@ test "the cents that rounding down leaves over are shown" {
     price = priced(100.01, 15)
     expect post_price(bo, chart, 0, 1_000, price).status() == 200
     offers = [
-      post_offer(bo, chart, "atlas", 0, 1_000, 33.3333, price: price),
-      post_offer(bo, chart, "boreal", 0, 1_000, 33.3333, price: price),
-      post_offer(bo, chart, "cedar", 0, 1_000, 33.3334, price: price),
+      post_offer(bo, chart, offer_of("atlas", 33.3333).on(0, 1_000).at(price)),
+      post_offer(bo, chart, offer_of("boreal", 33.3333).on(0, 1_000).at(price)),
+      post_offer(bo, chart, offer_of("cedar", 33.3334).on(0, 1_000).at(price)),
     ]
     for made in offers {
       expect fields(made, "gross commission net") == "33.33 4.99 28.34"
@@ -90,8 +90,8 @@ test "a layer with no price is listed only if it has a confirmed offer" {
   with_server(() => {
     Placement { chart, ann, bo, .. } = set_up_placement()
     expect bo.post("{chart}/layers/split", `{"at":40}`).status() == 200
-    expect post_offer(bo, chart, "atlas", 40, 100, 40).status() == 201
-    expect post_offer(bo, chart, "atlas", 0, 40, 40, price: priced(5, 0)).status() == 201
+    record_offer(bo, chart, offer_of("atlas", 40).on(40, 100))
+    record_offer(bo, chart, offer_of("atlas", 40).on(0, 40).at(priced(5, 0)))
     shown = ann.get("{chart}/premiums")
     expect bands(shown, "unpriced") == "40-100" and fields(shown, sums) == "0 0 0 0 0 0"
     expect shown.json_at("layers") == "[]" and shown.json_at("insurers") == `{}`

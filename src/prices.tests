@@ -2,8 +2,9 @@
 import tasks
 import server/scenarios
 import ./scenes {
-  Placement, fields, fifty_m, is_conflict, lower_price, number, post_offer, post_price, priced,
-  restart, rows, set_up_fully_placed, set_up_placement, sign_up, ten_m, upper_price, with_server,
+  Placement, fields, fifty_m, is_conflict, lower_price, number, offer_of, post_offer, post_price,
+  priced, restart, rows, set_up_fully_placed, set_up_placement, sign_up, ten_m, upper_offer,
+  upper_price, with_server,
 }
 import ./units { Price }
 
@@ -43,7 +44,7 @@ test "a new price unconfirms a layer's offers, and the old price doesn't bring t
     expect rows(restored, "unconfirmed", "insurer reason") == "atlas reconfirm, boreal reconfirm"
 
     replaces = restored.text_at("unconfirmed.1.id")
-    again = post_offer(bo, chart, "boreal", ten_m, fifty_m, 80, 0, replaces, upper_price)
+    again = post_offer(bo, chart, upper_offer("boreal", 80).replacing(replaces))
     expect fields(again, "status share gross commission net") == "confirmed 80 480000 60000 420000"
   })
 }
@@ -113,9 +114,9 @@ test "a price has to make sense, and be set by a broker" {
 test "a layer's first price needs a `was` of none, and unconfirms its offers" {
   with_server(() => {
     Placement { chart, bo, .. } = set_up_placement()
-    unpriced = post_offer(bo, chart, "atlas", 0, 100, 40)
+    unpriced = post_offer(bo, chart, offer_of("atlas", 40))
     expect fields(unpriced, "status price gross commission net") == "confirmed null 0 0 0"
-    early = post_offer(bo, chart, "boreal", 0, 100, 40, price: priced(6, 0))
+    early = post_offer(bo, chart, offer_of("boreal", 40).at(priced(6, 0)))
     expect early.text_at("status") == "unconfirmed"
     expect is_conflict(
       post_price(bo, chart, 0, 100, priced(6, 0), was: priced(6, 0)),
@@ -133,17 +134,17 @@ test "an offer at another price is kept unconfirmed, and its guarantee isn't cou
     Placement { chart, bo, .. } = set_up_fully_placed()
     before = bo.get("{chart}/layers").json_at("layers")
     asked = priced(650_000, 12.5)
-    first = post_offer(bo, chart, "cedar", ten_m, fifty_m, 70, 70, price: asked)
+    cedar = upper_offer("cedar", 70).guaranteeing(70)
+    first = post_offer(bo, chart, cedar.at(asked))
     expect first.status() == 201
       and fields(first, "status reason price") == "unconfirmed price 650000 at 12.5"
     expect bo.get("{chart}/layers").json_at("layers") == before
 
-    second = post_offer(bo, chart, "cedar", ten_m, fifty_m, 10, price: upper_price)
+    second = post_offer(bo, chart, upper_offer("cedar", 10))
     expect is_conflict(second, "offer_exists")
-    matched =
-      post_offer(bo, chart, "cedar", ten_m, fifty_m, 70, 70, first.text_at("id"), upper_price)
+    matched = post_offer(bo, chart, cedar.replacing(first.text_at("id")))
     expect is_conflict(matched, "over_guaranteed")
-    expect fields(post_offer(bo, chart, "cedar", 0, ten_m, 10), "status reason")
+    expect fields(post_offer(bo, chart, offer_of("cedar", 10).on(0, ten_m)), "status reason")
       == "unconfirmed price"
 
     raised = post_price(bo, chart, ten_m, fifty_m, asked, was: upper_price)
@@ -201,7 +202,7 @@ test "an offer that crosses with a new price ends up unconfirmed, whichever is f
       only: [],
       () => tasks.all(
         () => post_price(ann, chart, 0, 100, priced(4, 10), was: priced(5, 10)).status(),
-        () => post_offer(bo, chart, "atlas", 0, 100, 30, price: priced(5, 10)).status(),
+        () => post_offer(bo, chart, offer_of("atlas", 30).at(priced(5, 10))).status(),
       ),
     )
     expect statuses == (200, 201)

@@ -2,8 +2,8 @@
 import server/scenarios { Reply, TestClient, anonymous }
 import server/two_worlds
 import ./scenes {
-  Placement, bring_in, new_chart, number, person, post_offer, post_price, priced, set_up_placement,
-  sign_up, with_server,
+  Placement, bring_in, new_chart, number, offer_of, person, post_offer, post_price, priced,
+  record_offer, set_up_placement, sign_up, with_server,
 }
 
 with scenarios
@@ -26,13 +26,13 @@ test "a scaled share doesn't tell an insurer who its rivals are, or what they of
     _ = worlds.secretly_either(
       owner: ann,
       outsiders: [atlas],
-      () => post_offer(ann, chart, "boreal", 0, 100, 90),
+      () => post_offer(ann, chart, offer_of("boreal", 90)),
       () => {
-        expect post_offer(ann, chart, "boreal", 0, 100, 40, guaranteed: 40).status() == 201
-        post_offer(ann, chart, "cedar", 0, 100, 30)
+        record_offer(ann, chart, offer_of("boreal", 40).guaranteeing(40))
+        post_offer(ann, chart, offer_of("cedar", 30))
       },
     )
-    expect post_offer(ann, chart, "atlas", 0, 100, 60).status() == 201
+    record_offer(ann, chart, offer_of("atlas", 60))
     expect number(atlas.get("{chart}/participation"), "offers.0.share") == "40"
     try_redrawing(atlas, chart)
   })
@@ -42,18 +42,18 @@ test "a scaled share doesn't tell an insurer who its rivals are, or what they of
 fn work_above_40(lead: TestClient, chart: Str) -> Reply {
   expect lead.post("{chart}/people", person("cedar", "insurer")).status() == 201
   expect lead.delete("{chart}/people/bo").status() == 204
-  withdrawn = post_offer(lead, chart, "cedar", 40, 100, 80).text_at("id")
-  replaced = post_offer(lead, chart, "boreal", 40, 100, 80).text_at("id")
+  withdrawn = post_offer(lead, chart, offer_of("cedar", 80).on(40, 100)).text_at("id")
+  replaced = post_offer(lead, chart, offer_of("boreal", 80).on(40, 100)).text_at("id")
   expect lead.post("{chart}/layers/split", `{"at":70}`).status() == 200
   expect lead.delete("{chart}/offers/{withdrawn}").status() == 204
-  expect post_offer(lead, chart, "boreal", 70, 100, 50, replaces: replaced).status() == 201
+  record_offer(lead, chart, offer_of("boreal", 50).on(70, 100).replacing(replaced))
   expect lead.post("{chart}/layers/move", `{"from":100,"to":150}`).status() == 200
   expect lead.post("{chart}/layers/add", `{"from":150,"to":200}`).status() == 200
   expect post_price(lead, chart, 150, 200, priced(7, 10)).status() == 200
-  expect post_offer(lead, chart, "boreal", 150, 200, 50, price: priced(7, 10)).status() == 201
+  record_offer(lead, chart, offer_of("boreal", 50).on(150, 200).at(priced(7, 10)))
 
   // This one is unconfirmed, and touches every layer.
-  post_offer(lead, chart, "cedar", 0, 200, 10)
+  post_offer(lead, chart, offer_of("cedar", 10).on(0, 200))
 }
 
 test "an insurer can't tell of others' unconfirmed offers, other layers or who is on the chart" {
@@ -62,9 +62,10 @@ test "an insurer can't tell of others' unconfirmed offers, other layers or who i
     Placement { chart, ann, atlas, .. } = set_up_placement()
     (stranger, _) = (sign_up("stranger"), sign_up("cedar"))
     expect ann.post("{chart}/layers/split", `{"at":40}`).status() == 200
-    expect post_offer(ann, chart, "atlas", 0, 40, 30).text_at("status") == "confirmed"
+    expect post_offer(ann, chart, offer_of("atlas", 30).on(0, 40)).text_at("status") == "confirmed"
     _ = worlds.secretly(owner: ann, outsiders: [atlas, stranger], () => work_above_40(ann, chart))
-    expect post_offer(ann, chart, "atlas", 10, 40, 20).text_at("status") == "unconfirmed"
+    expect post_offer(ann, chart, offer_of("atlas", 20).on(10, 40)).text_at("status")
+      == "unconfirmed"
     for outsider in [atlas, stranger] { try_redrawing(outsider, chart) }
   })
 }
@@ -79,9 +80,9 @@ test "an offer's id doesn't tell how many have been recorded on other charts" {
     _ = worlds.secretly(
       owner: ann,
       outsiders: [atlas],
-      () => post_offer(ann, chart, "boreal", 0, 100, 70),
+      () => post_offer(ann, chart, offer_of("boreal", 70)),
     )
-    expect post_offer(atlas, own, "boreal", 0, 100, 1).status() == 201
+    expect post_offer(atlas, own, offer_of("boreal", 1)).status() == 201
     try_redrawing(atlas, chart)
   })
 }
@@ -89,7 +90,7 @@ test "an offer's id doesn't tell how many have been recorded on other charts" {
 test "a broker who becomes an insurer can't get the layers by repeating an old request" {
   with_server(() => {
     Placement { chart, ann, bo, .. } = set_up_placement()
-    expect post_offer(ann, chart, "boreal", 0, 100, 70).status() == 201
+    record_offer(ann, chart, offer_of("boreal", 70))
     repeater = bo.with_header("idempotency-key", "split")
     for _ in 0..2 {
       expect repeater.post("{chart}/layers/split", `{"at":40}`).contains("boreal")
@@ -106,7 +107,7 @@ test "once a chart is deleted, a repeated split shows none of it" {
     Placement { chart, ann, bo, .. } = set_up_placement()
     repeater = bo.with_header("idempotency-key", "split")
     expect repeater.post("{chart}/layers/split", `{"at":40}`).status() == 200
-    expect post_offer(ann, chart, "boreal", 0, 40, 70).status() == 201
+    record_offer(ann, chart, offer_of("boreal", 70).on(0, 40))
     expect ann.delete(chart).status() == 204
     expect repeater.post("{chart}/layers/split", `{"at":40}`).text_at("error") == "not_found"
     expect bo.post("{chart}/layers/split", `{"at":40}`).status() == 404

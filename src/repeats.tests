@@ -2,8 +2,9 @@
 import tasks
 import server/scenarios { Call, TestClient, served_routes, set_disk_fault, stored_rows, wait }
 import ./scenes {
-  Placement, bands, bring_in, is_conflict, new_chart, offer_upper, person, post_offer, post_price,
-  priced, restart, rows, set_up_placement, set_up_two_layers, sign_up, with_server,
+  Placement, bands, bring_in, is_conflict, new_chart, offer_of, person, post_offer, post_price,
+  priced, record_offer, restart, rows, set_up_placement, set_up_two_layers, sign_up, upper_offer,
+  with_server,
 }
 import ./units { Money }
 
@@ -15,7 +16,7 @@ test "splits that change nothing don't fill the store with copies of the chart" 
   with_server(() => {
     Placement { chart, ann, .. } = set_up_placement()
     for to in 1..=30 {
-      expect post_offer(ann, chart, "atlas", 0, Money(to), 10).status() == 201
+      record_offer(ann, chart, offer_of("atlas", 10).on(0, Money(to)))
     }
 
     before = stored_size()
@@ -32,7 +33,7 @@ test "splits that change nothing don't fill the store with copies of the chart" 
 // order if `sender` leads a chart from `set_up_placement`.
 fn every_write(sender: TestClient, chart: Str) -> List<Call> {
   _ = sign_up("cy")
-  earlier = post_offer(sender, chart, "boreal", 0, 100, 10).text_at("id")
+  earlier = post_offer(sender, chart, offer_of("boreal", 10)).text_at("id")
   writes: List<(Text, Text)> = [
     ("POST /charts", `{"name":"Mill","currency":"USD","top":100}`),
     ("POST /charts/:id/people", person("cy", "broker")),
@@ -68,7 +69,7 @@ test "however large the chart is, every write stores little for its key, and can
   with_server(() => {
     Placement { chart, ann, .. } = set_up_placement()
     for to in 1..=each(0, 30) {
-      expect post_offer(ann, chart, "atlas", 0, Money(to), 10).status() == 201
+      record_offer(ann, chart, offer_of("atlas", 10).on(0, Money(to)))
     }
 
     for write in every_write(ann, chart) {
@@ -107,18 +108,18 @@ test "a refused offer that's repeated doesn't bring back cover that was withdraw
   with_server(() => {
     Placement { chart, ann, bo, .. } = set_up_two_layers()
     cy = bring_in(ann, chart, "cy", "broker")
-    id = offer_upper(cy, chart).text_at("id")
+    id = post_offer(cy, chart, upper_offer()).text_at("id")
     repeater = bo.with_header("idempotency-key", "offer")
-    expect is_conflict(offer_upper(repeater, chart), "offer_exists")
+    expect is_conflict(post_offer(repeater, chart, upper_offer()), "offer_exists")
     expect cy.delete("{chart}/offers/{id}").status() == 204
 
-    expect is_conflict(offer_upper(repeater, chart), "offer_exists")
+    expect is_conflict(post_offer(repeater, chart, upper_offer()), "offer_exists")
     restart()
-    expect is_conflict(offer_upper(repeater, chart), "offer_exists")
+    expect is_conflict(post_offer(repeater, chart, upper_offer()), "offer_exists")
     expect not cy.get("{chart}/layers").contains("atlas")
 
     afresh = if each(false, true) { bo.with_header("idempotency-key", "new") } else { bo }
-    expect offer_upper(afresh, chart).status() == 201
+    expect post_offer(afresh, chart, upper_offer()).status() == 201
   })
 }
 
@@ -140,9 +141,9 @@ test "once a chart is deleted, a repeated request doesn't show an offer that was
   with_server(() => {
     Placement { chart, ann, bo, .. } = set_up_placement()
     repeater = bo.with_header("idempotency-key", "offer")
-    expect post_offer(repeater, chart, "atlas", 0, 100, 30).status() == 201
+    expect post_offer(repeater, chart, offer_of("atlas", 30)).status() == 201
     expect ann.delete(chart).status() == 204
-    expect post_offer(repeater, chart, "atlas", 0, 100, 30).status() == 404
+    expect post_offer(repeater, chart, offer_of("atlas", 30)).status() == 404
   })
 }
 
@@ -150,13 +151,13 @@ test "a stranger can't spoil a broker's retry by adding them to a chart and remo
   with_server(() => {
     Placement { chart, bo, .. } = set_up_placement()
     repeater = bo.with_header("idempotency-key", "offer")
-    id = post_offer(repeater, chart, "atlas", 0, 100, 30).text_at("id")
+    id = post_offer(repeater, chart, offer_of("atlas", 30)).text_at("id")
 
     stranger = sign_up("stranger")
     other = new_chart(stranger)
     expect stranger.post("{other}/people", person("bo", "broker")).status() == 201
     expect stranger.delete("{other}/people/bo").status() == 204
-    retry = post_offer(repeater, chart, "atlas", 0, 100, 30)
+    retry = post_offer(repeater, chart, offer_of("atlas", 30))
     expect retry.status() == 201 and retry.text_at("id") == id
   })
 }
@@ -263,16 +264,17 @@ test "a refusal is kept for a day, even if its key is sent with another request"
   with_server(() => {
     Placement { chart, ann, bo, .. } = set_up_two_layers()
     cy = bring_in(ann, chart, "cy", "broker")
-    id = offer_upper(cy, chart).text_at("id")
+    id = post_offer(cy, chart, upper_offer()).text_at("id")
     repeater = bo.with_header("idempotency-key", "offer")
-    expect is_conflict(offer_upper(repeater, chart), "offer_exists")
-    expect is_conflict(offer_upper(repeater, chart, each("boreal", "nobody")), "key_reused")
+    expect is_conflict(post_offer(repeater, chart, upper_offer()), "offer_exists")
+    another = upper_offer(each("boreal", "nobody"))
+    expect is_conflict(post_offer(repeater, chart, another), "key_reused")
     expect cy.delete("{chart}/offers/{id}").status() == 204
 
     wait(23h + 59m)
-    expect is_conflict(offer_upper(repeater, chart), "offer_exists")
+    expect is_conflict(post_offer(repeater, chart, upper_offer()), "offer_exists")
     wait(2m)
-    expect offer_upper(repeater, chart).status() == 201
+    expect post_offer(repeater, chart, upper_offer()).status() == 201
   })
 }
 
@@ -280,10 +282,11 @@ test "on a full disk, a 409 is only sent if it has no key to be stored for" {
   with_server(() => {
     Placement { chart, ann, bo, .. } = set_up_two_layers()
     cy = bring_in(ann, chart, "cy", "broker")
-    expect offer_upper(cy, chart).status() == 201
+    record_offer(cy, chart, upper_offer())
     set_disk_fault(:full)
-    expect is_conflict(offer_upper(bo, chart), "offer_exists")
-    expect offer_upper(bo.with_header("idempotency-key", "offer"), chart).status() == 507
+    expect is_conflict(post_offer(bo, chart, upper_offer()), "offer_exists")
+    expect post_offer(bo.with_header("idempotency-key", "offer"), chart, upper_offer()).status()
+      == 507
   })
 }
 
@@ -311,15 +314,19 @@ test "whatever fails, an offer that got 409 isn't recorded by its twin or its re
   with_server(() => {
     Placement { chart, ann, bo, .. } = set_up_two_layers()
     cy = bring_in(ann, chart, "cy", "broker")
-    withdrawal = "{chart}/offers/{offer_upper(cy, chart).text_at("id")}"
+    withdrawal = "{chart}/offers/{post_offer(cy, chart, upper_offer()).text_at("id")}"
     (repeater, withdrawer) =
       (bo.with_header("idempotency-key", "offer"), cy.with_header("idempotency-key", "withdrawal"))
     replies = simulate(() => tasks.map_index(3, i => {
-      if i == 1 { withdrawer.delete(withdrawal) } else { offer_upper(repeater, chart) }
+      if i == 1 {
+        withdrawer.delete(withdrawal)
+      } else {
+        post_offer(repeater, chart, upper_offer())
+      }
     }))
 
     expect withdrawer.delete(withdrawal).status() == 204
-    repeat = offer_upper(repeater, chart)
+    repeat = post_offer(repeater, chart, upper_offer())
     expect repeat.status() == 201 or is_conflict(repeat, "offer_exists")
     expect cy.get("{chart}/layers").contains("atlas") == (repeat.status() == 201)
     for reply in [replies[0], replies[2]] {

@@ -2,16 +2,17 @@ import json
 import server/scenarios { anonymous }
 import server/two_worlds
 import ./scenes {
-  Placement, bands, fifty_m, lower_price, number, post_offer, post_price, priced, rows,
-  set_up_fully_placed, set_up_placement, sign_up, ten_m, upper_price, with_server,
+  Placement, bands, fifty_m, lower_price, number, offer_of, post_offer, post_price, priced,
+  record_offer, rows, set_up_fully_placed, set_up_placement, sign_up, ten_m, upper_price,
+  with_server,
 }
 
 test "the lead, and nobody else, sees the gaps" with scenarios {
   with_server(() => {
     Placement { chart, ann, bo, atlas, .. } = set_up_placement()
     expect bo.post("{chart}/layers/split", `{"at":40}`).status() == 200
-    expect post_offer(bo, chart, "atlas", 0, 40, 100).status() == 201
-    expect post_offer(bo, chart, "atlas", 40, 100, 62.5).status() == 201
+    record_offer(bo, chart, offer_of("atlas", 100).on(0, 40))
+    record_offer(bo, chart, offer_of("atlas", 62.5).on(40, 100))
 
     shown = ann.get("{chart}/gaps")
     expect bands(shown, "gaps") == "40-100" and number(shown, "gaps.0.unplaced") == "37.5"
@@ -23,8 +24,8 @@ test "the lead, and nobody else, sees the gaps" with scenarios {
 test "the lead, and nobody else, sees who would pay a loss" with scenarios {
   with_server(() => {
     Placement { chart, ann, bo, atlas, .. } = set_up_placement()
-    expect post_offer(bo, chart, "atlas", 0, 100, 60).status() == 201
-    expect post_offer(bo, chart, "boreal", 0, 100, 10).status() == 201
+    record_offer(bo, chart, offer_of("atlas", 60))
+    record_offer(bo, chart, offer_of("boreal", 10))
 
     shown = ann.get("{chart}/loss?amount=120.50")
     expect shown.json_at("payments") == `{"atlas":60.00,"boreal":10.00}`
@@ -44,9 +45,9 @@ test "an insurer sees its own shares, and the new terms for an unconfirmed offer
       expect bo.post("{chart}/layers/split", json.object().put("at", at).finish()).status() == 200
     }
 
-    expect post_offer(bo, chart, "atlas", 0, 20, 75).status() == 201
-    expect post_offer(bo, chart, "boreal", 0, 20, 50).status() == 201
-    expect post_offer(bo, chart, "atlas", 40, 100, 10).status() == 201
+    record_offer(bo, chart, offer_of("atlas", 75).on(0, 20))
+    record_offer(bo, chart, offer_of("boreal", 50).on(0, 20))
+    record_offer(bo, chart, offer_of("atlas", 10).on(40, 100))
     expect bo.post("{chart}/layers/split", `{"at":70}`).status() == 200
 
     shown = atlas.get("{chart}/participation")
@@ -95,9 +96,9 @@ test "until its share is scaled down, an insurer can't tell that another has mad
     _ = worlds.secretly(
       owner: ann,
       outsiders: [atlas, stranger, anonymous()],
-      () => post_offer(ann, chart, "boreal", 0, 40, 70, guaranteed: 50),
+      () => post_offer(ann, chart, offer_of("boreal", 70).on(0, 40).guaranteeing(50)),
     )
-    expect post_offer(bo, chart, "atlas", 0, 40, 30).status() == 201
+    record_offer(bo, chart, offer_of("atlas", 30).on(0, 40))
 
     // two_worlds can't make up these requests by itself.
     for outsider in [atlas, stranger, anonymous()] {

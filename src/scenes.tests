@@ -1,5 +1,5 @@
 // Helpers for the tests that run the real server on a simulated network, disk and clock.
-import json
+import json { Json }
 import server/scenarios { Reply, TestClient, anonymous, as_user, kill, start }
 import ./main
 import ./units { Money, Percent, Premium, Price, Share }
@@ -70,9 +70,9 @@ pub fn set_up_fully_placed() -> Placement {
   _ = bring_in(ann, chart, "cedar", "insurer")
   expect post_price(bo, chart, 0, ten_m, lower_price).status() == 200
   for made in [
-    post_offer(bo, chart, "atlas", 0, ten_m, 100, price: lower_price),
-    post_offer(bo, chart, "atlas", ten_m, fifty_m, 40, 40, price: upper_price),
-    post_offer(bo, chart, "boreal", ten_m, fifty_m, 80, price: upper_price),
+    post_offer(bo, chart, offer_of("atlas", 100).on(0, ten_m).at(lower_price)),
+    post_offer(bo, chart, upper_offer("atlas", 40).guaranteeing(40)),
+    post_offer(bo, chart, upper_offer("boreal", 80)),
   ] {
     expect made.status() == 201 and made.text_at("status") == "confirmed"
   }
@@ -80,28 +80,47 @@ pub fn set_up_fully_placed() -> Placement {
   placement
 }
 
-pub fn post_offer(
-  broker: TestClient,
-  chart: Str,
-  insurer: Str,
-  from: Money,
-  to: Money,
+// The body of a request that records an offer. Its types are loose, so that it can be invalid.
+pub data SentOffer {
+  insurer: Text,
   offered: Percent,
+  from: Money = 0,
+  to: Money = 100,
   guaranteed: Percent = 0,
-  replaces: Text? = none,
   price: Price? = none,
   currency: Text? = none,
-) -> Reply {
-  body = json.object()
-    .put("insurer", insurer)
-    .put("from", from)
-    .put("to", to)
-    .put("offered", offered)
-    .put("guaranteed", guaranteed)
-    .put("replaces", replaces)
-    .put("price", price)
-    .put("currency", currency)
-  broker.post("{chart}/offers", body.finish())
+  replaces: Text? = none,
+}
+
+pub SentOffer is Json { writes_null = true }
+
+// An offer on the one layer of `set_up_placement`, unless it's given another band by `on`.
+pub fn offer_of(insurer: Str, offered: Percent) -> SentOffer { SentOffer { insurer, offered } }
+
+// An offer on the upper layer of `set_up_two_layers`, at its price.
+pub fn upper_offer(insurer: Str = "atlas", offered: Percent = 40) -> SentOffer {
+  offer_of(insurer, offered).on(ten_m, fifty_m).at(upper_price)
+}
+
+pub fn SentOffer.on(self, from: Money, to: Money) -> SentOffer { SentOffer { ..self, from, to } }
+
+pub fn SentOffer.at(self, price: Price) -> SentOffer { SentOffer { ..self, price } }
+
+pub fn SentOffer.guaranteeing(self, guaranteed: Percent) -> SentOffer {
+  SentOffer { ..self, guaranteed }
+}
+
+pub fn SentOffer.naming(self, currency: Text?) -> SentOffer { SentOffer { ..self, currency } }
+
+pub fn SentOffer.replacing(self, replaces: Text?) -> SentOffer { SentOffer { ..self, replaces } }
+
+pub fn post_offer(broker: TestClient, chart: Str, offer: SentOffer) -> Reply {
+  broker.post("{chart}/offers", json.encode(offer))
+}
+
+// Sends an offer that has to be taken, whether or not it's confirmed.
+pub fn record_offer(broker: TestClient, chart: Str, offer: SentOffer) {
+  expect post_offer(broker, chart, offer).status() == 201
 }
 
 pub fn priced(premium: Premium, brokerage: Share) -> Price { Price { premium, brokerage } }
@@ -122,18 +141,6 @@ pub fn post_price(
     .put("was", was)
     .put("currency", currency)
   broker.post("{chart}/layers/price", body.finish())
-}
-
-// Records an offer on the upper layer of `set_up_two_layers`, at its price.
-pub fn offer_upper(
-  broker: TestClient,
-  chart: Str,
-  insurer: Str = "atlas",
-  offered: Percent = 40,
-  replaces: Text? = none,
-  currency: Text? = none,
-) -> Reply {
-  post_offer(broker, chart, insurer, ten_m, fifty_m, offered, 0, replaces, upper_price, currency)
 }
 
 // Who pays what of a loss, as in `{"atlas":4000000.00}`.
