@@ -137,18 +137,6 @@ test "only its lead can correct a chart" {
   })
 }
 
-test "a repeated correction gets its first reply, and doesn't undo a later one" {
-  with_server(() => {
-    Placement { chart, ann, .. } = set_up_two_layers(name: "Prot")
-    repeater = ann.with_header("idempotency-key", "correction")
-    first = repeater.patch(chart, `{"name":"Port"}`)
-    expect ann.patch(chart, `{"name":"Harbour"}`).status() == 200
-    repeat = repeater.patch(chart, `{"name":"Port"}`)
-    expect repeat.status() == 200 and repeat.body == first.body and repeat.text_at("name") == "Port"
-    expect ann.get(chart).text_at("name") == "Harbour"
-  })
-}
-
 // Requests 0 and 1 each correct one field, and request 2 records an offer.
 fn send_write(ann: TestClient, bo: TestClient, chart: Str, i: Int) -> Reply {
   client = (if i == 2 { bo } else { ann }).with_header("idempotency-key", "key-{i}")

@@ -1,19 +1,49 @@
 // privacy.stet's proofs stop at the handlers, so these compare all that the whole server sends.
+import json
 import server/scenarios { Reply, TestClient, anonymous }
 import server/two_worlds
 import ./scenes {
   Placement, bring_in, new_chart, number, offer_of, person, post_offer, post_price, priced,
   record_offer, set_up_placement, sign_up, with_server,
 }
+import ./units { Money }
 
 with scenarios
 
-// two_worlds can't make up these requests by itself.
-fn try_redrawing(outsider: TestClient, chart: Str) {
-  _ = outsider.post("{chart}/layers/move", `{"from":70,"to":80}`)
-  _ = outsider.post("{chart}/layers/join", `{"at":70}`)
-  _ = outsider.post("{chart}/layers/add", `{"from":200,"to":300}`)
-  _ = post_price(outsider, chart, 150, 200, priced(7, 10))
+// two_worlds can't make up these requests by itself. The defaults suit `work_above_40`.
+fn try_redrawing(
+  outsider: TestClient,
+  chart: Str,
+  boundary: Money = 70,
+  top: Money = 200,
+  layer: (Money, Money) = (150, 200),
+) {
+  _ = outsider.post("{chart}/layers/move", from_to(boundary, boundary + 10))
+  _ = outsider.post("{chart}/layers/join", json.object().put("at", boundary).finish())
+  _ = outsider.post("{chart}/layers/add", from_to(top, top + 100))
+  _ = post_price(outsider, chart, layer.0, layer.1, priced(7, 10))
+}
+
+fn from_to(from: Money, to: Money) -> Text {
+  json.object().put("from", from).put("to", to).finish()
+}
+
+// The scene runs with and without Boreal's offer, and then the others try every route.
+test "until its share is scaled down, an insurer can't tell that another has made an offer" {
+  two_worlds.run(with_server, worlds => {
+    Placement { chart, ann, bo, atlas, .. } = set_up_placement()
+    stranger = sign_up("stranger")
+    expect bo.post("{chart}/layers/split", `{"at":40}`).status() == 200
+    _ = worlds.secretly(
+      owner: ann,
+      outsiders: [atlas, stranger, anonymous()],
+      () => post_offer(ann, chart, offer_of("boreal", 70).on(0, 40).guaranteeing(50)),
+    )
+    record_offer(bo, chart, offer_of("atlas", 30).on(0, 40))
+    for outsider in [atlas, stranger, anonymous()] {
+      try_redrawing(outsider, chart, boundary: 40, top: 100, layer: (0, 40))
+    }
+  })
 }
 
 test "a scaled share doesn't tell an insurer who its rivals are, or what they offered" {
@@ -84,32 +114,5 @@ test "an offer's id doesn't tell how many have been recorded on other charts" {
     )
     expect post_offer(atlas, own, offer_of("boreal", 1)).status() == 201
     try_redrawing(atlas, chart)
-  })
-}
-
-test "a broker who becomes an insurer can't get the layers by repeating an old request" {
-  with_server(() => {
-    Placement { chart, ann, bo, .. } = set_up_placement()
-    record_offer(ann, chart, offer_of("boreal", 70))
-    repeater = bo.with_header("idempotency-key", "split")
-    for _ in 0..2 {
-      expect repeater.post("{chart}/layers/split", `{"at":40}`).contains("boreal")
-    }
-
-    expect ann.delete("{chart}/people/bo").status() == 204
-    expect ann.post("{chart}/people", person("bo", "insurer")).status() == 201
-    expect repeater.post("{chart}/layers/split", `{"at":40}`).text_at("error") == "not_allowed"
-  })
-}
-
-test "once a chart is deleted, a repeated split shows none of it" {
-  with_server(() => {
-    Placement { chart, ann, bo, .. } = set_up_placement()
-    repeater = bo.with_header("idempotency-key", "split")
-    expect repeater.post("{chart}/layers/split", `{"at":40}`).status() == 200
-    record_offer(ann, chart, offer_of("boreal", 70).on(0, 40))
-    expect ann.delete(chart).status() == 204
-    expect repeater.post("{chart}/layers/split", `{"at":40}`).text_at("error") == "not_found"
-    expect bo.post("{chart}/layers/split", `{"at":40}`).status() == 404
   })
 }

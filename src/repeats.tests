@@ -10,6 +10,14 @@ import ./units { Money }
 
 with scenarios
 
+fn without_key(write: Call) -> Call {
+  Call { ..write, headers: write.headers.filter(((name, _)) => name != "idempotency-key") }
+}
+
+fn with_key(write: Call, key: Str) -> Call {
+  Call { ..write, headers: without_key(write).headers + [("idempotency-key", key)] }
+}
+
 fn stored_size() -> Int { stored_rows().sum(row => row.key.size + row.value.size) }
 
 test "splits that change nothing don't fill the store with copies of the chart" {
@@ -104,6 +112,18 @@ test "a repeated pricing isn't made again, even if the layer is back at the pric
   })
 }
 
+test "a repeated correction gets its first reply, and doesn't undo a later one" {
+  with_server(() => {
+    Placement { chart, ann, .. } = set_up_two_layers(name: "Prot")
+    repeater = ann.with_header("idempotency-key", "correction")
+    first = repeater.patch(chart, `{"name":"Port"}`)
+    expect ann.patch(chart, `{"name":"Harbour"}`).status() == 200
+    repeat = repeater.patch(chart, `{"name":"Port"}`)
+    expect repeat.status() == 200 and repeat.body == first.body and repeat.text_at("name") == "Port"
+    expect ann.get(chart).text_at("name") == "Harbour"
+  })
+}
+
 test "a refused offer that's repeated doesn't bring back cover that was withdrawn" {
   with_server(() => {
     Placement { chart, ann, bo, .. } = set_up_two_layers()
@@ -134,6 +154,33 @@ test "a refused join that's repeated doesn't remove a boundary that has come bac
     expect cy.post("{chart}/layers/move", `{"from":15000000,"to":10000000}`).status() == 200
     expect is_conflict(join.send(), "no_such_boundary")
     expect cy.get("{chart}/layers").int_at("layers.size") == 2
+  })
+}
+
+test "a broker who becomes an insurer can't get the layers by repeating an old request" {
+  with_server(() => {
+    Placement { chart, ann, bo, .. } = set_up_placement()
+    record_offer(ann, chart, offer_of("boreal", 70))
+    repeater = bo.with_header("idempotency-key", "split")
+    for _ in 0..2 {
+      expect repeater.post("{chart}/layers/split", `{"at":40}`).contains("boreal")
+    }
+
+    expect ann.delete("{chart}/people/bo").status() == 204
+    expect ann.post("{chart}/people", person("bo", "insurer")).status() == 201
+    expect repeater.post("{chart}/layers/split", `{"at":40}`).text_at("error") == "not_allowed"
+  })
+}
+
+test "once a chart is deleted, a repeated split shows none of it" {
+  with_server(() => {
+    Placement { chart, ann, bo, .. } = set_up_placement()
+    repeater = bo.with_header("idempotency-key", "split")
+    expect repeater.post("{chart}/layers/split", `{"at":40}`).status() == 200
+    record_offer(ann, chart, offer_of("boreal", 70).on(0, 40))
+    expect ann.delete(chart).status() == 204
+    expect repeater.post("{chart}/layers/split", `{"at":40}`).text_at("error") == "not_found"
+    expect bo.post("{chart}/layers/split", `{"at":40}`).status() == 404
   })
 }
 
@@ -182,13 +229,8 @@ fn make_happen(event: Event, ann: TestClient, chart: Str) {
 
 // Whether the repeat gets the refusal that the same request would get with no key.
 fn is_refused_as_new(write: Call) -> Bool {
-  unkeyed = Call {
-    ..write,
-    headers: write.headers.filter(((name, _)) => name != "idempotency-key"),
-  }
-
   repeat = write.send()
-  repeat.status() is 403 | 404 and repeat.body == unkeyed.send().body
+  repeat.status() is 403 | 404 and repeat.body == without_key(write).send().body
 }
 
 test "a broker's write can be repeated for just as long as they are a broker on its chart" {
@@ -221,11 +263,6 @@ test "once a lead has deleted a chart, the only write to it that can be repeated
       }
     }
   })
-}
-
-fn with_key(write: Call, key: Str) -> Call {
-  others = write.headers.filter(((name, _)) => name != "idempotency-key")
-  Call { ..write, headers: others + [("idempotency-key", key)] }
 }
 
 fn all_of(lead: TestClient, chart: Str) -> List<Text> {

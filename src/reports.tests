@@ -1,10 +1,8 @@
 import json
-import server/scenarios { anonymous }
-import server/two_worlds
+import server/scenarios
 import ./scenes {
-  Placement, bands, fifty_m, lower_price, number, offer_of, post_offer, post_price, priced,
-  record_offer, rows, set_up_fully_placed, set_up_placement, sign_up, ten_m, upper_price,
-  with_server,
+  Placement, bands, fifty_m, lower_price, number, offer_of, post_price, priced, record_offer, rows,
+  set_up_fully_placed, set_up_placement, ten_m, upper_price, with_server,
 }
 
 test "the lead, and nobody else, sees the gaps" with scenarios {
@@ -83,29 +81,5 @@ test "an insurer sees the present prices of its own layers, and of no others" wi
     expect bo.post("{chart}/layers/split", `{"at":30000000}`).status() == 200
     expect rows(boreal.get(own), "offers", "reason") == "band"
     expect rows(boreal.get(own), "layers", "price") == "null, null"
-  })
-}
-
-// The scene runs with and without Boreal's offer, and then the others try every route.
-test "until its share is scaled down, an insurer can't tell that another has made an offer"
-    with scenarios {
-  two_worlds.run(with_server, worlds => {
-    Placement { chart, ann, bo, atlas, .. } = set_up_placement()
-    stranger = sign_up("stranger")
-    expect bo.post("{chart}/layers/split", `{"at":40}`).status() == 200
-    _ = worlds.secretly(
-      owner: ann,
-      outsiders: [atlas, stranger, anonymous()],
-      () => post_offer(ann, chart, offer_of("boreal", 70).on(0, 40).guaranteeing(50)),
-    )
-    record_offer(bo, chart, offer_of("atlas", 30).on(0, 40))
-
-    // two_worlds can't make up these requests by itself.
-    for outsider in [atlas, stranger, anonymous()] {
-      _ = outsider.post("{chart}/layers/move", `{"from":40,"to":50}`)
-      _ = outsider.post("{chart}/layers/join", `{"at":40}`)
-      _ = outsider.post("{chart}/layers/add", `{"from":100,"to":120}`)
-      _ = post_price(outsider, chart, 0, 40, priced(7, 10))
-    }
   })
 }
