@@ -14,7 +14,7 @@ data Created is Json { id: Text }
 data Person is Json { name: Text, role: Text }
 data NewChart is Json { name: Text, currency: Text, top: Int }
 data Correction is Json { name: Text, currency: Text }
-data Split is Json { at: Int }
+data Boundary is Json { at: Int }
 data NewLayer is Json { from: Int, to: Int }
 data Price { premium: Int, brokerage: Int }
 data NewPrice is Json { from: Int, to: Int, price: Price, was: Price? }
@@ -71,6 +71,12 @@ fn sign_up(name: Str) -> web.Client {
   api
 }
 
+// It leaves room for `add_top_layer`.
+fn create_chart(lead: web.Client) -> Text {
+  chart = NewChart { name: "Port", currency: "USD", top: top - width }
+  lead.post_json<Created>("/charts", json.encode(chart)).id
+}
+
 fn add_top_layer(lead: web.Client, id: Str) -> Layers {
   lead.post_json<Layers>("/charts/{id}/layers/add", json.encode(NewLayer {
     from: top - width,
@@ -86,7 +92,7 @@ fn price_layer(lead: web.Client, id: Str, layer: Int, new: Price, was: Price?) -
 // Each insurer offers 20% of each layer, so each is scaled down to 10%.
 fn fill(lead: web.Client, id: Str) {
   for i in 1..layer_count {
-    _ = lead.post_json<Layers>("/charts/{id}/layers/split", json.encode(Split { at: i * width }))
+    _ = lead.post_json<Layers>("/charts/{id}/layers/split", json.encode(Boundary { at: i * width }))
   }
 
   _ = add_top_layer(lead, id)
@@ -115,21 +121,7 @@ fn fill(lead: web.Client, id: Str) {
   }
 }
 
-fn main() {
-  var server = start()
-  lead = sign_up("lead")
-  insurers = List.filled_by(insurer_count, n => sign_up("insurer {n}"))
-  id = lead.post_json<Created>("/charts", json.encode(NewChart {
-    name: "Port",
-    currency: "USD",
-    top: top - width,
-  })).id
-
-  fill(lead, id)
-
-  // The chart is really on the disk.
-  _ = exec.stop(server, :kill, 0s)
-  server = start()
+fn check_layers(lead: web.Client, id: Str) {
   layers = lead.get_json<Layers>("/charts/{id}/layers").layers
   if layers.count(layer => layer.placed == 100 and layer.offers.size == insurer_count)
       != layer_count {
@@ -137,13 +129,17 @@ fn main() {
   }
 
   if add_top_layer(lead, id).layers != layers { panic("adding a layer again changed the chart") }
+}
 
+fn check_total_loss(lead: web.Client, id: Str) {
   loss = lead.get_json<Loss>("/charts/{id}/loss?amount={top}")
   if loss.uncovered != 0
       or loss.payments.values() != List.filled(insurer_count, Money(top / insurer_count)) {
     panic("a total loss isn't shared equally")
   }
+}
 
+fn check_premiums(lead: web.Client, id: Str) {
   premiums = lead.get_json<Premiums>("/charts/{id}/premiums")
   total = layer_count * top
   if premiums.premium != Money(total)
@@ -154,30 +150,59 @@ fn main() {
         != List.filled(insurer_count, Earnings { gross: Money(total / insurer_count) }) {
     panic("the premiums aren't shared equally")
   }
+}
 
-  own = insurers[0].get_json<Participation>("/charts/{id}/participation").offers
+fn check_participation(insurer: web.Client, id: Str) {
+  own = insurer.get_json<Participation>("/charts/{id}/participation").offers
   if own.size != layer_count
       or own.any(offer => offer.share != 10 or offer.gross != Money(top / 10)) {
     panic("an insurer's shares are wrong")
   }
+}
 
-  joined = lead.post_json<Layers>("/charts/{id}/layers/join", json.encode(Split { at: width }))
+fn join_lowest_layers(lead: web.Client, id: Str) {
+  joined = lead.post_json<Layers>("/charts/{id}/layers/join", json.encode(Boundary { at: width }))
   if joined.unconfirmed.size != 2 * insurer_count { panic("a join didn't flag its offers") }
   if lead.get_json<Gaps>("/charts/{id}/gaps").gaps != [Gap { unplaced: 100 }] {
     panic("a join didn't leave a gap")
   }
+}
 
+fn reprice_top_layer(lead: web.Client, id: Str) {
   cut = price_layer(lead, id, layer_count - 1, Price { ..price, premium: 1 }, price)
   if cut.unconfirmed.count(offer => offer.reason == "price") != insurer_count {
     panic("a new price didn't flag its offers")
   }
+}
 
+fn correct_currency(lead: web.Client, id: Str) {
   correction = json.encode(Correction { name: "𝄞".repeat(200), currency: "CAD" })
   _ = lead.request("/charts/{id}", web.Request { method: "PATCH", body: :json(correction) })
   corrected = lead.get_json<Layers>("/charts/{id}/layers")
   if corrected.unconfirmed.size != layer_count * insurer_count {
     panic("a new currency didn't flag every offer")
   }
+}
+
+fn main() {
+  var server = start()
+  lead = sign_up("lead")
+  insurers = List.filled_by(insurer_count, n => sign_up("insurer {n}"))
+  id = create_chart(lead)
+  fill(lead, id)
+
+  // The chart is really on the disk.
+  _ = exec.stop(server, :kill, 0s)
+  server = start()
+  check_layers(lead, id)
+  check_total_loss(lead, id)
+  check_premiums(lead, id)
+  check_participation(insurers[0], id)
+
+  // Each of these changes some terms, and checks that their offers are flagged.
+  join_lowest_layers(lead, id)
+  reprice_top_layer(lead, id)
+  correct_currency(lead, id)
 
   // On Windows, :term is a kill.
   stopped = exec.stop(server, :term, 10s)
