@@ -1,4 +1,6 @@
-// How long a token lasts, and what a repeat gets from the routes that ignore its key.
+// Which names can sign up, how long a token lasts, and what a repeat gets from the routes that
+// ignore its key.
+import json
 import server/scenarios { TestClient, anonymous, as_user, day, wait }
 import ./scenes { is_conflict, sign_up, with_server }
 
@@ -54,5 +56,20 @@ test "signing up, logging in and logging out ignore their keys" {
     leaver = new_session().with_header("idempotency-key", "logout")
     expect leaver.post("/logout", "").status() == 204
     expect leaver.post("/logout", "").status() == 401
+  })
+}
+
+fn joining_status(name: Str) -> Int {
+  body = json.object().put("name", name).put("password", "a long password")
+  anonymous().post("/join", body.finish()).status()
+}
+
+test "a name has no slash and at most 64 bytes, and only simple differences of case are ignored" {
+  with_server(() => {
+    expect joining_status("Tryg A/S") == 400
+    expect joining_status("x".repeat(65)) == 400 and joining_status("é".repeat(33)) == 400
+    expect joining_status("x".repeat(64)) == 200
+    expect joining_status("Große Rück") == 200 and joining_status("GROSSE RÜCK") == 200
+    expect joining_status("ann") == 200 and joining_status("ANN") == 409
   })
 }

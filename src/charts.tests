@@ -77,3 +77,21 @@ test "an insurer can tell look-alike charts apart by their leads" with scenarios
     }
   })
 }
+
+test "a member leads at most 1,000 charts, and that refusal isn't stored for its key"
+    with scenarios {
+  set_time_limit(5m)
+  with_server(() => {
+    zed = sign_up("zed")
+    charts = List.filled_by(1_000, _ => new_chart(zed))
+    create = zed.with_header("idempotency-key", "create")
+      .new_request("POST", "/charts", `{"name":"Mill","currency":"USD","top":100}`)
+    expect create.send().status() == 409
+    expect zed.delete(charts[0]).status() == 204
+    expect create.send().status() == 201
+
+    expect zed.get("/charts").int_at("charts.size") == 50
+    expect zed.get("/charts?limit=200").int_at("charts.size") == 200
+    for limit in [0, 201] { expect zed.get("/charts?limit={limit}").status() == 400 }
+  })
+}

@@ -2,7 +2,7 @@
 import tasks
 import server/access_test { Customer }
 import server/request_search
-import server/scenarios { Reply, TestClient }
+import server/scenarios { Reply, TestClient, anonymous }
 import ./scenes {
   Placement, SentOffer, bring_in, new_chart, offer_of, post_offer, post_price, priced, record_offer,
   set_up_placement, sign_up, with_server,
@@ -87,4 +87,8 @@ test "whatever fails, an acknowledged edit is kept and a retry doesn't repeat it
     expect retries.map(reply => reply.status()) == [200, 201, 201]
     expect ann.get("{chart}/layers").int_at("layers.0.offers.size") == 2
   })
+}
+
+test "anyone can ask whether the server is up" with scenarios {
+  with_server(() => { expect anonymous().get("/healthz").status() == 200 })
 }

@@ -1,9 +1,10 @@
 import tasks
 import server/scenarios
 import ./scenes {
-  Placement, bands, bring_in, is_conflict, number, offer_of, payments, post_offer, record_offer,
-  set_up_placement, set_up_two_layers, sign_up, upper_offer, with_server,
+  Placement, bands, bring_in, fields, is_conflict, number, offer_of, payments, post_offer,
+  record_offer, rows, set_up_placement, set_up_two_layers, sign_up, upper_offer, with_server,
 }
+import ./units { Money }
 
 test "a split flags an offer, and recording it on the new terms confirms it" with scenarios {
   with_server(() => {
@@ -167,5 +168,50 @@ test "an oversubscribed layer is scaled down, and scaled back up when an offer g
     expect bo.delete("{chart}/offers/{second.text_at("id")}").status() == 204
     expect number(bo.get("{chart}/layers"), "layers.0.offers.0.share") == "60"
     expect number(post_offer(bo, chart, offer_of("boreal", 80).on(0, 50)), "share") == "0"
+  })
+}
+
+test "an offer outlasts its broker, and a replacement in another currency isn't cover"
+    with scenarios {
+  with_server(() => {
+    Placement { chart, ann, bo, .. } = set_up_two_layers()
+    made = post_offer(bo, chart, upper_offer("ATLAS"))
+    expect fields(made, "status insurer") == "confirmed atlas"
+    expect ann.delete("{chart}/people/bo").status() == 204
+    expect payments(ann, chart) == `{"atlas":4000000.00}`
+
+    again = post_offer(ann, chart, upper_offer("ATLAS").naming("GBP").replacing(made.text_at("id")))
+    expect again.status() == 201 and fields(again, "status reason") == "unconfirmed reconfirm"
+    expect payments(ann, chart) == `{}`
+  })
+}
+
+test "a spare 0.0001% goes to the oldest offer, and a replaced one counts as new" with scenarios {
+  with_server(() => {
+    Placement { chart, ann, bo, .. } = set_up_two_layers()
+    _ = bring_in(ann, chart, "cedar", "insurer")
+    first = post_offer(bo, chart, upper_offer("atlas", 50)).text_at("id")
+    for insurer in ["boreal", "cedar"] { record_offer(bo, chart, upper_offer(insurer, 50)) }
+    expect rows(bo.get("{chart}/layers"), "layers.1.offers", "insurer share gross")
+      == "atlas 33.3334 200000.4, boreal 33.3333 199999.8, cedar 33.3333 199999.8"
+
+    record_offer(bo, chart, upper_offer("atlas", 50).replacing(first))
+    expect rows(bo.get("{chart}/layers"), "layers.1.offers", "insurer share gross")
+      == "boreal 33.3334 200000.4, cedar 33.3333 199999.8, atlas 33.3333 199999.8"
+  })
+}
+
+test "a chart with 2,000 offers takes no more, but one can still be replaced" with scenarios {
+  set_time_limit(5m)
+  with_server(() => {
+    Placement { chart, ann, bo, .. } = set_up_two_layers()
+    first = post_offer(bo, chart, upper_offer()).text_at("id")
+    for to in 1..=1_999 { record_offer(bo, chart, upper_offer().on(0, Money(to))) }
+    expect is_conflict(post_offer(bo, chart, upper_offer("boreal")), "too_many_offers")
+    expect is_conflict(post_offer(bo, chart, upper_offer()), "offer_exists")
+
+    raised = post_offer(bo, chart, upper_offer("atlas", 45).replacing(first))
+    expect raised.status() == 201 and raised.text_at("status") == "confirmed"
+    expect payments(ann, chart) == `{"atlas":4500000.00}`
   })
 }

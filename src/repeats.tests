@@ -297,6 +297,25 @@ test "whatever is written meanwhile, a write that got 409 gets it again, and cha
   })
 }
 
+test "a 400, a 404 and a read aren't stored for their keys" {
+  with_server(() => {
+    Placement { chart, ann, bo, .. } = set_up_two_layers()
+    mender = bo.with_header("idempotency-key", "offer")
+    expect post_offer(mender, chart, upper_offer("atlas", 0)).status() == 400
+    expect post_offer(mender, chart, upper_offer("atlas", 40)).status() == 201
+
+    split = sign_up("zed")
+      .with_header("idempotency-key", "split")
+      .new_request("POST", "{chart}/layers/split", `{"at":5000000}`)
+    expect split.send().status() == 404
+    expect ann.post("{chart}/people", person("zed", "broker")).status() == 201
+    reader = ann.with_header("idempotency-key", "read")
+    expect reader.get("{chart}/layers").int_at("layers.size") == 2
+    expect split.send().status() == 200
+    expect reader.get("{chart}/layers").int_at("layers.size") == 3
+  })
+}
+
 test "a refusal is kept for a day, even if its key is sent with another request" {
   with_server(() => {
     Placement { chart, ann, bo, .. } = set_up_two_layers()
