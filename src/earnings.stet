@@ -1,5 +1,5 @@
 // The premium that an offer earns.
-import ./signing { Line }
+import ./shares { Line }
 import ./units { Money, part_of }
 
 // `commission` is the brokers' part of `gross`, and `net` is the insurer's.

@@ -10,7 +10,7 @@ fn earned(share: Share, premium: Premium, brokerage: Share) -> Text {
   var tower = tower_with([])
   tower.reprice(Pricing { band: made.band, price, was: none })
   tower.record(made, "USD")
-  Earnings { gross, commission, net } = of(signing.all_lines(tower)[0])
+  Earnings { gross, commission, net } = of(shares.all_lines(tower)[0])
   "{gross} / {commission} / {net}"
 }
 

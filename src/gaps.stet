@@ -1,7 +1,7 @@
 // The bands that confirmed offers don't fully cover.
 import json { Json }
 import ./layer { Layer }
-import ./signing
+import ./shares
 import ./tower { Tower }
 import ./units { Amount, Share }
 
@@ -25,7 +25,7 @@ pub fn gaps(tower: Tower) -> List<Gap> {
   all = tower.layers.map(layer => Gap {
     from: layer.band.from,
     to: layer.band.to,
-    unplaced: 100 - signing.placed(layer),
+    unplaced: 100 - shares.placed(layer),
   })
 
   all.filter(gap => gap.unplaced > 0)

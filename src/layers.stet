@@ -10,7 +10,7 @@ import ./charts
 import ./earnings { Earnings }
 import ./layer { Layer, Offer, Terms }
 import ./reasons { Reason }
-import ./signing { Line, Status }
+import ./shares { Line, Status }
 import ./state { State, database }
 import ./tower { PriceConflict, Pricing, Tower }
 import ./units { Amount, Band, Currency, Money, Percent, Price, Share }
@@ -96,8 +96,8 @@ fn LayerReply.new(layer: Layer) -> LayerReply {
     to: layer.band.to,
     price: layer.price,
     offered: layer.offered(),
-    placed: signing.placed(layer),
-    offers: signing.lines(layer).map(line => OfferReply(line, [layer.terms()])),
+    placed: shares.placed(layer),
+    offers: shares.lines(layer).map(line => OfferReply(line, [layer.terms()])),
   }
 }
 
@@ -107,7 +107,7 @@ fn reply_for(tower: Tower) -> TowerReply {
   terms = tower.terms()
   TowerReply {
     layers: tower.layers.map(layer => LayerReply(layer)),
-    unconfirmed: signing.unconfirmed_lines(tower).map(line => OfferReply(line, terms)),
+    unconfirmed: shares.unconfirmed_lines(tower).map(line => OfferReply(line, terms)),
   }
 }
 
@@ -120,14 +120,14 @@ pub fn layers_for(state: State, caller: SignedIn<Text>, id: Str) -> TowerReply {
   claim succeeds == state.is_broker(caller.id, id)
   claim if succeeds {
     state.tower(id) is some(saved)
-      and show_all(result.unconfirmed, signing.unconfirmed_lines(saved), saved)
+      and show_all(result.unconfirmed, shares.unconfirmed_lines(saved), saved)
       and result.layers.size == saved.layers.size
       and every i, layer in saved.layers {
         (result.layers[i].from, result.layers[i].to) == (layer.band.from, layer.band.to)
           and result.layers[i].price == layer.price
           and result.layers[i].offered == layer.offers.sum(offer => offer.offered)
           and result.layers[i].placed == min(layer.offers.sum(offer => offer.offered), 100)
-          and show_all(result.layers[i].offers, signing.lines(layer), saved)
+          and show_all(result.layers[i].offers, shares.lines(layer), saved)
       }
   }
 
@@ -206,7 +206,7 @@ pub fn redraw_in(edit state: State, tx: Tx, id: Str, change: Edit) -> Response {
     }
   }
 
-  // extension.stet proves from this that adding a layer changes no share and no payment.
+  // added_layer_proof.stet proves from this that adding a layer changes no share and no payment.
   claim if succeeds and change is :add(band) {
     (old state).tower(id) is some(was)
       and state.tower(id) is some(now)

@@ -12,8 +12,8 @@ import server/private_rows
 import server/saved_state
 import ./access
 import ./accounts
+import ./added_layer_proof
 import ./charts
-import ./extension
 import ./join_code
 import ./layers
 import ./offers

@@ -7,7 +7,7 @@ import ./participation
 import ./premiums
 import ./reasons { Reason }
 import ./settlement
-import ./signing
+import ./shares
 import ./tower { Pricing, Tower }
 import ./units { Band, Money, Percent, Price }
 
@@ -175,7 +175,7 @@ type Seen = present | no_price | other(QuotePick)
 
 // A stale offer is on any band. Another is on one of the present layers. One that names no currency
 // is in the chart's.
-data Terms {
+data DrawnOffer {
   who: Who,
   layer: Pick,
   is_stale: Bool,
@@ -192,8 +192,8 @@ type Step =
   | join(Point)
   | add(Point, Width)
   | price(layer: Pick, is_stale: Bool, quote: QuotePick, was: Seen)
-  | record(Terms)
-  | replace(Pick, Terms)
+  | record(DrawnOffer)
+  | replace(Pick, DrawnOffer)
   | withdraw(Pick)
   | correct(Currency)
 
@@ -229,21 +229,21 @@ fn price_for(quote: Quote) -> Price {
 
 fn code_for(currency: Currency) -> units.Currency { currency.name.upper_ascii() }
 
-fn entry_for(model: Model, id: Int, terms: Terms) -> Entry {
-  (from, to) = band_for(model, terms.layer, terms.is_stale)
-  quote = quote_for(model, (from, to), terms.price)
-  offered = percentages[max(terms.offered, 1)]
-  guaranteed = if terms.guaranteed <= terms.offered { percentages[terms.guaranteed] } else { 0 }
+fn entry_for(model: Model, id: Int, drawn: DrawnOffer) -> Entry {
+  (from, to) = band_for(model, drawn.layer, drawn.is_stale)
+  quote = quote_for(model, (from, to), drawn.price)
+  offered = percentages[max(drawn.offered, 1)]
+  guaranteed = if drawn.guaranteed <= drawn.offered { percentages[drawn.guaranteed] } else { 0 }
   Entry {
     id,
-    insurer: terms.who.name,
+    insurer: drawn.who.name,
     from,
     to,
     offered,
     guaranteed,
     quote,
-    currency: terms.currency else model.currency,
-    names_currency: terms.currency is not none,
+    currency: drawn.currency else model.currency,
+    names_currency: drawn.currency is not none,
     is_confirmed: true,
   }
 }
@@ -290,13 +290,13 @@ fn take_step(edit tower: Tower, edit model: Model, id: Int, step: Step) {
       pricing = Pricing { band, price: price_for(quotes[pick]), was: was.map(price_for) }
       expect succeeds_in(() => tower.reprice(pricing)) == model.price((from, to), quotes[pick], was)
     }
-    :record(terms) => {
-      entry = entry_for(model, id, terms)
+    :record(drawn) => {
+      entry = entry_for(model, id, drawn)
       expect succeeds_in(() => tower.record(offer_for(entry), code_for(model.currency)))
         == model.record(entry, none)
     }
-    :replace(back, terms) => {
-      entry = entry_for(model, id, terms)
+    :replace(back, drawn) => {
+      entry = entry_for(model, id, drawn)
       is_taken =
         succeeds_in(() => tower.replace("{id - back}", offer_for(entry), code_for(model.currency)))
       expect is_taken == model.record(entry, id - back)
@@ -327,7 +327,7 @@ fn compare(tower: Tower, model: Model, loss: Int) {
 
   settled = settlement.settle(tower, Money.units(loss))
   expect settled.uncovered.units == loss - Who.all.sum(who => model.payment(who.name, loss))
-  expect signing.all_lines(tower).size == model.entries.size
+  expect shares.all_lines(tower).size == model.entries.size
   for who in Who.all {
     expect (settled.payments.get(who.name) else 0).units == model.payment(who.name, loss)
 
@@ -380,7 +380,7 @@ type Loss = Int where 0 <= it <= 9_000
 // often oversubscribed.
 test "the chart agrees with a plain model" (
   prices: [QuotePick?; 2],
-  opening: [Terms; 6],
+  opening: [DrawnOffer; 6],
   steps: List<Step>,
   loss: Loss,
 ) {
@@ -390,8 +390,8 @@ test "the chart agrees with a plain model" (
     if price is some(pick) { first_steps.push(:price(layer, false, pick, :no_price)) }
   }
 
-  for terms in opening {
-    first_steps.push(:record(Terms { ..terms, price: :present, currency: none }))
+  for drawn in opening {
+    first_steps.push(:record(DrawnOffer { ..drawn, price: :present, currency: none }))
   }
 
   for id, step in first_steps + steps {

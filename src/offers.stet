@@ -8,7 +8,7 @@ import ./access { Viewer }
 import ./charts
 import ./layer { Insurer, Offer }
 import ./layers { OfferReply }
-import ./signing
+import ./shares
 import ./state { State }
 import ./tower { Refusal, Tower }
 import ./units { Amount, Band, Currency, Price, Share }
@@ -118,7 +118,7 @@ pub fn record_in(edit state: State, tx: Tx, id: Str, offer_id: Str, new: NewOffe
   prove is_as_sent(state, tx, id, new, offer)
     and tower.is_confirmed(offer) == tower.confirms(offer, chart.currency)
 
-  lines = signing.all_lines(tower)
+  lines = shares.all_lines(tower)
   recorded = lines.first_where(line => line.offer.id == offer.id) else panic("it was just recorded")
   reply = OfferReply(recorded, tower.terms())
   access.save_tower(edit state, viewer, tower)

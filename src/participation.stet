@@ -3,7 +3,7 @@ part participation_lemmas
 
 import ./layer { Layer, Offer, Terms }
 import ./reasons
-import ./signing { Line }
+import ./shares { Line }
 import ./tower { Tower }
 
 // `layers` has the present terms of the layers that its offers touch, so that it can answer them if
@@ -18,16 +18,16 @@ pub fn of(tower: Tower, insurer_id: Str) -> Participation {
 
   // It's shown each of its offers, with the status and the share that the brokers see.
   claim every layer in tower.layers {
-    every line in signing.lines(layer) {
+    every line in shares.lines(layer) {
       if line.offer.insurer.id == insurer_id { result.lines.has(line) }
     }
   }
 
-  claim every line in signing.unconfirmed_lines(tower) {
+  claim every line in shares.unconfirmed_lines(tower) {
     if line.offer.insurer.id == insurer_id { result.lines.has(line) }
   }
 
-  claim every line in result.lines { signing.all_lines(tower).has(line) }
+  claim every line in result.lines { shares.all_lines(tower).has(line) }
 
   // It's shown every layer that one of them touches.
   claim every layer in tower.layers {
@@ -40,12 +40,12 @@ pub fn of(tower: Tower, insurer_id: Str) -> Participation {
 
   // Nothing else goes into it, not even by way of its order. `shows_nothing_else` rests on these.
   claim result.layers == touched(tower, insurer_id).map(layer => layer.terms())
-  claim every layer in tower.layers { signing.lines(layer) returns _ }
+  claim every layer in tower.layers { shares.lines(layer) returns _ }
   claim result.lines
-    == touched(tower, insurer_id).flat_map(layer => own_lines(signing.lines(layer), insurer_id))
-      + own_lines(signing.unconfirmed_lines(tower), insurer_id)
+    == touched(tower, insurer_id).flat_map(layer => own_lines(shares.lines(layer), insurer_id))
+      + own_lines(shares.unconfirmed_lines(tower), insurer_id)
 
-  lines = signing.all_lines(tower).filter(line => line.offer.insurer.id == insurer_id)
+  lines = shares.all_lines(tower).filter(line => line.offer.insurer.id == insurer_id)
   layers = tower.terms().filter(terms => lines.any(line => line.offer.band.overlaps(terms.band)))
   proof lines_of_touched(tower, insurer_id)
   proof terms_of_touched(tower, insurer_id, lines)
@@ -64,7 +64,7 @@ pub spec fn is_same_part(a: Tower, b: Tower, insurer_id: Str) -> Bool {
 spec fn is_same_stake(a: Layer, b: Layer, insurer_id: Str) -> Bool {
   a.band == b.band
     and a.price == b.price
-    and own_lines(signing.lines(a), insurer_id) == own_lines(signing.lines(b), insurer_id)
+    and own_lines(shares.lines(a), insurer_id) == own_lines(shares.lines(b), insurer_id)
 }
 
 spec fn own_offers(offers: [Offer], insurer_id: Str) -> [Offer] {
@@ -93,25 +93,25 @@ pub proof fn shows_nothing_else(a: Tower, b: Tower, insurer_id: Str) {
 
   flat_map_same(
     touched(a, insurer_id),
-    layer => own_lines(signing.lines(layer), insurer_id),
+    layer => own_lines(shares.lines(layer), insurer_id),
     touched(b, insurer_id),
-    layer => own_lines(signing.lines(layer), insurer_id),
+    layer => own_lines(shares.lines(layer), insurer_id),
   )
   unconfirmed_alike(a, b, insurer_id)
 }
 
 // Other insurers' offers only show through a share if the layer is oversubscribed.
 pub proof fn unscaled_share_hides_others(a: Layer, b: Layer, insurer_id: Str) {
-  require signing.lines(a) returns _, signing.lines(b) returns _
+  require shares.lines(a) returns _, shares.lines(b) returns _
   require a.band == b.band, a.price == b.price
   require own_offers(a.offers, insurer_id) == own_offers(b.offers, insurer_id)
   require a.offers.sum(offer => offer.offered) <= 100, b.offers.sum(offer => offer.offered) <= 100
   claim is_same_stake(a, b, insurer_id)
 
   // Its lines have the same offers in both, and each share is what was offered.
-  prove own_lines(signing.lines(a), insurer_id).map(line => line.offer)
-      == own_lines(signing.lines(b), insurer_id).map(line => line.offer) by {
-    offers_of_own_lines(signing.lines(a), insurer_id)
-    offers_of_own_lines(signing.lines(b), insurer_id)  // and so for the other layer
+  prove own_lines(shares.lines(a), insurer_id).map(line => line.offer)
+      == own_lines(shares.lines(b), insurer_id).map(line => line.offer) by {
+    offers_of_own_lines(shares.lines(a), insurer_id)
+    offers_of_own_lines(shares.lines(b), insurer_id)  // and so for the other layer
   }
 }

@@ -2,7 +2,7 @@
 import json { Json }
 import ./earnings { Earnings }
 import ./layer { Layer }
-import ./signing { Line }
+import ./shares { Line }
 import ./tower { Tower }
 import ./units { Amount, Band, Money, part_of }
 
@@ -28,8 +28,8 @@ fn of_layer(layer: Layer) -> LayerPremium {
   claim result.net + result.commission + result.unplaced + result.rounding == result.premium
   claim result.net >= 0 and result.commission >= 0 and result.unplaced >= 0 and result.rounding >= 0
 
-  claim result.gross == signing.lines(layer).sum(line => earnings.of(line).gross)
-  claim result.commission == signing.lines(layer).sum(line => earnings.of(line).commission)
+  claim result.gross == shares.lines(layer).sum(line => earnings.of(line).gross)
+  claim result.commission == shares.lines(layer).sum(line => earnings.of(line).commission)
   claim result.net + result.commission == result.gross
   claim result.unplaced.units
     == result.premium.units * max(1_000_000 - layer.offers.sum(offer => offer.offered.units), 0)
@@ -39,7 +39,7 @@ fn of_layer(layer: Layer) -> LayerPremium {
   claim result.rounding.units <= layer.offers.size
 
   premium = layer.price?.premium else never
-  lines = signing.lines(layer)
+  lines = shares.lines(layer)
   var total = Earnings {}
   for done, line in lines {
     invariant total.gross.units * 1_000_000
@@ -50,7 +50,7 @@ fn of_layer(layer: Layer) -> LayerPremium {
   }
 
   Earnings { gross, commission, net } = total
-  unplaced = part_of(premium, 100 - signing.placed(layer))
+  unplaced = part_of(premium, 100 - shares.placed(layer))
   LayerPremium {
     from: layer.band.from,
     to: layer.band.to,
@@ -99,7 +99,7 @@ pub fn of(tower: Tower) -> Premiums {
   }
 
   // An insurer's totals are those of its offers.
-  claim has_totals_of(result.insurers, signing.all_lines(tower))
+  claim has_totals_of(result.insurers, shares.all_lines(tower))
 
   layers = tower.layers.filter(layer => layer.price is not none).map(layer => of_layer(layer))
   unpriced = tower.layers.filter(layer => layer.price is none and not layer.offers.is_empty())
@@ -111,7 +111,7 @@ pub fn of(tower: Tower) -> Premiums {
     unplaced: layers.sum(it => it.unplaced),
     rounding: layers.sum(it => it.rounding),
     layers,
-    insurers: by_insurer(signing.all_lines(tower)),
+    insurers: by_insurer(shares.all_lines(tower)),
     unpriced: unpriced.map(layer => layer.band),
   }
 }

@@ -10,7 +10,7 @@ import ./participation { Participation }
 import ./premiums { Premiums }
 import ./reasons { Reason }
 import ./settlement { Settlement }
-import ./signing { Line, Status }
+import ./shares { Line, Status }
 import ./state { State, database }
 import ./tower { Tower }
 import ./units { Amount, Money, Price, Share }

@@ -1,7 +1,7 @@
 // Who would pay a loss.
 import json { Json }
 import ./layer { Layer }
-import ./signing { Line }
+import ./shares { Line }
 import ./tower { Tower }
 import ./units { Amount, Band, Money, Share }
 
@@ -41,7 +41,7 @@ fn settle_layer(layer: Layer, whole_loss: Amount) -> LayerLoss {
   }
 
   // Each pays the share that it was assigned, rounded down to a cent.
-  claim every i, line in signing.lines(layer) {
+  claim every i, line in shares.lines(layer) {
     result.payments[i].amount.units == result.loss.units * line.share.units / 1_000_000
   }
 
@@ -51,7 +51,7 @@ fn settle_layer(layer: Layer, whole_loss: Amount) -> LayerLoss {
     <= result.loss.units * max(1_000_000 - layer.offers.sum(offer => offer.offered.units), 0)
 
   loss = loss_in(layer.band, whole_loss)
-  lines = signing.lines(layer)
+  lines = shares.lines(layer)
   var payments = List<Payment>(), uncovered: Money = loss
   for done, line in lines {
     invariant (loss - uncovered).units * 1_000_000

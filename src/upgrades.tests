@@ -8,7 +8,7 @@ import ./premiums
 import ./reasons
 import ./samples
 import ./settlement
-import ./signing
+import ./shares
 import ./state { Chart }
 import ./tower { Pricing, Tower }
 import ./units { Band, Price }
@@ -24,7 +24,7 @@ test "a chart from before there were prices keeps its cover, until that layer is
   row = codec.from_hex(unpriced_tower) else panic("that's hex")
   var tower = bytes.read_row<Tower>(row) else panic("the old row can't be read")
   upper = Band { from: 10_000_000, to: 50_000_000 }
-  [kept] = signing.all_lines(tower) else panic("it has one offer")
+  [kept] = shares.all_lines(tower) else panic("it has one offer")
   expect kept.status is :confirmed and kept.share == 40 and kept.offer.price is none
   expect json.encode(settlement.settle(tower, 20_000_000).payments) == `{"atlas":4000000.00}`
 
@@ -35,7 +35,7 @@ test "a chart from before there were prices keeps its cover, until that layer is
 
   tower.reprice(Pricing { band: upper, price: Price { premium: 600_000 }, was: none })
   expect tower.layers[1].price == Price { premium: 600_000, brokerage: 0 }
-  expect reasons.of(signing.all_lines(tower)[0], tower.terms()) == :price
+  expect reasons.of(shares.all_lines(tower)[0], tower.terms()) == :price
   after = premiums.of(tower)
   expect after.unpriced.is_empty() and after.unplaced == 600_000
 }
@@ -60,6 +60,6 @@ test "a chart that was corrected before offers named a currency counts as never 
 
   unnamed = Offer { ..samples.offer("boreal", 0, 10_000_000, 30), currency: none }
   tower.record(unnamed, chart.currency)
-  expect signing.all_lines(tower).map(line => (line.offer.offered, line.status))
+  expect shares.all_lines(tower).map(line => (line.offer.offered, line.status))
     == [(25, :confirmed), (30, :confirmed), (40, :unconfirmed)]
 }

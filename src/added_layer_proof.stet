@@ -1,19 +1,19 @@
 // Proves that adding a layer leaves the cover that was already placed alone. Nothing calls this
 // code.
 import ./settlement
-import ./signing
+import ./shares
 import ./tower { Tower }
 import ./units { Amount }
 
 // Every offer has the status and the share that it had.
 pub proof fn keeps_shares(was: Tower, now: Tower) {
-  require signing.all_lines(was) returns _, signing.all_lines(now) returns _
+  require shares.all_lines(was) returns _, shares.all_lines(now) returns _
   require now.extends(was)
-  claim signing.all_lines(now) == signing.all_lines(was)
+  claim shares.all_lines(now) == shares.all_lines(was)
 
   added = now.layers[was.layers.size..]
   prove now.layers == was.layers + added
-  prove added.flat_map(layer => signing.lines(layer)).size == 0
+  prove added.flat_map(layer => shares.lines(layer)).size == 0
 }
 
 // For any loss, every insurer pays what it would have paid.

@@ -1,4 +1,4 @@
-// Works out each insurer's share of a layer. The market calls scaling them down "signing down".
+// Works out each insurer's share of a layer, scaling the offers down if they come to over 100%.
 import ./layer { Layer, Offer }
 import ./tower { Tower }
 import ./units { Percent, Share }
