@@ -11,36 +11,40 @@ import server/members
 import server/private_rows
 import server/saved_state
 import ./access
-import ./accounts
+import ./account_routes
 import ./added_layer_proof
-import ./charts
+import ./chart_routes
 import ./join_code
-import ./layers
-import ./offers
-import ./people
+import ./layer_routes
+import ./offer_routes
+import ./people_routes
 import ./privacy
-import ./reports
+import ./report_routes
 import ./state { database }
 
 // A chart's rows can only be read for a member who has a seat on it. `State.seat` looks that up.
 claim never uses private_rows.read_as except [access.viewer_of, state.State.seat]
 
 // A write to a chart goes through `access.write`, so that its repeats are checked too.
-claim never uses saved_state.Database.write except [access.write, charts.create, charts.delete]
+claim never uses saved_state.Database.write except [
+  access.write,
+  chart_routes.create,
+  chart_routes.delete,
+]
 
-// An account is only made by `accounts.join`, once the join code has admitted its request.
+// An account is only made by `account_routes.join`, once the join code has admitted its request.
 // package.stet rules out the library's other ways to make one.
-claim before members.sign_up_by_name(_, _) inside accounts.join {
+claim before members.sign_up_by_name(_, _) inside account_routes.join {
   join_code.JoinCode.admit returned _
 }
 
 fn add_routes(edit router: http.Router<Text>) {
-  accounts.add_routes(edit router)
-  charts.add_routes(edit router)
-  people.add_routes(edit router)
-  layers.add_routes(edit router)
-  offers.add_routes(edit router)
-  reports.add_routes(edit router)
+  account_routes.add_routes(edit router)
+  chart_routes.add_routes(edit router)
+  people_routes.add_routes(edit router)
+  layer_routes.add_routes(edit router)
+  offer_routes.add_routes(edit router)
+  report_routes.add_routes(edit router)
   router.health("/healthz", () => true)
 }
 

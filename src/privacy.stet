@@ -6,12 +6,12 @@ import server/http { SignedIn }
 import server/saved_state { Tx }
 import ./access { Action }
 import ./boundaries { Edit }
-import ./charts { Correction, Wanted }
-import ./layers
-import ./offers { NewOffer }
+import ./chart_routes { Correction, Wanted }
+import ./layer_routes
+import ./offer_routes { NewOffer }
 import ./participation
-import ./people { NewPerson }
-import ./reports
+import ./people_routes { NewPerson }
+import ./report_routes
 import ./state { State }
 import ./tower { Pricing }
 import ./units { Amount, Currency }
@@ -60,13 +60,13 @@ pub fn no_read_tells(
 ) -> ProofOnly<Bool> fails nothing {
   claim result
 
-  chart = reads_alike(a, b, state => charts.chart_for(state, caller, id))
-  seats = reads_alike(a, b, state => people.people_for(state, caller, id))
-  tower = reads_alike(a, b, state => layers.layers_for(state, caller, id))
-  gaps = reads_alike(a, b, state => reports.gaps_for(state, caller, id))
-  payments = reads_alike(a, b, state => reports.loss_for(state, caller, id, loss))
-  premiums = reads_alike(a, b, state => reports.premiums_for(state, caller, id))
-  part = reads_alike(a, b, state => reports.participation_for(state, caller, id))
+  chart = reads_alike(a, b, state => chart_routes.chart_for(state, caller, id))
+  seats = reads_alike(a, b, state => people_routes.people_for(state, caller, id))
+  tower = reads_alike(a, b, state => layer_routes.layers_for(state, caller, id))
+  gaps = reads_alike(a, b, state => report_routes.gaps_for(state, caller, id))
+  payments = reads_alike(a, b, state => report_routes.loss_for(state, caller, id, loss))
+  premiums = reads_alike(a, b, state => report_routes.premiums_for(state, caller, id))
+  part = reads_alike(a, b, state => report_routes.participation_for(state, caller, id))
   prove if look_alike(a, b, caller.id, id) { part } by {
     if a.seat(caller.id, id) is not none
         and a.tower(id) is some(first)
@@ -93,14 +93,14 @@ pub type Write =
 
 fn reply_to(edit state: State, tx: Tx, id: Str, write: Write) -> http.Response {
   match write {
-    :correct_chart(new) => charts.correct_in(edit state, tx, id, new)
-    :delete_chart => charts.delete_in(edit state, tx, id)
-    :add_person(new) => people.add_in(edit state, tx, id, new)
-    :remove_person(name) => people.remove_in(edit state, tx, id, name)
-    :redraw(change) => layers.redraw_in(edit state, tx, id, change)
-    :reprice(pricing, currency) => layers.reprice_in(edit state, tx, id, pricing, currency)
-    :record(offer_id, new) => offers.record_in(edit state, tx, id, offer_id, new)
-    :withdraw(offer_id) => offers.withdraw_in(edit state, tx, id, offer_id)
+    :correct_chart(new) => chart_routes.correct_in(edit state, tx, id, new)
+    :delete_chart => chart_routes.delete_in(edit state, tx, id)
+    :add_person(new) => people_routes.add_in(edit state, tx, id, new)
+    :remove_person(name) => people_routes.remove_in(edit state, tx, id, name)
+    :redraw(change) => layer_routes.redraw_in(edit state, tx, id, change)
+    :reprice(pricing, currency) => layer_routes.reprice_in(edit state, tx, id, pricing, currency)
+    :record(offer_id, new) => offer_routes.record_in(edit state, tx, id, offer_id, new)
+    :withdraw(offer_id) => offer_routes.withdraw_in(edit state, tx, id, offer_id)
   }
 }
 
@@ -141,6 +141,6 @@ pub fn no_list_tells(a: State, b: State, caller: SignedIn<Text>, wanted: Wanted)
     fails nothing {
   claim result
 
-  is_alike = reads_alike(a, b, state => charts.charts_for(state, caller, wanted))
+  is_alike = reads_alike(a, b, state => chart_routes.charts_for(state, caller, wanted))
   proof_only(is_alike or not identical(b, State { ..a, towers: b.towers }))
 }

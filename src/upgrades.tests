@@ -2,7 +2,7 @@
 import bytes
 import codec
 import json
-import ./charts
+import ./chart_routes
 import ./layer { Offer }
 import ./premiums
 import ./reasons
@@ -56,7 +56,7 @@ test "a chart that was corrected before offers named a currency counts as never 
   chart = bytes.read_row<Chart>(chart_row) else panic("the old chart can't be read")
   var tower = bytes.read_row<Tower>(tower_row) else panic("the old tower can't be read")
   expect chart.currency == "GBP"
-  expect charts.check_currency_named(chart, none) succeeds
+  expect chart_routes.check_currency_named(chart, none) succeeds
 
   unnamed = Offer { ..samples.offer("boreal", 0, 10_000_000, 30), currency: none }
   tower.record(unnamed, chart.currency)

@@ -5,9 +5,9 @@ import server/http { Created, Reply, Request, Response, SignedIn }
 import server/saved_state { Tx }
 import server/verbs { Verbs }
 import ./access { Viewer }
-import ./charts
+import ./chart_routes
 import ./layer { Insurer, Offer }
-import ./layers { OfferReply }
+import ./layer_routes { OfferReply }
 import ./shares
 import ./state { State }
 import ./tower { Refusal, Tower }
@@ -93,7 +93,7 @@ pub fn record_in(edit state: State, tx: Tx, id: Str, offer_id: Str, new: NewOffe
   viewer = access.writer_for(state, tx, id)
   var tower = access.tower(state, viewer)
   chart = access.chart(state, viewer)
-  charts.check_currency_named(chart, new.currency)
+  chart_routes.check_currency_named(chart, new.currency)
   offer = Offer {
     id: offer_id,
     insurer: insurer_named(state, tx, viewer, new.insurer),

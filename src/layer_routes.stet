@@ -6,7 +6,7 @@ import server/saved_state { Tx }
 import server/verbs { Verbs }
 import ./access
 import ./boundaries { Conflict, Edit }
-import ./charts
+import ./chart_routes
 import ./earnings { Earnings }
 import ./layer { Layer, Offer, Terms }
 import ./reasons { Reason }
@@ -282,7 +282,7 @@ pub fn reprice_in(
   viewer = access.writer_for(state, tx, id)
   var tower = access.tower(state, viewer)
   chart = access.chart(state, viewer)
-  charts.check_currency_named(chart, currency)
+  chart_routes.check_currency_named(chart, currency)
   if currency is some(named) and named != chart.currency {
     fail error.conflict(
       "That isn't the chart's currency now. Read the chart again.",
