@@ -1,12 +1,12 @@
-import ./layer { Offer }
-import ./samples { offer, tower_with }
+import ./offer { Offer }
+import ./samples { offer_by, tower_with }
 import ./tower { Pricing }
 import ./units { Premium, Price, Share }
 
 // What a confirmed offer of this share earns, as gross / commission / net.
 fn earned(share: Share, premium: Premium, brokerage: Share) -> Text {
   price = Price { premium, brokerage }
-  made = Offer { ..offer("a", 0, 10, share), price }
+  made = Offer { ..offer_by("a", 0, 10, share), price }
   var tower = tower_with([])
   tower.reprice(Pricing { band: made.band, price, was: none })
   tower.record(made, "USD")

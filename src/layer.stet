@@ -1,30 +1,8 @@
 // One layer of a chart, and the offers that stand on it.
 import server/store
-import ./units { Band, Currency, Percent, Price, Share }
-
-// `id` is the insurer's as a member.
-pub data Insurer { id: Text, name: Text }
-
-// What an insurer is shown of a layer, and agrees to by making an offer.
-pub data Terms { band: Band, price: Price? }
-
-// `band` and `price` are the terms that the offer was made on, in `currency` if it named one.
-// `guaranteed` is the part of `offered` that can't be scaled down. An offer is never edited, so its
-// id stands for exactly what a broker saw.
-pub data Offer {
-  id: Text,
-  insurer: Insurer,
-  band: Band,
-  offered: Share,
-  guaranteed: Share,
-  price: Price? = none,
-  currency: Currency? = none,
-} where guaranteed <= offered
-
-pub fn Offer.terms(self) -> Terms { Terms { band: @band, price: @price } }
-
-// An offer that names no currency is in its chart's.
-pub fn Offer.is_in(self, currency: Currency) -> Bool { @currency is none or @currency == currency }
+import ./offer { Offer }
+import ./terms { Terms }
+import ./units { Band, Percent, Price }
 
 // `offers` are the confirmed ones, oldest first.
 pub type Layer {

@@ -8,10 +8,12 @@ import ./access
 import ./boundaries { Conflict, Edit }
 import ./chart_routes
 import ./earnings { Earnings }
-import ./layer { Layer, Offer, Terms }
+import ./layer { Layer }
+import ./offer { Offer }
 import ./reasons { Reason }
 import ./shares { Line, Status }
 import ./state { State, database }
+import ./terms { Terms }
 import ./tower { PriceConflict, Pricing, Tower }
 import ./units { Amount, Band, Currency, Money, Percent, Price, Share }
 

@@ -2,7 +2,7 @@
 // of the real code. It counts in cents and in millionths of a layer.
 import ./earnings { Earnings }
 import ./gaps
-import ./layer { Insurer, Offer }
+import ./offer { Insurer, Offer }
 import ./participation
 import ./premiums
 import ./reasons { Reason }

@@ -6,8 +6,8 @@ import server/saved_state { Tx }
 import server/verbs { Verbs }
 import ./access { Viewer }
 import ./chart_routes
-import ./layer { Insurer, Offer }
 import ./layer_routes { OfferReply }
+import ./offer { Insurer, Offer }
 import ./shares
 import ./state { State }
 import ./tower { Refusal, Tower }

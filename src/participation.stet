@@ -1,9 +1,11 @@
 // The part of a chart that one insurer may see.
 part participation_lemmas
 
-import ./layer { Layer, Offer, Terms }
+import ./layer { Layer }
+import ./offer { Offer }
 import ./reasons
 import ./shares { Line }
+import ./terms { Terms }
 import ./tower { Tower }
 
 // `layers` has the present terms of the layers that its offers touch, so that it can answer them if

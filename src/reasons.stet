@@ -1,6 +1,6 @@
 // Why an offer is unconfirmed. It isn't saved, since it changes with the chart.
-import ./layer { Terms }
 import ./shares { Line }
+import ./terms { Terms }
 import ./tower { Tower }
 
 pub type Reason = band | price | reconfirm

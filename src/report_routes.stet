@@ -5,13 +5,14 @@ import server/verbs { Verbs }
 import ./access
 import ./earnings { Earnings }
 import ./gaps { Gap }
-import ./layer { Offer, Terms }
+import ./offer { Offer }
 import ./participation { Participation }
 import ./premiums { Premiums }
 import ./reasons { Reason }
 import ./settlement { Settlement }
 import ./shares { Line, Status }
 import ./state { State, database }
+import ./terms { Terms }
 import ./tower { Tower }
 import ./units { Amount, Money, Price, Share }
 

@@ -1,9 +1,15 @@
 // Short ways for tests to make offers and towers.
-import ./layer { Insurer, Offer }
+import ./offer { Insurer, Offer }
 import ./tower { Tower }
 import ./units { Amount, Band, Share }
 
-pub fn offer(name: Str, from: Amount, to: Amount, offered: Share, guaranteed: Share = 0) -> Offer {
+pub fn offer_by(
+  name: Str,
+  from: Amount,
+  to: Amount,
+  offered: Share,
+  guaranteed: Share = 0,
+) -> Offer {
   insurer = Insurer { id: name, name }
   Offer { id: "{name} {from} {to}", insurer, band: Band { from, to }, offered, guaranteed }
 }

@@ -1,4 +1,4 @@
-import ./samples { offer, tower_with }
+import ./samples { offer_by, tower_with }
 
 // Each insurer's total and then the uncovered amount, as in "a 5.00, 1.00 uncovered".
 fn outcome(tower: Tower, loss: Amount) -> Text {
@@ -10,11 +10,11 @@ fn outcome(tower: Tower, loss: Amount) -> Text {
 
 test "a loss climbs through the layers" {
   tower = tower_with([
-    offer("a", 0, 10, 75),
-    offer("b", 0, 10, 50),
-    offer("a", 10, 50, 25),
-    offer("c", 50, 100, 100),
-    offer("d", 10, 60, 100),  // unconfirmed
+    offer_by("a", 0, 10, 75),
+    offer_by("b", 0, 10, 50),
+    offer_by("a", 10, 50, 25),
+    offer_by("c", 50, 100, 100),
+    offer_by("d", 10, 60, 100),  // unconfirmed
   ])
   expect outcome(tower, 0) == "0.00 uncovered"
   expect outcome(tower, 10) == "a 6.00, b 4.00, 0.00 uncovered"
@@ -25,12 +25,12 @@ test "a loss climbs through the layers" {
 }
 
 test "a fraction of a cent is left uncovered" {
-  tower = tower_with([offer("a", 0, 10, 50), offer("b", 0, 10, 50)])
+  tower = tower_with([offer_by("a", 0, 10, 50), offer_by("b", 0, 10, 50)])
   expect outcome(tower, 0.03) == "a 0.01, b 0.01, 0.01 uncovered"
 }
 
 test "the largest loss doesn't overflow" {
   var tower = Tower(1_000_000_000_000)
-  tower.record(offer("a", 0, 1_000_000_000_000, 99.9999), "USD")
+  tower.record(offer_by("a", 0, 1_000_000_000_000, 99.9999), "USD")
   expect outcome(tower, 1_000_000_000_000) == "a 999999000000.00, 1000000.00 uncovered"
 }

@@ -1,5 +1,6 @@
 // Works out each insurer's share of a layer, scaling the offers down if they come to over 100%.
-import ./layer { Layer, Offer }
+import ./layer { Layer }
+import ./offer { Offer }
 import ./tower { Tower }
 import ./units { Percent, Share }
 

@@ -1,8 +1,8 @@
-import ./samples { offer, tower_with }
+import ./samples { offer_by, tower_with }
 
 // The shares of one layer's offers, which are given as (offered, guaranteed).
 fn assigned(offers: [(Share, Share)]) -> List<Share> {
-  made = List.filled_by(offers.size, i => offer("{i}", 0, 10, offers[i].0, offers[i].1))
+  made = List.filled_by(offers.size, i => offer_by("{i}", 0, 10, offers[i].0, offers[i].1))
   lines(tower_with(made).layers[0]).map(line => line.share)
 }
 

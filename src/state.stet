@@ -3,7 +3,7 @@ import error
 import server/private_rows { Private }
 import server/saved_state { Tx }
 import server/store
-import ./layer { Offer }
+import ./offer { Offer }
 import ./tower { Tower }
 import ./units { Currency }
 

@@ -1,7 +1,9 @@
 // A chart's stack of layers, and every offer on it.
 import server/store
 import ./boundaries { Edit }
-import ./layer { Layer, Offer, Terms }
+import ./layer { Layer }
+import ./offer { Offer }
+import ./terms { Terms }
 import ./units { Amount, Band, Currency, Price }
 
 // An offer is confirmed while it's in a layer. It moves to `unconfirmed` when that layer's band or

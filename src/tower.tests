@@ -1,7 +1,8 @@
-import ./samples { offer, tower_with }
+import ./samples { offer_by, tower_with }
 
 test "an edit unconfirms the offers on the layers that it changes, and no others" {
-  (low, middle, high) = (offer("a", 0, 10, 20), offer("a", 10, 50, 30), offer("b", 50, 100, 40))
+  (low, middle, high) =
+    (offer_by("a", 0, 10, 20), offer_by("a", 10, 50, 30), offer_by("b", 50, 100, 40))
   cases: List<(Edit, List<Offer>)> = [
     (:split(20), [middle]),
     (:split(50), []),
@@ -20,7 +21,7 @@ test "an edit unconfirms the offers on the layers that it changes, and no others
 }
 
 test "an offer stays unconfirmed when its layer is changed back, until it's recorded again" {
-  first = offer("a", 0, 10, 20)
+  first = offer_by("a", 0, 10, 20)
   var tower = tower_with([first])
   tower.redraw(:move(10, 15))
   tower.redraw(:move(15, 10))
@@ -33,7 +34,7 @@ test "an offer stays unconfirmed when its layer is changed back, until it's reco
 
 test "an offer and an edit of the layers merge the same way in either order" {
   change: Edit = each(:split(5), :split(20), :move(10, 30), :move(50, 70), :join(10), :join(50))
-  made = each(offer("a", 0, 10, 20), offer("a", 10, 50, 30, 30), offer("a", 50, 100, 40))
+  made = each(offer_by("a", 0, 10, 20), offer_by("a", 10, 50, 30, 30), offer_by("a", 50, 100, 40))
   var offer_first = tower_with([made]), edit_first = tower_with([])
   offer_first.redraw(change)
   edit_first.redraw(change)
@@ -42,7 +43,7 @@ test "an offer and an edit of the layers merge the same way in either order" {
 }
 
 test "an offer and a change of its layer's price merge the same way in either order" {
-  made = each(offer("a", 0, 10, 20), offer("a", 10, 50, 30, 30))
+  made = each(offer_by("a", 0, 10, 20), offer_by("a", 10, 50, 30, 30))
   pricing = Pricing { band: Band { from: 10, to: 50 }, price: Price { premium: 5 }, was: none }
   var offer_first = tower_with([made]), price_first = tower_with([])
   offer_first.reprice(pricing)
@@ -54,8 +55,8 @@ test "an offer and a change of its layer's price merge the same way in either or
 
 test "a new currency keeps every band, price and offer, and leaves no offer confirmed" {
   price = Price { premium: 5 }
-  (unpriced, stale) = (offer("a", 0, 10, 20, 20), offer("b", 0, 20, 40))
-  priced = Offer { ..offer("a", 10, 50, 30), price }
+  (unpriced, stale) = (offer_by("a", 0, 10, 20, 20), offer_by("b", 0, 20, 40))
+  priced = Offer { ..offer_by("a", 10, 50, 30), price }
   var tower = tower_with([unpriced, stale])
   tower.reprice(Pricing { band: priced.band, price, was: none })
   tower.record(priced, "USD")
@@ -68,25 +69,25 @@ test "a new currency keeps every band, price and offer, and leaves no offer conf
 }
 
 test "an offer is only overwritten by naming it" {
-  first = offer("a", 0, 10, 20)
+  first = offer_by("a", 0, 10, 20)
   second = Offer { ..first, id: "second", offered: 25 }
   var tower = tower_with([first])
   expect tower.record(second, "USD") fails :offer_exists
-  expect tower.replace(first.id, offer("b", 0, 10, 5), "USD") fails :other_insurer
+  expect tower.replace(first.id, offer_by("b", 0, 10, 5), "USD") fails :other_insurer
   tower.replace(first.id, second, "USD")
   expect tower.replace(first.id, Offer { ..first, id: "third" }, "USD") fails :no_such_offer
   expect tower.offers() == [second]
 }
 
 test "a layer's guarantees can come to 100%, and no more" {
-  var tower = tower_with([offer("a", 0, 10, 70, 60)])
-  expect tower.record(offer("b", 0, 10, 50, 40.0001), "USD") fails :over_guaranteed
-  tower.record(offer("b", 0, 10, 50, 40), "USD")
-  tower.record(offer("c", 0, 10, 50), "USD")
+  var tower = tower_with([offer_by("a", 0, 10, 70, 60)])
+  expect tower.record(offer_by("b", 0, 10, 50, 40.0001), "USD") fails :over_guaranteed
+  tower.record(offer_by("b", 0, 10, 50, 40), "USD")
+  tower.record(offer_by("c", 0, 10, 50), "USD")
   expect tower.layers[0].offers.size == 3
 }
 
 test "a chart has at most 2,000 offers" {
-  var tower = tower_with(List.filled_by(2_000, i => offer("{i}", 0, 10, 1)))
-  expect tower.record(offer("a", 0, 20, 1), "USD") fails :too_many_offers
+  var tower = tower_with(List.filled_by(2_000, i => offer_by("{i}", 0, 10, 1)))
+  expect tower.record(offer_by("a", 0, 20, 1), "USD") fails :too_many_offers
 }

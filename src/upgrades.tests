@@ -3,7 +3,7 @@ import bytes
 import codec
 import json
 import ./chart_routes
-import ./layer { Offer }
+import ./offer { Offer }
 import ./premiums
 import ./reasons
 import ./samples
@@ -58,7 +58,7 @@ test "a chart that was corrected before offers named a currency counts as never 
   expect chart.currency == "GBP"
   expect chart_routes.check_currency_named(chart, none) succeeds
 
-  unnamed = Offer { ..samples.offer("boreal", 0, 10_000_000, 30), currency: none }
+  unnamed = Offer { ..samples.offer_by("boreal", 0, 10_000_000, 30), currency: none }
   tower.record(unnamed, chart.currency)
   expect shares.all_lines(tower).map(line => (line.offer.offered, line.status))
     == [(25, :confirmed), (30, :confirmed), (40, :unconfirmed)]
