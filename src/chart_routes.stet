@@ -119,16 +119,6 @@ pub fn correct_in(edit state: State, tx: Tx, id: Str, new: Correction) -> Respon
   Reply.respond(reply_for(state, viewer, id))
 }
 
-// Once a chart has had two currencies, an offer or a pricing that names none could be in either.
-pub fn check_currency_named(chart: Chart, named: Currency?) {
-  if named is none and chart.has_changed_currency {
-    fail error.conflict(
-      "This chart's currency has changed. Give the `currency` that these amounts are in.",
-      code: "currency_needed",
-    )
-  }
-}
-
 // Its reply is empty, and a repeat should get that even though the caller's seat has gone.
 fn delete(caller: SignedIn<Text>, request: Request, id: Str) -> Response {
   database.write(request, caller, (state, tx) => delete_in(edit state, tx, id))

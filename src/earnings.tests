@@ -1,5 +1,5 @@
 import ./offer { Offer }
-import ./samples { offer_by, tower_with }
+import ./samples { offer_by, tower_with, usd }
 import ./tower { Pricing }
 import ./units { Premium, Price, Share }
 
@@ -8,8 +8,8 @@ fn earned(share: Share, premium: Premium, brokerage: Share) -> Text {
   price = Price { premium, brokerage }
   made = Offer { ..offer_by("a", 0, 10, share), price }
   var tower = tower_with([])
-  tower.reprice(Pricing { band: made.band, price, was: none })
-  tower.record(made, "USD")
+  tower.reprice(Pricing { band: made.band, price, was: none, currency: none }, usd)
+  tower.record(made, usd)
   Earnings { gross, commission, net } = of(shares.all_lines(tower)[0])
   "{gross} / {commission} / {net}"
 }

@@ -1,7 +1,7 @@
 // One layer of a chart, and the offers that stand on it.
 import server/store
 import ./offer { Offer }
-import ./terms { Terms }
+import ./terms { Figures }
 import ./units { Band, Percent, Price }
 
 // `offers` are the confirmed ones, oldest first.
@@ -10,7 +10,7 @@ pub type Layer {
   pub readonly offers: List<Offer> = [],
   pub readonly price: Price? = none,
 }
-  // Each was made on this layer's terms.
+  // Each was made on this layer's band and price. The rules in state.stet cover its currency.
   claim every offer in @offers { offer.band == @band and offer.price == @price }
 
   // No insurer is on it twice, so the limits on an offer's share are also limits on its insurer's.
@@ -26,7 +26,7 @@ pub Layer is store.Row
 
 pub fn Layer.new(band: Band, price: Price? = none) -> Layer { Layer { band, price } }
 
-pub fn Layer.terms(self) -> Terms { Terms { band: @band, price: @price } }
+pub fn Layer.figures(self) -> Figures { Figures { band: @band, price: @price } }
 
 pub fn Layer.offered(self) -> Percent { @offers.sum(offer => offer.offered) }
 
@@ -34,7 +34,7 @@ pub fn Layer.guaranteed(self) -> Percent { @offers.sum(offer => offer.guaranteed
 
 // Returns false if the offer's guarantee couldn't be kept along with the others.
 pub fn Layer.add(edit self, offer: Offer) -> Bool {
-  proved require offer.terms() == @terms()
+  proved require offer.figures() == @figures()
   proved require every other in @offers { other.insurer.id != offer.insurer.id }
   claim result == ((old @offers).sum(each => each.guaranteed) + offer.guaranteed <= 100)
   claim @offers == if result { old @offers + [offer] } else { old @offers }
@@ -45,7 +45,7 @@ pub fn Layer.add(edit self, offer: Offer) -> Bool {
 }
 
 pub fn Layer.without(self, id: Str) -> Layer {
-  claim result.terms() == @terms()
+  claim result.figures() == @figures()
   claim result.offers == @offers.filter(offer => offer.id != id)
   claim every offer: Offer {
     result.offers.has(offer) == (offer.id != id and @offers.has(offer))

@@ -6,14 +6,13 @@ import server/saved_state { Tx }
 import server/verbs { Verbs }
 import ./access
 import ./boundaries { Conflict, Edit }
-import ./chart_routes
 import ./earnings { Earnings }
 import ./layer { Layer }
 import ./offer { Offer }
 import ./reasons { Reason }
 import ./shares { Line, Status }
 import ./state { State, database }
-import ./terms { Terms }
+import ./terms { CurrencyConflict, Figures }
 import ./tower { PriceConflict, Pricing, Tower }
 import ./units { Amount, Band, Currency, Money, Percent, Price, Share }
 
@@ -59,7 +58,7 @@ spec fn show_all(offers: [OfferReply], lines: [Line], tower: Tower) -> Bool {
   }
 }
 
-pub fn OfferReply.new(line: Line, layers: [Terms]) -> OfferReply {
+pub fn OfferReply.new(line: Line, layers: [Figures]) -> OfferReply {
   claim result.shows(line) and result.reason == reasons.of(line, layers)
 
   Offer { id, insurer, band, offered, guaranteed, price, .. } = line.offer
@@ -99,17 +98,17 @@ fn LayerReply.new(layer: Layer) -> LayerReply {
     price: layer.price,
     offered: layer.offered(),
     placed: shares.placed(layer),
-    offers: shares.lines(layer).map(line => OfferReply(line, [layer.terms()])),
+    offers: shares.lines(layer).map(line => OfferReply(line, [layer.figures()])),
   }
 }
 
 pub data TowerReply is Json { layers: List<LayerReply>, unconfirmed: List<OfferReply> }
 
 fn reply_for(tower: Tower) -> TowerReply {
-  terms = tower.terms()
+  figures = tower.figures()
   TowerReply {
     layers: tower.layers.map(layer => LayerReply(layer)),
-    unconfirmed: shares.unconfirmed_lines(tower).map(line => OfferReply(line, terms)),
+    unconfirmed: shares.unconfirmed_lines(tower).map(line => OfferReply(line, figures)),
   }
 }
 
@@ -242,40 +241,24 @@ data NewPrice is Json { from: Amount, to: Amount, price: Price, was: Price?, cur
 
 fn reprice(caller: SignedIn<Text>, request: Request, id: Str, new: NewPrice) -> Response {
   error.check(new.from < new.to, "`from` must be less than `to`.")
-  pricing = Pricing { band: Band { from: new.from, to: new.to }, price: new.price, was: new.was }
-  write_and_show(caller, request, id, (state, tx) => {
-    reprice_in(edit state, tx, id, pricing, new.currency)
-  })
+  band = Band { from: new.from, to: new.to }
+  pricing = Pricing { band, price: new.price, was: new.was, currency: new.currency }
+  write_and_show(caller, request, id, (state, tx) => reprice_in(edit state, tx, id, pricing))
 }
 
-pub fn reprice_in(
-  edit state: State,
-  tx: Tx,
-  id: Str,
-  pricing: Pricing,
-  currency: Currency?,
-) -> Response {
+pub fn reprice_in(edit state: State, tx: Tx, id: Str, pricing: Pricing) -> Response {
   claim if succeeds { state.differs_only_in_tower(old state, id) }
   claim if fails error.Error(refused) { (old state).may_refuse(tx.user_id, id, refused) }
 
-  // No price is taken in a currency that its broker may not have meant.
-  claim if succeeds {
-    state.chart(id) is some(chart)
-      and (currency == chart.currency or (currency is none and not chart.has_changed_currency))
-  }
-
-  // A broker's price is saved just if it's in the chart's currency, and that layer has it already
-  // or has the one that they saw.
-  claim if (old state).tower(id) is some(was) and (old state).chart(id) is some(chart) {
-    succeeds
-      == ((old state).is_broker(tx.user_id, id)
-        and chart.understands(currency)
-        and (currency else chart.currency) == chart.currency
-        and was.can_reprice(pricing))
+  // A broker's price is saved just if it's surely in the chart's currency, and that layer has it
+  // already or has the one that they saw.
+  claim if (old state).tower(id) is some(was) and (old state).currency(id) is some(chart_currency) {
+    succeeds == ((old state).is_broker(tx.user_id, id) and was.can_reprice(pricing, chart_currency))
   }
 
   claim if succeeds {
     (old state).tower(id) is some(was)
+      and (old state).currency(id) is not none
       and state.tower(id) is some(now)
       and now.reprices(was, pricing)
       and now.may_follow(was)
@@ -283,16 +266,14 @@ pub fn reprice_in(
 
   viewer = access.writer_for(state, tx, id)
   var tower = access.tower(state, viewer)
-  chart = access.chart(state, viewer)
-  chart_routes.check_currency_named(chart, currency)
-  if currency is some(named) and named != chart.currency {
-    fail error.conflict(
-      "That isn't the chart's currency now. Read the chart again.",
-      code: "currency_changed",
-    )
+  chart_currency = access.chart(state, viewer).chart_currency()
+  tower.reprice(pricing, chart_currency) catch failure {
+    fail match failure {
+      CurrencyConflict(conflict) => conflict.refusal()
+      PriceConflict(conflict) => price_refusal(conflict)
+    }
   }
 
-  tower.reprice(pricing) catch conflict { fail price_refusal(conflict) }
   access.save_tower(edit state, viewer, tower)
   http.empty(204)
 }

@@ -8,6 +8,7 @@ import ./premiums
 import ./reasons { Reason }
 import ./settlement
 import ./shares
+import ./terms { ChartCurrency }
 import ./tower { Pricing, Tower }
 import ./units { Band, Money, Percent, Price }
 
@@ -229,6 +230,9 @@ fn price_for(quote: Quote) -> Price {
 
 fn code_for(currency: Currency) -> units.Currency { currency.name.upper_ascii() }
 
+// It never counts as changed, so that offers and pricings that name no currency are always in it.
+fn currency_of(model: Model) -> ChartCurrency { ChartCurrency { code: code_for(model.currency) } }
+
 fn entry_for(model: Model, id: Int, drawn: DrawnOffer) -> Entry {
   (from, to) = band_for(model, drawn.layer, drawn.is_stale)
   quote = quote_for(model, (from, to), drawn.price)
@@ -287,18 +291,25 @@ fn take_step(edit tower: Tower, edit model: Model, id: Int, step: Step) {
       (from, to) = band_for(model, layer, is_stale)
       was = quote_for(model, (from, to), seen)
       band = Band { from: Money.units(from), to: Money.units(to) }
-      pricing = Pricing { band, price: price_for(quotes[pick]), was: was.map(price_for) }
-      expect succeeds_in(() => tower.reprice(pricing)) == model.price((from, to), quotes[pick], was)
+      pricing = Pricing {
+        band,
+        price: price_for(quotes[pick]),
+        was: was.map(price_for),
+        currency: none,
+      }
+
+      expect succeeds_in(() => tower.reprice(pricing, currency_of(model)))
+        == model.price((from, to), quotes[pick], was)
     }
     :record(drawn) => {
       entry = entry_for(model, id, drawn)
-      expect succeeds_in(() => tower.record(offer_for(entry), code_for(model.currency)))
+      expect succeeds_in(() => tower.record(offer_for(entry), currency_of(model)))
         == model.record(entry, none)
     }
     :replace(back, drawn) => {
       entry = entry_for(model, id, drawn)
       is_taken =
-        succeeds_in(() => tower.replace("{id - back}", offer_for(entry), code_for(model.currency)))
+        succeeds_in(() => tower.replace("{id - back}", offer_for(entry), currency_of(model)))
       expect is_taken == model.record(entry, id - back)
     }
     :withdraw(back) => {
@@ -340,7 +351,7 @@ fn compare(tower: Tower, model: Model, loss: Int) {
         and line.share.units == model.share(entry)
       expect in_cents(earnings.of(line)) == model.earned([entry])
       expect reasons.of(line, layers) == model.reason(entry)
-      expect reasons.of(line, tower.terms()) == model.reason(entry)
+      expect reasons.of(line, tower.figures()) == model.reason(entry)
     }
   }
 }

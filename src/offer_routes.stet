@@ -5,11 +5,11 @@ import server/http { Created, Reply, Request, Response, SignedIn }
 import server/saved_state { Tx }
 import server/verbs { Verbs }
 import ./access { Viewer }
-import ./chart_routes
 import ./layer_routes { OfferReply }
 import ./offer { Insurer, Offer }
 import ./shares
 import ./state { State }
+import ./terms { ChartCurrency, CurrencyConflict }
 import ./tower { Refusal, Tower }
 import ./units { Amount, Band, Currency, Price, Share }
 
@@ -61,15 +61,15 @@ pub fn record_in(edit state: State, tx: Tx, id: Str, offer_id: Str, new: NewOffe
   claim if succeeds {
     (old state).tower(id) is some(was)
       and state.tower(id) is some(now)
-      and state.chart(id) is some(chart)
-      and chart.understands(new.currency)
+      and state.currency(id) is some(chart_currency)
+      and not chart_currency.is_left_in_doubt_by(new.currency)
       and now.may_follow(was)
-      and now.keeps_terms_of(was)
+      and now.keeps_figures_of(was)
       and now.keeps_offers_of(was, new.replaces)
       and any offer: Offer {
         offer.id == offer_id
           and is_as_sent(old state, tx, id, new, offer)
-          and now.is_confirmed(offer) == now.confirms(offer, chart.currency)
+          and now.is_confirmed(offer) == now.has_terms_of(offer, chart_currency)
           and every other: Offer {
             now.holds(other) == (other == offer or (was.holds(other) and other.id != new.replaces))
           }
@@ -79,12 +79,12 @@ pub fn record_in(edit state: State, tx: Tx, id: Str, offer_id: Str, new: NewOffe
   // A broker's offer is saved whenever the chart can take it.
   claim if (old state).is_broker(tx.user_id, id)
       and (old state).tower(id) is some(was)
-      and (old state).chart(id) is some(chart)
-      and chart.understands(new.currency) {
+      and (old state).currency(id) is some(chart_currency)
+      and not chart_currency.is_left_in_doubt_by(new.currency) {
     every offer: Offer {
       if offer.id == offer_id
           and is_as_sent(old state, tx, id, new, offer)
-          and can_take(was, offer, new.replaces, chart.currency) {
+          and can_take(was, offer, new.replaces, chart_currency) {
         succeeds
       }
     }
@@ -92,8 +92,13 @@ pub fn record_in(edit state: State, tx: Tx, id: Str, offer_id: Str, new: NewOffe
 
   viewer = access.writer_for(state, tx, id)
   var tower = access.tower(state, viewer)
-  chart = access.chart(state, viewer)
-  chart_routes.check_currency_named(chart, new.currency)
+  chart_currency = access.chart(state, viewer).chart_currency()
+
+  // This comes before any other conflict. An offer in another currency is kept, as unconfirmed.
+  if chart_currency.conflict_with(new.currency) == :currency_needed {
+    fail CurrencyConflict.currency_needed.refusal()
+  }
+
   offer = Offer {
     id: offer_id,
     insurer: insurer_named(state, tx, viewer, new.insurer),
@@ -106,9 +111,9 @@ pub fn record_in(edit state: State, tx: Tx, id: Str, offer_id: Str, new: NewOffe
 
   {
     if new.replaces is some(earlier) {
-      tower.replace(earlier, offer, chart.currency)
+      tower.replace(earlier, offer, chart_currency)
     } else {
-      tower.record(offer, chart.currency)
+      tower.record(offer, chart_currency)
     }
   } catch reason {
     fail refusal(reason)
@@ -116,20 +121,20 @@ pub fn record_in(edit state: State, tx: Tx, id: Str, offer_id: Str, new: NewOffe
 
   // This is the offer that the second claim is about.
   prove is_as_sent(state, tx, id, new, offer)
-    and tower.is_confirmed(offer) == tower.confirms(offer, chart.currency)
+    and tower.is_confirmed(offer) == tower.has_terms_of(offer, chart_currency)
 
   lines = shares.all_lines(tower)
   recorded = lines.first_where(line => line.offer.id == offer.id) else panic("it was just recorded")
-  reply = OfferReply(recorded, tower.terms())
+  reply = OfferReply(recorded, tower.figures())
   access.save_tower(edit state, viewer, tower)
   Created(reply).respond()
 }
 
-spec fn can_take(was: Tower, offer: Offer, replaces: Text?, currency: Currency) -> Bool {
+spec fn can_take(was: Tower, offer: Offer, replaces: Text?, chart_currency: ChartCurrency) -> Bool {
   if replaces is some(id) {
-    was.can_replace(id, offer, currency)
+    was.can_replace(id, offer, chart_currency)
   } else {
-    was.has_room_for(offer, currency)
+    was.has_room_for(offer, chart_currency)
   }
 }
 

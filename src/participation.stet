@@ -5,17 +5,17 @@ import ./layer { Layer }
 import ./offer { Offer }
 import ./reasons
 import ./shares { Line }
-import ./terms { Terms }
+import ./terms { Figures }
 import ./tower { Tower }
 
-// `layers` has the present terms of the layers that its offers touch, so that it can answer them if
-// an offer is unconfirmed.
-pub data Participation { lines: List<Line>, layers: List<Terms> }
+// `layers` has the present figures of the layers that its offers touch, so that it can answer them
+// if an offer is unconfirmed.
+pub data Participation { lines: List<Line>, layers: List<Figures> }
 
 pub fn of(tower: Tower, insurer_id: Str) -> Participation {
   claim every line in result.lines { line.offer.insurer.id == insurer_id }
-  claim every terms in result.layers {
-    any line in result.lines { line.offer.band.overlaps(terms.band) }
+  claim every figures in result.layers {
+    any line in result.lines { line.offer.band.overlaps(figures.band) }
   }
 
   // It's shown each of its offers, with the status and the share that the brokers see.
@@ -34,27 +34,28 @@ pub fn of(tower: Tower, insurer_id: Str) -> Participation {
   // It's shown every layer that one of them touches.
   claim every layer in tower.layers {
     if any line in result.lines { line.offer.band.overlaps(layer.band) } {
-      result.layers.has(layer.terms())
+      result.layers.has(layer.figures())
     }
   }
 
   claim every line in result.lines { reasons.surround(result.layers, line, tower) }
 
   // Nothing else goes into it, not even by way of its order. `shows_nothing_else` rests on these.
-  claim result.layers == touched(tower, insurer_id).map(layer => layer.terms())
+  claim result.layers == touched(tower, insurer_id).map(layer => layer.figures())
   claim every layer in tower.layers { shares.lines(layer) returns _ }
   claim result.lines
     == touched(tower, insurer_id).flat_map(layer => own_lines(shares.lines(layer), insurer_id))
       + own_lines(shares.unconfirmed_lines(tower), insurer_id)
 
   lines = shares.all_lines(tower).filter(line => line.offer.insurer.id == insurer_id)
-  layers = tower.terms().filter(terms => lines.any(line => line.offer.band.overlaps(terms.band)))
+  layers =
+    tower.figures().filter(figures => lines.any(line => line.offer.band.overlaps(figures.band)))
   proof lines_of_touched(tower, insurer_id)
-  proof terms_of_touched(tower, insurer_id, lines)
+  proof figures_of_touched(tower, insurer_id, lines)
   Participation { lines, layers }
 }
 
-// All that an insurer may know of a tower: its own offers, their shares, and the terms of the
+// All that an insurer may know of a tower: its own offers, their shares, and the figures of the
 // layers that they touch. Two towers that agree on those may differ in any other offer or layer.
 pub spec fn is_same_part(a: Tower, b: Tower, insurer_id: Str) -> Bool {
   (first, second) = (touched(a, insurer_id), touched(b, insurer_id))

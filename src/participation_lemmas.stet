@@ -41,13 +41,13 @@ proof fn lines_of_touched(tower: Tower, insurer_id: Str) {
   )
 }
 
-proof fn terms_of_touched(tower: Tower, insurer_id: Str, lines: [Line]) {
+proof fn figures_of_touched(tower: Tower, insurer_id: Str, lines: [Line]) {
   require every layer in tower.layers {
     is_touched(tower, layer, insurer_id) == lines.any(line => line.offer.band.overlaps(layer.band))
   }
 
   claim tower.layers
-      .map(layer => layer.terms())
-      .filter(terms => lines.any(line => line.offer.band.overlaps(terms.band)))
-    == touched(tower, insurer_id).map(layer => layer.terms())
+      .map(layer => layer.figures())
+      .filter(figures => lines.any(line => line.offer.band.overlaps(figures.band)))
+    == touched(tower, insurer_id).map(layer => layer.figures())
 }

@@ -14,7 +14,7 @@ import ./people_routes { NewPerson }
 import ./report_routes
 import ./state { State }
 import ./tower { Pricing }
-import ./units { Amount, Currency }
+import ./units { Amount }
 
 type Outcome<T, E> = replied(T) | refused(E)
 
@@ -87,7 +87,7 @@ pub type Write =
   | add_person(NewPerson)
   | remove_person(name: Text)
   | redraw(Edit)
-  | reprice(Pricing, Currency?)
+  | reprice(Pricing)
   | record(offer_id: Text, new: NewOffer)
   | withdraw(offer_id: Text)
 
@@ -98,7 +98,7 @@ fn reply_to(edit state: State, tx: Tx, id: Str, write: Write) -> http.Response {
     :add_person(new) => people_routes.add_in(edit state, tx, id, new)
     :remove_person(name) => people_routes.remove_in(edit state, tx, id, name)
     :redraw(change) => layer_routes.redraw_in(edit state, tx, id, change)
-    :reprice(pricing, currency) => layer_routes.reprice_in(edit state, tx, id, pricing, currency)
+    :reprice(pricing) => layer_routes.reprice_in(edit state, tx, id, pricing)
     :record(offer_id, new) => offer_routes.record_in(edit state, tx, id, offer_id, new)
     :withdraw(offer_id) => offer_routes.withdraw_in(edit state, tx, id, offer_id)
   }

@@ -12,7 +12,7 @@ import ./reasons { Reason }
 import ./settlement { Settlement }
 import ./shares { Line, Status }
 import ./state { State, database }
-import ./terms { Terms }
+import ./terms { Figures }
 import ./tower { Tower }
 import ./units { Amount, Money, Price, Share }
 
@@ -107,7 +107,7 @@ spec fn OwnOffer.shows(self, line: Line) -> Bool {
     and @max_payment.units == (@to.units - @from.units) * @share.units / 1_000_000
 }
 
-fn OwnOffer.new(line: Line, layers: [Terms]) -> OwnOffer {
+fn OwnOffer.new(line: Line, layers: [Figures]) -> OwnOffer {
   Offer { band, price, offered, guaranteed, .. } = line.offer
   Earnings { gross, commission, net } = earnings.of(line)
   OwnOffer {
@@ -129,8 +129,8 @@ fn OwnOffer.new(line: Line, layers: [Terms]) -> OwnOffer {
 pub data OwnLayer { from: Amount, to: Amount, price: Price? }
 pub OwnLayer is Json { writes_null = true }
 
-fn OwnLayer.new(terms: Terms) -> OwnLayer {
-  OwnLayer { from: terms.band.from, to: terms.band.to, price: terms.price }
+fn OwnLayer.new(figures: Figures) -> OwnLayer {
+  OwnLayer { from: figures.band.from, to: figures.band.to, price: figures.price }
 }
 
 pub data ParticipationReply is Json { offers: List<OwnOffer>, layers: List<OwnLayer> }
@@ -141,13 +141,14 @@ fn ParticipationReply.new(part: Participation) -> ParticipationReply {
     result.offers[i].shows(line) and result.offers[i].reason == reasons.of(line, part.layers)
   }
 
-  claim every i, terms in part.layers {
-    result.layers[i] == OwnLayer { from: terms.band.from, to: terms.band.to, price: terms.price }
+  claim every i, figures in part.layers {
+    result.layers[i]
+      == OwnLayer { from: figures.band.from, to: figures.band.to, price: figures.price }
   }
 
   ParticipationReply {
     offers: part.lines.map(line => OwnOffer(line, part.layers)),
-    layers: part.layers.map(terms => OwnLayer(terms)),
+    layers: part.layers.map(figures => OwnLayer(figures)),
   }
 }
 

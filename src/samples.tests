@@ -1,7 +1,10 @@
 // Short ways for tests to make offers and towers.
 import ./offer { Insurer, Offer }
+import ./terms { ChartCurrency }
 import ./tower { Tower }
 import ./units { Amount, Band, Share }
+
+pub const usd = ChartCurrency { code: "USD" }
 
 pub fn offer_by(
   name: Str,
@@ -19,6 +22,6 @@ pub fn tower_with(offers: [Offer]) -> Tower {
   var made = Tower(100)
   made.redraw(:split(10))
   made.redraw(:split(50))
-  for one in offers { made.record(one, "USD") }
+  for one in offers { made.record(one, usd) }
   made
 }

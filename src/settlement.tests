@@ -1,4 +1,4 @@
-import ./samples { offer_by, tower_with }
+import ./samples { offer_by, tower_with, usd }
 
 // Each insurer's total and then the uncovered amount, as in "a 5.00, 1.00 uncovered".
 fn outcome(tower: Tower, loss: Amount) -> Text {
@@ -31,6 +31,6 @@ test "a fraction of a cent is left uncovered" {
 
 test "the largest loss doesn't overflow" {
   var tower = Tower(1_000_000_000_000)
-  tower.record(offer_by("a", 0, 1_000_000_000_000, 99.9999), "USD")
+  tower.record(offer_by("a", 0, 1_000_000_000_000, 99.9999), usd)
   expect outcome(tower, 1_000_000_000_000) == "a 999999000000.00, 1000000.00 uncovered"
 }

@@ -4,6 +4,7 @@ import server/private_rows { Private }
 import server/saved_state { Tx }
 import server/store
 import ./offer { Offer }
+import ./terms { ChartCurrency }
 import ./tower { Tower }
 import ./units { Currency }
 
@@ -13,9 +14,8 @@ pub type ChartName = Text where 1 <= it.char_count() <= 200
 // currency is changed back.
 pub data Chart { name: ChartName, currency: Currency, has_changed_currency: Bool = false }
 
-// Whether a request that gives this currency, or none, leaves no doubt about which it means.
-pub spec fn Chart.understands(self, named: Currency?) -> Bool {
-  named is not none or not @has_changed_currency
+pub fn Chart.chart_currency(self) -> ChartCurrency {
+  ChartCurrency { code: @currency, has_changed: @has_changed_currency }
 }
 
 pub type Role = lead | broker | insurer
@@ -180,6 +180,12 @@ pub fn State.seat(self, member: Str, chart: Str) -> Seat? {
 pub spec fn State.chart(self, chart: Str) -> Chart? {
   stored = try @charts.row(chart)
   stored.read(private_rows.read_as(chart))
+}
+
+// The currency that's saved for a chart. Claims use this, so as to share no code with the routes.
+pub spec fn State.currency(self, id: Str) -> ChartCurrency? {
+  chart = try @chart(id)
+  ChartCurrency { code: chart.currency, has_changed: chart.has_changed_currency }
 }
 
 // The layers and offers that are saved for a chart. Only claims can call this.

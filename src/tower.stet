@@ -3,7 +3,7 @@ import server/store
 import ./boundaries { Edit }
 import ./layer { Layer }
 import ./offer { Offer }
-import ./terms { Terms }
+import ./terms { ChartCurrency, Figures }
 import ./units { Amount, Band, Currency, Price }
 
 // An offer is confirmed while it's in a layer. It moves to `unconfirmed` when that layer's band or
@@ -37,7 +37,7 @@ fn Tower.boundaries(self) -> List<Amount> {
 }
 
 // Each layer's band and price, lowest first.
-pub fn Tower.terms(self) -> List<Terms> { @layers.map(layer => layer.terms()) }
+pub fn Tower.figures(self) -> List<Figures> { @layers.map(layer => layer.figures()) }
 
 // The confirmed offers from the lowest layer up, and then the unconfirmed ones.
 pub fn Tower.offers(self) -> List<Offer> {
@@ -75,12 +75,17 @@ pub spec fn Tower.has_layer(self, band: Band) -> Bool {
 }
 
 // Whether a layer has exactly the band and the price that the offer was made on.
-pub spec fn Tower.has_terms_of(self, offer: Offer) -> Bool {
+pub spec fn Tower.has_figures_of(self, offer: Offer) -> Bool {
   any layer in @layers { layer.band == offer.band and layer.price == offer.price }
 }
 
+// Whether a layer has all of the offer's terms. A new offer is confirmed just if one does.
+pub spec fn Tower.has_terms_of(self, offer: Offer, chart_currency: ChartCurrency) -> Bool {
+  @has_figures_of(offer) and chart_currency.is_meant_by(offer.currency)
+}
+
 // Whether the layers have the bands and the prices that they had in `was`.
-pub spec fn Tower.keeps_terms_of(self, was: Tower) -> Bool {
+pub spec fn Tower.keeps_figures_of(self, was: Tower) -> Bool {
   @layers.size == was.layers.size and every i, layer in was.layers {
     @layers[i].band == layer.band and @layers[i].price == layer.price
   }
@@ -91,7 +96,7 @@ pub spec fn Tower.keeps_terms_of(self, was: Tower) -> Bool {
 pub spec fn Tower.keeps_offers_of(self, was: Tower, named: Text?) -> Bool {
   every offer: Offer {
     if was.holds(offer) and offer.id != named {
-      @holds(offer) and @is_confirmed(offer) == (was.is_confirmed(offer) and @has_terms_of(offer))
+      @holds(offer) and @is_confirmed(offer) == (was.is_confirmed(offer) and @has_figures_of(offer))
     }
   }
 }
@@ -101,9 +106,9 @@ pub spec fn Tower.keeps_offers_of(self, was: Tower, named: Text?) -> Bool {
 spec fn Tower.rewrites_nothing_in(self, was: Tower) -> Bool {
   every offer: Offer {
     if was.holds(offer) {
-      @is_confirmed(offer) == (@holds(offer) and was.is_confirmed(offer) and @has_terms_of(offer))
+      @is_confirmed(offer) == (@holds(offer) and was.is_confirmed(offer) and @has_figures_of(offer))
     } else {
-      not @holds(offer) or (not was.has_id(offer.id) and @keeps_terms_of(was))
+      not @holds(offer) or (not was.has_id(offer.id) and @keeps_figures_of(was))
     }
   }
 }
@@ -117,7 +122,7 @@ pub spec fn Tower.may_follow(self, was: Tower) -> Bool {
 
   @rewrites_nothing_in(was)
     and (@keeps_offers_of(was, none)
-      or (@keeps_terms_of(was) and any id: Text { @keeps_offers_of(was, id) }))
+      or (@keeps_figures_of(was) and any id: Text { @keeps_offers_of(was, id) }))
 }
 
 // Whether this is `was`, with nothing changed but for any empty, unpriced layers on top.
@@ -170,7 +175,7 @@ pub fn Tower.redraw(edit self, change: Edit) {
   claim every offer: Offer {
     @unconfirmed.has(offer)
       == ((old @unconfirmed).has(offer)
-        or ((old self).is_confirmed(offer) and not @has_terms_of(offer)))
+        or ((old self).is_confirmed(offer) and not @has_figures_of(offer)))
   }
 
   claim @keeps_offers_of(old self, none)
@@ -218,14 +223,14 @@ fn Tower.layer_for(self, band: Band) -> Layer {
   @layers.first_where(layer => layer.band == band) else Layer(band)
 }
 
-// `was` is the price that the broker saw on the layer.
-pub data Pricing { band: Band, price: Price, was: Price? }
+// `was` is the price that the broker saw on the layer, and `currency` is the one that they named.
+pub data Pricing { band: Band, price: Price, was: Price?, currency: Currency? }
 
 pub type PriceConflict = no_such_layer | price_changed
 
 // Whether a pricing has to be taken.
-pub spec fn Tower.can_reprice(self, pricing: Pricing) -> Bool {
-  any layer in @layers {
+pub spec fn Tower.can_reprice(self, pricing: Pricing, chart_currency: ChartCurrency) -> Bool {
+  chart_currency.is_meant_by(pricing.currency) and any layer in @layers {
     layer.band == pricing.band and (layer.price == pricing.was or layer.price == pricing.price)
   }
 }
@@ -247,15 +252,17 @@ pub spec fn Tower.reprices(self, was: Tower, pricing: Pricing) -> Bool {
   }
 }
 
-pub fn Tower.reprice(edit self, pricing: Pricing) {
+// Fails with a `CurrencyConflict` or a `PriceConflict`.
+pub fn Tower.reprice(edit self, pricing: Pricing, chart_currency: ChartCurrency) {
   claim if fails { self == old self }
-  claim succeeds == (old self).can_reprice(pricing)
+  claim succeeds == (old self).can_reprice(pricing, chart_currency)
   claim if succeeds { @reprices(old self, pricing) }
 
   // No offer is lost, and none becomes confirmed.
   claim every offer: Offer { @holds(offer) == (old self).holds(offer) }
   claim @keeps_offers_of(old self, none)
 
+  if chart_currency.conflict_with(pricing.currency) is some(conflict) { fail conflict }
   index =
     @layers.find_where(layer => layer.band == pricing.band) else fail PriceConflict.no_such_layer
 
@@ -268,7 +275,7 @@ pub fn Tower.reprice(edit self, pricing: Pricing) {
 
 // Whether this has just the bands, prices and offers of `was`, and none of them is confirmed.
 pub spec fn Tower.unconfirms_all_of(self, was: Tower) -> Bool {
-  @keeps_terms_of(was) and every offer: Offer {
+  @keeps_figures_of(was) and every offer: Offer {
     @holds(offer) == was.holds(offer) and not @is_confirmed(offer)
   }
 }
@@ -285,18 +292,13 @@ pub type Refusal = no_such_offer | other_insurer | offer_exists | over_guarantee
 
 const max_offers = 2_000
 
-// Whether a new offer has to be confirmed. Here and below, `currency` is the chart's.
-pub spec fn Tower.confirms(self, offer: Offer, currency: Currency) -> Bool {
-  @has_terms_of(offer) and (offer.currency is none or offer.currency == currency)
-}
-
 // Whether a new offer has to be taken.
-pub spec fn Tower.has_room_for(self, offer: Offer, currency: Currency) -> Bool {
+pub spec fn Tower.has_room_for(self, offer: Offer, chart_currency: ChartCurrency) -> Bool {
   is_repeat = any other: Offer {
     @holds(other) and other.insurer.id == offer.insurer.id and other.band == offer.band
   }
 
-  is_over_guaranteed = @confirms(offer, currency) and any layer in @layers {
+  is_over_guaranteed = @has_terms_of(offer, chart_currency) and any layer in @layers {
     layer.band == offer.band
       and layer.offers.sum(other => other.guaranteed) + offer.guaranteed > 100
   }
@@ -306,9 +308,9 @@ pub spec fn Tower.has_room_for(self, offer: Offer, currency: Currency) -> Bool {
 
 // Whether this is `was` with one more offer, which is confirmed if it has to be, and is otherwise
 // unconfirmed. Every layer and every other offer is as it was.
-pub spec fn Tower.adds(self, was: Tower, offer: Offer, currency: Currency) -> Bool {
-  is_cover = was.confirms(offer, currency)
-  @keeps_terms_of(was)
+pub spec fn Tower.adds(self, was: Tower, offer: Offer, chart_currency: ChartCurrency) -> Bool {
+  is_cover = was.has_terms_of(offer, chart_currency)
+  @keeps_figures_of(was)
     and @unconfirmed == if is_cover { was.unconfirmed } else { was.unconfirmed + [offer] }
     and every i, layer in was.layers {
       @layers[i].offers
@@ -319,26 +321,26 @@ pub spec fn Tower.adds(self, was: Tower, offer: Offer, currency: Currency) -> Bo
 // Whether this is `was` without the offer that has this id. Every layer and every other offer is as
 // it was.
 pub spec fn Tower.drops(self, was: Tower, id: Str) -> Bool {
-  @keeps_terms_of(was)
+  @keeps_figures_of(was)
     and @unconfirmed == was.unconfirmed.filter(offer => offer.id != id)
     and every i, layer in was.layers {
       @layers[i].offers == layer.offers.filter(offer => offer.id != id)
     }
 }
 
-// If no layer has the offer's terms in its currency, as when another broker has just changed them,
-// the offer is kept as unconfirmed. That's how it would have ended had it arrived first.
-pub fn Tower.record(edit self, offer: Offer, currency: Currency) {
+// If no layer has the offer's terms, as when another broker has just changed them, the offer is
+// kept as unconfirmed. That's how it would have ended had it arrived first.
+pub fn Tower.record(edit self, offer: Offer, chart_currency: ChartCurrency) {
   require @is_unused(offer.id)
   claim if fails { self == old self }
   claim if succeeds {
     every other: Offer { @holds(other) == (other == offer or (old self).holds(other)) }
   }
 
-  claim succeeds == (old self).has_room_for(offer, currency)
-  claim if succeeds { @adds(old self, offer, currency) }
-  claim if succeeds { @is_confirmed(offer) == @confirms(offer, currency) }
-  claim @keeps_offers_of(old self, none) and @keeps_terms_of(old self)
+  claim succeeds == (old self).has_room_for(offer, chart_currency)
+  claim if succeeds { @adds(old self, offer, chart_currency) }
+  claim if succeeds { @is_confirmed(offer) == @has_terms_of(offer, chart_currency) }
+  claim @keeps_offers_of(old self, none) and @keeps_figures_of(old self)
 
   offers = @offers()
   if offers.any(other => other.insurer.id == offer.insurer.id and other.band == offer.band) {
@@ -346,8 +348,9 @@ pub fn Tower.record(edit self, offer: Offer, currency: Currency) {
   }
 
   if offers.size >= max_offers { fail Refusal.too_many_offers }
-  if offer.is_in(currency)
-      and @layers.find_where(layer => layer.terms() == offer.terms()) is some(index) {
+  agreed = offer.terms()
+  if @layers.find_where(layer => agreed.are_met_by(layer.figures(), chart_currency))
+      is some(index) {
     if not @layers[index].add(offer) { fail Refusal.over_guaranteed }
   } else {
     @unconfirmed.push(offer)
@@ -368,7 +371,7 @@ pub fn Tower.withdraw(edit self, id: Str) -> Offer? {
     found.id == id and (old self).holds(found) and @drops(old self, id)
   }
 
-  claim @keeps_offers_of(old self, id) and @keeps_terms_of(old self)
+  claim @keeps_offers_of(old self, id) and @keeps_figures_of(old self)
 
   withdrawn = try @offers().first_where(offer => offer.id == id)
   @layers = @layers.map(layer => layer.without(id))
@@ -377,19 +380,19 @@ pub fn Tower.withdraw(edit self, id: Str) -> Offer? {
 }
 
 // Whether the id is of one of this insurer's offers, and there's room for the new one without it.
-pub spec fn Tower.can_replace(self, id: Str, offer: Offer, currency: Currency) -> Bool {
+pub spec fn Tower.can_replace(self, id: Str, offer: Offer, chart_currency: ChartCurrency) -> Bool {
   is_own = every earlier: Offer {
     if @holds(earlier) and earlier.id == id { earlier.insurer.id == offer.insurer.id }
   }
 
   @has_id(id) and is_own and every rest: Tower {
-    if rest.drops(self, id) { rest.has_room_for(offer, currency) }
+    if rest.drops(self, id) { rest.has_room_for(offer, chart_currency) }
   }
 }
 
 // Records an insurer's new answer in place of an earlier one. Of two brokers who replace the same
 // offer, the second is refused.
-pub fn Tower.replace(edit self, id: Str, offer: Offer, currency: Currency) {
+pub fn Tower.replace(edit self, id: Str, offer: Offer, chart_currency: ChartCurrency) {
   require @is_unused(offer.id)
   claim if fails { self == old self }
   claim if succeeds {
@@ -402,8 +405,8 @@ pub fn Tower.replace(edit self, id: Str, offer: Offer, currency: Currency) {
   claim if succeeds {
     any between: Tower {
       between.drops(old self, id)
-        and between.has_room_for(offer, currency)
-        and @adds(between, offer, currency)
+        and between.has_room_for(offer, chart_currency)
+        and @adds(between, offer, chart_currency)
     }
   }
 
@@ -413,13 +416,13 @@ pub fn Tower.replace(edit self, id: Str, offer: Offer, currency: Currency) {
     }
   }
 
-  claim if (old self).can_replace(id, offer, currency) { succeeds }
-  claim if succeeds { @is_confirmed(offer) == @confirms(offer, currency) }
-  claim @keeps_offers_of(old self, id) and @keeps_terms_of(old self)
+  claim if (old self).can_replace(id, offer, chart_currency) { succeeds }
+  claim if succeeds { @is_confirmed(offer) == @has_terms_of(offer, chart_currency) }
+  claim @keeps_offers_of(old self, id) and @keeps_figures_of(old self)
 
   var next = self
   earlier = next.withdraw(id) else fail Refusal.no_such_offer
   if earlier.insurer.id != offer.insurer.id { fail Refusal.other_insurer }
-  next.record(offer, currency)
+  next.record(offer, chart_currency)
   self = next
 }

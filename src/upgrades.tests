@@ -2,7 +2,6 @@
 import bytes
 import codec
 import json
-import ./chart_routes
 import ./offer { Offer }
 import ./premiums
 import ./reasons
@@ -33,9 +32,12 @@ test "a chart from before there were prices keeps its cover, until that layer is
   expect (before.net, before.unplaced, before.rounding) == (0, 0, 0)
   expect before.layers.is_empty() and before.insurers.is_empty() and before.unpriced == [upper]
 
-  tower.reprice(Pricing { band: upper, price: Price { premium: 600_000 }, was: none })
+  tower.reprice(
+    Pricing { band: upper, price: Price { premium: 600_000 }, was: none, currency: none },
+    samples.usd,
+  )
   expect tower.layers[1].price == Price { premium: 600_000, brokerage: 0 }
-  expect reasons.of(shares.all_lines(tower)[0], tower.terms()) == :price
+  expect reasons.of(shares.all_lines(tower)[0], tower.figures()) == :price
   after = premiums.of(tower)
   expect after.unpriced.is_empty() and after.unplaced == 600_000
 }
@@ -56,10 +58,10 @@ test "a chart that was corrected before offers named a currency counts as never 
   chart = bytes.read_row<Chart>(chart_row) else panic("the old chart can't be read")
   var tower = bytes.read_row<Tower>(tower_row) else panic("the old tower can't be read")
   expect chart.currency == "GBP"
-  expect chart_routes.check_currency_named(chart, none) succeeds
+  expect chart.chart_currency().conflict_with(none) is none
 
   unnamed = Offer { ..samples.offer_by("boreal", 0, 10_000_000, 30), currency: none }
-  tower.record(unnamed, chart.currency)
+  tower.record(unnamed, chart.chart_currency())
   expect shares.all_lines(tower).map(line => (line.offer.offered, line.status))
     == [(25, :confirmed), (30, :confirmed), (40, :unconfirmed)]
 }
