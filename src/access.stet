@@ -1,11 +1,11 @@
 // Who may do what. Handlers look inside rows only through these functions, and don't test the
 // caller themselves.
 import error
-import serving
 import server/http
 import server/private_rows { Private, Reader }
 import server/saved_state { Tx }
 import ./participation { Participation }
+import ./repeats { Outcome }
 import ./state { Chart, Role, Seat, State, database }
 import ./tower { Tower }
 
@@ -46,40 +46,15 @@ pub fn writer_for(state: State, tx: Tx, chart: Str) -> Viewer {
 
 // Makes a change to a chart. A repeat of the request gets the stored reply and skips `change`, so
 // the caller's role is checked here first. `change` has to check it too, as it runs later.
-//
-// If `change` fails with 409, a repeat gets that too. It may come back as a reply or a failure.
 pub fn write(
   request: http.Request,
   caller: http.SignedIn<Text>,
   chart: Str,
   action: Action,
   change: saved_state.Edit<State, http.Response>,
-) -> http.Response {
+) -> Outcome {
   admit(database.state(), caller, chart, action)
-  if request.header("idempotency-key") is none { return database.write(request, caller, change) }
-
-  reply = database.write(request, caller, (state, tx) => {
-    unchanged = copy state
-    change(edit state, edit tx) catch refusal {
-      if refusal.status != 409 { fail refusal }
-      state = unchanged
-      with_status(stored_refusal, http.coded_errors(request, refusal))
-    }
-  })
-
-  if reply.status != stored_refusal { return reply }
-
-  // Only the refusal was saved, so its sender mustn't be told that the write was partly done.
-  serving.restart_side_effects()
-  with_status(409, reply)
-}
-
-// The store always keeps a success for its key, so a 409 is stored under this status, which is
-// never sent. Its `keep_rejections_for` wouldn't do, as that keeps none once memory is half full.
-const stored_refusal = 299
-
-fn with_status(status: u16, refusal: http.Response) -> http.Response {
-  http.json(status, refusal.bytes()?.utf8() else panic("a refusal's body is JSON"))
+  repeats.write(request, caller, change)
 }
 
 pub fn admit(state: State, caller: http.SignedIn<Text>, chart: Str, action: Action) {

@@ -7,6 +7,7 @@ import server/private_rows { Private }
 import server/saved_state { Tx }
 import server/verbs { Verbs }
 import ./access { Viewer }
+import ./repeats { Outcome }
 import ./state { Chart, ChartName, Role, Seat, State, database }
 import ./tower { Top, Tower }
 import ./units { Currency }
@@ -73,7 +74,7 @@ fn show(caller: SignedIn<Text>, request: Request, id: Str) -> ChartReply {
 // A field that's none stays as it is.
 pub data Correction is Json { name: ChartName?, currency: Currency? }
 
-fn correct(caller: SignedIn<Text>, request: Request, id: Str, new: Correction) -> Response {
+fn correct(caller: SignedIn<Text>, request: Request, id: Str, new: Correction) -> Outcome {
   error.check(new.name is not none or new.currency is not none, "Give a `name` or a `currency`.")
   access.write(request, caller, id, :manage, (state, tx) => correct_in(edit state, tx, id, new))
 }

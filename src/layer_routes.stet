@@ -170,9 +170,10 @@ fn write_and_show(
   id: Str,
   change: saved_state.Edit<State, Response>,
 ) -> Response {
-  reply = access.write(request, caller, id, :edit_placement, change)
-  if reply.status == 409 { return reply }
-  http.json_of(200, layers_for(database.state(), caller, id))
+  match access.write(request, caller, id, :edit_placement, change) {
+    :saved(_) => http.json_of(200, layers_for(database.state(), caller, id))
+    :refused(reply) => reply
+  }
 }
 
 // Merges the edit into the chart as it now is.

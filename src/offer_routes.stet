@@ -7,6 +7,7 @@ import server/verbs { Verbs }
 import ./access { Viewer }
 import ./layer_routes { OfferReply }
 import ./offer { Insurer, Offer }
+import ./repeats { Outcome }
 import ./shares
 import ./state { State }
 import ./terms { ChartCurrency, CurrencyConflict }
@@ -32,7 +33,7 @@ pub data NewOffer is Json {
   replaces: Text?,
 }
 
-fn record(caller: SignedIn<Text>, request: Request, id: Str, new: NewOffer) -> Response {
+fn record(caller: SignedIn<Text>, request: Request, id: Str, new: NewOffer) -> Outcome {
   error.check(new.from < new.to, "`from` must be less than `to`.")
   error.check(new.guaranteed <= new.offered, "`guaranteed` can't be more than `offered`.")
   access.write(request, caller, id, :edit_placement, (state, tx) => {
@@ -147,7 +148,7 @@ fn insurer_named(state: State, tx: Tx, viewer: Viewer, name: Str) -> Insurer {
   fail error.conflict("No insurer on this chart has that name.", code: "no_such_insurer")
 }
 
-fn withdraw(caller: SignedIn<Text>, request: Request, id: Str, offer_id: Str) -> Response {
+fn withdraw(caller: SignedIn<Text>, request: Request, id: Str, offer_id: Str) -> Outcome {
   access.write(
     request,
     caller,

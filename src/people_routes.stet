@@ -6,6 +6,7 @@ import server/private_rows { Private }
 import server/saved_state { Tx }
 import server/verbs { Verbs }
 import ./access
+import ./repeats { Outcome }
 import ./state { Role, Seat, State, database, max_people }
 
 pub fn add_routes(edit router: http.Router<Text>) {
@@ -30,7 +31,7 @@ pub fn people_for(state: State, caller: SignedIn<Text>, id: Str) -> PeopleReply 
 pub type GuestRole = Role where it is not :lead, "must be broker or insurer"
 pub data NewPerson is Json { name: Text, role: GuestRole }
 
-fn add(caller: SignedIn<Text>, request: Request, id: Str, new: NewPerson) -> Response {
+fn add(caller: SignedIn<Text>, request: Request, id: Str, new: NewPerson) -> Outcome {
   access.write(request, caller, id, :manage, (state, tx) => add_in(edit state, tx, id, new))
 }
 
@@ -50,7 +51,7 @@ pub fn add_in(edit state: State, tx: Tx, id: Str, new: NewPerson) -> Response {
   Created(Person { name: member.name, role: new.role }).respond()
 }
 
-fn remove(caller: SignedIn<Text>, request: Request, id: Str, name: Str) -> Response {
+fn remove(caller: SignedIn<Text>, request: Request, id: Str, name: Str) -> Outcome {
   access.write(request, caller, id, :manage, (state, tx) => remove_in(edit state, tx, id, name))
 }
 
