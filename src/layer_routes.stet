@@ -1,20 +1,21 @@
 // The routes that show a chart's layers to its brokers, and redraw and price them.
 import error
+import format { Flat }
 import json { Json }
 import server/http { Request, Response, SignedIn }
 import server/saved_state { Tx }
 import server/verbs { Verbs }
 import ./access
 import ./boundaries { Conflict, Edit }
-import ./earnings { Earnings }
 import ./layer { Layer }
 import ./offer { Offer }
-import ./reasons { Reason }
-import ./shares { Line, Status }
+import ./offer_view { OfferView }
+import ./reasons
+import ./shares { Line }
 import ./state { State, database }
 import ./terms { CurrencyConflict, Figures }
 import ./tower { PriceConflict, Pricing, Tower }
-import ./units { Amount, Band, Currency, Money, Percent, Price, Share }
+import ./units { Amount, Band, Currency, Percent, Price, Share }
 
 pub fn add_routes(edit router: http.Router<Text>) {
   router.read("GET /charts/:id/layers", show)
@@ -25,59 +26,23 @@ pub fn add_routes(edit router: http.Router<Text>) {
   router.write("POST /charts/:id/layers/price", reprice)
 }
 
-pub data OfferReply {
-  id: Text,
-  insurer: Text,
-  from: Amount,
-  to: Amount,
-  price: Price?,
-  offered: Share,
-  guaranteed: Share,
-  status: Status,
-  reason: Reason?,
-  share: Share,
-  gross: Money,
-  commission: Money,
-  net: Money,
-}
-
-pub OfferReply is Json { writes_null = true }
+pub data OfferReply is Json { id: Text, insurer: Text, view: Flat<OfferView> }
 
 spec fn OfferReply.shows(self, line: Line) -> Bool {
-  (@id, @insurer) == (line.offer.id, line.offer.insurer.name)
-    and (@from, @to) == (line.offer.band.from, line.offer.band.to)
-    and @price == line.offer.price
-    and (@offered, @guaranteed) == (line.offer.offered, line.offer.guaranteed)
-    and (@status, @share) == (line.status, line.share)
-    and Earnings { gross: @gross, commission: @commission, net: @net } == earnings.of(line)
+  (@id, @insurer) == (line.offer.id, line.offer.insurer.name) and @view.value.shows(line)
 }
 
 spec fn show_all(offers: [OfferReply], lines: [Line], tower: Tower) -> Bool {
   offers.size == lines.size and every i, line in lines {
-    offers[i].shows(line) and reasons.explains(offers[i].reason, line, tower)
+    offers[i].shows(line) and reasons.explains(offers[i].view.value.reason, line, tower)
   }
 }
 
 pub fn OfferReply.new(line: Line, layers: [Figures]) -> OfferReply {
-  claim result.shows(line) and result.reason == reasons.of(line, layers)
+  claim result.shows(line) and result.view.value.reason == reasons.of(line, layers)
 
-  Offer { id, insurer, band, offered, guaranteed, price, .. } = line.offer
-  Earnings { gross, commission, net } = earnings.of(line)
-  OfferReply {
-    id,
-    insurer: insurer.name,
-    from: band.from,
-    to: band.to,
-    price,
-    offered,
-    guaranteed,
-    status: line.status,
-    reason: reasons.of(line, layers),
-    share: line.share,
-    gross,
-    commission,
-    net,
-  }
+  Offer { id, insurer, .. } = line.offer
+  OfferReply { id, insurer: insurer.name, view: Flat(OfferView(line, layers)) }
 }
 
 pub data LayerReply {

@@ -1,20 +1,20 @@
 // The routes that report on a chart to its lead, and to each insurer.
+import format { Flat }
 import json { Json }
 import server/http { Request, SignedIn }
 import server/verbs { Verbs }
 import ./access
-import ./earnings { Earnings }
 import ./gaps { Gap }
-import ./offer { Offer }
+import ./offer_view { OfferView }
 import ./participation { Participation }
 import ./premiums { Premiums }
-import ./reasons { Reason }
+import ./reasons
 import ./settlement { Settlement }
-import ./shares { Line, Status }
+import ./shares { Line }
 import ./state { State, database }
 import ./terms { Figures }
 import ./tower { Tower }
-import ./units { Amount, Money, Price, Share }
+import ./units { Amount, Price }
 
 pub fn add_routes(edit router: http.Router<Text>) {
   router.read("GET /charts/:id/gaps", show_gaps)
@@ -79,51 +79,19 @@ pub fn premiums_for(state: State, caller: SignedIn<Text>, id: Str) -> Premiums {
   premiums.of(tower_to_report(state, caller, id))
 }
 
-// This has no id, since an offer's would tell how busy the brokers have been. `max_payment` is what
-// the insurer pays if a loss takes the whole layer.
-pub data OwnOffer {
-  from: Amount,
-  to: Amount,
-  price: Price?,
-  offered: Share,
-  guaranteed: Share,
-  status: Status,
-  reason: Reason?,
-  share: Share,
-  gross: Money,
-  commission: Money,
-  net: Money,
-  max_payment: Amount,
-}
-
-pub OwnOffer is Json { writes_null = true }
+// `max_payment` is what the insurer pays if a loss takes the whole layer.
+pub data OwnOffer is Json { view: Flat<OfferView>, max_payment: Amount }
 
 spec fn OwnOffer.shows(self, line: Line) -> Bool {
-  (@from, @to) == (line.offer.band.from, line.offer.band.to)
-    and @price == line.offer.price
-    and (@offered, @guaranteed) == (line.offer.offered, line.offer.guaranteed)
-    and (@status, @share) == (line.status, line.share)
-    and Earnings { gross: @gross, commission: @commission, net: @net } == earnings.of(line)
-    and @max_payment.units == (@to.units - @from.units) * @share.units / 1_000_000
+  band = line.offer.band
+  @view.value.shows(line)
+    and @max_payment.units == (band.to.units - band.from.units) * line.share.units / 1_000_000
 }
 
 fn OwnOffer.new(line: Line, layers: [Figures]) -> OwnOffer {
-  Offer { band, price, offered, guaranteed, .. } = line.offer
-  Earnings { gross, commission, net } = earnings.of(line)
-  OwnOffer {
-    from: band.from,
-    to: band.to,
-    price,
-    offered,
-    guaranteed,
-    status: line.status,
-    reason: reasons.of(line, layers),
-    share: line.share,
-    gross,
-    commission,
-    net,
-    max_payment: units.part_of(band.to - band.from, line.share),
-  }
+  band = line.offer.band
+  max_payment = units.part_of(band.to - band.from, line.share)
+  OwnOffer { view: Flat(OfferView(line, layers)), max_payment }
 }
 
 pub data OwnLayer { from: Amount, to: Amount, price: Price? }
@@ -138,7 +106,8 @@ pub data ParticipationReply is Json { offers: List<OwnOffer>, layers: List<OwnLa
 fn ParticipationReply.new(part: Participation) -> ParticipationReply {
   claim result.layers.size == part.layers.size and result.offers.size == part.lines.size
   claim every i, line in part.lines {
-    result.offers[i].shows(line) and result.offers[i].reason == reasons.of(line, part.layers)
+    result.offers[i].shows(line)
+      and result.offers[i].view.value.reason == reasons.of(line, part.layers)
   }
 
   claim every i, figures in part.layers {
@@ -167,7 +136,7 @@ pub fn participation_for(state: State, caller: SignedIn<Text>, id: Str) -> Parti
   // Its reasons are those of the whole chart, though they're worked out from its own part.
   claim if succeeds {
     state.tower(id) is some(saved) and every i, line in participation.of(saved, caller.id).lines {
-      reasons.explains(result.offers[i].reason, line, saved)
+      reasons.explains(result.offers[i].view.value.reason, line, saved)
     }
   }
 
