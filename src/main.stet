@@ -18,6 +18,7 @@ import ./join_code
 import ./layer_routes
 import ./offer_routes
 import ./people_routes
+import ./price_routes
 import ./privacy
 import ./report_routes
 import ./state { database }
@@ -43,6 +44,7 @@ fn add_routes(edit router: http.Router<Text>) {
   chart_routes.add_routes(edit router)
   people_routes.add_routes(edit router)
   layer_routes.add_routes(edit router)
+  price_routes.add_routes(edit router)
   offer_routes.add_routes(edit router)
   report_routes.add_routes(edit router)
   router.health("/healthz", () => true)

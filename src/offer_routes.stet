@@ -5,7 +5,7 @@ import server/http { Created, Reply, Request, Response, SignedIn }
 import server/saved_state { Tx }
 import server/verbs { Verbs }
 import ./access { Viewer }
-import ./layer_routes { OfferReply }
+import ./broker_view { OfferReply }
 import ./offer { Insurer, Offer }
 import ./repeats { Outcome }
 import ./shares
@@ -34,7 +34,7 @@ pub data NewOffer is Json {
 }
 
 fn record(caller: SignedIn<Text>, request: Request, id: Str, new: NewOffer) -> Outcome {
-  error.check(new.from < new.to, "`from` must be less than `to`.")
+  units.check_band(new.from, new.to)
   error.check(new.guaranteed <= new.offered, "`guaranteed` can't be more than `offered`.")
   access.write(request, caller, id, :edit_placement, (state, tx) => {
     offer_id = tx.new_id()

@@ -6,11 +6,13 @@ import server/http { SignedIn }
 import server/saved_state { Tx }
 import ./access { Action }
 import ./boundaries { Edit }
+import ./broker_view
 import ./chart_routes { Correction, Wanted }
 import ./layer_routes
 import ./offer_routes { NewOffer }
 import ./participation
 import ./people_routes { NewPerson }
+import ./price_routes
 import ./report_routes
 import ./state { State }
 import ./tower { Pricing }
@@ -62,7 +64,7 @@ pub fn no_read_tells(
 
   chart = reads_alike(a, b, state => chart_routes.chart_for(state, caller, id))
   seats = reads_alike(a, b, state => people_routes.people_for(state, caller, id))
-  tower = reads_alike(a, b, state => layer_routes.layers_for(state, caller, id))
+  tower = reads_alike(a, b, state => broker_view.layers_for(state, caller, id))
   gaps = reads_alike(a, b, state => report_routes.gaps_for(state, caller, id))
   payments = reads_alike(a, b, state => report_routes.loss_for(state, caller, id, loss))
   premiums = reads_alike(a, b, state => report_routes.premiums_for(state, caller, id))
@@ -98,7 +100,7 @@ fn reply_to(edit state: State, tx: Tx, id: Str, write: Write) -> http.Response {
     :add_person(new) => people_routes.add_in(edit state, tx, id, new)
     :remove_person(name) => people_routes.remove_in(edit state, tx, id, name)
     :redraw(change) => layer_routes.redraw_in(edit state, tx, id, change)
-    :reprice(pricing) => layer_routes.reprice_in(edit state, tx, id, pricing)
+    :reprice(pricing) => price_routes.reprice_in(edit state, tx, id, pricing)
     :record(offer_id, new) => offer_routes.record_in(edit state, tx, id, offer_id, new)
     :withdraw(offer_id) => offer_routes.withdraw_in(edit state, tx, id, offer_id)
   }

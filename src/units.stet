@@ -1,4 +1,5 @@
 // Amounts of loss, their currencies, bands of them, shares and prices.
+import error
 import json { Json }
 
 pub type Money = Decimal(2)
@@ -12,6 +13,13 @@ pub type Currency = Text
 
 // The part of a loss that lies above `from`, up to `to`.
 pub data Band { from: Amount, to: Amount } where from < to
+
+// Refuses a request with 400 unless its `from` and `to` make a band.
+pub fn check_band(from: Amount, to: Amount) {
+  claim succeeds == (from < to)
+
+  error.check(from < to, "`from` must be less than `to`.")
+}
 
 pub fn Band.overlaps(self, other: Band) -> Bool {
   // Bands that only meet at a boundary don't overlap.
