@@ -10,7 +10,7 @@ pub type Layer {
   pub readonly offers: List<Offer> = [],
   pub readonly price: Price? = none,
 }
-  // Each was made on this layer's band and price. The rules in state.stet cover its currency.
+  // Each was made on this layer's band and price. state_rules.stet covers its currency.
   claim every offer in @offers { offer.band == @band and offer.price == @price }
 
   // No insurer is on it twice, so the limits on an offer's share are also limits on its insurer's.
