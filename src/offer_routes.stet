@@ -11,7 +11,7 @@ import ./repeats { Outcome }
 import ./shares
 import ./state { State }
 import ./terms { ChartCurrency, CurrencyConflict }
-import ./tower { Refusal, Tower }
+import ./tower { Refusal, Tower, recording_keeps_the_rest, replacing_keeps_the_rest }
 import ./units { Amount, Band, Currency, Price, Share }
 
 pub fn add_routes(edit router: http.Router<Text>) {
@@ -110,11 +110,14 @@ pub fn record_in(edit state: State, tx: Tx, id: Str, offer_id: Str, new: NewOffe
     currency: new.currency,
   }
 
+  spec was = tower
   {
     if new.replaces is some(earlier) {
       tower.replace(earlier, offer, chart_currency)
+      proof replacing_keeps_the_rest(was, tower, earlier, offer, chart_currency)
     } else {
       tower.record(offer, chart_currency)
+      proof recording_keeps_the_rest(was, tower, offer, chart_currency)
     }
   } catch reason {
     fail refusal(reason)

@@ -1,4 +1,6 @@
 // A chart's stack of layers, and every offer on it.
+part tower_lemmas
+
 import server/store
 import ./boundaries { Edit }
 import ./layer { Layer }
@@ -330,17 +332,11 @@ pub spec fn Tower.drops(self, was: Tower, id: Str) -> Bool {
 
 // If no layer has the offer's terms, as when another broker has just changed them, the offer is
 // kept as unconfirmed. That's how it would have ended had it arrived first.
+// allow(slow-guard): no proof shows that a new id is unused, and this reads every offer anyway.
 pub fn Tower.record(edit self, offer: Offer, chart_currency: ChartCurrency) {
   require @is_unused(offer.id)
-  claim if fails { self == old self }
-  claim if succeeds {
-    every other: Offer { @holds(other) == (other == offer or (old self).holds(other)) }
-  }
-
   claim succeeds == (old self).has_room_for(offer, chart_currency)
-  claim if succeeds { @adds(old self, offer, chart_currency) }
-  claim if succeeds { @is_confirmed(offer) == @has_terms_of(offer, chart_currency) }
-  claim @keeps_offers_of(old self, none) and @keeps_figures_of(old self)
+  claim if succeeds { @adds(old self, offer, chart_currency) } else { self == old self }
 
   offers = @offers()
   if offers.any(other => other.insurer.id == offer.insurer.id and other.band == offer.band) {
@@ -349,8 +345,11 @@ pub fn Tower.record(edit self, offer: Offer, chart_currency: ChartCurrency) {
 
   if offers.size >= max_offers { fail Refusal.too_many_offers }
   agreed = offer.terms()
-  if @layers.find_where(layer => agreed.are_met_by(layer.figures(), chart_currency))
-      is some(index) {
+  found = @layers.find_where(layer => agreed.are_met_by(layer.figures(), chart_currency))
+  if found is some(index) {
+    // No other layer has that band.
+    prove every i, layer in @layers { (layer.band == offer.band) == (i == index) }
+
     if not @layers[index].add(offer) { fail Refusal.over_guaranteed }
   } else {
     @unconfirmed.push(offer)
@@ -359,23 +358,17 @@ pub fn Tower.record(edit self, offer: Offer, chart_currency: ChartCurrency) {
 
 // Returns the offer that had this id, or none if there was none.
 pub fn Tower.withdraw(edit self, id: Str) -> Offer? {
-  claim if result is none { self == old self }
-  claim if result is not none {
-    every offer: Offer {
-      @holds(offer) == (offer.id != id and (old self).holds(offer))
-    }
-  }
-
   claim (result is not none) == (old self).has_id(id)
   claim if result is some(found) {
     found.id == id and (old self).holds(found) and @drops(old self, id)
+  } else {
+    self == old self
   }
-
-  claim @keeps_offers_of(old self, id) and @keeps_figures_of(old self)
 
   withdrawn = try @offers().first_where(offer => offer.id == id)
   @layers = @layers.map(layer => layer.without(id))
   @unconfirmed.retain(offer => offer.id != id)
+  proof withdrawing_keeps_the_rest(old self, self, id)
   withdrawn
 }
 
@@ -390,39 +383,37 @@ pub spec fn Tower.can_replace(self, id: Str, offer: Offer, chart_currency: Chart
   }
 }
 
+// Whether this is `was` after a withdrawal, and then a new offer from the same insurer.
+pub spec fn Tower.replaces(
+  self,
+  was: Tower,
+  id: Str,
+  offer: Offer,
+  chart_currency: ChartCurrency,
+) -> Bool {
+  is_own = any earlier: Offer {
+    was.holds(earlier) and earlier.id == id and earlier.insurer.id == offer.insurer.id
+  }
+
+  is_own and any between: Tower {
+    between.drops(was, id)
+      and between.has_room_for(offer, chart_currency)
+      and @adds(between, offer, chart_currency)
+  }
+}
+
 // Records an insurer's new answer in place of an earlier one. Of two brokers who replace the same
 // offer, the second is refused.
+// allow(slow-guard): as in `record`.
 pub fn Tower.replace(edit self, id: Str, offer: Offer, chart_currency: ChartCurrency) {
   require @is_unused(offer.id)
-  claim if fails { self == old self }
-  claim if succeeds {
-    every other: Offer {
-      @holds(other) == (other == offer or (other.id != id and (old self).holds(other)))
-    }
-  }
-
-  // It's a withdrawal and then a new offer from the same insurer, and is taken if both can be.
-  claim if succeeds {
-    any between: Tower {
-      between.drops(old self, id)
-        and between.has_room_for(offer, chart_currency)
-        and @adds(between, offer, chart_currency)
-    }
-  }
-
-  claim if succeeds {
-    any earlier: Offer {
-      (old self).holds(earlier) and earlier.id == id and earlier.insurer.id == offer.insurer.id
-    }
-  }
-
   claim if (old self).can_replace(id, offer, chart_currency) { succeeds }
-  claim if succeeds { @is_confirmed(offer) == @has_terms_of(offer, chart_currency) }
-  claim @keeps_offers_of(old self, id) and @keeps_figures_of(old self)
+  claim if succeeds { @replaces(old self, id, offer, chart_currency) } else { self == old self }
 
   var next = self
   earlier = next.withdraw(id) else fail Refusal.no_such_offer
   if earlier.insurer.id != offer.insurer.id { fail Refusal.other_insurer }
   next.record(offer, chart_currency)
+  proof replacing_keeps_the_rest(self, next, id, offer, chart_currency)
   self = next
 }
